@@ -25,3 +25,13 @@ pub fn portion(amount: Amount, share: Share) -> Amount {
 
   amount / whole * share + amount % whole * share / whole
 }
+
+// Moves as much of `wanted` as one place can give and the other can hold.
+pub fn transfer(edit from: Amount, edit to: Amount, wanted: Amount) {
+  claim from + to == old from + old to
+  claim to - old to == min(wanted, min(old from, capacity - old to))
+
+  moved = min(wanted, min(from, capacity - to))
+  from -= moved
+  to += moved
+}

@@ -1,7 +1,9 @@
 // How far the milk moves in one step, in whole numbers.
 import gpu
-import ./amounts { whole }
+import ./amounts { depth, whole }
 import ./mesh { Axis, Mesh }
+
+must not panic
 
 // The share of a cell's top layer that crosses an edge. It's negative if it goes left or up.
 pub type Speed = i32 where -whole <= it <= whole
@@ -9,17 +11,28 @@ pub type Speed = i32 where -whole <= it <= whole
 // The speeds through a cell's right and bottom edges.
 pub data Current { across: Speed = 0, down: Speed = 0 }
 
-pub type Currents { pub readonly mesh: Mesh, edges: gpu.Buffer<Current> }
-  where edges.size == mesh.size()
+// The share of a cell's lower layer that comes up or, if it's negative, of its top that goes down.
+pub type Rise = i32 where -whole <= it <= whole
+
+pub type Currents {
+  pub readonly mesh: Mesh,
+  edges: gpu.Buffer<Current>,
+  pub readonly rises: gpu.Buffer<Rise>,
+} where edges.size == mesh.size() and rises.size == mesh.size()
 
 pub fn Currents.new(mesh: Mesh) -> Currents {
-  Currents { mesh, edges: gpu.Buffer.filled(mesh.size(), Current {}) }
+  Currents {
+    mesh,
+    edges: gpu.Buffer.filled(mesh.size(), Current {}),
+    rises: gpu.Buffer.filled(mesh.size(), 0),
+  }
 }
 
 // The speed from a cell toward the next one along an axis.
-pub fn Currents.at(self, cell: Int, axis: Axis) -> Speed {
-  if cell < 0 or cell >= @edges.size { return 0 }
-  current = @edges.items()[cell]
+pub fn Currents.at(self, cell: Int, axis: Axis) -> Speed { speed_at(@edges.items(), cell, axis) }
+
+fn speed_at(edges: [Current], cell: Int, axis: Axis) -> Speed {
+  current = edges.get(cell) else return 0
   if axis is :across { current.across } else { current.down }
 }
 
@@ -41,4 +54,14 @@ pub fn Currents.set(edit self, wanted: pure fn(Int, Axis) -> Speed) {
       down: if mesh.is_open(cell, :down) { wanted(cell, :down) } else { 0 },
     }
   })
+
+  @rises.each((cell, edit rise) => { rise = rise_at(@edges.items(), mesh, cell) })
+}
+
+// Milk wells up to fill a cell whose top layer is leaving, and sinks where the top layer gathers.
+fn rise_at(edges: [Current], mesh: Mesh, cell: Size) -> Rise {
+  leaving = speed_at(edges, cell, :across) + speed_at(edges, cell, :down)
+  entering = speed_at(edges, cell - 1, :across) + speed_at(edges, cell - mesh.side, :down)
+  gap = leaving - entering
+  if gap > 0 { gap * whole / (depth * whole + gap) } else { gap * whole / (whole - gap) }
 }
