@@ -1,0 +1,115 @@
+// All the soap in the dish. It's on the surface, below it or bound to fat, and other modules can
+// only change it by these methods.
+import gpu
+import ./amounts { Amount, Cell, Share, capacity, portion, total, transfer }
+import ./currents { Currents, Rise }
+import ./mesh { Axis, Mesh }
+import ./tension
+import ./transport
+
+must not panic
+
+// `fat` is how much soap one cell's fat can bind. The rest are the shares of the loose soap that,
+// in one step, go below the surface, come back up to it, and are caught by the fat.
+pub data Chemistry { fat: Amount, sinking: Share, surfacing: Share, binding: Share }
+
+// The top of each cell in `loose` is the surface.
+pub type Soap {
+  pub readonly mesh: Mesh,
+  pub readonly chemistry: Chemistry,
+  pub readonly loose: gpu.Buffer<Cell>,
+  pub readonly bound: gpu.Buffer<Amount>,
+  spare: gpu.Buffer<Cell>,
+} where loose.size == mesh.size() and bound.size == mesh.size() and spare.size == mesh.size()
+
+pub spec fn Soap.amount(self) -> Int { total(@loose.items()) + @bound.items().sum() }
+
+pub fn Soap.new(mesh: Mesh, chemistry: Chemistry) -> Soap {
+  claim result.mesh == mesh and result.amount() == 0
+
+  clean = gpu.Buffer.filled(mesh.size(), Cell {})
+  Soap { mesh, chemistry, loose: clean, bound: gpu.Buffer.filled(mesh.size(), 0), spare: clean }
+}
+
+// Puts soap on the surface of each wet cell. This is the only way that any gets into the dish.
+pub fn Soap.add(edit self, dose: pure fn(Int) -> Amount) {
+  claim @mesh == old @mesh and @bound.items() == old @bound.items()
+  claim every k, cell in old @loose.items() {
+    @loose.items()[k].top >= cell.top and @loose.items()[k].below == cell.below
+  }
+
+  mesh = @mesh
+  @loose.each((k, edit cell) => {
+    if mesh.is_wet(k) { cell.top = min(cell.top + dose(k), capacity) }
+  })
+}
+
+// Moves the loose soap with the milk, and lets it sink, come back up and be caught.
+pub fn Soap.carry(edit self, currents: Currents) {
+  proved require currents.mesh == @mesh
+  claim @mesh == old @mesh
+  claim @amount() == old @amount()
+
+  // The fat never lets go of soap, and never takes more than it can hold.
+  claim every k, before in old @bound.items() {
+    before <= @bound.items()[k] <= max(before, @chemistry.fat)
+  }
+
+  transport.drift(edit @loose, edit @spare, currents)
+  react_everywhere(edit @loose, edit @bound, currents, @chemistry)
+}
+
+fn react_everywhere(
+  edit loose: gpu.Buffer<Cell>,
+  edit bound: gpu.Buffer<Amount>,
+  currents: Currents,
+  chemistry: Chemistry,
+) {
+  require loose.size == currents.mesh.size(), bound.size == loose.size
+  claim loose.size == old loose.size and bound.size == old bound.size
+  claim total(loose.items()) + bound.items().sum()
+    == total(old loose.items()) + (old bound.items()).sum()
+  claim every k, before in old bound.items() {
+    before <= bound.items()[k] <= max(before, chemistry.fat)
+  }
+
+  loose.each_with(edit bound, (k, edit cell, edit caught) => {
+    react(edit cell, edit caught, currents.rises.items()[k], chemistry)
+  })
+}
+
+fn react(edit cell: Cell, edit bound: Amount, rise: Rise, chemistry: Chemistry) {
+  claim cell.both() + bound == old cell.both() + old bound
+
+  // Fat that has room always catches some of the soap that's below the surface.
+  claim if old cell.below > 0 and old bound < chemistry.fat { bound > old bound }
+
+  // The extra unit in these two keeps the last traces from being rounded down and staying for ever.
+  room = max(chemistry.fat - bound, 0)
+  transfer(edit cell.below, edit bound, min(portion(cell.below, chemistry.binding) + 1, room))
+  transfer(edit cell.top, edit cell.below, min(portion(cell.top, chemistry.sinking) + 1, cell.top))
+
+  // Soap floats, so a current can bring it up but can't take it under.
+  transfer(edit cell.below, edit cell.top, portion(cell.below, max(chemistry.surfacing, rise)))
+}
+
+pub fn Soap.on_surface(self, cell: Int) -> Amount { @loose.items().get(cell)?.top else 0 }
+
+// How hard the surface is pulled from a cell toward the next one along an axis.
+pub fn Soap.pull(self, cell: Int, axis: Axis) -> i32 {
+  spec here = @on_surface(cell)
+  spec there = @on_surface(cell + @mesh.stride(axis))
+  claim if result > 0 { there < here }
+  claim if result < 0 { here < there }
+  claim if @mesh.is_open(cell, axis) and here != there and min(here, there) < tension.saturated {
+    result != 0
+  }
+
+  if not @mesh.is_open(cell, axis) { return 0 }
+  tension.pull(@on_surface(cell), @on_surface(cell + @mesh.stride(axis)))
+}
+
+pub proof fn even_soap_pulls_nowhere(soap: Soap, level: Amount, cell: Size, axis: Axis) {
+  require every k in 0..soap.mesh.size() { not soap.mesh.is_wet(k) or soap.on_surface(k) == level }
+  claim soap.pull(cell, axis) == 0
+}
