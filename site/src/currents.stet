@@ -3,7 +3,7 @@ import gpu
 import ./amounts { depth, whole }
 import ./mesh { Axis, Mesh }
 
-must not panic
+must only panic explicitly
 
 // The share of a cell's top layer that crosses an edge. It's negative if it goes left or up.
 pub type Speed = i32 where -whole <= it <= whole
@@ -44,15 +44,18 @@ pub spec fn Currents.stay_inside(self) -> Bool {
 }
 
 // Takes each speed from `wanted`, apart from those that would go through the side of the dish.
-pub fn Currents.set(edit self, wanted: pure fn(Int, Axis) -> Speed) {
+pub fn Currents.set(edit self, wanted: pure fn(Size, Axis) -> Speed) {
   claim @stay_inside() and @mesh == old @mesh
 
+  // These are separate loops because a proof can't follow one that may work in floats.
   mesh = @mesh
   @edges.each((cell, edit current) => {
-    current = Current {
-      across: if mesh.is_open(cell, :across) { wanted(cell, :across) } else { 0 },
-      down: if mesh.is_open(cell, :down) { wanted(cell, :down) } else { 0 },
-    }
+    current = Current { across: wanted(cell, :across), down: wanted(cell, :down) }
+  })
+
+  @edges.each((cell, edit current) => {
+    if not mesh.is_open(cell, :across) { current.across = 0 }
+    if not mesh.is_open(cell, :down) { current.down = 0 }
   })
 
   @rises.each((cell, edit rise) => { rise = rise_at(@edges.items(), mesh, cell) })

@@ -5,7 +5,7 @@ import ./currents { Currents, Rise }
 import ./mesh { Mesh }
 import ./transport
 
-must not panic
+must only panic explicitly
 
 pub type Dye {
   pub readonly mesh: Mesh,
@@ -26,8 +26,9 @@ pub fn Dye.new(mesh: Mesh) -> Dye {
   Dye { mesh, cells: clean, spare: clean }
 }
 
-// Adds dye to each wet cell that has less than `wanted` gives for it.
-pub fn Dye.top_up(edit self, wanted: pure fn(Int) -> Cell) {
+// Adds dye to each wet cell that has less than is wanted there.
+pub fn Dye.top_up(edit self, wanted: gpu.Buffer<Cell>) {
+  require wanted.size == @mesh.size()
   claim @mesh == old @mesh
   claim if old @is_inside() { @is_inside() }
   claim every k, cell in old @cells.items() {
@@ -37,7 +38,7 @@ pub fn Dye.top_up(edit self, wanted: pure fn(Int) -> Cell) {
   mesh = @mesh
   @cells.each((k, edit cell) => {
     if not mesh.is_wet(k) { return }
-    least = wanted(k)
+    least = wanted.items()[k]
     cell = Cell { top: max(cell.top, least.top), below: max(cell.below, least.below) }
   })
 }

@@ -12,15 +12,15 @@ fn leaving_the_middle(speed: currents.Speed) -> Currents {
 
 test "a drop tops up each layer, and misses the cells outside the dish" {
   var dye = Dye.new(small)
-  dye.top_up(_ => Cell { top: 50, below: 10 })
-  dye.top_up(_ => Cell { top: 20, below: 30 })
+  dye.top_up(gpu.Buffer.filled(small.size(), Cell { top: 50, below: 10 }))
+  dye.top_up(gpu.Buffer.filled(small.size(), Cell { top: 20, below: 30 }))
   expect dye.cells.items()[middle] == Cell { top: 50, below: 30 }
   expect dye.cells.items()[0] == Cell {}
 }
 
 test "hidden dye comes up where the top layer leaves" {
   var dye = Dye.new(small)
-  dye.top_up(_ => Cell { below: 3000 })
+  dye.top_up(gpu.Buffer.filled(small.size(), Cell { below: 3000 }))
   dye.carry(leaving_the_middle(whole * 3 / 8))
 
   // Three eighths of the top layer is replaced, by milk that holds 1000 for each layer's depth.
@@ -30,14 +30,14 @@ test "hidden dye comes up where the top layer leaves" {
 
 test "dye goes under where the top layer gathers" {
   var dye = Dye.new(small)
-  dye.top_up(_ => Cell { top: 1000 })
+  dye.top_up(gpu.Buffer.filled(small.size(), Cell { top: 1000 }))
   dye.carry(leaving_the_middle(-whole / 4))
   expect (dye.cells.items()[middle].below - 250).abs() <= 1
 }
 
 test "evenly dyed milk stays even as it turns over" {
   var dye = Dye.new(small)
-  dye.top_up(_ => Cell { top: 100_000, below: 300_000 })
+  dye.top_up(gpu.Buffer.filled(small.size(), Cell { top: 100_000, below: 300_000 }))
   for _ in 0..20 { dye.carry(leaving_the_middle(whole / 2)) }
   expect dye.cells.items()[middle..=middle + 1].all(cell => (cell.top - 100_000).abs() < 100)
 }

@@ -1,4 +1,6 @@
 // A square mesh of cells that's laid over the round dish. Cells are numbered in rows from the top.
+// A place in the dish is measured from its middle, in units of its radius, with y running down.
+import shading { Vec2, vec2 }
 
 pub type Side = Int where 8 <= it <= 512
 pub type Axis = across | down
@@ -26,3 +28,27 @@ pub fn Mesh.is_wet(self, cell: Int) -> Bool {
 pub fn Mesh.is_open(self, cell: Int, axis: Axis) -> Bool {
   @is_wet(cell) and @is_wet(cell + @stride(axis))
 }
+
+pub fn Mesh.cell_width(self) -> F32 { 2 / F32(@side) }
+
+pub fn Mesh.center(self, cell: Size) -> Vec2 {
+  vec2(F32(cell % @side) + 0.5, F32(cell / @side) + 0.5) * @cell_width() - vec2(1, 1)
+}
+
+// The cell that a place is in, or the nearest one.
+pub fn Mesh.cell_at(self, place: Vec2) -> Size {
+  scaled = uv_of(place) * F32(@side)
+  scaled.y.to_int_clamped(0, @side - 1) * @side + scaled.x.to_int_clamped(0, @side - 1)
+}
+
+// The middle of the edge between a cell and the next one along an axis.
+pub fn Mesh.edge(self, cell: Size, axis: Axis) -> Vec2 {
+  @center(cell) + axis.direction() * (@cell_width() / 2)
+}
+
+pub fn Axis.direction(self) -> Vec2 {
+  if self is :across { vec2(1, 0) } else { vec2(0, 1) }
+}
+
+// Where a place is on a grid or a texture that covers the mesh.
+pub fn uv_of(place: Vec2) -> Vec2 { (place + vec2(1, 1)) / 2 }

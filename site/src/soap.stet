@@ -7,7 +7,7 @@ import ./mesh { Axis, Mesh }
 import ./tension
 import ./transport
 
-must not panic
+must only panic explicitly
 
 // `fat` is how much soap one cell's fat can bind. The rest are the shares of the loose soap that,
 // in one step, go below the surface, come back up to it, and are caught by the fat.
@@ -32,15 +32,18 @@ pub fn Soap.new(mesh: Mesh, chemistry: Chemistry) -> Soap {
 }
 
 // Puts soap on the surface of each wet cell. This is the only way that any gets into the dish.
-pub fn Soap.add(edit self, dose: pure fn(Int) -> Amount) {
+pub fn Soap.add(edit self, doses: gpu.Buffer<Amount>) {
+  require doses.size == @mesh.size()
   claim @mesh == old @mesh and @bound.items() == old @bound.items()
   claim every k, cell in old @loose.items() {
-    @loose.items()[k].top >= cell.top and @loose.items()[k].below == cell.below
+    @loose.items()[k].below == cell.below
+      and @loose.items()[k].top
+        == (if @mesh.is_wet(k) { min(cell.top + doses.items()[k], capacity) } else { cell.top })
   }
 
   mesh = @mesh
   @loose.each((k, edit cell) => {
-    if mesh.is_wet(k) { cell.top = min(cell.top + dose(k), capacity) }
+    if mesh.is_wet(k) { cell.top = min(cell.top + doses.items()[k], capacity) }
   })
 }
 

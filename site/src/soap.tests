@@ -7,7 +7,7 @@ const brisk = Chemistry { fat: 1000, sinking: whole / 4, surfacing: whole / 8, b
 
 fn dabbed(amount: Amount) -> Soap {
   var soap = Soap.new(small, brisk)
-  soap.add(cell => if cell == middle { amount } else { 0 })
+  soap.add(gpu.Buffer.filled_by(small.size(), cell => if cell == middle { amount } else { 0 }))
   soap
 }
 
@@ -17,8 +17,8 @@ fn stand(edit soap: Soap, steps: Int) {
 
 test "soap lands on the surface, and only in the dish" {
   var soap = Soap.new(small, brisk)
-  soap.add(_ => 70)
-  soap.add(_ => 5)
+  soap.add(gpu.Buffer.filled(small.size(), 70))
+  soap.add(gpu.Buffer.filled(small.size(), 5))
   expect soap.loose.items()[middle] == Cell { top: 75 } and soap.loose.items()[0] == Cell {}
 }
 

@@ -1,7 +1,7 @@
 // Surface tension. Clean surface pulls harder than soapy surface.
 import ./amounts { Amount }
 
-must not panic
+must only panic explicitly
 
 // Once a cell's surface has this much soap, more makes no difference.
 pub const saturated = 1 << 15

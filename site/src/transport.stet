@@ -5,7 +5,7 @@ import ./amounts { Amount, Cell, Share, capacity, depth, portion, total, whole }
 import ./currents { Currents }
 import ./mesh { Axis }
 
-must not panic
+must only panic explicitly
 
 // What crosses one edge in each layer. It's negative if it goes left or up.
 data Crossing { top: i32 = 0, below: i32 = 0 }

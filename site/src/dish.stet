@@ -1,0 +1,119 @@
+// A dish of milk, with its dyes and its soap.
+import gpu
+import shading { Vec2, Vec3, smoothstep }
+import ./amounts { Amount, Cell, capacity, depth }
+import ./currents { Currents }
+import ./dye { Dye }
+import ./flow { Flow, coarse, tick_seconds }
+import ./mesh { Mesh }
+import ./milk { Milk }
+import ./soap { Soap }
+import ./tension { saturated }
+
+const ticks_per_step = 2
+pub const step_seconds: F32 = tick_seconds * 2
+
+// The surface itself, and whatever floats on it, goes this much faster than the top layer does.
+pub const surface_slip: F32 = 1.5
+
+// The amount of dye that gives a cell's top layer a full color.
+pub const full_color: F32 = 1_000_000
+
+pub type Dish {
+  pub readonly milk: Milk,
+  pub readonly flow: Flow,
+  pub readonly soap: Soap,
+  pub readonly red: Dye,
+  pub readonly yellow: Dye,
+  pub readonly blue: Dye,
+  soap_currents: Currents,
+  dye_currents: Currents,
+}
+  claim @soap_currents.mesh == @soap.mesh
+  claim @red.mesh == @dye_currents.mesh and @yellow.mesh == @red.mesh and @blue.mesh == @red.mesh
+
+// `fine` is the mesh for the dyes.
+pub fn Dish.new(milk: Milk, fine: Mesh) -> Dish {
+  claim result.dyes_are_inside()
+
+  Dish {
+    milk,
+    flow: Flow.new(milk),
+    soap: Soap.new(coarse, milk.chemistry()),
+    red: Dye.new(fine),
+    yellow: Dye.new(fine),
+    blue: Dye.new(fine),
+    soap_currents: Currents.new(coarse),
+    dye_currents: Currents.new(fine),
+  }
+}
+
+pub spec fn Dish.dyes_are_inside(self) -> Bool {
+  @red.is_inside() and @yellow.is_inside() and @blue.is_inside()
+}
+
+pub spec fn Dish.has_same_dyes(self, other: Dish) -> Bool {
+  @red.amount() == other.red.amount()
+    and @yellow.amount() == other.yellow.amount()
+    and @blue.amount() == other.blue.amount()
+}
+
+pub fn Dish.step(edit self) {
+  claim @has_same_dyes(old self) and @soap.amount() == old @soap.amount()
+  claim if old @dyes_are_inside() { @dyes_are_inside() }
+
+  for _ in 0..ticks_per_step {
+    @flow.tick(@soap)
+    @flow.measure(edit @soap_currents, tick_seconds * surface_slip)
+    @soap.carry(@soap_currents)
+  }
+
+  // A dye can only move one cell at a time, so on a fine mesh it needs two moves to keep up.
+  moves = if @red.mesh.side > 320 { 2 } else { 1 }
+  @flow.measure(edit @dye_currents, step_seconds / F32(moves))
+  for _ in 0..moves {
+    @red.carry(@dye_currents)
+    @yellow.carry(@dye_currents)
+    @blue.carry(@dye_currents)
+  }
+}
+
+// A round patch of the dish.
+pub data Spot { center: Vec2, radius: F32 }
+
+// It's 1.0 over most of the spot, and fades to 0.0 at its edge.
+pub fn Spot.cover(self, place: Vec2) -> F32 {
+  smoothstep(@radius, @radius * 0.7, (place - @center).length())
+}
+
+// `recipe` has the strengths of red, yellow and blue.
+pub fn Dish.add_coloring(edit self, spot: Spot, recipe: Vec3) {
+  claim @soap.amount() == old @soap.amount()
+  claim if old @dyes_are_inside() { @dyes_are_inside() }
+
+  stain(edit @red, spot, recipe.x)
+  stain(edit @yellow, spot, recipe.y)
+  stain(edit @blue, spot, recipe.z)
+}
+
+// Coloring is heavier than milk, so most of a drop sinks, and spreads out of sight below.
+fn stain(edit dye: Dye, spot: Spot, strength: F32) {
+  if strength == 0 { return }
+  (mesh, sunken) = (dye.mesh, Spot { ..spot, radius: spot.radius * 1.3 })
+  dye.top_up(gpu.Buffer.filled_by(mesh.size(), cell => Cell {
+    top: to_amount(spot.cover(mesh.center(cell)) * strength * full_color),
+    below: to_amount(sunken.cover(mesh.center(cell)) * strength * full_color * F32(depth) * 1.5),
+  }))
+}
+
+// A `strength` of 1.0 is enough to saturate clean surface.
+pub fn Dish.add_soap(edit self, strength: pure fn(Vec2) -> F32) {
+  claim @has_same_dyes(old self)
+  claim if old @dyes_are_inside() { @dyes_are_inside() }
+
+  @soap.add(gpu.Buffer.filled_by(coarse.size(), cell => {
+    to_amount(strength(coarse.center(cell)) * F32(saturated))
+  }))
+}
+
+fn to_amount(units: F32) -> Amount { i32(units.to_int_clamped(0, capacity)) }

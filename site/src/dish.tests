@@ -1,0 +1,36 @@
+import shading { vec2, vec3 }
+
+const rough = Mesh { side: 48 }
+
+fn run_for(edit dish: Dish, seconds: F32) {
+  for _ in 0..(seconds / step_seconds).to_int_clamped() { dish.step() }
+}
+
+fn dab(edit dish: Dish, at: Vec2, seconds: F32) {
+  tip = Spot { center: at, radius: 0.06 }
+  for _ in 0..(seconds / step_seconds).to_int_clamped() {
+    dish.add_soap(place => tip.cover(place) * 0.5)
+    dish.step()
+  }
+}
+
+fn dye_at(dye: Dye, x: F32) -> Cell { dye.cells.items()[dye.mesh.cell_at(vec2(x, 0))] }
+
+test "without soap, a drop stays just as it fell" {
+  var dish = Dish.new(:skim, rough)
+  dish.add_coloring(Spot { center: vec2(0.3, 0), radius: 0.2 }, vec3(1, 0, 0))
+  as_it_fell = dish.red.cells.items().map(cell => cell)
+  run_for(edit dish, 0.2)
+  expect dish.red.cells.items() == as_it_fell and as_it_fell.any(cell => cell.top > 0)
+  expect dish.blue.cells.items().all(cell => cell == Cell {})
+}
+
+test "a dab carries color outward on top, and brings it up from below nearer the middle" {
+  var dish = Dish.new(:skim, rough)
+  dish.add_coloring(Spot { center: vec2(0.3, 0), radius: 0.1 }, vec3(0, 0, 1))
+  expect dye_at(dish.blue, 0.48) == Cell {} and dye_at(dish.blue, 0.14) == Cell {}
+
+  dab(edit dish, Vec2.zero(), 1.5)
+  expect dye_at(dish.blue, 0.48).top > 100_000
+  expect dye_at(dish.blue, 0.14).below > 100_000 and dye_at(dish.blue, 0.14).top > 10_000
+}
