@@ -1,6 +1,6 @@
 // A dish of milk, with its dyes and its soap.
 import gpu
-import shading { Vec2, Vec3, smoothstep }
+import shading { Vec2, Vec3, noise, smoothstep, vec2 }
 import ./amounts { Amount, Cell, capacity, depth }
 import ./currents { Currents }
 import ./dye { Dye }
@@ -10,8 +10,8 @@ import ./milk { Milk }
 import ./soap { Soap }
 import ./tension { saturated }
 
-const ticks_per_step = 2
-pub const step_seconds: F32 = tick_seconds * 2
+const ticks_per_step = 3
+pub const step_seconds: F32 = tick_seconds * F32(ticks_per_step)
 
 // The surface itself, and whatever floats on it, goes this much faster than the top layer does.
 pub const surface_slip: F32 = 1.5
@@ -96,13 +96,18 @@ pub fn Dish.add_coloring(edit self, spot: Spot, recipe: Vec3) {
   stain(edit @blue, spot, recipe.z)
 }
 
-// Coloring is heavier than milk, so most of a drop sinks, and spreads out of sight below.
+// Coloring is heavier than milk, so most of a drop sinks, and spreads out of sight below. It sinks
+// in uneven threads, which a burst later draws out into rays.
 fn stain(edit dye: Dye, spot: Spot, strength: F32) {
   if strength == 0 { return }
-  (mesh, sunken) = (dye.mesh, Spot { ..spot, radius: spot.radius * 1.3 })
-  dye.top_up(gpu.Buffer.filled_by(mesh.size(), cell => Cell {
-    top: to_amount(spot.cover(mesh.center(cell)) * strength * full_color),
-    below: to_amount(sunken.cover(mesh.center(cell)) * strength * full_color * F32(depth) * 1.5),
+  (mesh, sunken) = (dye.mesh, Spot { ..spot, radius: spot.radius * 1.35 })
+  dye.top_up(gpu.Buffer.filled_by(mesh.size(), cell => {
+    place = mesh.center(cell)
+    threads = 0.15 + 2.6 * smoothstep(0.3, 0.75, noise(place.rotate(vec2(21, 13))))
+    Cell {
+      top: to_amount(spot.cover(place) * strength * full_color),
+      below: to_amount(sunken.cover(place) * threads * strength * full_color * F32(depth)),
+    }
   }))
 }
 

@@ -1,4 +1,4 @@
-import shading { vec2, vec3 }
+import shading { vec3 }
 
 const rough = Mesh { side: 48 }
 
@@ -33,4 +33,15 @@ test "a dab carries color outward on top, and brings it up from below nearer the
   dab(edit dish, Vec2.zero(), 1.5)
   expect dye_at(dish.blue, 0.48).top > 100_000
   expect dye_at(dish.blue, 0.14).below > 100_000 and dye_at(dish.blue, 0.14).top > 10_000
+}
+
+// With too long a tick, the flow rang from cell to cell, and bursts came out square.
+test "a burst is smooth from one cell to the next" {
+  milk = each(Milk.skim, Milk.cream)
+  var dish = Dish.new(milk, rough)
+  dab(edit dish, Vec2.zero(), 1)
+  soap = dish.soap.loose.items()
+  for k in 1..soap.size - 1 {
+    expect soap[k].top < soap[k - 1].top + soap[k + 1].top + 1000
+  }
 }

@@ -13,9 +13,9 @@ import ./tension { strongest_pull }
 pub const coarse = Mesh { side: 128 }
 
 // With longer ticks, ripples would cross more than a cell in each, and the flow would blow up.
-pub const tick_seconds: F32 = 1.0 / 120.0
+pub const tick_seconds: F32 = 1.0 / 180.0
 
-const soap_strength: F32 = 1.0
+const soap_strength: F32 = 0.8
 const top_speed: F32 = 0.9
 
 // Where the top layer gathers, it heaps up and pushes back, until the heap has drained below. That
@@ -43,6 +43,13 @@ pub fn Flow.new(milk: Milk) -> Flow {
 }
 
 pub fn Flow.velocity_at(self, place: Vec2) -> Vec2 { velocity_in(@speeds, place) }
+
+// Which way the surface rises at a cell, and how steeply.
+pub fn Flow.slope_at(self, x: Int, y: Int) -> Vec2 {
+  across = @heaps.at(x +% 1, y).height - @heaps.at(x -% 1, y).height
+  down = @heaps.at(x, y +% 1).height - @heaps.at(x, y -% 1).height
+  vec2(across, down) / (2 * coarse.cell_width())
+}
 
 fn velocity_in(speeds: Grid<Vec2>, place: Vec2) -> Vec2 {
   vec2(speed_in(speeds, place, :across), speed_in(speeds, place, :down))

@@ -37,7 +37,7 @@ test "a current dies away once the soap is even" {
   (patchy, even) = (soaped(place => place.length() < 0.3), soaped(_ => true))
   for _ in 0..20 { flow.tick(patchy) }
   at_first = fastest(flow)
-  for _ in 0..240 { flow.tick(even) }
+  for _ in 0..360 { flow.tick(even) }
   expect fastest(flow) < at_first / 10
 }
 
