@@ -1,3 +1,61 @@
-html, body { margin: 0; height: 100%; overflow: hidden; background: #17485a; color: white; }
-canvas { position: fixed; inset: 0; width: 100%; height: 100%; touch-action: none; }
-#stage { position: fixed; inset: 1rem; pointer-events: none; }
+@import "stet/look";
+
+@palette { color: #24408e; gray: warm }
+
+:root { --radius: 12px; --font-heading: ui-rounded, "Nunito", "Varela Round", system-ui, sans-serif; }
+html, body { height: 100%; overflow: hidden; background: #17485a; }
+
+/* The canvas fills the window, and the dish is drawn in whatever room the cards leave. */
+canvas { position: fixed; inset: 0; width: 100%; height: 100%; touch-action: none; cursor: crosshair; }
+
+main {
+  position: fixed;
+  inset: 0;
+  display: grid;
+  grid-template: "kit stage notes" minmax(0, 1fr) / 12.25rem minmax(0, 1fr) 12.25rem;
+  gap: 0.5rem;
+  padding: 0.75rem;
+  user-select: none;
+}
+
+#stage { grid-area: stage; position: relative; display: grid; place-items: center; pointer-events: none; }
+#stage .alert { background: var(--card); }
+
+.kit { grid-area: kit; }
+.notes { grid-area: notes; }
+
+.kit, .notes {
+  position: relative;
+  align-self: center;
+  display: grid;
+  gap: 0.8rem;
+  max-height: 100%;
+  overflow: auto;
+  padding: 0.85rem;
+  border-radius: 18px;
+  color: var(--foreground);
+  background: #fffaf0;
+  box-shadow: 5px 8px 20px #04161d80;
+}
+
+h1 { margin: 0; font-size: 1.55rem; font-weight: 800; line-height: 1.05; color: #24408e; }
+h2 { margin: 0 0 0.35rem; font-size: 0.8rem; font-weight: 700; }
+.hint { margin: 0; min-height: 4.2em; font-size: 0.85rem; line-height: 1.4; color: var(--muted-foreground); }
+
+.tools { display: grid; grid-template-columns: 1fr 1fr; gap: 0.4rem; }
+.tools button { flex-direction: column; gap: 0.15rem; height: auto; padding: 0.55rem 0; font-size: 0.8rem; }
+.tools svg { width: 1.6rem; height: 1.6rem; }
+.tools [aria-pressed="true"] { color: white; background: #24408e; border-color: #24408e; }
+
+.colorings { display: grid; grid-template-columns: repeat(5, 1fr); }
+.colorings button { display: grid; place-items: center; height: 2.5rem; padding: 0; border-radius: 10px; }
+.colorings svg { width: 1.85rem; height: 1.85rem; fill: currentColor; }
+.colorings [aria-pressed="true"] { background: white; box-shadow: inset 0 0 0 2px #24408e; }
+.coloring-red { color: #f52650; }
+.coloring-yellow { color: #fbc20e; }
+.coloring-green { color: #2cb857; }
+.coloring-blue { color: #1e8cf0; }
+.coloring-purple { color: #8a38dc; }
+
+.segmented { display: flex; width: 100%; }
+.segmented button { flex: auto; padding-inline: 0.3rem; font-size: 0.8rem; }

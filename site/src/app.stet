@@ -4,6 +4,9 @@ import gpu
 import graphics
 import page
 import shading { Vec2, vec2 }
+import widgets/tooltips
+import ./bench
+import ./controls
 import ./dish { step_seconds }
 import ./picture
 import ./stage { Stage }
@@ -11,7 +14,6 @@ import ./world { World }
 
 var screen: HTMLCanvasElement? = none
 var has_gpu: Bool? = none
-var pressed_at: Vec2? = none
 
 // A browser may take its GPU away, as after a long sleep, and then have none for a while.
 task find_gpu {
@@ -39,11 +41,13 @@ fn measure_stage() -> Stage {
 
 fn pixels(x: F64, y: F64) -> Vec2 { vec2(F32(x), F32(y)) }
 
+fn place_of(event: PointerEvent) -> Vec2 { measure_stage().place_of(pixels(event.x, event.y)) }
+
 task play {
   run while @has_gpu == true and @screen is some(canvas)
 
   var last_frame = await Window.next_frame(), unspent = step_seconds / 4
-  var world = World(:cream, measure_stage().fine_mesh())
+  var world = World(bench.milk, measure_stage().fine_mesh())
   loop {
     now = await Window.next_frame()
 
@@ -51,8 +55,8 @@ task play {
     unspent = min(unspent + F32(now - last_frame) / 1000, 2.25 * step_seconds)
     last_frame = now
     stage = measure_stage()
+    bench.pass_inputs(edit world, stage)
     while unspent >= step_seconds {
-      if @pressed_at is some(pixel) { world.dab(stage.place_of(pixel)) }
       world.step()
       unspent -= step_seconds
     }
@@ -63,18 +67,28 @@ task play {
 }
 
 view Page() {
-  <main>
+  <main class="light">
     <canvas
       role="img"
       aria-label="A dish of milk with drops of food coloring in it"
       on.mount={@screen = element}
-      on.pointerdown={@pressed_at = pixels(event.x, event.y)}
-      on.pointerup={@pressed_at = none}
+      on.pointerdown={if event.button == 0 { bench.press(event.id, place_of(event)) }}
+      on.pointermove={bench.move(event.id, place_of(event))}
+      on.pointerup={bench.release(event.id)}
+      on.pointercancel={bench.release(event.id)}
     ></canvas>
+    <section class="kit">
+      <h1>"Soap in the Milk"</h1>
+      <controls.Tools/>
+    </section>
     <div id="stage">
       if @has_gpu == false {
         <p class="alert">"This page needs a browser that has WebGPU."</p>
       }
     </div>
+    <section class="notes">
+      <controls.MilkChoice/>
+    </section>
+    <tooltips.Tooltips/>
   </main>
 }

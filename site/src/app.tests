@@ -6,7 +6,7 @@ with test_tabs
 fn open_dish() -> BrowserTab {
   tab = open_blank_tab()
   tab.add_gpu()
-  tab.resize(480, 300)
+  tab.resize(720, 420)
   tab.visit("/")
   wait(50ms)
   tab.set_gpu_drawing(false)
@@ -36,16 +36,55 @@ fn is_red(color: TestColor) -> Bool { color.r > 200 and color.g < 110 and color.
 fn is_yellow(color: TestColor) -> Bool { color.r > 220 and color.g > 170 and color.b < 110 }
 fn is_blue(color: TestColor) -> Bool { color.r < 100 and color.g < 180 and color.b > 190 }
 
-test "the dish stands on its cloth, with drops of color in the milk" {
+fn point(tab: BrowserTab, x: F64, y: F64) {
+  (across, down) = pixel_at(tab, x, y)
+  tab.point_at(css("canvas"), across, down)
+}
+
+fn tap(tab: BrowserTab, x: F64, y: F64) {
+  point(tab, x, y)
+  tab.pointer_down()
+  tab.pointer_up()
+}
+
+fn use(tab: BrowserTab, tool: Str, x: F64, y: F64) {
+  tab.click(tool)
+  tap(tab, x, y)
+}
+
+test "each coloring lands where it's dropped, and a fresh dish is clean" {
   set_time_limit(2m)
   tab = open_dish()
+  use(tab, "Red", 0.5, 0)
+  use(tab, "Yellow", 0, 0.5)
+  use(tab, "Blue", -0.5, 0)
+  wait(900ms)
   redraw(tab)
   (cloth, rim) = (look(tab, -1.0, -1.0), look(tab, 0, 1.08))
   expect cloth.r < 70 and cloth.g > cloth.r + 25 and cloth.b > cloth.r + 25
   expect rim.b > rim.g + 40 and rim.r < 90
-  expect is_milk(look(tab, 0.8, 0))
-  expect is_red(look(tab, 0.15, 0)) and is_yellow(look(tab, -0.16, 0.14))
-  expect is_blue(look(tab, 0.02, -0.26))
+  expect is_red(look(tab, 0.5, 0)) and is_yellow(look(tab, 0, 0.5)) and is_blue(look(tab, -0.5, 0))
+  expect is_milk(look(tab, 0, -0.5))
+
+  // Cream is yellowish, and skim milk is bluish.
+  expect look(tab, 0, 0).r > look(tab, 0, 0).b
+  tab.click("Skim milk")
+  redraw(tab)
+  expect is_milk(look(tab, 0.5, 0)) and look(tab, 0, 0).r < look(tab, 0, 0).b
+}
+
+test "soap drives color away from the swab" {
+  set_time_limit(2m)
+  tab = open_dish()
+  use(tab, "Red", 0.2, 0)
+  wait(900ms)
+  redraw(tab)
+  expect is_milk(look(tab, 0.42, 0))
+
+  use(tab, "Soap", 0, 0)
+  wait(1600ms)
+  redraw(tab)
+  expect look(tab, 0.42, 0).g < 150 and is_milk(look(tab, -0.42, 0))
 }
 
 test "a browser with no GPU is told what's missing" {

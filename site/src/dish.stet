@@ -121,4 +121,6 @@ pub fn Dish.add_soap(edit self, strength: pure fn(Vec2) -> F32) {
   }))
 }
 
+pub fn Dish.stir(edit self, at: Vec2, velocity: Vec2) { @flow.stir(at, velocity) }
+
 fn to_amount(units: F32) -> Amount { i32(units.to_int_clamped(0, capacity)) }

@@ -1,7 +1,7 @@
 // The motion of the top layer. Soap pulls it, it coasts, and drag brings it to rest. Speeds are in
 // dish radii for each second.
 import graphics { Grid }
-import shading { Vec2, clamp, mix, noise, vec2 }
+import shading { Vec2, clamp, noise, smoothstep, vec2 }
 import ./amounts { whole }
 import ./currents { Currents }
 import ./mesh { Axis, Mesh, uv_of }
@@ -124,5 +124,13 @@ pub fn Flow.measure(self, edit currents: Currents, seconds: F32) {
   scale = seconds / mesh.cell_width() * F32(whole)
   currents.set((cell, axis) => {
     i32((speed_in(@speeds, mesh.edge(cell, axis), axis) * scale).to_int_clamped(-whole, whole))
+  })
+}
+
+// Drags the milk that's near a place along at a velocity.
+pub fn Flow.stir(edit self, at: Vec2, velocity: Vec2) {
+  dragged = velocity.map(speed => clamp(speed, -top_speed, top_speed))
+  @speeds.cells.each((cell, edit speed) => {
+    speed = speed.mix(dragged, smoothstep(0.06, 0.015, (coarse.center(cell) - at).length()) * 0.6)
   })
 }

@@ -6,8 +6,8 @@ import ./tension { saturated }
 // `drag` is how quickly a current dies away, for each second. `lumps` is how many thick and thin
 // patches fit along the dish's radius, which sets the size of the curls at the edge of a burst.
 pub table Milk | label: Str  | drag: F32 | lumps: F32 {
-  skim         | "Skim milk" | 0.35      | 8.0
-  cream        | "Cream"     | 0.6       | 12.0
+  skim         | "Skim milk" | 0.35      | 5.5
+  cream        | "Cream"     | 0.6       | 8.5
 }
 
 pub fn Milk.chemistry(self) -> Chemistry {

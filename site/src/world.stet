@@ -1,25 +1,62 @@
 // The dish, and everything that's in it or touching it.
-import shading { Vec2, direction, vec3 }
-import ./dish { Dish, Spot }
+import shading { Vec2 }
+import ./dish { Dish, Spot, step_seconds }
 import ./mesh { Mesh }
 import ./milk { Milk }
+import ./tools { Tool }
+import ./touch { Touch }
 
-pub type World { pub readonly dish: Dish }
+const swab_radius: F32 = 0.055
 
-pub fn World.new(milk: Milk, fine: Mesh) -> World {
-  var dish = Dish.new(milk, fine)
-  recipes = [vec3(1, 0, 0), vec3(0, 1, 0), vec3(0, 0, 1)]
-  for k in 0..16 {
-    center = direction(F32(k) * 2.4) * (0.15 * F32(k + 1).sqrt())
-    dish.add_coloring(Spot { center, radius: 0.085 }, recipes[k % 3] * 1.6)
+// How many times over a swab could saturate the surface under it, in a second.
+const swab_soapiness: F32 = 45
+
+// What an experimenter can do. Several hands can be at work at once.
+pub type Input =
+  | press(hand: Int, tool: Tool, place: Vec2)
+  | move(hand: Int, place: Vec2)
+  | release(hand: Int)
+
+pub type World { pub readonly dish: Dish, pub readonly touches: List<Touch> = [] }
+
+pub fn World.new(milk: Milk, fine: Mesh) -> World { World { dish: Dish(milk, fine) } }
+
+pub fn World.handle(edit self, input: Input) {
+  match input {
+    :press(hand, tool, place) => {
+      // A browser doesn't always report the release of the last press.
+      @handle_release(hand)
+      @touches.push(Touch(hand, tool, place))
+    }
+    :move(hand, place) => {
+      for edit touch in @touches {
+        if touch.holder == hand { touch.move_to(place) }
+      }
+    }
+    :release(hand) => @handle_release(hand)
   }
-
-  World { dish }
 }
 
-pub fn World.dab(edit self, at: Vec2) {
-  tip = Spot { center: at, radius: 0.055 }
-  @dish.add_soap(place => tip.cover(place) * 0.5)
+fn World.handle_release(edit self, hand: Int) {
+  for edit touch in @touches {
+    if touch.holder == hand { touch.let_go() }
+  }
 }
 
-pub fn World.step(edit self) { @dish.step() }
+pub fn World.step(edit self) {
+  for edit touch in @touches { touch.step() }
+  @touches.retain(touch => not touch.is_over())
+  for touch in @touches.filter(touch => touch.is_down()) { @apply(touch) }
+  @dish.step()
+}
+
+fn World.apply(edit self, touch: Touch) {
+  match touch.tool {
+    :swab => {
+      tip = Spot { center: touch.at, radius: swab_radius }
+      @dish.add_soap(place => tip.cover(place) * swab_soapiness * step_seconds)
+    }
+    :dropper(coloring) => @dish.add_coloring(touch.drop(), coloring.recipe)
+    :toothpick => @dish.stir(touch.at, touch.velocity)
+  }
+}

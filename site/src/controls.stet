@@ -1,0 +1,50 @@
+// The buttons on the cards beside the dish.
+import icons { Icon }
+import ./bench
+import ./milk { Milk }
+import ./tools { Coloring, Tool }
+
+table hint(tool: Tool) -> Str {
+  :swab       => "Touch the milk, and watch the colors run."
+  :dropper(_) => "Tap for a drop, or drag to draw a line."
+  :toothpick  => "Drag it through the colors to marble them."
+}
+
+pub view Tools() {
+  <div class="tools" role="group" aria-label="Tools">
+    <ToolButton tool={:swab} label="Soap" icon={icons.bubbles}/>
+    <ToolButton tool={:toothpick} label="Toothpick" icon={icons.spline}/>
+  </div>
+  <div class="colorings" role="group" aria-label="Food coloring">
+    for coloring in Coloring.all {
+      <button
+        class="plain coloring-{coloring.name}"
+        aria-label={coloring.label}
+        aria-pressed={bench.tool == :dropper(coloring)}
+        data-tip="{coloring.label} coloring"
+        on.click={bench.pick_up(:dropper(coloring))}
+      >
+        <Icon name={icons.droplet}/>
+      </button>
+    }
+  </div>
+  <p class="hint">{hint(bench.tool)}</p>
+}
+
+view ToolButton(tool: Tool, label: Str, icon: icons.Drawing) {
+  <button aria-pressed={bench.tool == tool} on.click={bench.pick_up(tool)}>
+    <Icon name={icon}/>
+    <span>{label}</span>
+  </button>
+}
+
+pub view MilkChoice() {
+  <div class="choice">
+    <h2>"Pour a fresh dish"</h2>
+    <div class="segmented" role="group" aria-label="Pour a fresh dish">
+      for milk in Milk.all {
+        <button aria-pressed={bench.milk == milk} on.click={bench.pour(milk)}>{milk.label}</button>
+      }
+    </div>
+  </div>
+}

@@ -1,0 +1,66 @@
+// One use of a tool, from when it comes down until it has been lifted away.
+import shading { Vec2, saturate }
+import ./dish { Spot, step_seconds }
+import ./tools { Tool, least_seconds }
+
+// A tool can't get any nearer to the side of the dish than this.
+const reach: F32 = 0.9
+
+// A tool trails a fast pointer, so that it leaves an unbroken line.
+const longest_move: F32 = 0.045
+
+const lifting_seconds: F32 = 0.45
+
+const narrowest_drop: F32 = 0.045
+const usual_drop: F32 = 0.085
+const widest_drop: F32 = 0.2
+
+// `holder` is the pointer that's holding the tool, until it lets go. `age` is how many seconds ago
+// the tool reached the milk, and `lifted` is how many ago it left.
+pub type Touch {
+  pub readonly tool: Tool,
+  pub readonly holder: Int?,
+  pub readonly at: Vec2,
+  pub readonly velocity: Vec2 = Vec2.zero(),
+  pub readonly age: F32 = 0.0,
+  aim: Vec2,
+  lifted: F32 = 0.0,
+  drop_radius: F32 = 0.02,
+}
+
+pub fn Touch.new(holder: Int, tool: Tool, place: Vec2) -> Touch {
+  at = no_longer_than(place, reach)
+  Touch { tool, holder, at, aim: at }
+}
+
+pub fn Touch.move_to(edit self, place: Vec2) { @aim = no_longer_than(place, reach) }
+
+pub fn Touch.let_go(edit self) { @holder = none }
+
+pub fn Touch.is_down(self) -> Bool { @age >= 0 and @lifted == 0 }
+
+pub fn Touch.is_over(self) -> Bool { @lifted >= lifting_seconds }
+
+// It's 0.0 while the tool is in the milk, and 1.0 when it's out of sight.
+pub fn Touch.height(self) -> F32 { saturate(@lifted / lifting_seconds) }
+
+// Where a dropper's coloring lands.
+pub fn Touch.drop(self) -> Spot { Spot { center: @at, radius: @drop_radius } }
+
+pub fn Touch.step(edit self) {
+  move = no_longer_than((@aim - @at) * 0.4, longest_move)
+  (@at, @velocity) = (@at + move, move / step_seconds)
+  @age += step_seconds
+
+  // A drop swells quickly and then slowly while the dropper is still, and thins when it's dragged.
+  growth: F32 = if @drop_radius < usual_drop { 0.22 } else { 0.06 }
+  thinning = min(move.length() * 0.6, max(@drop_radius - narrowest_drop, 0))
+  @drop_radius = min(@drop_radius + growth * step_seconds - thinning, widest_drop)
+
+  has_finished = @holder is none and @age > least_seconds(@tool) and move.length() < 0.004
+  if has_finished { @lifted += step_seconds }
+}
+
+pub fn no_longer_than(vector: Vec2, limit: F32) -> Vec2 {
+  vector * (limit / max(vector.length(), limit))
+}

@@ -1,0 +1,55 @@
+import shading { vec2 }
+import ./amounts { Cell }
+import ./dye { Dye }
+
+const rough = Mesh { side: 48 }
+
+fn run_for(edit world: World, seconds: F32) {
+  for _ in 0..(seconds / step_seconds).to_int_clamped() { world.step() }
+}
+
+fn tap(edit world: World, tool: Tool, x: F32, y: F32) {
+  world.handle(:press(1, tool, vec2(x, y)))
+  world.handle(:release(1))
+}
+
+fn dye_at(dye: Dye, x: F32, y: F32) -> Cell { dye.cells.items()[dye.mesh.cell_at(vec2(x, y))] }
+
+test "a drop of green is yellow and blue, and falls where it's aimed" {
+  var world = World(:skim, rough)
+  tap(edit world, :dropper(:green), 0.4, -0.2)
+  run_for(edit world, 1)
+  expect dye_at(world.dish.yellow, 0.4, -0.2).top > 0 and dye_at(world.dish.blue, 0.4, -0.2).top > 0
+  expect dye_at(world.dish.red, 0.4, -0.2) == Cell {}
+  expect dye_at(world.dish.blue, -0.2, 0.4) == Cell {}
+  expect world.touches.is_empty()
+}
+
+test "two hands each move and let go of their own tool" {
+  var world = World(:skim, rough)
+  world.handle(:press(1, :dropper(:red), vec2(-0.5, 0)))
+  world.handle(:press(2, :dropper(:blue), vec2(0.5, 0)))
+  world.handle(:move(1, vec2(-0.5, 0.5)))
+  world.handle(:release(2))
+  run_for(edit world, 1)
+  expect dye_at(world.dish.red, -0.5, 0.5).top > 0 and dye_at(world.dish.blue, 0.5, 0).top > 0
+  expect dye_at(world.dish.blue, -0.5, 0.5) == Cell {}
+  expect world.touches.map(touch => touch.holder) == [some(1)]
+}
+
+test "a toothpick drags color along with it, and adds no soap" {
+  var world = World(:skim, rough)
+  tap(edit world, :dropper(:red), 0, 0)
+  run_for(edit world, 0.5)
+  expect dye_at(world.dish.red, 0.16, 0).top == 0
+
+  world.handle(:press(1, :toothpick, vec2(-0.2, 0)))
+  for k in 0..60 {
+    world.handle(:move(1, vec2(F32(k) / 100 - 0.2, 0)))
+    world.step()
+  }
+
+  expect dye_at(world.dish.red, 0.16, 0).top > 100_000
+    and dye_at(world.dish.red, -0.16, 0).top < 10_000
+  expect world.dish.soap.loose.items().all(cell => cell == Cell {})
+}
