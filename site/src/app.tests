@@ -87,6 +87,24 @@ test "soap drives color away from the swab" {
   expect look(tab, 0.42, 0).g < 150 and is_milk(look(tab, -0.42, 0))
 }
 
+test "a tool is seen while it's held, and not once it has been lifted" {
+  set_time_limit(2m)
+  tab = open_dish()
+  tab.click("Blue")
+  point(tab, -0.3, 0.2)
+  tab.pointer_down()
+  wait(100ms)
+  redraw(tab)
+
+  // The dropper's bulb is up and to the right of its tip, and its shadow falls below that.
+  expect is_blue(look(tab, 0.1, -0.1))
+  expect 150 < look(tab, 0.19, 0.02).r < look(tab, 0.5, 0.3).r - 15
+  tab.pointer_up()
+  wait(800ms)
+  redraw(tab)
+  expect is_milk(look(tab, 0.1, -0.1))
+}
+
 test "a browser with no GPU is told what's missing" {
   tab = open_tab("/")
   expect tab.is_visible("This page needs a browser that has WebGPU.")

@@ -2,6 +2,7 @@
 import browser
 import graphics { Frame }
 import shading { black }
+import ./paint/handheld
 import ./paint/light { coverage }
 import ./paint/surface { Surface }
 import ./paint/tabletop { milk_radius }
@@ -25,5 +26,7 @@ pub fn draw(canvas: HTMLCanvasElement, world: World, stage: Stage) {
 
       color
     })
+
+    handheld.draw(edit pass, world.touches, pixel_width)
   })
 }
