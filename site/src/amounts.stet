@@ -35,3 +35,7 @@ pub fn transfer(edit from: Amount, edit to: Amount, wanted: Amount) {
   from -= moved
   to += moved
 }
+
+pub fn to_amount(units: F32) -> Amount { i32(units.to_int_clamped(0, capacity)) }
+
+pub fn to_share(fraction: F32) -> Share { i32((fraction * F32(whole)).to_int_clamped(0, whole)) }

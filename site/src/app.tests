@@ -105,6 +105,26 @@ test "a tool is seen while it's held, and not once it has been lifted" {
   expect is_milk(look(tab, 0.1, -0.1))
 }
 
+// How many of the places on a small grid around (x, y) pass a test.
+fn count_near(tab: BrowserTab, x: F64, y: F64, test: fn(TestColor) -> Bool) -> Int {
+  var count = 0
+  for k in 0..144 {
+    if test(look(tab, x + F64(k % 12 - 6) * 0.025, y + F64(k / 12 - 6) * 0.025)) { count += 1 }
+  }
+
+  count
+}
+
+test "pepper is seen where it's shaken" {
+  set_time_limit(2m)
+  tab = open_dish()
+  use(tab, "Pepper", 0.4, -0.2)
+  wait(1200ms)
+  redraw(tab)
+  expect count_near(tab, 0.4, -0.2, color => color.g < 150) >= 3
+  expect count_near(tab, -0.2, 0.4, color => color.g < 150) == 0
+}
+
 test "a browser with no GPU is told what's missing" {
   tab = open_tab("/")
   expect tab.is_visible("This page needs a browser that has WebGPU.")

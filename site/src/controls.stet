@@ -7,12 +7,14 @@ import ./tools { Coloring, Tool }
 table hint(tool: Tool) -> Str {
   :swab       => "Touch the milk, and watch the colors run."
   :dropper(_) => "Tap for a drop, or drag to draw a line."
+  :pepper     => "Shake some on, and then chase it with soap."
   :toothpick  => "Drag it through the colors to marble them."
 }
 
 pub view Tools() {
   <div class="tools" role="group" aria-label="Tools">
     <ToolButton tool={:swab} label="Soap" icon={icons.bubbles}/>
+    <ToolButton tool={:pepper} label="Pepper" icon={icons.grip}/>
     <ToolButton tool={:toothpick} label="Toothpick" icon={icons.spline}/>
   </div>
   <div class="colorings" role="group" aria-label="Food coloring">

@@ -1,7 +1,7 @@
 // A dish of milk, with its dyes and its soap.
 import gpu
-import shading { Vec2, Vec3, noise, smoothstep, vec2 }
-import ./amounts { Amount, Cell, capacity, depth }
+import shading { Vec2, Vec3, noise, saturate, smoothstep, vec2 }
+import ./amounts { Cell, depth, to_amount }
 import ./currents { Currents }
 import ./dye { Dye }
 import ./flow { Flow, coarse, tick_seconds }
@@ -78,12 +78,13 @@ pub fn Dish.step(edit self) {
   }
 }
 
-// A round patch of the dish.
-pub data Spot { center: Vec2, radius: F32 }
+// A round patch of the dish, which is drawn out into a stroke if it has just moved by `trail`.
+pub data Spot { center: Vec2, radius: F32, trail: Vec2 = Vec2.zero() }
 
 // It's 1.0 over most of the spot, and fades to 0.0 at its edge.
 pub fn Spot.cover(self, place: Vec2) -> F32 {
-  smoothstep(@radius, @radius * 0.7, (place - @center).length())
+  back = saturate((@center - place).dot(@trail) / (@trail.length_squared() + 1e-9))
+  smoothstep(@radius, @radius * 0.7, (place - @center + @trail * back).length())
 }
 
 // `recipe` has the strengths of red, yellow and blue.
@@ -123,4 +124,13 @@ pub fn Dish.add_soap(edit self, strength: pure fn(Vec2) -> F32) {
 
 pub fn Dish.stir(edit self, at: Vec2, velocity: Vec2) { @flow.stir(at, velocity) }
 
-fn to_amount(units: F32) -> Amount { i32(units.to_int_clamped(0, capacity)) }
+// Pushes a share of each cell's top layer of dye under, which leaves the milk there white.
+pub fn Dish.plow(edit self, furrows: gpu.Buffer<i32>) {
+  require furrows.size == @red.mesh.size()
+  claim @has_same_dyes(old self) and @soap.amount() == old @soap.amount()
+  claim if old @dyes_are_inside() { @dyes_are_inside() }
+
+  @red.push_under(furrows)
+  @yellow.push_under(furrows)
+  @blue.push_under(furrows)
+}

@@ -1,6 +1,6 @@
 // One dye, in both layers of the whole dish. Other modules can only change it by these methods.
 import gpu
-import ./amounts { Cell, portion, total, transfer }
+import ./amounts { Cell, portion, total, transfer, whole }
 import ./currents { Currents, Rise }
 import ./mesh { Mesh }
 import ./transport
@@ -52,6 +52,17 @@ pub fn Dye.carry(edit self, currents: Currents) {
 
   transport.drift(edit @cells, edit @spare, currents)
   @cells.each((k, edit cell) => overturn(edit cell, currents.rises.items()[k]))
+}
+
+// Moves a share of each cell's top layer to the one below. The shares are plain numbers because a
+// GPU can't scatter into a type that has a range.
+pub fn Dye.push_under(edit self, shares: gpu.Buffer<i32>) {
+  require shares.size == @mesh.size()
+  claim @mesh == old @mesh
+  claim @amount() == old @amount()
+  claim if old @is_inside() { @is_inside() }
+
+  @cells.each((k, edit cell) => overturn(edit cell, -shares.items()[k].clamp(0, whole)))
 }
 
 fn overturn(edit cell: Cell, rise: Rise) {

@@ -52,3 +52,8 @@ pub fn Axis.direction(self) -> Vec2 {
 
 // Where a place is on a grid or a texture that covers the mesh.
 pub fn uv_of(place: Vec2) -> Vec2 { (place + vec2(1, 1)) / 2 }
+
+// Shortens a vector if it has to, as to keep a place inside the dish.
+pub fn no_longer_than(vector: Vec2, limit: F32) -> Vec2 {
+  vector * (limit / max(vector.length(), limit))
+}

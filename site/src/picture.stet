@@ -2,6 +2,7 @@
 import browser
 import graphics { Frame }
 import shading { black }
+import ./paint/flakes
 import ./paint/handheld
 import ./paint/light { coverage }
 import ./paint/surface { Surface }
@@ -27,6 +28,7 @@ pub fn draw(canvas: HTMLCanvasElement, world: World, stage: Stage) {
       color
     })
 
+    flakes.draw(edit pass, world.pepper, pixel_width)
     handheld.draw(edit pass, world.touches, pixel_width)
   })
 }

@@ -1,6 +1,7 @@
 // One use of a tool, from when it comes down until it has been lifted away.
 import shading { Vec2, saturate }
 import ./dish { Spot, step_seconds }
+import ./mesh { no_longer_than }
 import ./tools { Tool, least_seconds }
 
 // A tool can't get any nearer to the side of the dish than this.
@@ -45,7 +46,9 @@ pub fn Touch.is_over(self) -> Bool { @lifted >= lifting_seconds }
 pub fn Touch.height(self) -> F32 { saturate(@lifted / lifting_seconds) }
 
 // Where a dropper's coloring lands.
-pub fn Touch.drop(self) -> Spot { Spot { center: @at, radius: @drop_radius } }
+pub fn Touch.drop(self) -> Spot {
+  Spot { center: @at, radius: @drop_radius, trail: @velocity * step_seconds }
+}
 
 pub fn Touch.step(edit self) {
   move = no_longer_than((@aim - @at) * 0.4, longest_move)
@@ -59,8 +62,4 @@ pub fn Touch.step(edit self) {
 
   has_finished = @holder is none and @age > least_seconds(@tool) and move.length() < 0.004
   if has_finished { @lifted += step_seconds }
-}
-
-pub fn no_longer_than(vector: Vec2, limit: F32) -> Vec2 {
-  vector * (limit / max(vector.length(), limit))
 }

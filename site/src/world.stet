@@ -1,8 +1,10 @@
 // The dish, and everything that's in it or touching it.
+import gpu
 import shading { Vec2 }
 import ./dish { Dish, Spot, step_seconds }
 import ./mesh { Mesh }
 import ./milk { Milk }
+import ./pepper { Pepper }
 import ./tools { Tool }
 import ./touch { Touch }
 
@@ -17,9 +19,15 @@ pub type Input =
   | move(hand: Int, place: Vec2)
   | release(hand: Int)
 
-pub type World { pub readonly dish: Dish, pub readonly touches: List<Touch> = [] }
+pub type World {
+  pub readonly dish: Dish,
+  pub readonly pepper: Pepper,
+  pub readonly touches: List<Touch> = [],
+}
 
-pub fn World.new(milk: Milk, fine: Mesh) -> World { World { dish: Dish(milk, fine) } }
+pub fn World.new(milk: Milk, fine: Mesh) -> World {
+  World { dish: Dish(milk, fine), pepper: Pepper() }
+}
 
 pub fn World.handle(edit self, input: Input) {
   match input {
@@ -48,6 +56,15 @@ pub fn World.step(edit self) {
   @touches.retain(touch => not touch.is_over())
   for touch in @touches.filter(touch => touch.is_down()) { @apply(touch) }
   @dish.step()
+  if not @pepper.is_empty() { @move_floaters() }
+}
+
+fn World.move_floaters(edit self) {
+  @pepper.step(@dish.flow)
+  fine = @dish.red.mesh
+  var furrows = gpu.Buffer<i32>.filled(fine.size(), 0)
+  @pepper.scratch(edit furrows, fine)
+  @dish.plow(furrows)
 }
 
 fn World.apply(edit self, touch: Touch) {
@@ -57,6 +74,7 @@ fn World.apply(edit self, touch: Touch) {
       @dish.add_soap(place => tip.cover(place) * swab_soapiness * step_seconds)
     }
     :dropper(coloring) => @dish.add_coloring(touch.drop(), coloring.recipe)
+    :pepper => @pepper.shake(touch.at)
     :toothpick => @dish.stir(touch.at, touch.velocity)
   }
 }

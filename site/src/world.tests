@@ -1,4 +1,4 @@
-import shading { vec2 }
+import shading { vec2, vec3 }
 import ./amounts { Cell }
 import ./dye { Dye }
 
@@ -52,4 +52,39 @@ test "a toothpick drags color along with it, and adds no soap" {
   expect dye_at(world.dish.red, 0.16, 0).top > 100_000
     and dye_at(world.dish.red, -0.16, 0).top < 10_000
   expect world.dish.soap.loose.items().all(cell => cell == Cell {})
+}
+
+fn flake_places(world: World) -> List<Vec2> {
+  world.pepper.flakes.items().filter_map(slot => slot?.at)
+}
+
+test "pepper lies still until soap chases it, and stays in the dish" {
+  var world = World(:skim, rough)
+  tap(edit world, :pepper, 0.1, 0)
+  tap(edit world, :pepper, 0, 2)
+  run_for(edit world, 0.7)
+  fallen = flake_places(world)
+  run_for(edit world, 0.1)
+  expect fallen.size > 100 and flake_places(world) == fallen
+
+  tap(edit world, :swab, 0.1, 0)
+  run_for(edit world, 1.5)
+
+  // The few that lay right under the swab are pulled every way at once, and are the last to leave.
+  expect flake_places(world).count(at => (at - vec2(0.1, 0)).length() < 0.26) < 10
+  expect flake_places(world).all(at => at.length() < 0.95)
+}
+
+// How much of the top layer's red is left after a dab, in a dish that was red all over.
+fn red_on_top_after_a_dab(has_pepper: Bool) -> Int {
+  var world = World(:skim, rough)
+  world.dish.add_coloring(Spot { center: Vec2.zero(), radius: 2 }, vec3(1, 0, 0))
+  if has_pepper { tap(edit world, :pepper, 0, 0) }
+  tap(edit world, :swab, 0, 0)
+  run_for(edit world, 1)
+  world.dish.red.cells.items().sum(cell => Int(cell.top))
+}
+
+test "moving pepper scratches color out of the top layer" {
+  expect red_on_top_after_a_dab(true) < red_on_top_after_a_dab(false) * 99 / 100
 }

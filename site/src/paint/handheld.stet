@@ -1,7 +1,9 @@
 // The tools that are being held over the dish. Each is made of a few rods with round ends.
 import gpu
 import graphics { RenderPass }
-import shading { Quad, Rgb, Rgba, Vec2, gray, mix, noise, saturate, smoothstep, sqrt, srgb, vec2 }
+import shading {
+  Quad, Rgb, Rgba, Vec2, gray, mix, noise, saturate, sin, smoothstep, sqrt, srgb, vec2,
+}
 import ../tools { Tool }
 import ../touch { Touch }
 import ./light { brightness, coverage, glint, shadow, shadow_direction }
@@ -38,6 +40,11 @@ fn parts(tool: Tool) -> List<Part> {
         finish: :glossy,
       },
     ]
+    :pepper => [
+      Part { span: (0.15, 0.32), radii: (0.056, 0.078), color: srgb(0xc5d6dc), finish: :glossy },
+      Part { span: (0.17, 0.315), radii: (0.044, 0.064), color: srgb(0x3c2e26), finish: :fluffy },
+      Part { span: (0.07, 0.105), radii: (0.046, 0.056), color: srgb(0xa9b2bd), finish: :glossy },
+    ]
     :toothpick => [
       Part { span: (0, 0.12), radii: (0.003, 0.011), color: srgb(0xd9ac6c) },
       Part { span: (0.12, 0.44), radii: (0.011, 0.012), color: srgb(0xd9ac6c) },
@@ -51,7 +58,8 @@ data Rod { part: Part, from: Vec2, to: Vec2, heights: (F32, F32), opacity: F32 }
 
 fn rods(touch: Touch) -> List<Rod> {
   lift = touch.height() * touch.height()
-  tip = touch.at + toward_hand * (lift * 0.3)
+  shaking = if touch.tool is :pepper { sin(touch.age * 32) * 0.025 } else { 0 }
+  tip = touch.at + toward_hand * (lift * 0.3 + shaking)
   parts(touch.tool).map(part => Rod {
     part,
     from: tip + toward_hand * part.span.0,
