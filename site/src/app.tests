@@ -125,6 +125,21 @@ test "pepper is seen where it's shaken" {
   expect count_near(tab, -0.2, 0.4, color => color.g < 150) == 0
 }
 
+fn is_orange(color: TestColor) -> Bool { color.r > color.g + 50 and color.g > color.b + 25 }
+
+test "a boat is seen where it's launched, and then sails away" {
+  set_time_limit(2m)
+  tab = open_dish()
+  use(tab, "Boat", -0.6, 0)
+  wait(200ms)
+  redraw(tab)
+  expect is_orange(look(tab, -0.6, 0))
+  wait(1300ms)
+  redraw(tab)
+  expect is_milk(look(tab, -0.6, 0))
+  expect count_near(tab, -0.35, -0.25, is_orange) >= 4
+}
+
 test "a browser with no GPU is told what's missing" {
   tab = open_tab("/")
   expect tab.is_visible("This page needs a browser that has WebGPU.")

@@ -8,6 +8,7 @@ table hint(tool: Tool) -> Str {
   :swab       => "Touch the milk, and watch the colors run."
   :dropper(_) => "Tap for a drop, or drag to draw a line."
   :pepper     => "Shake some on, and then chase it with soap."
+  :boat       => "Tap to launch one. Dab it with soap when it stops."
   :toothpick  => "Drag it through the colors to marble them."
 }
 
@@ -15,6 +16,7 @@ pub view Tools() {
   <div class="tools" role="group" aria-label="Tools">
     <ToolButton tool={:swab} label="Soap" icon={icons.bubbles}/>
     <ToolButton tool={:pepper} label="Pepper" icon={icons.grip}/>
+    <ToolButton tool={:boat} label="Boat" icon={icons.sailboat}/>
     <ToolButton tool={:toothpick} label="Toothpick" icon={icons.spline}/>
   </div>
   <div class="colorings" role="group" aria-label="Food coloring">

@@ -4,7 +4,7 @@ import shading { Vec2, Vec3, noise, saturate, smoothstep, vec2 }
 import ./amounts { Cell, depth, to_amount }
 import ./currents { Currents }
 import ./dye { Dye }
-import ./flow { Flow, coarse, tick_seconds }
+import ./flow { Flow, Paddle, coarse, tick_seconds }
 import ./mesh { Mesh }
 import ./milk { Milk }
 import ./soap { Soap }
@@ -122,7 +122,7 @@ pub fn Dish.add_soap(edit self, strength: pure fn(Vec2) -> F32) {
   }))
 }
 
-pub fn Dish.stir(edit self, at: Vec2, velocity: Vec2) { @flow.stir(at, velocity) }
+pub fn Dish.stir(edit self, paddle_at: pure fn(Vec2) -> Paddle) { @flow.stir(paddle_at) }
 
 // Pushes a share of each cell's top layer of dye under, which leaves the milk there white.
 pub fn Dish.plow(edit self, furrows: gpu.Buffer<i32>) {

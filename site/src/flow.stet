@@ -1,10 +1,10 @@
 // The motion of the top layer. Soap pulls it, it coasts, and drag brings it to rest. Speeds are in
 // dish radii for each second.
 import graphics { Grid }
-import shading { Vec2, clamp, noise, smoothstep, vec2 }
+import shading { Vec2, clamp, noise, vec2 }
 import ./amounts { whole }
 import ./currents { Currents }
-import ./mesh { Axis, Mesh, uv_of }
+import ./mesh { Axis, Mesh, no_longer_than, uv_of }
 import ./milk { Milk }
 import ./soap { Soap }
 import ./tension { strongest_pull }
@@ -127,10 +127,12 @@ pub fn Flow.measure(self, edit currents: Currents, seconds: F32) {
   })
 }
 
-// Drags the milk that's near a place along at a velocity.
-pub fn Flow.stir(edit self, at: Vec2, velocity: Vec2) {
-  dragged = velocity.map(speed => clamp(speed, -top_speed, top_speed))
+// Something that's dragged through the milk. A `grip` of 1.0 takes the milk along at its own speed.
+pub data Paddle { velocity: Vec2 = Vec2.zero(), grip: F32 = 0.0 }
+
+pub fn Flow.stir(edit self, paddle_at: pure fn(Vec2) -> Paddle) {
   @speeds.cells.each((cell, edit speed) => {
-    speed = speed.mix(dragged, smoothstep(0.06, 0.015, (coarse.center(cell) - at).length()) * 0.6)
+    paddle = paddle_at(coarse.center(cell))
+    speed = speed.mix(no_longer_than(paddle.velocity, top_speed), paddle.grip)
   })
 }

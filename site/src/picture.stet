@@ -4,6 +4,7 @@ import graphics { Frame }
 import shading { black }
 import ./paint/flakes
 import ./paint/handheld
+import ./paint/hulls
 import ./paint/light { coverage }
 import ./paint/surface { Surface }
 import ./paint/tabletop { milk_radius }
@@ -29,6 +30,7 @@ pub fn draw(canvas: HTMLCanvasElement, world: World, stage: Stage) {
     })
 
     flakes.draw(edit pass, world.pepper, pixel_width)
+    hulls.draw(edit pass, world.fleet, pixel_width)
     handheld.draw(edit pass, world.touches, pixel_width)
   })
 }

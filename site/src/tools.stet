@@ -10,12 +10,13 @@ pub table Coloring | label: Str | recipe: Vec3 {
   purple           | "Purple"   | vec3(1.2, 0, 1.2)
 }
 
-pub type Tool = swab | dropper(Coloring) | pepper | toothpick
+pub type Tool = swab | dropper(Coloring) | pepper | boat | toothpick
 
 // How long a tool stays at work after even the quickest tap.
 pub table least_seconds(tool: Tool) -> F32 {
   :swab       => 1.0
   :dropper(_) => 0.3
   :pepper     => 0.6
+  :boat       => 0.0
   :toothpick  => 0.15
 }

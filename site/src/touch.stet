@@ -45,10 +45,13 @@ pub fn Touch.is_over(self) -> Bool { @lifted >= lifting_seconds }
 // It's 0.0 while the tool is in the milk, and 1.0 when it's out of sight.
 pub fn Touch.height(self) -> F32 { saturate(@lifted / lifting_seconds) }
 
-// Where a dropper's coloring lands.
-pub fn Touch.drop(self) -> Spot {
-  Spot { center: @at, radius: @drop_radius, trail: @velocity * step_seconds }
+// The part of the dish that a tip of this radius has just passed over.
+pub fn Touch.tip(self, radius: F32) -> Spot {
+  Spot { center: @at, radius, trail: @velocity * step_seconds }
 }
+
+// Where a dropper's coloring lands.
+pub fn Touch.drop(self) -> Spot { @tip(@drop_radius) }
 
 pub fn Touch.step(edit self) {
   move = no_longer_than((@aim - @at) * 0.4, longest_move)

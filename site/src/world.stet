@@ -1,7 +1,8 @@
 // The dish, and everything that's in it or touching it.
-import gpu
 import shading { Vec2 }
-import ./dish { Dish, Spot, step_seconds }
+import ./boats { Fleet }
+import ./dish { Dish, step_seconds }
+import ./flow { Paddle }
 import ./mesh { Mesh }
 import ./milk { Milk }
 import ./pepper { Pepper }
@@ -9,6 +10,7 @@ import ./tools { Tool }
 import ./touch { Touch }
 
 const swab_radius: F32 = 0.055
+const toothpick_radius: F32 = 0.045
 
 // How many times over a swab could saturate the surface under it, in a second.
 const swab_soapiness: F32 = 45
@@ -22,11 +24,12 @@ pub type Input =
 pub type World {
   pub readonly dish: Dish,
   pub readonly pepper: Pepper,
+  pub readonly fleet: Fleet,
   pub readonly touches: List<Touch> = [],
 }
 
 pub fn World.new(milk: Milk, fine: Mesh) -> World {
-  World { dish: Dish(milk, fine), pepper: Pepper() }
+  World { dish: Dish(milk, fine), pepper: Pepper(), fleet: Fleet() }
 }
 
 pub fn World.handle(edit self, input: Input) {
@@ -35,6 +38,7 @@ pub fn World.handle(edit self, input: Input) {
       // A browser doesn't always report the release of the last press.
       @handle_release(hand)
       @touches.push(Touch(hand, tool, place))
+      if tool is :boat { @fleet.launch(place) }
     }
     :move(hand, place) => {
       for edit touch in @touches {
@@ -56,13 +60,17 @@ pub fn World.step(edit self) {
   @touches.retain(touch => not touch.is_over())
   for touch in @touches.filter(touch => touch.is_down()) { @apply(touch) }
   @dish.step()
-  if not @pepper.is_empty() { @move_floaters() }
+  if not (@pepper.is_empty() and @fleet.is_empty()) { @move_floaters() }
 }
 
 fn World.move_floaters(edit self) {
   @pepper.step(@dish.flow)
+  @fleet.step(@dish)
+  @dish.add_soap(place => @fleet.leak_at(place))
+  @dish.stir(place => @fleet.paddle_at(place))
+
   fine = @dish.red.mesh
-  var furrows = gpu.Buffer<i32>.filled(fine.size(), 0)
+  var furrows = @fleet.furrows(fine)
   @pepper.scratch(edit furrows, fine)
   @dish.plow(furrows)
 }
@@ -70,11 +78,16 @@ fn World.move_floaters(edit self) {
 fn World.apply(edit self, touch: Touch) {
   match touch.tool {
     :swab => {
-      tip = Spot { center: touch.at, radius: swab_radius }
+      tip = touch.tip(swab_radius)
       @dish.add_soap(place => tip.cover(place) * swab_soapiness * step_seconds)
+      @fleet.resoap(touch.at)
     }
     :dropper(coloring) => @dish.add_coloring(touch.drop(), coloring.recipe)
     :pepper => @pepper.shake(touch.at)
-    :toothpick => @dish.stir(touch.at, touch.velocity)
+    :boat => {}
+    :toothpick => {
+      (tip, velocity) = (touch.tip(toothpick_radius), touch.velocity)
+      @dish.stir(place => Paddle { velocity, grip: tip.cover(place) * 0.5 })
+    }
   }
 }

@@ -1,5 +1,6 @@
 import shading { vec2, vec3 }
 import ./amounts { Cell }
+import ./dish { Spot }
 import ./dye { Dye }
 
 const rough = Mesh { side: 48 }

@@ -45,6 +45,7 @@ fn parts(tool: Tool) -> List<Part> {
       Part { span: (0.17, 0.315), radii: (0.044, 0.064), color: srgb(0x3c2e26), finish: :fluffy },
       Part { span: (0.07, 0.105), radii: (0.046, 0.056), color: srgb(0xa9b2bd), finish: :glossy },
     ]
+    :boat => []
     :toothpick => [
       Part { span: (0, 0.12), radii: (0.003, 0.011), color: srgb(0xd9ac6c) },
       Part { span: (0.12, 0.44), radii: (0.011, 0.012), color: srgb(0xd9ac6c) },

@@ -1,0 +1,60 @@
+import shading { vec3 }
+
+fn first(fleet: Fleet) -> Boat { fleet.boats.items()[0] else panic("no boat was launched") }
+
+fn sail_for(edit fleet: Fleet, edit dish: Dish, seconds: F32) {
+  for _ in 0..(seconds / step_seconds).to_int_clamped() {
+    dish.add_soap(place => fleet.leak_at(place))
+    dish.stir(place => fleet.paddle_at(place))
+    dish.step()
+    fleet.step(dish)
+    dish.plow(fleet.furrows(dish.red.mesh))
+  }
+}
+
+fn clean_dish() -> Dish { Dish(:cream, Mesh { side: 96 }) }
+
+test "a boat sails bow first, away from its own soap, and cuts a white trail" {
+  var fleet = Fleet(), dish = clean_dish()
+  dish.add_coloring(Spot { center: Vec2.zero(), radius: 2 }, vec3(1, 0, 0))
+  fleet.launch(vec2(-0.5, 0))
+  start = first(fleet)
+  sail_for(edit fleet, edit dish, 1.5)
+  expect (first(fleet).at - start.at).dot(start.forward()) > 0.2
+  expect first(fleet).soap < 1
+
+  in_wake = dish.red.mesh.cell_at(first(fleet).at - first(fleet).forward() * 0.05)
+  expect dish.red.cells.items()[in_wake].top < 500_000
+}
+
+test "a boat can't sail on a surface that's already saturated" {
+  var fleet = Fleet(), dish = clean_dish()
+  dish.add_soap(_ => 4)
+  fleet.launch(vec2(-0.3, 0))
+  sail_for(edit fleet, edit dish, 0.5)
+  expect first(fleet).at == vec2(-0.3, 0)
+}
+
+test "a boat that has run out leaks nothing, until a swab touches it" {
+  var fleet = Fleet()
+  fleet.boats.write(0, [some(Boat { number: 0, at: Vec2.zero(), heading: 0, soap: 0 })])
+  fleet.resoap(vec2(0.5, 0))
+  expect fleet.leak_at(first(fleet).stern()) == 0
+  fleet.resoap(vec2(-0.1, 0))
+  expect fleet.leak_at(first(fleet).stern()) > 0 and fleet.leak_at(first(fleet).bow()) == 0
+}
+
+test "a sixth boat takes the place of the first" {
+  var fleet = Fleet()
+  for _ in 0..6 { fleet.launch(Vec2.zero()) }
+  expect fleet.boats.items().filter_map(slot => slot?.number) == [5, 1, 2, 3, 4]
+}
+
+test "boats that are launched together move apart, and stay in the dish" {
+  var fleet = Fleet(), dish = clean_dish()
+  fleet.launch(vec2(3, 0))
+  fleet.launch(vec2(3, 0))
+  sail_for(edit fleet, edit dish, 2)
+  [a, b] = fleet.boats.items().filter_map(slot => slot?.at) else panic("a boat is missing")
+  expect (a - b).length() > half_length and max(a.length(), b.length()) < 0.86
+}
