@@ -59,3 +59,16 @@ h2 { margin: 0 0 0.35rem; font-size: 0.8rem; font-weight: 700; }
 
 .segmented { display: flex; width: 100%; }
 .segmented button { flex: auto; padding-inline: 0.3rem; font-size: 0.8rem; }
+
+.gauge { font-size: 0.8rem; }
+.gauge .bar { display: flex; height: 0.8rem; overflow: hidden; border-radius: 1rem; background: #e9e3d5; }
+.gauge .bar span { transition: width 0.25s linear; }
+.gauge dl { display: grid; gap: 0; margin: 0.4rem 0; }
+.gauge dl div { display: flex; justify-content: space-between; }
+.gauge dt, .gauge dd { margin: 0; font-weight: normal; color: inherit; font-variant-numeric: tabular-nums; }
+.gauge i { display: inline-block; width: 0.6rem; height: 0.6rem; margin-right: 0.4rem; border-radius: 50%; }
+.gauge .surface { background: #2fcf98; }
+.gauge .below { background: #2f7fb0; }
+.gauge .bound { background: #f0b445; }
+.gauge .fat { grid-template-columns: 1fr auto; gap: 0.15rem; font-size: inherit; }
+.gauge progress { grid-column: 1 / -1; width: 100%; }

@@ -8,12 +8,15 @@ import widgets/tooltips
 import ./bench
 import ./controls
 import ./dish { step_seconds }
+import ./gauge { Gauge }
 import ./picture
 import ./stage { Stage }
+import ./tally { Tally, count_rows }
 import ./world { World }
 
 var screen: HTMLCanvasElement? = none
 var has_gpu: Bool? = none
+var tally = Tally {}
 
 // A browser may take its GPU away, as after a long sleep, and then have none for a while.
 task find_gpu {
@@ -61,9 +64,18 @@ task play {
       unspent -= step_seconds
     }
 
+    if not read_gauge.running { read_gauge(count_rows(world.dish.soap)) }
     graphics.resize_to_display(canvas)
     picture.draw(canvas, world, stage)
   }
+}
+
+// The pause keeps the figures from changing faster than anyone could read them.
+action read_gauge(rows: gpu.Buffer<Tally>) {
+  skip if running
+
+  @tally = Tally.of(await rows.read())
+  await sleep(200ms)
 }
 
 view Page() {
@@ -88,6 +100,7 @@ view Page() {
     </div>
     <section class="notes">
       <controls.MilkChoice/>
+      <Gauge tally={@tally}/>
     </section>
     <tooltips.Tooltips/>
   </main>

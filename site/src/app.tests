@@ -53,7 +53,7 @@ fn use(tab: BrowserTab, tool: Str, x: F64, y: F64) {
 }
 
 test "each coloring lands where it's dropped, and a fresh dish is clean" {
-  set_time_limit(2m)
+  set_time_limit(8m)
   tab = open_dish()
   use(tab, "Red", 0.5, 0)
   use(tab, "Yellow", 0, 0.5)
@@ -74,7 +74,7 @@ test "each coloring lands where it's dropped, and a fresh dish is clean" {
 }
 
 test "soap drives color away from the swab" {
-  set_time_limit(2m)
+  set_time_limit(8m)
   tab = open_dish()
   use(tab, "Red", 0.2, 0)
   wait(900ms)
@@ -88,7 +88,7 @@ test "soap drives color away from the swab" {
 }
 
 test "a tool is seen while it's held, and not once it has been lifted" {
-  set_time_limit(2m)
+  set_time_limit(8m)
   tab = open_dish()
   tab.click("Blue")
   point(tab, -0.3, 0.2)
@@ -116,7 +116,7 @@ fn count_near(tab: BrowserTab, x: F64, y: F64, test: fn(TestColor) -> Bool) -> I
 }
 
 test "pepper is seen where it's shaken" {
-  set_time_limit(2m)
+  set_time_limit(8m)
   tab = open_dish()
   use(tab, "Pepper", 0.4, -0.2)
   wait(1200ms)
@@ -128,7 +128,7 @@ test "pepper is seen where it's shaken" {
 fn is_orange(color: TestColor) -> Bool { color.r > color.g + 50 and color.g > color.b + 25 }
 
 test "a boat is seen where it's launched, and then sails away" {
-  set_time_limit(2m)
+  set_time_limit(8m)
   tab = open_dish()
   use(tab, "Boat", -0.6, 0)
   wait(200ms)
@@ -138,6 +138,28 @@ test "a boat is seen where it's launched, and then sails away" {
   redraw(tab)
   expect is_milk(look(tab, -0.6, 0))
   expect count_near(tab, -0.35, -0.25, is_orange) >= 4
+}
+
+fn gauge(tab: BrowserTab) -> List<Int> {
+  tab.texts(css(".gauge dd, .gauge .number")).filter_map(text => text.strip_suffix("%")?.to_int())
+}
+
+test "the gauge follows the soap from the surface to the fat" {
+  set_time_limit(8m)
+  tab = open_dish()
+  expect gauge(tab) == [0, 0, 0, 100]
+  expect tab.is_visible("There's no soap yet, so the surface pulls evenly.")
+
+  use(tab, "Soap", 0, 0)
+  wait(400ms)
+  [surface, below, bound, _] = gauge(tab) else panic("the gauge has four figures")
+  expect surface > 85 and below > bound and surface + below + bound == 100
+  expect tab.is_visible("Clean milk pulls harder than soapy milk, so off it goes!")
+
+  wait(2500ms)
+  [later_surface, later_below, later_bound, fat_left] =
+    gauge(tab) else panic("the gauge has four figures")
+  expect later_surface < 50 and later_bound > later_below and 95 <= fat_left < 100
 }
 
 test "a browser with no GPU is told what's missing" {

@@ -1,0 +1,33 @@
+// The gauge that shows where the soap is, and says what's going on.
+import ./tally { Phase, Tally }
+
+table remark(phase: Phase) -> Str {
+  :clean     => "There's no soap yet, so the surface pulls evenly."
+  :spreading => "Clean milk pulls harder than soapy milk, so off it goes!"
+  :caught    => "The fat has caught the soap. Dab it again!"
+  :spent     => "The fat is full, so the bursts are fading. Pour a fresh dish."
+}
+
+pub view Gauge(tally: Tally) {
+  (surface, below, bound) = tally.percentages()
+
+  <div class="gauge">
+    <h2>"Where's the soap?"</h2>
+    <div class="bar" aria-hidden="true">
+      <span class="surface" style.width="{surface}%"></span>
+      <span class="below" style.width="{below}%"></span>
+      <span class="bound" style.width="{bound}%"></span>
+    </div>
+    <dl>
+      <div><dt><i class="surface"></i>"On top"</dt><dd>"{surface}%"</dd></div>
+      <div><dt><i class="below"></i>"Underneath"</dt><dd>"{below}%"</dd></div>
+      <div><dt><i class="bound"></i>"Caught by fat"</dt><dd>"{bound}%"</dd></div>
+    </dl>
+    <label class="fat">
+      <span>"Fat left"</span>
+      <span class="number">"{tally.fat_left()}%"</span>
+      <progress max="100" value={tally.fat_left()}></progress>
+    </label>
+  </div>
+  <p class="hint" role="status">{remark(tally.phase())}</p>
+}
