@@ -66,7 +66,7 @@ task play {
 
     if not read_gauge.running { read_gauge(count_rows(world.dish.soap)) }
     graphics.resize_to_display(canvas)
-    picture.draw(canvas, world, stage)
+    picture.draw(canvas, world, stage, bench.layer)
   }
 }
 
@@ -100,6 +100,7 @@ view Page() {
     </div>
     <section class="notes">
       <controls.MilkChoice/>
+      <controls.LayerChoice/>
       <Gauge tally={@tally}/>
     </section>
     <tooltips.Tooltips/>

@@ -81,7 +81,7 @@ test "soap drives color away from the swab" {
   redraw(tab)
   expect is_milk(look(tab, 0.42, 0))
 
-  use(tab, "Soap", 0, 0)
+  use(tab, "Swab", 0, 0)
   wait(1600ms)
   redraw(tab)
   expect look(tab, 0.42, 0).g < 150 and is_milk(look(tab, -0.42, 0))
@@ -150,7 +150,7 @@ test "the gauge follows the soap from the surface to the fat" {
   expect gauge(tab) == [0, 0, 0, 100]
   expect tab.is_visible("There's no soap yet, so the surface pulls evenly.")
 
-  use(tab, "Soap", 0, 0)
+  use(tab, "Swab", 0, 0)
   wait(400ms)
   [surface, below, bound, _] = gauge(tab) else panic("the gauge has four figures")
   expect surface > 85 and below > bound and surface + below + bound == 100
@@ -160,6 +160,31 @@ test "the gauge follows the soap from the surface to the fat" {
   [later_surface, later_below, later_bound, fat_left] =
     gauge(tab) else panic("the gauge has four figures")
   expect later_surface < 50 and later_bound > later_below and 95 <= fat_left < 100
+}
+
+test "the other views show the dye that's underneath, and the soap" {
+  set_time_limit(8m)
+  tab = open_dish()
+  tab.click("Blue")
+  point(tab, -0.5, 0.3)
+  tab.pointer_down()
+  wait(300ms)
+  tab.pointer_up()
+  use(tab, "Swab", 0.4, -0.4)
+  wait(500ms)
+
+  // A drop spreads wider below than on top.
+  redraw(tab)
+  on_top = count_near(tab, -0.55, 0.35, color => color.r < 150)
+  expect is_milk(look(tab, 0.3, -0.35))
+  tab.click("Under")
+  redraw(tab)
+  expect count_near(tab, -0.55, 0.35, color => color.r < 150) > on_top + 5
+
+  tab.click("Soap")
+  redraw(tab)
+  soapy = look(tab, 0.3, -0.35)
+  expect soapy.g > soapy.r + 60 and soapy.g > soapy.b and is_milk(look(tab, -0.53, 0.33))
 }
 
 test "a browser with no GPU is told what's missing" {

@@ -1,6 +1,7 @@
 // What the experimenter has chosen and done, which the page's controls share with its main loop.
 import shading { Vec2 }
 import ./milk { Milk }
+import ./paint/layers { Layer }
 import ./paint/tabletop { dish_radius }
 import ./stage { Stage }
 import ./tools { Tool }
@@ -8,12 +9,15 @@ import ./world { Input, World }
 
 pub var tool = Tool.swab
 pub var milk = Milk.cream
+pub var layer = Layer.top
 
 // These wait here until the next frame.
 var inputs: List<Input> = []
 var wants_fresh_milk = false
 
 pub fn pick_up(chosen: Tool) { @tool = chosen }
+
+pub fn look_at(chosen: Layer) { @layer = chosen }
 
 pub fn pour(chosen: Milk) {
   @milk = chosen

@@ -2,10 +2,11 @@
 import icons { Icon }
 import ./bench
 import ./milk { Milk }
+import ./paint/layers { Layer }
 import ./tools { Coloring, Tool }
 
 table hint(tool: Tool) -> Str {
-  :swab       => "Touch the milk, and watch the colors run."
+  :swab       => "Touch the milk with soap, and watch the colors run."
   :dropper(_) => "Tap for a drop, or drag to draw a line."
   :pepper     => "Shake some on, and then chase it with soap."
   :boat       => "Tap to launch one. Dab it with soap when it stops."
@@ -14,7 +15,7 @@ table hint(tool: Tool) -> Str {
 
 pub view Tools() {
   <div class="tools" role="group" aria-label="Tools">
-    <ToolButton tool={:swab} label="Soap" icon={icons.bubbles}/>
+    <ToolButton tool={:swab} label="Swab" icon={icons.bubbles}/>
     <ToolButton tool={:pepper} label="Pepper" icon={icons.grip}/>
     <ToolButton tool={:boat} label="Boat" icon={icons.sailboat}/>
     <ToolButton tool={:toothpick} label="Toothpick" icon={icons.spline}/>
@@ -48,6 +49,23 @@ pub view MilkChoice() {
     <div class="segmented" role="group" aria-label="Pour a fresh dish">
       for milk in Milk.all {
         <button aria-pressed={bench.milk == milk} on.click={bench.pour(milk)}>{milk.label}</button>
+      }
+    </div>
+  </div>
+}
+
+pub view LayerChoice() {
+  <div class="choice">
+    <h2>"Look at"</h2>
+    <div class="segmented" role="group" aria-label="Look at">
+      for layer in Layer.all {
+        <button
+          aria-pressed={bench.layer == layer}
+          data-tip={layer.description}
+          on.click={bench.look_at(layer)}
+        >
+          {layer.label}
+        </button>
       }
     </div>
   </div>

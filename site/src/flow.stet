@@ -35,7 +35,7 @@ pub type Flow {
   spare: Grid<Vec2>,
   heaps: Grid<Heap>,
   time: F32 = 0.0,
-}
+} where heaps.cells.size == coarse.size()
 
 pub fn Flow.new(milk: Milk) -> Flow {
   still = Grid.filled(coarse.side, coarse.side, Vec2.zero())
@@ -87,7 +87,7 @@ pub fn Flow.tick(edit self, soap: Soap) {
 fn grip_at(place: Vec2, milk: Milk, time: F32) -> F32 {
   broad = noise(place.rotate(vec2(0.8, 0.6)) * milk.lumps + vec2(time * 0.25, 50))
   fine = noise(place * (milk.lumps * 1.7) + vec2(31, time * -0.25))
-  max(broad + fine, 0.05)
+  max(broad + fine, 0.2)
 }
 
 fn push(soap: Soap, cell: Size, axis: Axis, grip: F32) -> F32 {
@@ -102,6 +102,8 @@ fn next_speed(
   push: F32,
   milk: Milk,
 ) -> F32 {
+  require heaps.cells.size == coarse.size()
+
   if not coarse.is_open(cell, axis) { return 0 }
 
   // The milk that's at this edge now has brought its speed from a little way upstream.

@@ -5,16 +5,17 @@ import shading { black }
 import ./paint/flakes
 import ./paint/handheld
 import ./paint/hulls
+import ./paint/layers { Layer }
 import ./paint/light { coverage }
 import ./paint/surface { Surface }
 import ./paint/tabletop { milk_radius }
 import ./stage { Stage }
 import ./world { World }
 
-pub fn draw(canvas: HTMLCanvasElement, world: World, stage: Stage) {
+pub fn draw(canvas: HTMLCanvasElement, world: World, stage: Stage, layer: Layer) {
   var frame = Frame.new(canvas)
   pixel_width = stage.camera().size.y / F32(frame.height)
-  milk = Surface.new(edit frame, world.dish)
+  milk = Surface.new(edit frame, world.dish, layer)
   frame.render_to_screen(black, (edit pass) => {
     pass.camera = stage.camera()
     pass.fill(pixel => {

@@ -1,49 +1,27 @@
-// The milk: its dyes, its ripples and its shine.
+// The milk: its colors, its ripples and its shine.
 import graphics { Frame, Texture }
-import shading {
-  Rgb, Rgba, Vec2, Vec3, exp, floor, gray, rgba, smoothstep, transparent, vec2, vec3,
-}
-import ../amounts { Cell, depth }
-import ../dish { Dish, full_color }
+import shading { Rgb, Rgba, Vec2, Vec3, exp, floor, gray, smoothstep, transparent, vec2, vec3 }
+import ../dish { Dish }
 import ../flow { coarse }
 import ../mesh { uv_of }
+import ./layers { Layer }
 import ./light { brightness, glint, shadow }
-import ./pigments
 import ./tabletop { milk_radius, wall_shadow }
 
-// The dish's cells, copied into textures so that the GPU can blend between them. `dyes` has the
-// strengths of red, yellow and blue, and `slopes` has the surface's slope as its red and green.
-pub type Surface { dyes: Texture, slopes: Texture, milk_color: Rgb }
+// `slopes` has the surface's slope as its red and green.
+pub type Surface { layer: Layer, strengths: Texture, slopes: Texture, milk_color: Rgb }
 
-pub fn Surface.new(edit frame: Frame, dish: Dish) -> Surface {
-  fine = dish.red.mesh
-  dyes = frame.render_to_texture(fine.side, fine.side, transparent, (edit pass) => {
-    pass.fill(pixel => {
-      cell = fine.cell_at(pixel.uv * 2 - vec2(1, 1))
-      Rgb.of(
-        vec3(
-          strength(dish.red.cells.items()[cell]),
-          strength(dish.yellow.cells.items()[cell]),
-          strength(dish.blue.cells.items()[cell]),
-        )
-      )
-    })
-  })
-
+pub fn Surface.new(edit frame: Frame, dish: Dish, layer: Layer) -> Surface {
+  strengths = layer.render(edit frame, dish)
   slopes = frame.render_to_texture(coarse.side, coarse.side, transparent, (edit pass) => {
     pass.fill(pixel => Rgb.of(Vec3.of(dish.flow.slope_at(pixel.column(), pixel.row()), 0)))
   })
 
-  Surface { dyes, slopes, milk_color: dish.milk.color() }
-}
-
-// Milk is nearly opaque, so only a hint of the lower layer shows through.
-fn strength(cell: Cell) -> F32 {
-  (F32(cell.top) + F32(cell.below) / F32(depth) * 0.025) / full_color
+  Surface { layer, strengths, slopes, milk_color: dish.milk.color() }
 }
 
 pub fn Surface.color_at(self, place: Vec2) -> Rgb {
-  dyed = @milk_color * pigments.tint(smooth_sample(@dyes, uv_of(place)).xyz())
+  dyed = @layer.color(smooth_sample(@strengths, uv_of(place)).xyz(), @milk_color)
 
   // The milk climbs a little way up the side of the dish.
   meniscus = exp((place.length() - milk_radius) * 55)
