@@ -58,7 +58,8 @@ task play {
     unspent = min(unspent + F32(now - last_frame) / 1000, 2.25 * step_seconds)
     last_frame = now
     stage = measure_stage()
-    bench.pass_inputs(edit world, stage)
+    world.next_mesh = stage.fine_mesh()
+    bench.pass_inputs(edit world)
     while unspent >= step_seconds {
       world.step()
       unspent -= step_seconds

@@ -69,7 +69,14 @@ test "each coloring lands where it's dropped, and a fresh dish is clean" {
   // Cream is yellowish, and skim milk is bluish.
   expect look(tab, 0, 0).r > look(tab, 0, 0).b
   tab.click("Skim milk")
+  wait(150ms)
   redraw(tab)
+
+  // The fresh milk pushes the old picture ahead of it.
+  expect is_milk(look(tab, 0.5, 0)) and count_near(tab, 0.68, 0, is_red) > 3
+  wait(800ms)
+  redraw(tab)
+  expect count_near(tab, 0.68, 0, is_milk) == 144
   expect is_milk(look(tab, 0.5, 0)) and look(tab, 0, 0).r < look(tab, 0, 0).b
 }
 

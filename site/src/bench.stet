@@ -3,7 +3,6 @@ import shading { Vec2 }
 import ./milk { Milk }
 import ./paint/layers { Layer }
 import ./paint/tabletop { dish_radius }
-import ./stage { Stage }
 import ./tools { Tool }
 import ./world { Input, World }
 
@@ -13,7 +12,6 @@ pub var layer = Layer.top
 
 // These wait here until the next frame.
 var inputs: List<Input> = []
-var wants_fresh_milk = false
 
 pub fn pick_up(chosen: Tool) { @tool = chosen }
 
@@ -21,7 +19,7 @@ pub fn look_at(chosen: Layer) { @layer = chosen }
 
 pub fn pour(chosen: Milk) {
   @milk = chosen
-  @wants_fresh_milk = true
+  @inputs.push(:pour(chosen))
 }
 
 pub fn press(hand: Int, place: Vec2) {
@@ -36,7 +34,6 @@ pub fn move(hand: Int, place: Vec2) {
 
 pub fn release(hand: Int) { @inputs.push(:release(hand)) }
 
-pub fn pass_inputs(edit world: World, stage: Stage) {
-  if replace(edit @wants_fresh_milk, false) { world = World(@milk, stage.fine_mesh()) }
+pub fn pass_inputs(edit world: World) {
   for input in replace(edit @inputs, []) { world.handle(input) }
 }

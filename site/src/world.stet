@@ -9,6 +9,7 @@ import ./pepper { Pepper }
 import ./tools { Tool }
 import ./touch { Touch }
 
+const pouring_seconds: F32 = 0.9
 const swab_radius: F32 = 0.055
 const toothpick_radius: F32 = 0.045
 
@@ -20,16 +21,23 @@ pub type Input =
   | press(hand: Int, tool: Tool, place: Vec2)
   | move(hand: Int, place: Vec2)
   | release(hand: Int)
+  | pour(Milk)
 
+// The last dish stays in the picture for a moment, while fresh milk spreads over it.
+pub type OldDish { pub readonly dish: Dish, pub readonly covered: F32 = 0.0 }
+
+// `next_mesh` is the mesh that the next dish will have for its dyes.
 pub type World {
   pub readonly dish: Dish,
   pub readonly pepper: Pepper,
   pub readonly fleet: Fleet,
   pub readonly touches: List<Touch> = [],
+  pub readonly old_dish: OldDish? = none,
+  pub next_mesh: Mesh,
 }
 
 pub fn World.new(milk: Milk, fine: Mesh) -> World {
-  World { dish: Dish(milk, fine), pepper: Pepper(), fleet: Fleet() }
+  World { dish: Dish(milk, fine), pepper: Pepper(), fleet: Fleet(), next_mesh: fine }
 }
 
 pub fn World.handle(edit self, input: Input) {
@@ -46,6 +54,10 @@ pub fn World.handle(edit self, input: Input) {
       }
     }
     :release(hand) => @handle_release(hand)
+    :pour(milk) => {
+      World { dish, .. } = replace(edit self, World(milk, @next_mesh))
+      @old_dish = OldDish { dish }
+    }
   }
 }
 
@@ -61,6 +73,8 @@ pub fn World.step(edit self) {
   for touch in @touches.filter(touch => touch.is_down()) { @apply(touch) }
   @dish.step()
   if not (@pepper.is_empty() and @fleet.is_empty()) { @move_floaters() }
+  if edit @old_dish is some(last) { last.covered += step_seconds / pouring_seconds }
+  if @old_dish is some(last) and last.covered >= 1 { @old_dish = none }
 }
 
 fn World.move_floaters(edit self) {

@@ -89,3 +89,18 @@ fn red_on_top_after_a_dab(has_pepper: Bool) -> Int {
 test "moving pepper scratches color out of the top layer" {
   expect red_on_top_after_a_dab(true) < red_on_top_after_a_dab(false) * 99 / 100
 }
+
+test "pouring starts again with clean milk, and nothing in it" {
+  var world = World(:skim, rough)
+  for tool in [Tool.swab, :dropper(:red), :pepper, :boat] { tap(edit world, tool, 0, 0) }
+  run_for(edit world, 0.1)
+  world.next_mesh = Mesh { side: 32 }
+  world.handle(:pour(:cream))
+  expect world.old_dish?.dish.milk == Milk.skim
+
+  run_for(edit world, 1)
+  expect world.dish.milk == :cream and world.old_dish is none
+  expect world.dish.red.cells.items() == List.filled(32 * 32, Cell {})
+  expect world.dish.soap.loose.items().all(cell => cell == Cell {})
+  expect world.pepper.is_empty() and world.fleet.is_empty()
+}
