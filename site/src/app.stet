@@ -8,6 +8,7 @@ import widgets/tooltips
 import ./bench
 import ./controls
 import ./dish { step_seconds }
+import ./experiments { first_drops }
 import ./gauge { Gauge }
 import ./picture
 import ./stage { Stage }
@@ -51,6 +52,7 @@ task play {
 
   var last_frame = await Window.next_frame(), unspent = step_seconds / 4
   var world = World(bench.milk, measure_stage().fine_mesh())
+  for (coloring, place) in first_drops() { world.add_drop(coloring, place) }
   loop {
     now = await Window.next_frame()
 
@@ -59,8 +61,8 @@ task play {
     last_frame = now
     stage = measure_stage()
     world.next_mesh = stage.fine_mesh()
-    bench.pass_inputs(edit world)
     while unspent >= step_seconds {
+      for input in bench.take_inputs() { world.handle(input) }
       world.step()
       unspent -= step_seconds
     }
@@ -93,6 +95,7 @@ view Page() {
     <section class="kit">
       <h1>"Soap in the Milk"</h1>
       <controls.Tools/>
+      <controls.DemoButton/>
     </section>
     <div id="stage">
       if @has_gpu == false {

@@ -3,13 +3,20 @@ import test_tabs { BrowserTab, TestColor, css, open_blank_tab, open_tab, wait }
 with test_tabs
 
 // Drawing is slow in a test, so it's left off until there's something to look at.
-fn open_dish() -> BrowserTab {
+fn open_page() -> BrowserTab {
   tab = open_blank_tab()
   tab.add_gpu()
   tab.resize(720, 420)
   tab.visit("/")
   wait(50ms)
   tab.set_gpu_drawing(false)
+  tab
+}
+
+fn open_dish() -> BrowserTab {
+  tab = open_page()
+  tab.click("Cream")
+  wait(950ms)
   tab
 }
 
@@ -192,6 +199,34 @@ test "the other views show the dye that's underneath, and the soap" {
   redraw(tab)
   soapy = look(tab, 0.3, -0.35)
   expect soapy.g > soapy.r + 60 and soapy.g > soapy.b and is_milk(look(tab, -0.53, 0.33))
+}
+
+test "the page opens on a dotted dish, and dabs it by itself" {
+  set_time_limit(8m)
+  tab = open_page()
+  redraw(tab)
+  expect is_red(look(tab, 0.165, 0)) and is_yellow(look(tab, -0.157, 0.144))
+  expect is_milk(look(tab, 0, 0)) and gauge(tab) == [0, 0, 0, 100]
+
+  wait(1100ms)
+  redraw(tab)
+  swab_tip = look(tab, 0.01, 0)
+  expect swab_tip.g > swab_tip.r + 60 and gauge(tab)[0] > 80
+}
+
+test "a touch stops the demo, and a button starts it again" {
+  set_time_limit(8m)
+  tab = open_page()
+  expect tab.is_visible("My turn")
+  use(tab, "Red", 0.8, 0)
+  wait(1200ms)
+  expect gauge(tab) == [0, 0, 0, 100] and tab.attribute("Cream", "aria-pressed") == "true"
+
+  tab.click("Show me")
+  wait(100ms)
+  expect tab.attribute("Skim milk", "aria-pressed") == "true"
+  tap(tab, 0, 0)
+  expect tab.is_visible("Show me")
 }
 
 test "a browser with no GPU is told what's missing" {

@@ -1,29 +1,39 @@
 // What the experimenter has chosen and done, which the page's controls share with its main loop.
 import shading { Vec2 }
+import ./demo { Demo }
 import ./milk { Milk }
 import ./paint/layers { Layer }
 import ./paint/tabletop { dish_radius }
 import ./tools { Tool }
-import ./world { Input, World }
+import ./world { Input }
 
 pub var tool = Tool.swab
 pub var milk = Milk.cream
 pub var layer = Layer.top
+pub var is_demonstrating = true
 
-// These wait here until the next frame.
+var demo = Demo(Random.below(1_000_000))
+
+// These wait here until the next step.
 var inputs: List<Input> = []
 
-pub fn pick_up(chosen: Tool) { @tool = chosen }
+pub fn pick_up(chosen: Tool) {
+  take_over()
+  @tool = chosen
+}
 
 pub fn look_at(chosen: Layer) { @layer = chosen }
 
 pub fn pour(chosen: Milk) {
+  take_over()
   @milk = chosen
   @inputs.push(:pour(chosen))
 }
 
 pub fn press(hand: Int, place: Vec2) {
-  if place.length() < dish_radius { @inputs.push(:press(hand, @tool, place)) }
+  if place.length() > dish_radius { return }
+  take_over()
+  @inputs.push(:press(hand, @tool, place))
 }
 
 // Only a hand's latest place matters, so moves don't pile up while there are no frames.
@@ -34,6 +44,21 @@ pub fn move(hand: Int, place: Vec2) {
 
 pub fn release(hand: Int) { @inputs.push(:release(hand)) }
 
-pub fn pass_inputs(edit world: World) {
-  for input in replace(edit @inputs, []) { world.handle(input) }
+pub fn toggle_demo() {
+  if @is_demonstrating { take_over() } else { @is_demonstrating = true }
+}
+
+fn take_over() {
+  @is_demonstrating = false
+  @inputs.append(@demo.stop())
+}
+
+// All that's been done since the last step, by a person or by the demo.
+pub fn take_inputs() -> List<Input> {
+  if @is_demonstrating { @inputs.append(@demo.step()) }
+  for input in @inputs {
+    if input is :pour(poured) { @milk = poured }
+  }
+
+  replace(edit @inputs, [])
 }

@@ -33,7 +33,13 @@ pub view Tools() {
       </button>
     }
   </div>
-  <p class="hint">{hint(bench.tool)}</p>
+  <p class="hint">
+    if bench.is_demonstrating {
+      "Watch a while, or touch the milk to try it yourself."
+    } else {
+      {hint(bench.tool)}
+    }
+  </p>
 }
 
 view ToolButton(tool: Tool, label: Str, icon: icons.Drawing) {
@@ -69,4 +75,16 @@ pub view LayerChoice() {
       }
     </div>
   </div>
+}
+
+pub view DemoButton() {
+  <button class="demo" on.click={bench.toggle_demo()}>
+    if bench.is_demonstrating {
+      <Icon name={icons.hand}/>
+      <span>"My turn"</span>
+    } else {
+      <Icon name={icons.play}/>
+      <span>"Show me"</span>
+    }
+  </button>
 }

@@ -13,7 +13,7 @@ const longest_move: F32 = 0.045
 const lifting_seconds: F32 = 0.45
 
 const narrowest_drop: F32 = 0.045
-const usual_drop: F32 = 0.085
+pub const usual_drop: F32 = 0.085
 const widest_drop: F32 = 0.2
 
 // `holder` is the pointer that's holding the tool, until it lets go. `age` is how many seconds ago

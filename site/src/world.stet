@@ -1,13 +1,13 @@
 // The dish, and everything that's in it or touching it.
 import shading { Vec2 }
 import ./boats { Fleet }
-import ./dish { Dish, step_seconds }
+import ./dish { Dish, Spot, step_seconds }
 import ./flow { Paddle }
 import ./mesh { Mesh }
 import ./milk { Milk }
 import ./pepper { Pepper }
-import ./tools { Tool }
-import ./touch { Touch }
+import ./tools { Coloring, Tool }
+import ./touch { Touch, usual_drop }
 
 const pouring_seconds: F32 = 0.9
 const swab_radius: F32 = 0.055
@@ -38,6 +38,11 @@ pub type World {
 
 pub fn World.new(milk: Milk, fine: Mesh) -> World {
   World { dish: Dish(milk, fine), pepper: Pepper(), fleet: Fleet(), next_mesh: fine }
+}
+
+// Adds a whole drop at once, with no dropper.
+pub fn World.add_drop(edit self, coloring: Coloring, place: Vec2) {
+  @dish.add_coloring(Spot { center: place, radius: usual_drop }, coloring.recipe)
 }
 
 pub fn World.handle(edit self, input: Input) {

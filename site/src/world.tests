@@ -1,6 +1,5 @@
 import shading { vec2, vec3 }
 import ./amounts { Cell }
-import ./dish { Spot }
 import ./dye { Dye }
 
 const rough = Mesh { side: 48 }
