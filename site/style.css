@@ -72,3 +72,51 @@ h2 { margin: 0 0 0.35rem; font-size: 0.8rem; font-weight: 700; }
 .gauge .bound { background: #f0b445; }
 .gauge .fat { grid-template-columns: 1fr auto; gap: 0.15rem; font-size: inherit; }
 .gauge progress { grid-column: 1 / -1; width: 100%; }
+
+.actions { display: flex; gap: 0.4rem; }
+.actions .demo { flex: 1; }
+
+.help { user-select: text; }
+.help header { display: flex; align-items: center; justify-content: space-between; }
+.help h2 { margin: 0; font-size: 1.3rem; color: #24408e; }
+
+/* In a large window there's room for larger cards. */
+@media (min-width: 1400px) and (min-height: 760px) {
+  html { font-size: 120%; }
+  main { padding-inline: max(0.75rem, (100vw - 100vh - 29rem) / 2); }
+}
+
+/* On a phone that's held sideways, the cards keep only their buttons and the gauge's bars. */
+@media (max-height: 480px) {
+  main { grid-template-columns: 10.5rem minmax(0, 1fr) 10.5rem; padding: 0.4rem; }
+  .kit, .notes { gap: 0.45rem; padding: 0.55rem; }
+  h1 { font-size: 1rem; }
+  .hint { min-height: 0; font-size: 0.75rem; }
+  .kit .hint { display: none; }
+  .tools button { padding: 0.3rem 0; }
+  .colorings svg { width: 1.5rem; height: 1.5rem; }
+  .choice h2 { display: none; }
+}
+
+/* In an upright window, the cards go above and below the dish. */
+@media (max-aspect-ratio: 6 / 5) {
+  main {
+    grid-template: "notes" auto "stage" minmax(0, 1fr) "kit" auto / minmax(0, 1fr);
+    padding: 0.5rem;
+  }
+
+  .kit, .notes { justify-self: center; width: min(100%, 34rem); gap: 0.45rem 0.6rem; padding: 0.6rem 0.7rem; }
+  .notes { grid-template-columns: 1fr 1fr; }
+  .kit { grid-template-columns: 1fr auto; align-items: center; }
+  .notes .gauge, .hint, .tools, .colorings { grid-column: 1 / -1; }
+  h1 { font-size: 1.2rem; }
+  .actions { grid-area: 1 / 2; }
+  .hint { min-height: 0; font-size: 0.78rem; text-align: center; }
+  .tools { grid-template-columns: repeat(4, 1fr); }
+  .tools button { padding: 0.35rem 0; }
+  .gauge { font-size: 0.72rem; }
+  .gauge dl { display: flex; justify-content: space-between; margin-block: 0.25rem; }
+  .gauge dl div { gap: 0.3rem; }
+  .gauge .fat { grid-template-columns: auto 2.2rem 1fr; align-items: center; gap: 0.4rem; }
+  .gauge progress { grid-column: auto; }
+}

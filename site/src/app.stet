@@ -10,6 +10,8 @@ import ./controls
 import ./dish { step_seconds }
 import ./experiments { first_drops }
 import ./gauge { Gauge }
+import ./help
+import ./keys
 import ./picture
 import ./stage { Stage }
 import ./tally { Tally, count_rows }
@@ -82,7 +84,7 @@ action read_gauge(rows: gpu.Buffer<Tally>) {
 }
 
 view Page() {
-  <main class="light">
+  <main class="light" on.keydown={keys.press(event)}>
     <canvas
       role="img"
       aria-label="A dish of milk with drops of food coloring in it"
@@ -95,7 +97,10 @@ view Page() {
     <section class="kit">
       <h1>"Soap in the Milk"</h1>
       <controls.Tools/>
-      <controls.DemoButton/>
+      <div class="actions">
+        <controls.DemoButton/>
+        <help.HelpButton/>
+      </div>
     </section>
     <div id="stage">
       if @has_gpu == false {
@@ -107,6 +112,7 @@ view Page() {
       <controls.LayerChoice/>
       <Gauge tally={@tally}/>
     </section>
+    <help.Help/>
     <tooltips.Tooltips/>
   </main>
 }

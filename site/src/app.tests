@@ -229,6 +229,36 @@ test "a touch stops the demo, and a button starts it again" {
   expect tab.is_visible("Show me")
 }
 
+test "keys choose tools and views, and open the explanation" {
+  tab = open_tab("/")
+  for (key, label) in [("b", "Boat"), ("4", "Blue"), ("k", "Skim milk"), ("l", "Under")] {
+    expect tab.attribute(label, "aria-pressed") == "false"
+    tab.press(key)
+    expect tab.attribute(label, "aria-pressed") == "true"
+  }
+
+  expect tab.is_visible("Tap for a drop, or drag to draw a line.")
+  tab.press("?")
+  expect tab.is_visible("Why do the colors move?")
+  tab.click("Close")
+  expect not tab.is_visible("Why do the colors move?")
+}
+
+test "the cards leave the dish most of a phone's screen, either way up" {
+  (width, height) = each((390, 760), (780, 360))
+  tab = open_tab("/")
+  tab.resize(width, height)
+  room = tab.bounding_box(css("#stage"))
+  expect min(room.width, room.height) > 330
+  for card in [".kit", ".notes"] {
+    box = tab.bounding_box(css(card))
+    expect box.x >= 0
+      and box.x + box.width <= F64(width)
+      and not tab.overflows_horizontally(css(card))
+    expect box.y >= 0 and box.y + box.height <= F64(height)
+  }
+}
+
 test "a browser with no GPU is told what's missing" {
   tab = open_tab("/")
   expect tab.is_visible("This page needs a browser that has WebGPU.")
