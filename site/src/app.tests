@@ -259,6 +259,15 @@ test "the cards leave the dish most of a phone's screen, either way up" {
   }
 }
 
+test "the dish comes back after the GPU has been taken away" {
+  set_time_limit(8m)
+  tab = open_page()
+  tab.lose_gpu(missing_for: 1s)
+  wait(2200ms)
+  redraw(tab)
+  expect is_red(look(tab, 0.165, 0)) and tab.count(css("[role=alert]")) == 0
+}
+
 test "a browser with no GPU is told what's missing" {
   tab = open_tab("/")
   expect tab.is_visible("This page needs a browser that has WebGPU.")

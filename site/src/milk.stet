@@ -13,7 +13,7 @@ pub table Milk | label: Str  | drag: F32 | lumps: F32 {
 pub fn Milk.chemistry(self) -> Chemistry {
   match self {
     :skim => Chemistry { fat: saturated / 2, sinking: 35, surfacing: 25, binding: 100 }
-    :cream => Chemistry { fat: saturated * 5, sinking: 50, surfacing: 25, binding: 200 }
+    :cream => Chemistry { fat: saturated * 3, sinking: 50, surfacing: 25, binding: 200 }
   }
 }
 

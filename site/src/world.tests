@@ -1,6 +1,8 @@
-import shading { vec2, vec3 }
+import shading { direction, vec2, vec3 }
 import ./amounts { Cell }
 import ./dye { Dye }
+import ./experiments { first_drops }
+import ./tally { Tally, count_rows }
 
 const rough = Mesh { side: 48 }
 
@@ -102,4 +104,74 @@ test "pouring starts again with clean milk, and nothing in it" {
   expect world.dish.red.cells.items() == List.filled(32 * 32, Cell {})
   expect world.dish.soap.loose.items().all(cell => cell == Cell {})
   expect world.pepper.is_empty() and world.fleet.is_empty()
+}
+
+fn amount(dye: Dye) -> Int { dye.cells.items().sum(cell => Int(cell.both())) }
+
+fn dye_amounts(world: World) -> [Int; 3] {
+  [amount(world.dish.red), amount(world.dish.yellow), amount(world.dish.blue)]
+}
+
+fn soap_tally(world: World) -> Tally { Tally.of(count_rows(world.dish.soap).items()) }
+
+fn soap_amount(world: World) -> Int {
+  tally = soap_tally(world)
+  tally.surface + tally.below + tally.bound
+}
+
+// The claims stop at the Dish, so this checks that the world only asks it for what it should.
+test "only a dropper changes how much dye there is, and only a swab or a boat how much soap" {
+  var world = World(each(Milk.skim, Milk.cream), rough)
+  for (coloring, place) in first_drops() { world.add_drop(coloring, place) }
+  dyes = dye_amounts(world)
+  tap(edit world, :swab, 0.1, 0)
+  run_for(edit world, 1.1)
+
+  soap = soap_amount(world)
+  tap(edit world, :pepper, 0.3, 0.3)
+  world.handle(:press(2, :toothpick, vec2(-0.5, 0)))
+  world.handle(:move(2, vec2(5, 0)))
+  run_for(edit world, 1)
+  expect soap_amount(world) == soap > 0
+
+  tap(edit world, :boat, 0, 0.5)
+  run_for(edit world, 0.5)
+  expect soap_amount(world) > soap and dye_amounts(world) == dyes
+}
+
+// How fast the top layer is moving around a dab in the middle, half a second after it began.
+fn burst_speed(edit world: World) -> F32 {
+  tap(edit world, :swab, 0, 0)
+  run_for(edit world, 0.5)
+  var sum: F32 = 0
+  for k in 0..12 {
+    sum += world.dish.flow.velocity_at(direction(F32(k) * 0.52) * 0.15)
+      .dot(direction(F32(k) * 0.52))
+  }
+
+  sum / 12
+}
+
+test "cream catches a flood of soap and bursts again, where skim milk is spent" {
+  set_time_limit(5m)
+  milk = each(Milk.skim, Milk.cream)
+  var world = World(milk, rough)
+  world.dish.add_soap(_ => 2.2)
+  run_for(edit world, 8)
+  match milk {
+    :cream => expect burst_speed(edit world) > 0.2 and soap_tally(world).phase() != :spent
+    :skim => expect burst_speed(edit world).abs() < 0.03 and soap_tally(world).phase() == :spent
+  }
+}
+
+test "ten swabs at once don't make the flow blow up" {
+  var world = World(:skim, rough)
+  for hand in 0..10 {
+    world.handle(:press(hand, :swab, direction(F32(hand) * 2.4) * (F32(hand) * 0.1)))
+  }
+
+  run_for(edit world, 2)
+  for y in 0..128 {
+    for x in 0..128 { expect world.dish.flow.slope_at(x, y).length() < 60 }
+  }
 }
