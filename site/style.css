@@ -111,7 +111,10 @@ h2 { margin: 0 0 0.35rem; font-size: 0.8rem; font-weight: 700; }
   .notes .gauge, .hint, .tools, .colorings { grid-column: 1 / -1; }
   h1 { font-size: 1.2rem; }
   .actions { grid-area: 1 / 2; }
-  .hint { min-height: 0; font-size: 0.78rem; text-align: center; }
+  
+  /* A hint that wrapped would make the dish jump. */
+  .hint { min-height: 0; overflow: hidden; font-size: 0.78rem; text-align: center; white-space: nowrap; text-overflow: ellipsis; }
+
   .tools { grid-template-columns: repeat(4, 1fr); }
   .tools button { padding: 0.35rem 0; }
   .gauge { font-size: 0.72rem; }

@@ -53,7 +53,8 @@ task play {
   run while @has_gpu == true and @screen is some(canvas)
 
   var last_frame = await Window.next_frame(), unspent = step_seconds / 4
-  var world = World(bench.milk, measure_stage().fine_mesh())
+  graphics.resize_to_display(canvas)
+  var world = World(bench.milk, measure_stage().fine_mesh(canvas.width))
   for (coloring, place) in first_drops() { world.add_drop(coloring, place) }
   loop {
     now = await Window.next_frame()
@@ -62,7 +63,7 @@ task play {
     unspent = min(unspent + F32(now - last_frame) / 1000, 2.25 * step_seconds)
     last_frame = now
     stage = measure_stage()
-    world.next_mesh = stage.fine_mesh()
+    world.next_mesh = stage.fine_mesh(canvas.width)
     while unspent >= step_seconds {
       for input in bench.take_inputs() { world.handle(input) }
       world.step()

@@ -205,7 +205,7 @@ test "the page opens on a dotted dish, and dabs it by itself" {
   set_time_limit(8m)
   tab = open_page()
   redraw(tab)
-  expect is_red(look(tab, 0.165, 0)) and is_yellow(look(tab, -0.157, 0.144))
+  expect is_red(look(tab, 0.165, 0)) and is_yellow(look(tab, 0.174, 0.227))
   expect is_milk(look(tab, 0, 0)) and gauge(tab) == [0, 0, 0, 100]
 
   wait(1100ms)

@@ -1,7 +1,7 @@
 // A dish of milk, with its dyes and its soap.
 import gpu
 import shading { Vec2, Vec3, noise, saturate, smoothstep, vec2 }
-import ./amounts { Cell, depth, to_amount }
+import ./amounts { Cell, depth, to_amount, to_share }
 import ./currents { Currents }
 import ./dye { Dye }
 import ./flow { Flow, Paddle, coarse, tick_seconds }
@@ -92,15 +92,23 @@ pub fn Dish.add_coloring(edit self, spot: Spot, recipe: Vec3) {
   claim @soap.amount() == old @soap.amount()
   claim if old @dyes_are_inside() { @dyes_are_inside() }
 
-  stain(edit @red, spot, recipe.x)
-  stain(edit @yellow, spot, recipe.y)
-  stain(edit @blue, spot, recipe.z)
+  drip(edit @red, spot, recipe.x)
+  drip(edit @yellow, spot, recipe.y)
+  drip(edit @blue, spot, recipe.z)
+}
+
+// A drop pushes any other dye under, so that it shows its own color wherever it lands.
+fn drip(edit dye: Dye, spot: Spot, strength: F32) {
+  mesh = dye.mesh
+  if strength > 0 { return stain(edit dye, spot, strength) }
+  dye.push_under(
+    gpu.Buffer<i32>.filled_by(mesh.size(), cell => to_share(spot.cover(mesh.center(cell)) * 0.5))
+  )
 }
 
 // Coloring is heavier than milk, so most of a drop sinks, and spreads out of sight below. It sinks
 // in uneven threads, which a burst later draws out into rays.
 fn stain(edit dye: Dye, spot: Spot, strength: F32) {
-  if strength == 0 { return }
   (mesh, sunken) = (dye.mesh, Spot { ..spot, radius: spot.radius * 1.35 })
   dye.top_up(gpu.Buffer.filled_by(mesh.size(), cell => {
     place = mesh.center(cell)

@@ -25,6 +25,17 @@ test "without soap, a drop stays just as it fell" {
   expect dish.blue.cells.items().all(cell => cell == Cell {})
 }
 
+test "a drop pushes another color under, and loses none of it" {
+  var dish = Dish.new(:skim, rough)
+  spot = Spot { center: vec2(0.3, 0), radius: 0.2 }
+  dish.add_coloring(spot, vec3(1, 0, 0))
+  red_before = dye_at(dish.red, 0.3)
+  for _ in 0..10 { dish.add_coloring(spot, vec3(0, 0, 1)) }
+  expect dye_at(dish.red, 0.3).top < red_before.top / 100
+  expect dye_at(dish.red, 0.3).both() == red_before.both()
+  expect dye_at(dish.blue, 0.3).top == red_before.top
+}
+
 test "a dab carries color outward on top, and brings it up from below nearer the middle" {
   var dish = Dish.new(:skim, rough)
   dish.add_coloring(Spot { center: vec2(0.3, 0), radius: 0.1 }, vec3(0, 0, 1))

@@ -1,4 +1,4 @@
-// The experiments that the page shows by itself. Each begins with a design, and goes on from there.
+// The experiments that the page shows by itself.
 import math { tau }
 import random { Rng }
 import shading { Vec2, direction, sin, sqrt, vec2 }
@@ -7,61 +7,86 @@ import ./tools { Coloring }
 
 const rainbow: [Coloring; 5] = [:red, :yellow, :green, :blue, :purple]
 
-// Seeds that turn by this much each time pack evenly, as a sunflower's do.
-const golden_angle: F32 = 2.39996
+// Each of these uses just two dyes, and so stays bright through any number of bursts.
+const palettes: [[Coloring; 3]; 3] = [
+  [:blue, :purple, :red],
+  [:yellow, :green, :blue],
+  [:red, :yellow, :yellow],
+]
 
-// The drops that are already in the dish when the page opens.
+// The k-th of some places that pack as evenly as a sunflower's seeds.
+fn seed_place(k: Int, spacing: F32) -> Vec2 {
+  direction(F32(k) * 2.39996) * (spacing * sqrt(F32(k) + 1.5))
+}
+
+// The drops that are in the dish when the page opens. The colors make five arms, in rainbow order.
 pub fn first_drops() -> List<(Coloring, Vec2)> {
-  List.filled_by(
-    20,
-    k => (rainbow[k % 5], direction(F32(k) * golden_angle) * (0.135 * sqrt(F32(k) + 1.5))),
-  )
+  List.filled_by(20, k => (rainbow[k * 2 % 5], seed_place(k, 0.135)))
 }
 
 pub fn opening(edit chance: Rng) -> Script {
   var script = Script.new()
   script.wait(0.8)
-  script.hold(:swab, Vec2.zero(), 1.3)
-  script.wait(7.5)
-  carry_on(edit script, edit chance)
+  dab(edit script, Vec2.zero())
+  angle = any_angle(edit chance)
+  sail(edit script, angle)
+  season(edit script, direction(angle) * 0.4)
+  dab(edit script, direction(angle) * 0.4)
+  dab(edit script, direction(angle) * -0.35)
   script
 }
 
-pub type Design = rings | stripes | pinwheel | confetti
+pub type Design = rings | pinwheel | stripes | confetti
 
 pub fn experiment(design: Design, edit chance: Rng) -> Script {
-  var script = Script.new(), colors = rainbow
-  chance.shuffle(edit colors)
+  var script = Script.new()
+  (palette, angle) = (palettes[chance.below(palettes.size)], any_angle(edit chance))
   match design {
-    :rings => rings(edit script)
-    :stripes => stripes(edit script, fraction(edit chance) * tau)
-    :pinwheel => pinwheel(edit script, colors)
-    :confetti => confetti(edit script, colors, edit chance)
+    :rings => rings(edit script, angle)
+    :pinwheel => pinwheel(edit script, palette, angle)
+    :stripes => stripes(edit script, angle)
+    :confetti => confetti(edit script, palette, angle)
   }
 
-  carry_on(edit script, edit chance)
   script
 }
 
-// A target, which a toothpick pulls into petals.
-fn rings(edit script: Script) {
+// A target, which toothpicks pull into petals.
+fn rings(edit script: Script, angle: F32) {
   script.pour(:skim)
   for k, coloring in rainbow {
-    script.drag(
-      :dropper(coloring),
-      3,
-      t => direction(t * tau + F32(k) * 1.26) * (0.16 + F32(k) * 0.115),
-    )
+    radius = 0.16 + F32(k) * 0.135
+    script.drag(:dropper(coloring), 3, t => around(angle, t + F32(k) / 5) * radius)
   }
 
   script.wait(3.6)
   for k in 0..6 {
-    script.drag(:toothpick, 1.6, t => direction(F32(k) * tau / 6) * (0.85 - t * 0.7))
+    script.drag(:toothpick, 1.6, t => around(angle, F32(k) / 6) * (0.85 - t * 0.7))
   }
 
   script.wait(3)
-  script.hold(:swab, Vec2.zero(), 1.2)
+  dab(edit script, Vec2.zero())
+  sail(edit script, angle)
+}
+
+// Spiral arms, and three swabs whose bursts collide.
+fn pinwheel(edit script: Script, palette: [Coloring; 3], angle: F32) {
+  script.pour(:cream)
+  for k, coloring in palette {
+    script.drag(
+      :dropper(coloring),
+      2.4,
+      t => around(angle, F32(k) / 3 + t * 0.7) * (0.1 + t * 0.65),
+    )
+  }
+
+  script.wait(3.2)
+  for k in 0..3 { script.tap(:swab, around(angle, F32(k) / 3 + 0.1) * 0.36) }
   script.wait(8)
+  sail(edit script, angle)
+  for k in 0..3 {
+    bloom(edit script, around(angle, F32(k) / 3) * 0.45, palette[k])
+  }
 }
 
 // Bands of color, for boats to race across.
@@ -70,73 +95,62 @@ fn stripes(edit script: Script, angle: F32) {
   for k in 0..10 {
     y = (F32(k) - 4.5) * 0.15
     half_width = sqrt(0.75 - y * y)
-    script.drag(
-      :dropper(rainbow[k % 5]),
-      1.8,
-      t => vec2((t * 2 - 1) * half_width, y + sin(t * tau) * 0.03).rotate(direction(angle)),
-    )
+    script.drag(:dropper(rainbow[k % 5]), 1.8, t => {
+      vec2((t * 2 - 1) * half_width, y + sin(t * tau) * 0.03).rotate(direction(angle))
+    })
+
     script.wait(0.3)
   }
 
   script.wait(2.2)
-  for x in [-0.38, 0.0, 0.38] {
-    script.tap(:boat, vec2(F32(x), 0.7).rotate(direction(angle)))
+  for k in -1..=1 {
+    script.tap(:boat, vec2(F32(k) * 0.38, 0.7).rotate(direction(angle)))
   }
 
   script.wait(9)
-  script.hold(:swab, Vec2.zero(), 1.2)
-  script.wait(8)
-}
-
-// Spiral arms, with three swabs whose bursts collide.
-fn pinwheel(edit script: Script, colors: [Coloring]) {
-  script.pour(:cream)
-  for k, coloring in colors {
-    script.drag(
-      :dropper(coloring),
-      2.2,
-      t => direction(F32(k) * tau / 5 + t * 3.4) * (0.1 + t * 0.68),
-    )
-  }
-
-  script.wait(3.2)
-  for k in 0..3 { script.tap(:swab, direction(F32(k) * tau / 3) * 0.36) }
-  script.wait(8)
+  season(edit script, Vec2.zero())
+  dab(edit script, Vec2.zero())
 }
 
 // Drops all over, and the old trick of making pepper run away.
-fn confetti(edit script: Script, colors: [Coloring], edit chance: Rng) {
+fn confetti(edit script: Script, palette: [Coloring; 3], angle: F32) {
   script.pour(:skim)
-  for k in 0..24 {
-    place = direction(F32(k) * golden_angle) * (0.145 * sqrt(F32(k) + 1))
-    script.hold(:dropper(colors[k % colors.size]), place, fraction(edit chance) * 0.6)
+  for k in 0..21 {
+    script.tap(:dropper(palette[k % 3]), seed_place(k, 0.15).rotate(direction(angle)))
     script.wait(0.16)
   }
 
-  script.drag(:pepper, 1.6, t => direction(t * tau) * 0.35)
-  script.wait(2.6)
-  script.hold(:swab, Vec2.zero(), 1.2)
-  script.wait(8)
+  season(edit script, Vec2.zero())
+  dab(edit script, Vec2.zero())
+  for k in 0..2 {
+    bloom(edit script, around(angle, F32(k) / 2) * 0.45, palette[k * 2])
+  }
+
+  sail(edit script, angle)
 }
 
-// Fresh drops keep the dish bright for a few more bursts, and boats take turns with the swab.
-fn carry_on(edit script: Script, edit chance: Rng) {
-  angle = fraction(edit chance) * tau
-  bloom(edit script, direction(angle) * 0.45, edit chance)
-  for k in 0..2 { script.tap(:boat, direction(angle + 1 + F32(k) * 2.6) * 0.7) }
-  script.wait(6)
-  script.drag(:pepper, 0.9, t => direction(angle + 1.5 + t * 1.2) * 0.4)
-  script.wait(1.2)
-  bloom(edit script, direction(angle + 2.1) * 0.45, edit chance)
-  bloom(edit script, direction(angle + 4.2) * 0.45, edit chance)
+// ## Steps that the experiments share
+
+fn dab(edit script: Script, place: Vec2) {
+  script.hold(:swab, place, 1.2)
+  script.wait(7.5)
 }
 
-// A ring of drops in two colors, with a dab in the middle.
-fn bloom(edit script: Script, center: Vec2, edit chance: Rng) {
-  first = chance.below(rainbow.size)
-  for k in 0..6 {
-    script.tap(:dropper(rainbow[(first + k % 2) % 5]), center + direction(F32(k) * tau / 6) * 0.19)
-    script.wait(0.22)
+fn sail(edit script: Script, angle: F32) {
+  for k in 0..2 { script.tap(:boat, around(angle, F32(k) * 0.4) * 0.7) }
+  script.wait(7)
+}
+
+fn season(edit script: Script, center: Vec2) {
+  script.drag(:pepper, 1, t => center + around(0, t) * 0.25)
+  script.wait(2)
+}
+
+// A ring of fresh drops, with a dab in the middle.
+fn bloom(edit script: Script, center: Vec2, coloring: Coloring) {
+  for k in 0..5 {
+    script.tap(:dropper(coloring), center + around(0, F32(k) / 5) * 0.2)
+    script.wait(0.25)
   }
 
   script.wait(0.6)
@@ -144,4 +158,7 @@ fn bloom(edit script: Script, center: Vec2, edit chance: Rng) {
   script.wait(6.5)
 }
 
-fn fraction(edit chance: Rng) -> F32 { F32(chance.float()) }
+// The direction that's this many whole turns on from an angle.
+fn around(angle: F32, turns: F32) -> Vec2 { direction(angle + turns * tau) }
+
+fn any_angle(edit chance: Rng) -> F32 { F32(chance.float()) * tau }

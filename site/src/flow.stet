@@ -110,12 +110,20 @@ fn next_speed(
   edge = coarse.edge(cell, axis)
   velocity = velocity_in(speeds, edge)
   coasting = speed_in(speeds, edge - velocity * tick_seconds, axis)
+  shearing = lag_behind_neighbors(speeds, cell).dot(axis.direction())
 
   pressures = heaps.cells.items()
   squeeze = pressures[cell].pressure - pressures[cell + coarse.stride(axis)].pressure
-  pushed = coasting + (push + squeeze) / coarse.cell_width() * tick_seconds
+  pushed =
+    coasting + shearing * milk.thickness + (push + squeeze) / coarse.cell_width() * tick_seconds
   drag = milk.drag + velocity.length_squared() * 6
   clamp(pushed / (1 + drag * tick_seconds), -top_speed, top_speed)
+}
+
+fn lag_behind_neighbors(speeds: Grid<Vec2>, cell: Size) -> Vec2 {
+  (x, y) = (cell % coarse.side, cell / coarse.side)
+  around = speeds.at(x - 1, y) + speeds.at(x + 1, y) + speeds.at(x, y - 1) + speeds.at(x, y + 1)
+  around / 4 - speeds.at(x, y)
 }
 
 // Sets the currents to how far the milk goes in this many seconds.

@@ -5,7 +5,7 @@ table remark(phase: Phase) -> Str {
   :clean     => "There's no soap yet, so the surface pulls evenly."
   :spreading => "Clean milk pulls harder than soapy milk, so off it goes!"
   :caught    => "The fat has caught the soap. Dab it again!"
-  :spent     => "The fat is full, so the bursts are fading. Pour a fresh dish."
+  :spent     => "The fat is full, so bursts fade. Pour a fresh dish."
 }
 
 pub view Gauge(tally: Tally) {

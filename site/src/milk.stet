@@ -3,11 +3,12 @@ import shading { Rgb, srgb }
 import ./soap { Chemistry }
 import ./tension { saturated }
 
-// `drag` is how quickly a current dies away, for each second. `lumps` is how many thick and thin
-// patches fit along the dish's radius, which sets the size of the curls at the edge of a burst.
-pub table Milk | label: Str  | drag: F32 | lumps: F32 {
-  skim         | "Skim milk" | 0.35      | 5.5
-  cream        | "Cream"     | 0.6       | 8.5
+// `drag` is how quickly a current dies away, for each second. `thickness` is how much of its speed
+// a cell shares with its neighbors in a tick, which smooths out the smallest eddies. `lumps` is how
+// many patches of good and poor grip fit along the dish's radius, which sets the size of the curls.
+pub table Milk | label: Str  | drag: F32 | thickness: F32 | lumps: F32 {
+  skim         | "Skim milk" | 0.35      | 0.02           | 6.0
+  cream        | "Cream"     | 0.6       | 0.035          | 8.5
 }
 
 pub fn Milk.chemistry(self) -> Chemistry {

@@ -1,5 +1,5 @@
 // Where the dish stands in the window.
-import shading { Camera2d, Vec2 }
+import shading { Camera2d, Vec2, clamp }
 import ./mesh { Mesh }
 import ./paint/tabletop { dish_radius }
 
@@ -17,5 +17,9 @@ pub fn Stage.camera(self) -> Camera2d {
   Camera2d { top_left: @place_of(Vec2.zero()), size: @window / @scale }
 }
 
-// The dyes get a cell for every two pixels, so a small screen has less to work out.
-pub fn Stage.fine_mesh(self) -> Mesh { Mesh { side: @scale.to_int_clamped(96, 448) } }
+// The dyes get a cell for every two of the page's pixels, so a small window has less to work out.
+// They get half as many again on a screen that has finer pixels than the page.
+pub fn Stage.fine_mesh(self, canvas_width: Int) -> Mesh {
+  sharpness = clamp(F32(canvas_width) / max(@window.x, 1), 1, 1.5)
+  Mesh { side: (@scale * sharpness).to_int_clamped(96, 448) }
+}

@@ -28,7 +28,7 @@ pub fn tint(strengths: Vec3) -> Rgb {
     + (orange * (r * y) + green * (y * b) + purple * (b * r)) * 2
 
   // Where all three meet they'd make brown, which is thinned to a pale vein.
-  thinning = 1 - 0.65 * 27 * r * y * b
+  thinning = 1 - 0.78 * 27 * r * y * b
   thickness = 1.7 * (1 - exp(-0.8 * sum.pow(0.43))) * thinning
   (hue.max(black) * -thickness).map(exp)
 }

@@ -9,7 +9,7 @@ const rim_radius: F32 = 1.062
 
 const dark_thread = srgb(0x17485a)
 const light_thread = srgb(0x2f7886)
-const enamel = srgb(0xe9edf0)
+const enamel = srgb(0xd9e1e8)
 const rim_enamel = srgb(0x24408e)
 
 // `pixel_width` is in the dish's units, as `place` is.
