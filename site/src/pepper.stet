@@ -1,10 +1,10 @@
-// Flakes of pepper. They ride on the surface, which outruns the dye beneath it, so each one that
-// moves scratches a thin line through the colors.
+// Flakes of pepper. Fine ones skate on the surface, ahead of the colors. Coarse ones wade, and the
+// colors stream past them. Either way, a flake that moves scratches a white line.
 import gpu
 import math { tau }
-import shading { Vec2, direction, random, sqrt }
+import shading { Vec2, abs, direction, random, sqrt, vec2 }
 import ./amounts { to_share }
-import ./dish { step_seconds, surface_slip }
+import ./dish { Spot, step_seconds, surface_slip }
 import ./flow { Flow }
 import ./mesh { Mesh, no_longer_than }
 
@@ -14,8 +14,13 @@ const most_flakes = 1200
 const flakes_per_shake = 2
 const scatter_radius: F32 = 0.33
 
-// `size` and `shade` run from 0.0 to 1.0, and `age` is in seconds.
-pub data Flake { at: Vec2, size: F32, shade: F32, angle: F32, speed: F32 = 0.0, age: F32 = 0.0 }
+// The speed of a coarse flake, as a share of the top layer's.
+const wading_pace: F32 = 0.5
+
+// `size` and `shade` run from 0.0 to 1.0. `slip` is its speed through the top layer.
+pub data Flake { at: Vec2, size: F32, shade: F32, angle: F32, slip: F32 = 0.0, age: F32 = 0.0 }
+
+pub fn Flake.radius(self) -> F32 { 0.0045 + @size * 0.008 }
 
 // A place that no flake has taken yet is none.
 pub type Pepper { pub readonly flakes: gpu.Buffer<Flake?>, shaken: Size = 0 }
@@ -45,20 +50,24 @@ pub fn Pepper.step(edit self, flow: Flow) {
   })
 }
 
+fn Flake.is_coarse(self) -> Bool { @size > 0.5 }
+
 fn Flake.ride(edit self, flow: Flow) {
-  // A large flake reaches down into slower milk, which keeps flakes from all following one path.
-  velocity = flow.velocity_at(@at) * (surface_slip - @size * 0.15)
-  next = @kept_in_dish(@at + velocity * step_seconds)
-  @speed = (next - @at).length() / step_seconds
-  @angle += @speed * (@shade - 0.5) * 40 * step_seconds
-  (@at, @age) = (next, @age + step_seconds)
+  // No two flakes go at quite the same pace, which keeps them from all following one path.
+  current = flow.velocity_at(@at)
+  pace = (if @is_coarse() { wading_pace } else { surface_slip }) - @shade * 0.15
+  @at = @kept_in_dish(@at + current * (pace * step_seconds))
+  @slip = current.length() * abs(pace - 1)
+  @angle += @slip * (@shade - 0.5) * 80 * step_seconds
+  @age += step_seconds
 }
 
-// Deepens the furrow under each flake, by how large it is and how many cells it's crossing.
+// Deepens the furrows in the nine cells around each flake, by how fast it's cutting through them.
 pub fn Pepper.scratch(self, edit furrows: gpu.Buffer<i32>, mesh: Mesh) {
-  furrows.scatter(@flakes.size, max, k => {
-    flake = try @flakes.items()[k]
-    cells_crossed = flake.speed * step_seconds / mesh.cell_width()
-    (mesh.cell_at(flake.at), to_share(cells_crossed * flake.size * 3.5))
+  furrows.scatter(@flakes.size * 9, max, k => {
+    flake = try @flakes.items()[k / 9]
+    cell = mesh.cell_at(flake.at + vec2(F32(k % 3) - 1, F32(k / 3 % 3) - 1) * mesh.cell_width())
+    blade = Spot { center: flake.at, radius: flake.radius() * 1.1 }
+    (cell, to_share(blade.cover(mesh.center(cell)) * flake.slip * 9))
   })
 }

@@ -79,7 +79,8 @@ test "pepper lies still until soap chases it, and stays in the dish" {
 
 // How much of the top layer's red is left after a dab, in a dish that was red all over.
 fn red_on_top_after_a_dab(has_pepper: Bool) -> Int {
-  var world = World(:skim, rough)
+  // A flake is too small to scratch a rough mesh.
+  var world = World(:skim, Mesh { side: 160 })
   world.dish.add_coloring(Spot { center: Vec2.zero(), radius: 2 }, vec3(1, 0, 0))
   if has_pepper { tap(edit world, :pepper, 0, 0) }
   tap(edit world, :swab, 0, 0)

@@ -20,9 +20,7 @@ pub fn draw(edit pass: RenderPass, pepper: Pepper, pixel_width: F32) {
 }
 
 // A flake that's still falling is nearer the viewer, and so looks larger.
-fn radius(flake: Flake) -> F32 {
-  (0.0045 + flake.size * 0.008) * (1 + smoothstep(0.25, 0, flake.age))
-}
+fn radius(flake: Flake) -> F32 { flake.radius() * (1 + smoothstep(0.25, 0, flake.age)) }
 
 fn color_at(flake: Flake, place: Vec2, pixel_width: F32) -> Rgba {
   on_flake = (place - flake.at).rotate(direction(flake.angle)) * vec2(0.8, 1.2) / radius(flake)

@@ -1,10 +1,13 @@
 // The paper boats, seen from above: a pointed hull, with a peak of folded paper in its middle.
 import graphics { RenderPass }
-import shading { Quad, Rgba, Vec2, abs, direction, gray, mix, smoothstep, sqrt, srgb, vec2 }
+import shading { Quad, Rgb, Rgba, Vec2, abs, direction, gray, smoothstep, sqrt, srgb, vec2 }
 import ../boats { Boat, Fleet, half_length }
 import ./light { brightness, coverage, glint, shadow, shadow_direction }
 
-const papers = [srgb(0xff8a4a), srgb(0xf6f3ea), srgb(0x42cfc6), srgb(0xff9fc6), srgb(0xb9a2f5)]
+const paper = srgb(0xfbfaf6)
+
+// Each boat's peak is painted, so that it can be told from the others.
+const paints = [srgb(0xff7a2e), srgb(0x3a5fd0), srgb(0x1fb8b0), srgb(0xff6fae), srgb(0x9a78f0)]
 const soap_color = srgb(0x3fd8a0)
 
 pub fn draw(edit pass: RenderPass, fleet: Fleet, pixel_width: F32) {
@@ -36,14 +39,14 @@ fn outline(at: Vec2) -> F32 {
 }
 
 fn shadow_at(boat: Boat, place: Vec2) -> Rgba {
-  cover = coverage(outline(on_board(boat, place - shadow_direction * 0.018)), 0.14)
-  shadow(cover * smoothstep(0, 0.2, boat.age)).opaque()
+  cover = coverage(outline(on_board(boat, place - shadow_direction * 0.016)) - 0.05, 0.14)
+  shadow(cover * 1.45 * smoothstep(0, 0.2, boat.age)).opaque()
 }
 
 fn color_at(boat: Boat, place: Vec2, pixel_width: F32) -> Rgba {
   (at, blur) = (on_board(boat, place), pixel_width / size(boat))
-  (paper, forward) = (papers[boat.number % papers.size], direction(boat.heading))
-  hull = paper * folds(at, forward, blur)
+  forward = direction(boat.heading)
+  hull = folds(at, forward, paints[boat.number % paints.size], blur)
 
   // The soap is a bead that shrinks as it washes off.
   bead_radius = 0.2 * sqrt(boat.soap) + 0.001
@@ -56,13 +59,12 @@ fn color_at(boat: Boat, place: Vec2, pixel_width: F32) -> Rgba {
   hull.mix(bead, bead_cover).with_alpha(cover * smoothstep(0, 0.1, boat.age))
 }
 
-// How bright the paper is. The sides slope down and inward, and the peak rises between them.
-fn folds(at: Vec2, forward: Vec2, blur: F32) -> F32 {
+// The sides slope down and inward from a bright edge, and the peak rises between them.
+fn folds(at: Vec2, forward: Vec2, paint: Rgb, blur: F32) -> Rgb {
   outward = at.map(part => smoothstep(-blur, blur, part) * 2 - 1)
-  from_peak = (abs(at.x) * 0.56 + abs(at.y) - 0.29) * 0.87
-  peak = brightness((outward * vec2(-0.55, -1)).rotate(forward)) * 1.05
-  hollow = 0.62 + 0.3 * smoothstep(0, 0.25, from_peak)
-  side = brightness((outward * vec2(0.4, 0.9)).rotate(forward)) * hollow
-  inside = mix(side, peak, coverage(from_peak, blur))
-  mix(1.1, inside, coverage(outline(at) + 0.06, blur))
+  from_peak = (abs(at.x) * 0.56 + abs(at.y) - 0.31) * 0.87
+  peak = paint * brightness((outward * vec2(-0.55, -1)).rotate(forward))
+  hollow = 0.7 + 0.25 * smoothstep(0, 0.2, from_peak)
+  side = paper * (brightness((outward * vec2(0.4, 0.9)).rotate(forward)) * hollow)
+  paper.mix(side.mix(peak, coverage(from_peak, blur)), coverage(outline(at) + 0.06, blur))
 }
