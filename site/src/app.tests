@@ -244,6 +244,13 @@ test "keys choose tools and views, and open the explanation" {
   expect not tab.is_visible("Why do the colors move?")
 }
 
+test "a fresh dish puts a dropper in your hand" {
+  tab = open_tab("/")
+  expect tab.attribute("Swab", "aria-pressed") == "true"
+  tab.click("Skim milk")
+  expect tab.attribute("Red", "aria-pressed") == "true"
+}
+
 test "the cards leave the dish most of a phone's screen, either way up" {
   (width, height) = each((390, 760), (780, 360))
   tab = open_tab("/")

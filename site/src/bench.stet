@@ -27,6 +27,9 @@ pub fn look_at(chosen: Layer) { @layer = chosen }
 pub fn pour(chosen: Milk) {
   take_over()
   @milk = chosen
+
+  // Soap would show nothing in plain milk, so a fresh dish starts with a dropper.
+  if @tool is not :dropper(_) { @tool = :dropper(:red) }
   @inputs.push(:pour(chosen))
 }
 
