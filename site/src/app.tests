@@ -1,63 +1,10 @@
-import test_tabs { BrowserTab, TestColor, css, open_blank_tab, open_tab, wait }
+import test_tabs { BrowserTab, TestColor, css, open_tab, wait }
+import ./viewer {
+  count_near, gauge, is_blue, is_milk, is_orange, is_red, is_yellow, look, open_dish, open_page,
+  point, redraw, tap, use,
+}
 
 with test_tabs
-
-// Drawing is slow in a test, so it's left off until there's something to look at.
-fn open_page() -> BrowserTab {
-  tab = open_blank_tab()
-  tab.add_gpu()
-  tab.resize(720, 420)
-  tab.visit("/")
-  wait(50ms)
-  tab.set_gpu_drawing(false)
-  tab
-}
-
-fn open_dish() -> BrowserTab {
-  tab = open_page()
-  tab.click("Cream")
-  wait(950ms)
-  tab
-}
-
-fn redraw(tab: BrowserTab) {
-  tab.set_gpu_drawing(true)
-  wait(34ms)
-  tab.set_gpu_drawing(false)
-}
-
-// x and y are measured from the middle of the dish, whose rim is 1.1 away.
-fn pixel_at(tab: BrowserTab, x: F64, y: F64) -> (F64, F64) {
-  room = tab.bounding_box(css("#stage"))
-  scale = min(room.width, room.height) / 2.2
-  (room.x + room.width / 2 + x * scale, room.y + room.height / 2 + y * scale)
-}
-
-fn look(tab: BrowserTab, x: F64, y: F64) -> TestColor {
-  (across, down) = pixel_at(tab, x, y)
-  tab.color_at(css("canvas"), across, down)
-}
-
-fn is_milk(color: TestColor) -> Bool { min(color.r, min(color.g, color.b)) > 215 }
-fn is_red(color: TestColor) -> Bool { color.r > 200 and color.g < 110 and color.b < 130 }
-fn is_yellow(color: TestColor) -> Bool { color.r > 220 and color.g > 170 and color.b < 110 }
-fn is_blue(color: TestColor) -> Bool { color.r < 100 and color.g < 180 and color.b > 190 }
-
-fn point(tab: BrowserTab, x: F64, y: F64) {
-  (across, down) = pixel_at(tab, x, y)
-  tab.point_at(css("canvas"), across, down)
-}
-
-fn tap(tab: BrowserTab, x: F64, y: F64) {
-  point(tab, x, y)
-  tab.pointer_down()
-  tab.pointer_up()
-}
-
-fn use(tab: BrowserTab, tool: Str, x: F64, y: F64) {
-  tab.click(tool)
-  tap(tab, x, y)
-}
 
 test "each coloring lands where it's dropped, and a fresh dish is clean" {
   set_time_limit(8m)
@@ -119,16 +66,6 @@ test "a tool is seen while it's held, and not once it has been lifted" {
   expect is_milk(look(tab, 0.1, -0.1))
 }
 
-// How many of the places on a small grid around (x, y) pass a test.
-fn count_near(tab: BrowserTab, x: F64, y: F64, test: fn(TestColor) -> Bool) -> Int {
-  var count = 0
-  for k in 0..144 {
-    if test(look(tab, x + F64(k % 12 - 6) * 0.025, y + F64(k / 12 - 6) * 0.025)) { count += 1 }
-  }
-
-  count
-}
-
 test "pepper is seen where it's shaken" {
   set_time_limit(8m)
   tab = open_dish()
@@ -138,8 +75,6 @@ test "pepper is seen where it's shaken" {
   expect count_near(tab, 0.4, -0.2, color => color.g < 150) >= 3
   expect count_near(tab, -0.2, 0.4, color => color.g < 150) == 0
 }
-
-fn is_orange(color: TestColor) -> Bool { color.r > color.g + 50 and color.g > color.b + 25 }
 
 test "a boat is seen where it's launched, and then sails away" {
   set_time_limit(8m)
@@ -152,10 +87,6 @@ test "a boat is seen where it's launched, and then sails away" {
   redraw(tab)
   expect is_milk(look(tab, -0.6, 0))
   expect count_near(tab, -0.35, -0.25, is_orange) >= 4
-}
-
-fn gauge(tab: BrowserTab) -> List<Int> {
-  tab.texts(css(".gauge dd, .gauge .number")).filter_map(text => text.strip_suffix("%")?.to_int())
 }
 
 test "the gauge follows the soap from the surface to the fat" {
@@ -273,6 +204,28 @@ test "the dish comes back after the GPU has been taken away" {
   wait(2200ms)
   redraw(tab)
   expect is_red(look(tab, 0.165, 0)) and tab.count(css("[role=alert]")) == 0
+}
+
+test "a boat cuts a pale trail through a drop that's in its way" {
+  set_time_limit(8m)
+  tab = open_dish()
+  tab.click("Red")
+  point(tab, -0.4, -0.15)
+  tab.pointer_down()
+  wait(1500ms)
+  tab.pointer_up()
+  wait(500ms)
+  redraw(tab)
+  expect across_the_drop(tab).all(is_red)
+
+  use(tab, "Boat", -0.6, 0)
+  wait(1500ms)
+  redraw(tab)
+  expect across_the_drop(tab).any(is_red) and across_the_drop(tab).any(color => color.g > 130)
+}
+
+fn across_the_drop(tab: BrowserTab) -> List<TestColor> {
+  List.filled_by(19, k => look(tab, -0.49 + F64(k) * 0.01, -0.15))
 }
 
 test "a browser with no GPU is told what's missing" {

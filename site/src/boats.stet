@@ -151,10 +151,12 @@ pub fn Fleet.furrows(self, mesh: Mesh) -> gpu.Buffer<i32> {
     var depth: F32 = 0
     for slot in @boats.items() {
       boat = slot else continue
-      keel = Spot { center: boat.at, radius: 0.014, trail: boat.forward() * (half_length * 1.3) }
-      depth += keel.cover(mesh.center(cell)) * boat.velocity.length()
+
+      // The cut reaches past the stern, or the milk that wells up there would fill it in again.
+      wake = Spot { center: boat.at, radius: 0.019, trail: boat.forward() * (half_length * 1.85) }
+      depth += wake.cover(mesh.center(cell)) * boat.velocity.length()
     }
 
-    to_share(depth * 1.6)
+    to_share(depth * 2.2)
   })
 }

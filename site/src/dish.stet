@@ -130,7 +130,12 @@ pub fn Dish.add_soap(edit self, strength: pure fn(Vec2) -> F32) {
   }))
 }
 
-pub fn Dish.stir(edit self, paddle_at: pure fn(Vec2) -> Paddle) { @flow.stir(paddle_at) }
+pub fn Dish.stir(edit self, paddle_at: pure fn(Vec2) -> Paddle) {
+  claim @has_same_dyes(old self) and @soap.amount() == old @soap.amount()
+  claim if old @dyes_are_inside() { @dyes_are_inside() }
+
+  @flow.stir(paddle_at)
+}
 
 // Pushes a share of each cell's top layer of dye under, which leaves the milk there white.
 pub fn Dish.plow(edit self, furrows: gpu.Buffer<i32>) {

@@ -32,7 +32,10 @@ pub fn Dye.top_up(edit self, wanted: gpu.Buffer<Cell>) {
   claim @mesh == old @mesh
   claim if old @is_inside() { @is_inside() }
   claim every k, cell in old @cells.items() {
-    @cells.items()[k].top >= cell.top and @cells.items()[k].below >= cell.below
+    if @mesh.is_wet(k) {
+      @cells.items()[k].top == max(cell.top, wanted.items()[k].top)
+        and @cells.items()[k].below == max(cell.below, wanted.items()[k].below)
+    }
   }
 
   mesh = @mesh

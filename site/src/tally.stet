@@ -57,5 +57,5 @@ const trace_of_soap = 2_000_000
 pub fn Tally.phase(self) -> Phase {
   if @all() == 0 { return :clean }
   if @fat_left() <= 3 { return :spent }
-  if @surface > trace_of_soap or @surface > @bound { :spreading } else { :caught }
+  if @surface > trace_of_soap or @surface > @bound / 10 { :spreading } else { :caught }
 }

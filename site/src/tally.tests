@@ -23,6 +23,7 @@ test "an experiment goes from clean, through bursts, to spent" {
   fat = 100_000_000
   expect Tally { fat }.phase() == :clean
   expect Tally { surface: 1000, fat }.phase() == :spreading
+  expect Tally { surface: 4000, bound: 5000, fat }.phase() == :spreading
   expect Tally { surface: 9_000_000, bound: 50_000_000, fat }.phase() == :spreading
   expect Tally { surface: 1000, bound: 50_000_000, fat }.phase() == :caught
   expect Tally { surface: 9_000_000, bound: 99_000_000, fat }.phase() == :spent

@@ -42,7 +42,7 @@ fn render_cells(edit frame: Frame, mesh: Mesh, strengths: pure fn(Size) -> Vec3)
 // Milk is nearly opaque, so from above only a hint of the lower layer shows through.
 fn Layer.strength(self, cell: Cell) -> F32 {
   (top, below) = (F32(cell.top) / full_color, F32(cell.below) / F32(depth) / full_color)
-  if self is :under { below } else { top + below * 0.02 }
+  if self is :under { below } else { top + below * 0.01 }
 }
 
 // The soap that's on the surface, below it and bound to fat.

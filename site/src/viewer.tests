@@ -1,0 +1,78 @@
+// How the page's tests handle the dish and look at it.
+import test_tabs { BrowserTab, TestColor, css, open_blank_tab, wait }
+
+// Drawing is slow in a test, so it's left off until there's something to look at.
+pub fn open_page() -> BrowserTab {
+  tab = open_blank_tab()
+  tab.add_gpu()
+  tab.resize(720, 420)
+  tab.visit("/")
+  wait(50ms)
+  tab.set_gpu_drawing(false)
+  tab
+}
+
+pub fn open_dish() -> BrowserTab {
+  tab = open_page()
+  tab.click("Cream")
+  wait(950ms)
+  tab
+}
+
+pub fn redraw(tab: BrowserTab) {
+  tab.set_gpu_drawing(true)
+  wait(34ms)
+  tab.set_gpu_drawing(false)
+}
+
+// x and y are measured from the middle of the dish, whose rim is 1.1 away.
+fn pixel_at(tab: BrowserTab, x: F64, y: F64) -> (F64, F64) {
+  room = tab.bounding_box(css("#stage"))
+  scale = min(room.width, room.height) / 2.2
+  (room.x + room.width / 2 + x * scale, room.y + room.height / 2 + y * scale)
+}
+
+pub fn look(tab: BrowserTab, x: F64, y: F64) -> TestColor {
+  (across, down) = pixel_at(tab, x, y)
+  tab.color_at(css("canvas"), across, down)
+}
+
+pub fn is_milk(color: TestColor) -> Bool { min(color.r, min(color.g, color.b)) > 215 }
+
+pub fn is_red(color: TestColor) -> Bool { color.r > 200 and color.g < 110 and color.b < 130 }
+
+pub fn is_yellow(color: TestColor) -> Bool { color.r > 220 and color.g > 170 and color.b < 110 }
+
+pub fn is_blue(color: TestColor) -> Bool { color.r < 100 and color.g < 180 and color.b > 190 }
+
+pub fn point(tab: BrowserTab, x: F64, y: F64) {
+  (across, down) = pixel_at(tab, x, y)
+  tab.point_at(css("canvas"), across, down)
+}
+
+pub fn tap(tab: BrowserTab, x: F64, y: F64) {
+  point(tab, x, y)
+  tab.pointer_down()
+  tab.pointer_up()
+}
+
+pub fn use(tab: BrowserTab, tool: Str, x: F64, y: F64) {
+  tab.click(tool)
+  tap(tab, x, y)
+}
+
+// How many of the places on a small grid around (x, y) pass a test.
+pub fn count_near(tab: BrowserTab, x: F64, y: F64, test: fn(TestColor) -> Bool) -> Int {
+  var count = 0
+  for k in 0..144 {
+    if test(look(tab, x + F64(k % 12 - 6) * 0.025, y + F64(k / 12 - 6) * 0.025)) { count += 1 }
+  }
+
+  count
+}
+
+pub fn is_orange(color: TestColor) -> Bool { color.r > color.g + 50 and color.g > color.b + 25 }
+
+pub fn gauge(tab: BrowserTab) -> List<Int> {
+  tab.texts(css(".gauge dd, .gauge .number")).filter_map(text => text.strip_suffix("%")?.to_int())
+}
