@@ -3,10 +3,11 @@
 import gpu
 import shading { Vec2, clamp, direction, noise, random, saturate, smoothstep, vec2 }
 import ./amounts { to_share }
-import ./dish { Dish, Spot, step_seconds }
+import ./dish { Dish, step_seconds }
 import ./flow { Paddle, coarse }
 import ./mesh { Mesh, no_longer_than }
 import ./soap { Soap }
+import ./spot { Spot }
 import ./tension { pull, strongest_pull }
 
 // Once there are this many, each new boat takes the place of the oldest.

@@ -1,6 +1,6 @@
 // A dish of milk, with its dyes and its soap.
 import gpu
-import shading { Vec2, Vec3, noise, saturate, smoothstep, vec2 }
+import shading { Vec2, Vec3, noise, smoothstep, vec2 }
 import ./amounts { Cell, depth, to_amount, to_share }
 import ./currents { Currents }
 import ./dye { Dye }
@@ -8,12 +8,14 @@ import ./flow { Flow, Paddle, coarse, tick_seconds }
 import ./mesh { Mesh }
 import ./milk { Milk }
 import ./soap { Soap }
+import ./spot { Spot }
 import ./tension { saturated }
 
 const ticks_per_step = 3
 pub const step_seconds: F32 = tick_seconds * F32(ticks_per_step)
 
-// The surface itself, and whatever floats on it, goes this much faster than the top layer does.
+// The surface itself, with its soap and its fine pepper, goes this much faster than the top layer
+// does.
 pub const surface_slip: F32 = 1.5
 
 // The amount of dye that gives a cell's top layer a full color.
@@ -76,15 +78,6 @@ pub fn Dish.step(edit self) {
     @yellow.carry(@dye_currents)
     @blue.carry(@dye_currents)
   }
-}
-
-// A round patch of the dish, which is drawn out into a stroke if it has just moved by `trail`.
-pub data Spot { center: Vec2, radius: F32, trail: Vec2 = Vec2.zero() }
-
-// It's 1.0 over most of the spot, and fades to 0.0 at its edge.
-pub fn Spot.cover(self, place: Vec2) -> F32 {
-  back = saturate((@center - place).dot(@trail) / (@trail.length_squared() + 1e-9))
-  smoothstep(@radius, @radius * 0.7, (place - @center + @trail * back).length())
 }
 
 // `recipe` has the strengths of red, yellow and blue.

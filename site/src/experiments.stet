@@ -84,9 +84,7 @@ fn pinwheel(edit script: Script, palette: [Coloring; 3], angle: F32) {
   for k in 0..3 { script.tap(:swab, around(angle, F32(k) / 3 + 0.1) * 0.36) }
   script.wait(8)
   sail(edit script, angle)
-  for k in 0..3 {
-    bloom(edit script, around(angle, F32(k) / 3) * 0.45, palette[k])
-  }
+  two_blooms(edit script, palette, angle)
 }
 
 // Bands of color, for boats to race across.
@@ -122,10 +120,7 @@ fn confetti(edit script: Script, palette: [Coloring; 3], angle: F32) {
 
   season(edit script, Vec2.zero())
   dab(edit script, Vec2.zero())
-  for k in 0..2 {
-    bloom(edit script, around(angle, F32(k) / 2) * 0.45, palette[k * 2])
-  }
-
+  two_blooms(edit script, palette, angle)
   sail(edit script, angle)
 }
 
@@ -144,6 +139,11 @@ fn sail(edit script: Script, angle: F32) {
 fn season(edit script: Script, center: Vec2) {
   script.drag(:pepper, 1, t => center + around(0, t) * 0.25)
   script.wait(2)
+}
+
+fn two_blooms(edit script: Script, palette: [Coloring; 3], angle: F32) {
+  bloom(edit script, direction(angle) * 0.45, palette[0])
+  bloom(edit script, direction(angle) * -0.45, palette[2])
 }
 
 // A ring of fresh drops, with a dab in the middle.

@@ -63,6 +63,11 @@ fn speed_in(speeds: Grid<Vec2>, place: Vec2, axis: Axis) -> F32 {
 
 pub fn Flow.tick(edit self, soap: Soap) {
   @time += tick_seconds
+  @update_speeds(soap)
+  @update_heaps()
+}
+
+fn Flow.update_speeds(edit self, soap: Soap) {
   (milk, time) = (@milk, @time)
   @spare.cells.each((cell, edit speed) => {
     grip = grip_at(coarse.center(cell), milk, time)
@@ -73,7 +78,9 @@ pub fn Flow.tick(edit self, soap: Soap) {
   })
 
   swap(edit @speeds, edit @spare)
+}
 
+fn Flow.update_heaps(edit self) {
   @heaps.update((x, y, edit heap) => {
     entering = @speeds.at(x -% 1, y).x + @speeds.at(x, y -% 1).y
     gathering = (entering - @speeds.at(x, y).x - @speeds.at(x, y).y) / coarse.cell_width()

@@ -4,9 +4,10 @@ import gpu
 import math { tau }
 import shading { Vec2, abs, direction, random, sqrt, vec2 }
 import ./amounts { to_share }
-import ./dish { Spot, step_seconds, surface_slip }
+import ./dish { step_seconds, surface_slip }
 import ./flow { Flow }
 import ./mesh { Mesh, no_longer_than }
+import ./spot { Spot }
 
 // Once there are this many, each new flake takes the place of the oldest.
 const most_flakes = 1200

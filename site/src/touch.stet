@@ -1,7 +1,8 @@
 // One use of a tool, from when it comes down until it has been lifted away.
 import shading { Vec2, saturate }
-import ./dish { Spot, step_seconds }
+import ./dish { step_seconds }
 import ./mesh { no_longer_than }
+import ./spot { Spot }
 import ./tools { Tool, least_seconds }
 
 // A tool can't get any nearer to the side of the dish than this.

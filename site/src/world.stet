@@ -1,11 +1,12 @@
 // The dish, and everything that's in it or touching it.
 import shading { Vec2 }
 import ./boats { Fleet }
-import ./dish { Dish, Spot, step_seconds }
+import ./dish { Dish, step_seconds }
 import ./flow { Paddle }
 import ./mesh { Mesh }
 import ./milk { Milk }
 import ./pepper { Pepper }
+import ./spot { Spot }
 import ./tools { Coloring, Tool }
 import ./touch { Touch, usual_drop }
 
@@ -78,6 +79,10 @@ pub fn World.step(edit self) {
   for touch in @touches.filter(touch => touch.is_down()) { @apply(touch) }
   @dish.step()
   if not (@pepper.is_empty() and @fleet.is_empty()) { @move_floaters() }
+  @go_on_pouring()
+}
+
+fn World.go_on_pouring(edit self) {
   if edit @old_dish is some(last) { last.covered += step_seconds / pouring_seconds }
   if @old_dish is some(last) and last.covered >= 1 { @old_dish = none }
 }
@@ -103,7 +108,7 @@ fn World.apply(edit self, touch: Touch) {
     }
     :dropper(coloring) => @dish.add_coloring(touch.drop(), coloring.recipe)
     :pepper => @pepper.shake(touch.at)
-    :boat => {}
+    :boat => {}  // It was launched by the press itself.
     :toothpick => {
       (tip, velocity) = (touch.tip(toothpick_radius), touch.velocity)
       @dish.stir(place => Paddle { velocity, grip: tip.cover(place) * 0.5 })
