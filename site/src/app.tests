@@ -34,6 +34,38 @@ test "each coloring lands where it's dropped, and a fresh dish is clean" {
   expect is_milk(look(tab, 0.5, 0)) and look(tab, 0, 0).r < look(tab, 0, 0).b
 }
 
+test "a dragged dropper draws a line, and a key makes a drop in the middle" {
+  set_time_limit(8m)
+  tab = open_dish()
+  tab.click("Purple")
+  point(tab, -0.4, 0.5)
+  tab.pointer_down()
+  point(tab, 0.4, 0.5)
+  tab.pointer_up()
+  tab.press("3")
+  tab.press("m")
+  wait(1s)
+  redraw(tab)
+  (line, drop) = (look(tab, 0.1, 0.5), look(tab, 0, 0))
+  expect line.b > line.r + 40 and line.r > line.g + 40 and is_milk(look(tab, 0.1, 0.38))
+  expect drop.g > drop.r + 80 and drop.g > drop.b + 50
+}
+
+test "a dab ripples even plain milk" {
+  set_time_limit(8m)
+  tab = open_dish()
+  redraw(tab)
+  flat = look(tab, 0.2, 0.3).g
+  use(tab, "Swab", 0.4, 0.3)
+  wait(150ms)
+  redraw(tab)
+
+  // This side of the swab is clear of its shadow.
+  expect List
+    .filled_by(12, k => look(tab, 0.2 + F64(k) * 0.012, 0.3))
+    .any(color => color.g < flat - 8)
+}
+
 test "soap drives color away from the swab" {
   set_time_limit(8m)
   tab = open_dish()

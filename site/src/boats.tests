@@ -15,6 +15,7 @@ fn sail_for(edit fleet: Fleet, edit dish: Dish, seconds: F32) {
 fn clean_dish() -> Dish { Dish(:cream, Mesh { side: 96 }) }
 
 test "a boat sails bow first, away from its own soap, and cuts a white trail" {
+  set_time_limit(2m)
   var fleet = Fleet(), dish = clean_dish()
   dish.add_coloring(Spot { center: Vec2.zero(), radius: 2 }, vec3(1, 0, 0))
   fleet.launch(vec2(-0.5, 0))
@@ -51,6 +52,7 @@ test "a sixth boat takes the place of the first" {
 }
 
 test "boats that are launched together move apart, and stay in the dish" {
+  set_time_limit(2m)
   var fleet = Fleet(), dish = clean_dish()
   fleet.launch(vec2(3, 0))
   fleet.launch(vec2(3, 0))

@@ -37,6 +37,7 @@ test "a drop pushes another color under, and loses none of it" {
 }
 
 test "a dab carries color outward on top, and brings it up from below nearer the middle" {
+  set_time_limit(2m)
   var dish = Dish.new(:skim, rough)
   dish.add_coloring(Spot { center: vec2(0.3, 0), radius: 0.1 }, vec3(0, 0, 1))
   expect dye_at(dish.blue, 0.48) == Cell {} and dye_at(dish.blue, 0.14) == Cell {}
@@ -48,6 +49,7 @@ test "a dab carries color outward on top, and brings it up from below nearer the
 
 // With too long a tick, the flow rang from cell to cell, and bursts came out square.
 test "a burst is smooth from one cell to the next" {
+  set_time_limit(2m)
   milk = each(Milk.skim, Milk.cream)
   var dish = Dish.new(milk, rough)
   dab(edit dish, Vec2.zero(), 1)

@@ -33,6 +33,7 @@ test "an evenly soaped dish stays perfectly still" {
 }
 
 test "a current dies away once the soap is even" {
+  set_time_limit(2m)
   var flow = Flow.new(:cream)
   (patchy, even) = (soaped(place => place.length() < 0.3), soaped(_ => true))
   for _ in 0..20 { flow.tick(patchy) }

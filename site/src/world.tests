@@ -18,6 +18,7 @@ fn tap(edit world: World, tool: Tool, x: F32, y: F32) {
 fn dye_at(dye: Dye, x: F32, y: F32) -> Cell { dye.cells.items()[dye.mesh.cell_at(vec2(x, y))] }
 
 test "a drop of green is yellow and blue, and falls where it's aimed" {
+  set_time_limit(2m)
   var world = World(:skim, rough)
   tap(edit world, :dropper(:green), 0.4, -0.2)
   run_for(edit world, 1)
@@ -28,6 +29,7 @@ test "a drop of green is yellow and blue, and falls where it's aimed" {
 }
 
 test "two hands each move and let go of their own tool" {
+  set_time_limit(2m)
   var world = World(:skim, rough)
   world.handle(:press(1, :dropper(:red), vec2(-0.5, 0)))
   world.handle(:press(2, :dropper(:blue), vec2(0.5, 0)))
@@ -40,6 +42,7 @@ test "two hands each move and let go of their own tool" {
 }
 
 test "a toothpick drags color along with it, and adds no soap" {
+  set_time_limit(2m)
   var world = World(:skim, rough)
   tap(edit world, :dropper(:red), 0, 0)
   run_for(edit world, 0.5)
@@ -61,6 +64,7 @@ fn flake_places(world: World) -> List<Vec2> {
 }
 
 test "pepper lies still until soap chases it, and stays in the dish" {
+  set_time_limit(2m)
   var world = World(:skim, rough)
   tap(edit world, :pepper, 0.1, 0)
   tap(edit world, :pepper, 0, 2)
@@ -89,10 +93,12 @@ fn red_on_top_after_a_dab(has_pepper: Bool) -> Int {
 }
 
 test "moving pepper scratches color out of the top layer" {
+  set_time_limit(2m)
   expect red_on_top_after_a_dab(true) < red_on_top_after_a_dab(false) * 99 / 100
 }
 
 test "pouring starts again with clean milk, and nothing in it" {
+  set_time_limit(2m)
   var world = World(:skim, rough)
   for tool in [Tool.swab, :dropper(:red), :pepper, :boat] { tap(edit world, tool, 0, 0) }
   run_for(edit world, 0.1)
@@ -122,6 +128,7 @@ fn soap_amount(world: World) -> Int {
 
 // The claims stop at the Dish, so this checks that the world only asks it for what it should.
 test "only a dropper changes how much dye there is, and only a swab or a boat how much soap" {
+  set_time_limit(2m)
   var world = World(each(Milk.skim, Milk.cream), rough)
   for (coloring, place) in first_drops() { world.add_drop(coloring, place) }
   dyes = dye_amounts(world)
@@ -166,6 +173,7 @@ test "cream catches a flood of soap and bursts again, where skim milk is spent" 
 }
 
 test "ten swabs at once don't make the flow blow up" {
+  set_time_limit(2m)
   var world = World(:skim, rough)
   for hand in 0..10 {
     world.handle(:press(hand, :swab, direction(F32(hand) * 2.4) * (F32(hand) * 0.1)))
