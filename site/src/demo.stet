@@ -1,7 +1,7 @@
 // Plays one experiment after another, for as long as nobody else wants a turn.
 import random { Rng }
 import ./dish { step_seconds }
-import ./experiments { Design }
+import ./experiments
 import ./script { Script }
 import ./world { Input }
 
@@ -17,7 +17,7 @@ pub fn Demo.new(seed: Int) -> Demo {
 // What the hands do in the next step.
 pub fn Demo.step(edit self) -> List<Input> {
   if @time >= @script.now {
-    @script = experiments.experiment(Design.all[@played % Design.all.size], edit @chance)
+    @script = experiments.experiment(@played, edit @chance)
     (@time, @played) = (0, @played + 1)
   }
 

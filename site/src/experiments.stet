@@ -36,12 +36,13 @@ pub fn opening(edit chance: Rng) -> Script {
   script
 }
 
-pub type Design = rings | pinwheel | stripes | confetti
+type Design = rings | pinwheel | stripes | confetti
 
-pub fn experiment(design: Design, edit chance: Rng) -> Script {
+// The designs take turns. So do the palettes, which every second design uses.
+pub fn experiment(number: Size, edit chance: Rng) -> Script {
   var script = Script.new()
-  (palette, angle) = (palettes[chance.below(palettes.size)], any_angle(edit chance))
-  match design {
+  (palette, angle) = (palettes[number / 2 % palettes.size], any_angle(edit chance))
+  match Design.all[number % Design.all.size] {
     :rings => rings(edit script, angle)
     :pinwheel => pinwheel(edit script, palette, angle)
     :stripes => stripes(edit script, angle)
