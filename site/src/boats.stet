@@ -106,7 +106,7 @@ fn Boat.sail(edit self, currents: (Vec2, Vec2), pull_ahead: F32, crowding: Vec2)
   force = forward * clamp(pull_ahead * thrust, -most_thrust, most_thrust)
     - slip * hull_drag
     - sideways * 5
-  @velocity += (force + crowding * (crowding.length() * 0.2)) * step_seconds
+  @velocity += (force + @braking(crowding)) * step_seconds
   @at = no_longer_than(@at + @velocity * step_seconds, range)
 
   // Soap never washes off quite evenly, so a boat under way wanders from side to side.
@@ -116,6 +116,13 @@ fn Boat.sail(edit self, currents: (Vec2, Vec2), pull_ahead: F32, crowding: Vec2)
   @heading += (steering + twist) * step_seconds
   @soap = max(@soap - step_seconds / seconds_of_soap, 0)
   @age += step_seconds
+}
+
+// Whatever is in the way only slows a boat that's closing on it. If it pushed one that lay still,
+// an evenly soaped dish would start to move.
+fn Boat.braking(self, crowding: Vec2) -> Vec2 {
+  closing = -@velocity.dot(crowding.normalize_or_zero())
+  crowding * (crowding.length() * 0.2 * saturate(closing * 20))
 }
 
 // A boat that's heading straight at something still has to choose a side.

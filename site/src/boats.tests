@@ -1,4 +1,5 @@
 import shading { vec3 }
+import ./probes { is_still }
 
 fn first(fleet: Fleet) -> Boat { fleet.boats.items()[0] else panic("no boat was launched") }
 
@@ -28,12 +29,38 @@ test "a boat sails bow first, away from its own soap, and cuts a white trail" {
   expect dish.red.cells.items()[in_wake].top < 500_000
 }
 
+// Boats used to be pushed away from the side and from each other, and then stirred the milk.
+const crowded_places = [vec2(0.8, 0), vec2(-0.3, 0), vec2(-0.3, 0.15)]
+
+fn places(fleet: Fleet) -> List<Vec2> { fleet.boats.items().filter_map(slot => slot?.at) }
+
 test "a boat can't sail on a surface that's already saturated" {
+  set_time_limit(2m)
   var fleet = Fleet(), dish = clean_dish()
   dish.add_soap(_ => 4)
-  fleet.launch(vec2(-0.3, 0))
+  for place in crowded_places { fleet.launch(place) }
   sail_for(edit fleet, edit dish, 0.5)
-  expect first(fleet).at == vec2(-0.3, 0)
+  expect places(fleet) == crowded_places and is_still(dish)
+}
+
+test "boats that have no soap lie still on an even surface, clean or half saturated" {
+  set_time_limit(2m)
+  strength: F32 = each(0, 0.5)
+  var fleet = Fleet(), dish = clean_dish()
+  dish.add_soap(_ => strength)
+  for number, at in crowded_places {
+    fleet.boats.write(number, [some(Boat { number, at, heading: F32(number) * 2, soap: 0 })])
+  }
+
+  sail_for(edit fleet, edit dish, 0.5)
+  expect places(fleet) == crowded_places and is_still(dish)
+}
+
+test "a boat that's coasting toward something is slowed, and one that's leaving isn't hurried" {
+  boat = Boat { number: 0, at: vec2(0.8, 0), heading: 0, velocity: vec2(0.2, 0) }
+  expect boat.braking(boat.crowding([])).x < -0.1
+  leaving = Boat { ..boat, velocity: vec2(-0.2, 0) }
+  expect leaving.braking(leaving.crowding([])).length() == 0
 }
 
 test "a boat that has run out leaks nothing, until a swab touches it" {
@@ -57,6 +84,6 @@ test "boats that are launched together move apart, and stay in the dish" {
   fleet.launch(vec2(3, 0))
   fleet.launch(vec2(3, 0))
   sail_for(edit fleet, edit dish, 2)
-  [a, b] = fleet.boats.items().filter_map(slot => slot?.at) else panic("a boat is missing")
+  [a, b] = places(fleet) else panic("a boat is missing")
   expect (a - b).length() > half_length and max(a.length(), b.length()) < 0.86
 }

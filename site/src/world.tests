@@ -2,6 +2,7 @@ import shading { direction, vec2, vec3 }
 import ./amounts { Cell }
 import ./dye { Dye }
 import ./experiments { first_drops }
+import ./probes { is_still }
 import ./tally { Tally, count_rows }
 
 const rough = Mesh { side: 48 }
@@ -145,6 +146,23 @@ test "only a dropper changes how much dye there is, and only a swab or a boat ho
   tap(edit world, :boat, 0, 0.5)
   run_for(edit world, 0.5)
   expect soap_amount(world) > soap and dye_amounts(world) == dyes
+}
+
+// The surface isn't saturated, so the least unevenness would pull.
+test "an evenly soaped dish, with its dye and pepper, stays still while the fat catches the soap" {
+  set_time_limit(3m)
+  var world = World(each(Milk.skim, Milk.cream), rough)
+  world.add_drop(:red, vec2(0.3, 0))
+  world.dish.add_soap(_ => 0.9)
+  tap(edit world, :pepper, 0.7, 0)
+  run_for(edit world, 0.7)
+  (flakes, red) = (flake_places(world), world.dish.red.cells.items().map(cell => cell))
+  earlier = soap_tally(world)
+
+  run_for(edit world, 0.8)
+  expect soap_tally(world).bound > earlier.bound and 0 < soap_tally(world).surface < earlier.surface
+  expect is_still(world.dish) and world.dish.red.cells.items() == red
+  expect flakes.size > 50 and flake_places(world) == flakes
 }
 
 // How fast the top layer is moving around a dab in the middle, half a second after it began.
