@@ -31,12 +31,17 @@ pub type Dish {
   soap_currents: Currents,
   dye_currents: Currents,
 }
-  claim @soap_currents.mesh == @soap.mesh
+  claim @soap.mesh == coarse and @soap_currents.mesh == coarse
+  claim @soap.chemistry == @milk.chemistry()
   claim @red.mesh == @dye_currents.mesh and @yellow.mesh == @red.mesh and @blue.mesh == @red.mesh
+  claim every method {
+    if old @is_sound() { @is_sound() }
+  }
+  claim every method { @milk == old @milk and @soap.fat_has_kept(old @soap) }
 
 // `fine` is the mesh for the dyes.
 pub fn Dish.new(milk: Milk, fine: Mesh) -> Dish {
-  claim result.dyes_are_inside()
+  claim result.milk == milk and result.is_sound()
 
   Dish {
     milk,
@@ -50,8 +55,13 @@ pub fn Dish.new(milk: Milk, fine: Mesh) -> Dish {
   }
 }
 
-pub spec fn Dish.dyes_are_inside(self) -> Bool {
-  @red.is_inside() and @yellow.is_inside() and @blue.is_inside()
+// Nothing is outside the dish, and no cell's fat has more soap than it can hold.
+pub spec fn Dish.is_sound(self) -> Bool {
+  @red.is_inside()
+    and @yellow.is_inside()
+    and @blue.is_inside()
+    and @soap.is_inside()
+    and @soap.fits_in_fat()
 }
 
 pub spec fn Dish.has_same_dyes(self, other: Dish) -> Bool {
@@ -62,7 +72,6 @@ pub spec fn Dish.has_same_dyes(self, other: Dish) -> Bool {
 
 pub fn Dish.step(edit self) {
   claim @has_same_dyes(old self) and @soap.amount() == old @soap.amount()
-  claim if old @dyes_are_inside() { @dyes_are_inside() }
 
   for _ in 0..ticks_per_step {
     @flow.tick(@soap)
@@ -83,7 +92,6 @@ pub fn Dish.step(edit self) {
 // `recipe` has the strengths of red, yellow and blue.
 pub fn Dish.add_coloring(edit self, spot: Spot, recipe: Vec3) {
   claim @soap.amount() == old @soap.amount()
-  claim if old @dyes_are_inside() { @dyes_are_inside() }
 
   drip(edit @red, spot, recipe.x)
   drip(edit @yellow, spot, recipe.y)
@@ -116,7 +124,6 @@ fn stain(edit dye: Dye, spot: Spot, strength: F32) {
 // A `strength` of 1.0 is enough to saturate clean surface.
 pub fn Dish.add_soap(edit self, strength: pure fn(Vec2) -> F32) {
   claim @has_same_dyes(old self)
-  claim if old @dyes_are_inside() { @dyes_are_inside() }
 
   @soap.add(gpu.Buffer.filled_by(coarse.size(), cell => {
     to_amount(strength(coarse.center(cell)) * F32(saturated))
@@ -125,7 +132,6 @@ pub fn Dish.add_soap(edit self, strength: pure fn(Vec2) -> F32) {
 
 pub fn Dish.stir(edit self, paddle_at: pure fn(Vec2) -> Paddle) {
   claim @has_same_dyes(old self) and @soap.amount() == old @soap.amount()
-  claim if old @dyes_are_inside() { @dyes_are_inside() }
 
   @flow.stir(paddle_at)
 }
@@ -134,7 +140,6 @@ pub fn Dish.stir(edit self, paddle_at: pure fn(Vec2) -> Paddle) {
 pub fn Dish.plow(edit self, furrows: gpu.Buffer<i32>) {
   require furrows.size == @red.mesh.size()
   claim @has_same_dyes(old self) and @soap.amount() == old @soap.amount()
-  claim if old @dyes_are_inside() { @dyes_are_inside() }
 
   @red.push_under(furrows)
   @yellow.push_under(furrows)

@@ -21,11 +21,33 @@ pub type Soap {
   pub readonly bound: gpu.Buffer<Amount>,
   spare: gpu.Buffer<Cell>,
 } where loose.size == mesh.size() and bound.size == mesh.size() and spare.size == mesh.size()
+  // A type's own claim can't read a Buffer, so `new` starts these off and each method keeps them.
+  claim every method {
+    @fat_has_kept(old self) and (if old @fits_in_fat() { @fits_in_fat() })
+  }
 
 pub spec fn Soap.amount(self) -> Int { total(@loose.items()) + @bound.items().sum() }
 
+pub spec fn Soap.is_inside(self) -> Bool {
+  every k in 0..@mesh.size() {
+    @mesh.is_wet(k) or (@loose.items()[k] == Cell {} and @bound.items()[k] == 0)
+  }
+}
+
+pub spec fn Soap.fits_in_fat(self) -> Bool {
+  every caught in @bound.items() { caught <= @chemistry.fat }
+}
+
+// Whether the fat is the same fat, and still has all that it had caught.
+pub spec fn Soap.fat_has_kept(self, earlier: Soap) -> Bool {
+  @mesh == earlier.mesh
+    and @chemistry == earlier.chemistry
+    and every k in 0..@mesh.size() { @bound.items()[k] >= earlier.bound.items()[k] }
+}
+
 pub fn Soap.new(mesh: Mesh, chemistry: Chemistry) -> Soap {
-  claim result.mesh == mesh and result.amount() == 0
+  claim result.mesh == mesh and result.chemistry == chemistry and result.amount() == 0
+  claim result.is_inside() and result.fits_in_fat()
 
   clean = gpu.Buffer.filled(mesh.size(), Cell {})
   Soap { mesh, chemistry, loose: clean, bound: gpu.Buffer.filled(mesh.size(), 0), spare: clean }
@@ -35,6 +57,7 @@ pub fn Soap.new(mesh: Mesh, chemistry: Chemistry) -> Soap {
 pub fn Soap.add(edit self, doses: gpu.Buffer<Amount>) {
   require doses.size == @mesh.size()
   claim @mesh == old @mesh and @bound.items() == old @bound.items()
+  claim if old @is_inside() { @is_inside() }
   claim every k, cell in old @loose.items() {
     @loose.items()[k].below == cell.below
       and @loose.items()[k].top
@@ -52,6 +75,7 @@ pub fn Soap.carry(edit self, currents: Currents) {
   proved require currents.mesh == @mesh
   claim @mesh == old @mesh
   claim @amount() == old @amount()
+  claim if old @is_inside() and currents.stay_inside() { @is_inside() }
 
   // The fat never lets go of soap, and never takes more than it can hold.
   claim every k, before in old @bound.items() {
@@ -74,6 +98,12 @@ fn react_everywhere(
     == total(old loose.items()) + (old bound.items()).sum()
   claim every k, before in old bound.items() {
     before <= bound.items()[k] <= max(before, chemistry.fat)
+  }
+
+  claim every k, cell in old loose.items() {
+    if cell == Cell {} {
+      loose.items()[k] == cell and bound.items()[k] == (old bound.items())[k]
+    }
   }
 
   loose.each_with(edit bound, (k, edit cell, edit caught) => {
