@@ -72,6 +72,7 @@ pub spec fn Dish.has_same_dyes(self, other: Dish) -> Bool {
 
 pub fn Dish.step(edit self) {
   claim @has_same_dyes(old self) and @soap.amount() == old @soap.amount()
+  claim @soap.fat_has_caught(old @soap)
 
   for _ in 0..ticks_per_step {
     @flow.tick(@soap)

@@ -45,6 +45,15 @@ pub spec fn Soap.fat_has_kept(self, earlier: Soap) -> Bool {
     and every k in 0..@mesh.size() { @bound.items()[k] >= earlier.bound.items()[k] }
 }
 
+// Whether the fat has caught more in each cell where it had room, and had soap below the surface.
+pub spec fn Soap.fat_has_caught(self, earlier: Soap) -> Bool {
+  @mesh == earlier.mesh and every k, caught in earlier.bound.items() {
+    if earlier.loose.items()[k].below > 0 and caught < earlier.chemistry.fat {
+      @bound.items()[k] > caught
+    }
+  }
+}
+
 pub fn Soap.new(mesh: Mesh, chemistry: Chemistry) -> Soap {
   claim result.mesh == mesh and result.chemistry == chemistry and result.amount() == 0
   claim result.is_inside() and result.fits_in_fat()
@@ -75,6 +84,7 @@ pub fn Soap.carry(edit self, currents: Currents) {
   proved require currents.mesh == @mesh
   claim @mesh == old @mesh
   claim @amount() == old @amount()
+  claim @fat_has_caught(old self)
   claim if old @is_inside() and currents.stay_inside() { @is_inside() }
 
   // The fat never lets go of soap, and never takes more than it can hold.
@@ -104,6 +114,10 @@ fn react_everywhere(
     if cell == Cell {} {
       loose.items()[k] == cell and bound.items()[k] == (old bound.items())[k]
     }
+  }
+
+  claim every k, caught in old bound.items() {
+    if (old loose.items())[k].below > 0 and caught < chemistry.fat { bound.items()[k] > caught }
   }
 
   loose.each_with(edit bound, (k, edit cell, edit caught) => {

@@ -19,6 +19,9 @@ pub fn drift(edit cells: gpu.Buffer<Cell>, edit spare: gpu.Buffer<Cell>, current
     every k, cell in cells.items() { currents.mesh.is_wet(k) or cell == (old cells.items())[k] }
   }
 
+  // The layer below is too slow for a cell to be drained of all that it has.
+  claim every k, cell in old cells.items() { cell.below == 0 or cells.items()[k].below > 0 }
+
   sweep(cells, edit spare, currents, :across)
   sweep(spare, edit cells, currents, :down)
 }
@@ -31,12 +34,15 @@ fn sweep(before: gpu.Buffer<Cell>, edit after: gpu.Buffer<Cell>, currents: Curre
     every k, cell in after.items() { currents.mesh.is_wet(k) or cell == before.items()[k] }
   }
 
+  claim every k, cell in before.items() { cell.below == 0 or after.items()[k].below > 0 }
+
   after.each((k, edit cell) => { cell = swept(before.items(), currents, axis, k) })
   proof sweep_conserves(before.items(), after.items(), currents, axis)
 }
 
 fn swept(cells: [Cell], currents: Currents, axis: Axis, k: Int) -> Cell {
   require cells.size == currents.mesh.size(), 0 <= k < cells.size
+  claim if cells[k].below > 0 { result.below > 0 }
 
   entering = crossing(cells, currents, axis, k - currents.mesh.stride(axis))
   leaving = crossing(cells, currents, axis, k)
@@ -73,6 +79,7 @@ fn crossing(cells: [Cell], currents: Currents, axis: Axis, k: Int) -> Crossing {
 // so this estimates how strong the milk is near the edge, from the cells on both sides.
 fn carried(behind: Amount, from: Amount, to: Amount, share: Share) -> Amount {
   claim result <= (capacity - to) / 2
+  claim if share <= whole / depth and not (behind < from < to) { result * depth <= from }
 
   tilt = portion(half_slope(i32((from - behind).abs()), i32((to - from).abs())), whole - share)
   near_edge = if behind < from < to {
