@@ -90,9 +90,22 @@ pub fn Dish.step(edit self) {
   }
 }
 
+// Whether no dye has been lost, and none has been gained that isn't in the recipe.
+spec fn only_gained(dye: Dye, earlier: Dye, strength: F32) -> Bool {
+  dye.has_lost_none(earlier)
+    and if strength > 0 {
+      dye.amount() >= earlier.amount()
+    } else {
+      dye.amount() == earlier.amount()
+    }
+}
+
 // `recipe` has the strengths of red, yellow and blue.
 pub fn Dish.add_coloring(edit self, spot: Spot, recipe: Vec3) {
-  claim @soap.amount() == old @soap.amount()
+  claim identical(@soap, old @soap)
+  claim only_gained(@red, old @red, recipe.x)
+  claim only_gained(@yellow, old @yellow, recipe.y)
+  claim only_gained(@blue, old @blue, recipe.z)
 
   drip(edit @red, spot, recipe.x)
   drip(edit @yellow, spot, recipe.y)
@@ -125,6 +138,7 @@ fn stain(edit dye: Dye, spot: Spot, strength: F32) {
 // A `strength` of 1.0 is enough to saturate clean surface.
 pub fn Dish.add_soap(edit self, strength: pure fn(Vec2) -> F32) {
   claim @has_same_dyes(old self)
+  claim @soap.only_gained_on_top(old @soap) and @soap.amount() >= old @soap.amount()
 
   @soap.add(gpu.Buffer.filled_by(coarse.size(), cell => {
     to_amount(strength(coarse.center(cell)) * F32(saturated))
@@ -132,7 +146,7 @@ pub fn Dish.add_soap(edit self, strength: pure fn(Vec2) -> F32) {
 }
 
 pub fn Dish.stir(edit self, paddle_at: pure fn(Vec2) -> Paddle) {
-  claim @has_same_dyes(old self) and @soap.amount() == old @soap.amount()
+  claim @has_same_dyes(old self) and identical(@soap, old @soap)
 
   @flow.stir(paddle_at)
 }
@@ -140,7 +154,7 @@ pub fn Dish.stir(edit self, paddle_at: pure fn(Vec2) -> Paddle) {
 // Pushes a share of each cell's top layer of dye under, which leaves the milk there white.
 pub fn Dish.plow(edit self, furrows: gpu.Buffer<i32>) {
   require furrows.size == @red.mesh.size()
-  claim @has_same_dyes(old self) and @soap.amount() == old @soap.amount()
+  claim @has_same_dyes(old self) and identical(@soap, old @soap)
 
   @red.push_under(furrows)
   @yellow.push_under(furrows)

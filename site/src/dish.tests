@@ -36,6 +36,14 @@ test "a drop pushes another color under, and loses none of it" {
   expect dye_at(dish.blue, 0.3).top == red_before.top
 }
 
+test "a dose of soap lands where it's aimed, on top of what was there" {
+  var dish = Dish.new(:skim, rough)
+  dish.add_soap(_ => 0.25)
+  dish.add_soap(place => if place.x > 0.5 and place.y < 0 { 1 } else { 0 })
+  places = [vec2(0.7, -0.2), vec2(0.7, 0.2), vec2(-0.2, -0.7), vec2(0.9, -0.9)]
+  expect places.map(place => dish.soap.on_surface(coarse.cell_at(place))) == [40_960, 8192, 8192, 0]
+}
+
 test "a dab carries color outward on top, and brings it up from below nearer the middle" {
   set_time_limit(2m)
   var dish = Dish.new(:skim, rough)

@@ -1,6 +1,6 @@
 // One dye, in both layers of the whole dish. Other modules can only change it by these methods.
 import gpu
-import ./amounts { Cell, portion, total, transfer, whole }
+import ./amounts { Cell, portion, total, total_grows, transfer, whole }
 import ./currents { Currents, Rise }
 import ./mesh { Mesh }
 import ./transport
@@ -19,6 +19,12 @@ pub spec fn Dye.is_inside(self) -> Bool {
   every k, cell in @cells.items() { @mesh.is_wet(k) or cell == Cell {} }
 }
 
+// Whether every cell has at least as much as it had, in its two layers together.
+pub spec fn Dye.has_lost_none(self, earlier: Dye) -> Bool {
+  @mesh == earlier.mesh
+    and every k, cell in earlier.cells.items() { @cells.items()[k].both() >= cell.both() }
+}
+
 pub fn Dye.new(mesh: Mesh) -> Dye {
   claim result.mesh == mesh and result.is_inside() and result.amount() == 0
 
@@ -31,6 +37,7 @@ pub fn Dye.top_up(edit self, wanted: gpu.Buffer<Cell>) {
   require wanted.size == @mesh.size()
   claim @mesh == old @mesh
   claim if old @is_inside() { @is_inside() }
+  claim @has_lost_none(old self) and @amount() >= old @amount()
   claim every k, cell in old @cells.items() {
     if @mesh.is_wet(k) {
       @cells.items()[k].top == max(cell.top, wanted.items()[k].top)
@@ -38,12 +45,15 @@ pub fn Dye.top_up(edit self, wanted: gpu.Buffer<Cell>) {
     }
   }
 
+  spec before = @cells.items()
   mesh = @mesh
   @cells.each((k, edit cell) => {
     if not mesh.is_wet(k) { return }
     least = wanted.items()[k]
     cell = Cell { top: max(cell.top, least.top), below: max(cell.below, least.below) }
   })
+
+  proof total_grows(before, @cells.items())
 }
 
 // Moves the dye with the milk: along both layers, and then up or down between them.
@@ -62,7 +72,7 @@ pub fn Dye.carry(edit self, currents: Currents) {
 pub fn Dye.push_under(edit self, shares: gpu.Buffer<i32>) {
   require shares.size == @mesh.size()
   claim @mesh == old @mesh
-  claim @amount() == old @amount()
+  claim @amount() == old @amount() and @has_lost_none(old self)
   claim if old @is_inside() { @is_inside() }
 
   @cells.each((k, edit cell) => overturn(edit cell, -shares.items()[k].clamp(0, whole)))

@@ -1,7 +1,7 @@
 // All the soap in the dish. It's on the surface, below it or bound to fat, and other modules can
 // only change it by these methods.
 import gpu
-import ./amounts { Amount, Cell, Share, capacity, portion, total, transfer }
+import ./amounts { Amount, Cell, Share, capacity, portion, total, total_grows, transfer }
 import ./currents { Currents, Rise }
 import ./mesh { Axis, Mesh }
 import ./tension
@@ -54,6 +54,15 @@ pub spec fn Soap.fat_has_caught(self, earlier: Soap) -> Bool {
   }
 }
 
+// Whether the only change is that there may be more soap on the surface.
+pub spec fn Soap.only_gained_on_top(self, earlier: Soap) -> Bool {
+  @mesh == earlier.mesh
+    and @bound.items() == earlier.bound.items()
+    and every k, cell in earlier.loose.items() {
+      @loose.items()[k].top >= cell.top and @loose.items()[k].below == cell.below
+    }
+}
+
 pub fn Soap.new(mesh: Mesh, chemistry: Chemistry) -> Soap {
   claim result.mesh == mesh and result.chemistry == chemistry and result.amount() == 0
   claim result.is_inside() and result.fits_in_fat()
@@ -65,18 +74,20 @@ pub fn Soap.new(mesh: Mesh, chemistry: Chemistry) -> Soap {
 // Puts soap on the surface of each wet cell. This is the only way that any gets into the dish.
 pub fn Soap.add(edit self, doses: gpu.Buffer<Amount>) {
   require doses.size == @mesh.size()
-  claim @mesh == old @mesh and @bound.items() == old @bound.items()
+  claim @only_gained_on_top(old self) and @amount() >= old @amount()
   claim if old @is_inside() { @is_inside() }
   claim every k, cell in old @loose.items() {
-    @loose.items()[k].below == cell.below
-      and @loose.items()[k].top
-        == (if @mesh.is_wet(k) { min(cell.top + doses.items()[k], capacity) } else { cell.top })
+    @loose.items()[k].top
+      == (if @mesh.is_wet(k) { min(cell.top + doses.items()[k], capacity) } else { cell.top })
   }
 
+  spec before = @loose.items()
   mesh = @mesh
   @loose.each((k, edit cell) => {
     if mesh.is_wet(k) { cell.top = min(cell.top + doses.items()[k], capacity) }
   })
+
+  proof total_grows(before, @loose.items())
 }
 
 // Moves the loose soap with the milk, and lets it sink, come back up and be caught.
