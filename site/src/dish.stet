@@ -41,7 +41,7 @@ pub type Dish {
 
 // `fine` is the mesh for the dyes.
 pub fn Dish.new(milk: Milk, fine: Mesh) -> Dish {
-  claim result.milk == milk and result.is_sound()
+  claim result.milk == milk and result.is_clean() and result.is_sound()
 
   Dish {
     milk,
@@ -62,6 +62,10 @@ pub spec fn Dish.is_sound(self) -> Bool {
     and @blue.is_inside()
     and @soap.is_inside()
     and @soap.fits_in_fat()
+}
+
+pub spec fn Dish.is_clean(self) -> Bool {
+  @red.amount() == 0 and @yellow.amount() == 0 and @blue.amount() == 0 and @soap.amount() == 0
 }
 
 pub spec fn Dish.has_same_dyes(self, other: Dish) -> Bool {

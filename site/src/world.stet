@@ -7,6 +7,7 @@ import ./mesh { Mesh }
 import ./milk { Milk }
 import ./pepper { Pepper }
 import ./spot { Spot }
+import ./substance { Substance }
 import ./tools { Coloring, Tool }
 import ./touch { Touch, usual_drop }
 
@@ -36,8 +37,35 @@ pub type World {
   pub readonly old_dish: OldDish? = none,
   pub next_mesh: Mesh,
 }
+  claim every method {
+    if old @dish.is_sound() { @dish.is_sound() }
+  }
+  claim every method except [handle] { @dish.soap.fat_has_kept(old @dish.soap) }
+
+pub spec fn World.is_fresh(self, milk: Milk) -> Bool {
+  @dish.milk == milk and @dish.is_clean() and @touches.is_empty() and @fleet.is_empty()
+}
+
+// Whether someone has put this tool to the milk, and it hasn't gone yet.
+pub spec fn World.is_using(self, tool: Tool) -> Bool {
+  any touch in @touches { touch.tool == tool }
+}
+
+// Whether no substance has been lost, and none has been gained without a source in the dish.
+pub spec fn World.has_conserved(self, earlier: World) -> Bool {
+  every substance: Substance {
+    substance.is_kept(earlier.dish, @dish, earlier.has_source_of(substance))
+  }
+}
+
+spec fn World.has_source_of(self, substance: Substance) -> Bool {
+  (substance is :soap and not @fleet.is_empty())
+    or any touch in @touches { substance.is_carried_by(touch.tool) }
+}
 
 pub fn World.new(milk: Milk, fine: Mesh) -> World {
+  claim result.is_fresh(milk) and result.dish.is_sound()
+
   World { dish: Dish(milk, fine), pepper: Pepper(), fleet: Fleet(), next_mesh: fine }
 }
 
@@ -47,6 +75,16 @@ pub fn World.add_drop(edit self, coloring: Coloring, place: Vec2) {
 }
 
 pub fn World.handle(edit self, input: Input) {
+  // Only pouring does anything to the dish before the next step.
+  claim if input is :pour(milk) { @is_fresh(milk) } else { identical(@dish, old @dish) }
+
+  // A tool or a boat only gets there by being pressed.
+  claim every touch in @touches {
+    old @is_using(touch.tool) or (input is :press(_, tool, _) and tool == touch.tool)
+  }
+
+  claim if old @fleet.is_empty() { @fleet.is_empty() == (input is not :press(_, :boat, _)) }
+
   match input {
     :press(hand, tool, place) => {
       // A browser doesn't always report the release of the last press.
@@ -74,12 +112,38 @@ fn World.handle_release(edit self, hand: Int) {
 }
 
 pub fn World.step(edit self) {
-  for edit touch in @touches { touch.step() }
-  @touches.retain(touch => not touch.is_over())
-  for touch in @touches.filter(touch => touch.is_down()) { @apply(touch) }
+  claim @has_conserved(old self) and @dish.soap.fat_has_caught(old @dish.soap)
+  claim every touch in @touches { old @is_using(touch.tool) }
+  claim @fleet.is_empty() == old @fleet.is_empty()
+
+  move_tools(edit @touches)
+  @use_tools()
   @dish.step()
   if not (@pepper.is_empty() and @fleet.is_empty()) { @move_floaters() }
   @go_on_pouring()
+}
+
+fn move_tools(edit touches: List<Touch>) {
+  claim every touch in touches {
+    any earlier in old touches { earlier.tool == touch.tool }
+  }
+
+  for edit touch in touches { touch.step() }
+  touches.retain(touch => not touch.is_over())
+}
+
+fn World.use_tools(edit self) {
+  claim @has_conserved(old self) and @dish.soap.only_gained_on_top(old @dish.soap)
+  claim identical(@touches, old @touches) and @fleet.is_empty() == old @fleet.is_empty()
+
+  for touch in @touches.filter(touch => touch.is_down()) {
+    invariant @has_conserved(old self) and @dish.soap.only_gained_on_top(old @dish.soap)
+    invariant if old @dish.is_sound() { @dish.is_sound() }
+    invariant @dish.soap.fat_has_kept(old @dish.soap)
+    invariant identical(@touches, old @touches) and @fleet.is_empty() == old @fleet.is_empty()
+
+    @apply(touch)
+  }
 }
 
 fn World.go_on_pouring(edit self) {
@@ -88,10 +152,18 @@ fn World.go_on_pouring(edit self) {
 }
 
 fn World.move_floaters(edit self) {
+  claim every substance: Substance {
+    substance.is_kept(old @dish, @dish, substance is :soap and not old @fleet.is_empty())
+  }
+
+  claim identical(@touches, old @touches) and @fleet.is_empty() == old @fleet.is_empty()
+
   @pepper.step(@dish.flow)
-  @fleet.step(@dish)
-  @dish.add_soap(place => @fleet.leak_at(place))
-  @dish.stir(place => @fleet.paddle_at(place))
+  if not @fleet.is_empty() {
+    @fleet.step(@dish)
+    @dish.add_soap(place => @fleet.leak_at(place))
+    @dish.stir(place => @fleet.paddle_at(place))
+  }
 
   fine = @dish.red.mesh
   var furrows = @fleet.furrows(fine)
@@ -100,6 +172,13 @@ fn World.move_floaters(edit self) {
 }
 
 fn World.apply(edit self, touch: Touch) {
+  claim every substance: Substance {
+    substance.is_kept(old @dish, @dish, substance.is_carried_by(touch.tool))
+  }
+
+  claim @dish.soap.only_gained_on_top(old @dish.soap)
+  claim identical(@touches, old @touches) and @fleet.is_empty() == old @fleet.is_empty()
+
   match touch.tool {
     :swab => {
       tip = touch.tip(swab_radius)

@@ -127,7 +127,7 @@ fn soap_amount(world: World) -> Int {
   tally.surface + tally.below + tally.bound
 }
 
-// The claims stop at the Dish, so this checks that the world only asks it for what it should.
+// The claims would hold if a swab or a boat added nothing, and they don't cover the gauge's count.
 test "only a dropper changes how much dye there is, and only a swab or a boat how much soap" {
   set_time_limit(2m)
   var world = World(each(Milk.skim, Milk.cream), rough)
