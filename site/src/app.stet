@@ -12,10 +12,15 @@ import ./experiments { first_drops }
 import ./gauge { Gauge }
 import ./help
 import ./keys
+import ./mesh { Mesh }
+import ./milk { Milk }
 import ./picture
 import ./stage { Stage }
 import ./tally { Tally, count_rows }
 import ./world { World }
+
+// Only the first dish gets drops that didn't come from a dropper.
+claim never uses World.add_drop except [first_world]
 
 var screen: HTMLCanvasElement? = none
 var has_gpu: Bool? = none
@@ -49,13 +54,20 @@ fn pixels(x: F64, y: F64) -> Vec2 { vec2(F32(x), F32(y)) }
 
 fn place_of(event: PointerEvent) -> Vec2 { measure_stage().place_of(pixels(event.x, event.y)) }
 
+fn first_world(milk: Milk, fine: Mesh) -> World {
+  claim result.dish.is_sound()
+
+  var world = World(milk, fine)
+  for (coloring, place) in first_drops() { world.add_drop(coloring, place) }
+  world
+}
+
 task play {
   run while @has_gpu == true and @screen is some(canvas)
 
   var last_frame = await Window.next_frame(), unspent = step_seconds / 4
   graphics.resize_to_display(canvas)
-  var world = World(bench.milk, measure_stage().fine_mesh(canvas.width))
-  for (coloring, place) in first_drops() { world.add_drop(coloring, place) }
+  var world = first_world(bench.milk, measure_stage().fine_mesh(canvas.width))
   loop {
     now = await Window.next_frame()
 
