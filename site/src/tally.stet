@@ -1,5 +1,6 @@
 // Where the dish's soap has got to, added up for the gauge.
 import gpu
+import ./amounts { capacity }
 import ./soap { Soap }
 
 // `fat` is how much soap all of the dish's fat can bind, including what it has already.
@@ -10,18 +11,63 @@ pub type Phase = clean | spreading | caught | spent
 
 // The GPU adds up each row, so that only a little has to be read back from it.
 pub fn count_rows(soap: Soap) -> gpu.Buffer<Tally> {
-  mesh = soap.mesh
-  gpu.Buffer.filled_by(mesh.side, row => {
-    var tally = Tally {}
-    for cell in row * mesh.side..(row + 1) * mesh.side {
-      tally.surface +%= Int(soap.loose.items()[cell].top)
-      tally.below +%= Int(soap.loose.items()[cell].below)
-      tally.bound +%= Int(soap.bound.items()[cell])
-      if mesh.is_wet(cell) { tally.fat +%= Int(soap.chemistry.fat) }
-    }
+  spec loose = soap.loose.items()
+  spec tally = Tally.of(result.items())
+  claim tally.surface == loose.sum(cell => Int(cell.top))
+  claim tally.below == loose.sum(cell => Int(cell.below))
+  claim tally.bound == soap.bound.items().sum()
 
-    tally
-  })
+  // So the gauge can't say that less than none of the fat is left.
+  claim if soap.is_inside() and soap.fits_in_fat() { 0 <= tally.bound <= tally.fat }
+
+  side = soap.mesh.side
+  rows = gpu.Buffer.filled_by(side, row => count_cells(soap, row * side, (row + 1) * side))
+  prove every n in 0..=side {
+    rows.items()[..n].sum(row => row.surface) == loose[..n * side].sum(cell => Int(cell.top))
+  }
+
+  prove every n in 0..=side {
+    rows.items()[..n].sum(row => row.below) == loose[..n * side].sum(cell => Int(cell.below))
+  }
+
+  prove every n in 0..=side {
+    rows.items()[..n].sum(row => row.bound) == soap.bound.items()[..n * side].sum()
+  }
+
+  // A sum of rows that each fit in their fat does too.
+  proof if soap.is_inside() and soap.fits_in_fat() {
+    sum_le(rows.items(), _ => 0, row => row.bound)
+    sum_le(rows.items(), row => row.bound, row => row.fat)
+  }
+
+  rows
+}
+
+fn count_cells(soap: Soap, from: Int, to: Int) -> Tally {
+  require 0 <= from <= to <= soap.mesh.size()
+  claim result.surface == soap.loose.items()[from..to].sum(cell => Int(cell.top))
+  claim result.below == soap.loose.items()[from..to].sum(cell => Int(cell.below))
+  claim result.bound == soap.bound.items()[from..to].sum()
+  claim if soap.is_inside() and soap.fits_in_fat() { 0 <= result.bound <= result.fat }
+
+  var tally = Tally {}
+  for k in from..to {
+    invariant tally.surface == soap.loose.items()[from..k].sum(cell => Int(cell.top))
+    invariant tally.below == soap.loose.items()[from..k].sum(cell => Int(cell.below))
+    invariant tally.bound == soap.bound.items()[from..k].sum()
+    invariant 0 <= tally.fat <= (k - from) * capacity
+    invariant 0 <= tally.surface <= (k - from) * capacity
+    invariant 0 <= tally.below <= (k - from) * capacity
+    invariant 0 <= tally.bound <= (k - from) * capacity
+    invariant if soap.is_inside() and soap.fits_in_fat() { tally.bound <= tally.fat }
+
+    tally.surface +%= Int(soap.loose.items()[k].top)
+    tally.below +%= Int(soap.loose.items()[k].below)
+    tally.bound +%= Int(soap.bound.items()[k])
+    if soap.mesh.is_wet(k) { tally.fat +%= Int(soap.chemistry.fat) }
+  }
+
+  tally
 }
 
 pub fn Tally.of(rows: [Tally]) -> Tally {
@@ -35,10 +81,19 @@ pub fn Tally.of(rows: [Tally]) -> Tally {
 
 fn Tally.all(self) -> Int { @surface + @below + @bound }
 
+// Whether a percentage is within one point of a part's true share of the soap.
+spec fn Tally.is_near(self, percentage: Int, part: Int) -> Bool {
+  all = @surface + @below + @bound
+  0 <= percentage <= 100 and (percentage * all - part * 100).abs() < all
+}
+
 // The percentages that are on the surface, below it and bound. Rounding the running totals makes
 // them add up to 100.
 pub fn Tally.percentages(self) -> (Int, Int, Int) {
   claim if @all() > 0 { result.0 + result.1 + result.2 == 100 }
+  claim if @all() > 0 and min(@surface, min(@below, @bound)) >= 0 {
+    @is_near(result.0, @surface) and @is_near(result.1, @below) and @is_near(result.2, @bound)
+  }
 
   if @all() == 0 { return (0, 0, 0) }
   (surface, loose) = (percent(@surface, @all()), percent(@surface + @below, @all()))
@@ -46,6 +101,8 @@ pub fn Tally.percentages(self) -> (Int, Int, Int) {
 }
 
 pub fn Tally.fat_left(self) -> Int {
+  claim if 0 <= @bound <= @fat { 0 <= result <= 100 }
+
   if @fat == 0 { 100 } else { percent(@fat - @bound, @fat) }
 }
 
