@@ -21,6 +21,8 @@ pub type Currents {
 } where edges.size == mesh.size() and rises.size == mesh.size()
 
 pub fn Currents.new(mesh: Mesh) -> Currents {
+  claim result.mesh == mesh and result.are_still()
+
   Currents {
     mesh,
     edges: gpu.Buffer.filled(mesh.size(), Current {}),
@@ -40,6 +42,12 @@ fn speed_at(edges: [Current], cell: Int, axis: Axis) -> Speed {
 pub spec fn Currents.stay_inside(self) -> Bool {
   every cell in 0..@mesh.size() {
     every axis: Axis { @at(cell, axis) == 0 or @mesh.is_open(cell, axis) }
+  }
+}
+
+pub spec fn Currents.are_still(self) -> Bool {
+  every cell in 0..@mesh.size() {
+    @at(cell, :across) == 0 and @at(cell, :down) == 0 and @rises.items()[cell] == 0
   }
 }
 

@@ -29,6 +29,16 @@ pub fn Mesh.is_open(self, cell: Int, axis: Axis) -> Bool {
   @is_wet(cell) and @is_wet(cell + @stride(axis))
 }
 
+// Milk only passes, and the surface only pulls, between cells that really lie side by side.
+pub proof fn open_edges_join_neighbors(mesh: Mesh, cell: Size, axis: Axis) {
+  require mesh.is_open(cell, axis)
+
+  spec (x, y) = (cell % mesh.side, cell / mesh.side)
+  spec next = cell + mesh.stride(axis)
+  claim (next % mesh.side, next / mesh.side)
+    == if axis is :across { (x + 1, y) } else { (x, y + 1) }
+}
+
 pub fn Mesh.cell_width(self) -> F32 { 2 / F32(@side) }
 
 pub fn Mesh.center(self, cell: Size) -> Vec2 {

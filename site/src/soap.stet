@@ -38,6 +38,17 @@ pub spec fn Soap.fits_in_fat(self) -> Bool {
   every caught in @bound.items() { caught <= @chemistry.fat }
 }
 
+// Whether every wet cell has the same soap as the others, on the surface, below it and bound.
+pub spec fn Soap.is_even(self) -> Bool {
+  every j in 0..@mesh.size() {
+    every k in 0..@mesh.size() {
+      if @mesh.is_wet(j) and @mesh.is_wet(k) {
+        @loose.items()[j] == @loose.items()[k] and @bound.items()[j] == @bound.items()[k]
+      }
+    }
+  }
+}
+
 // Whether the fat is the same fat, and still has all that it had caught.
 pub spec fn Soap.fat_has_kept(self, earlier: Soap) -> Bool {
   @mesh == earlier.mesh
@@ -96,6 +107,9 @@ pub fn Soap.carry(edit self, currents: Currents) {
   claim @mesh == old @mesh
   claim @amount() == old @amount()
   claim @fat_has_caught(old self)
+
+  // In still milk, sinking and being caught can't make even soap uneven, and so start a pull.
+  claim if old @is_even() and currents.are_still() { @is_even() }
   claim if old @is_inside() and currents.stay_inside() { @is_inside() }
 
   // The fat never lets go of soap, and never takes more than it can hold.
@@ -131,9 +145,21 @@ fn react_everywhere(
     if (old loose.items())[k].below > 0 and caught < chemistry.fat { bound.items()[k] > caught }
   }
 
+  claim every k, cell in old loose.items() {
+    (loose.items()[k], bound.items()[k])
+      == reacted(cell, (old bound.items())[k], currents.rises.items()[k], chemistry)
+  }
+
   loose.each_with(edit bound, (k, edit cell, edit caught) => {
     react(edit cell, edit caught, currents.rises.items()[k], chemistry)
   })
+}
+
+// What becomes of a cell depends on these alone, and not on where it is.
+spec fn reacted(cell: Cell, bound: Amount, rise: Rise, chemistry: Chemistry) -> (Cell, Amount) {
+  var after = cell, caught: Amount = bound
+  react(edit after, edit caught, rise, chemistry)
+  (after, caught)
 }
 
 fn react(edit cell: Cell, edit bound: Amount, rise: Rise, chemistry: Chemistry) {
@@ -151,7 +177,11 @@ fn react(edit cell: Cell, edit bound: Amount, rise: Rise, chemistry: Chemistry) 
   transfer(edit cell.below, edit cell.top, portion(cell.below, max(chemistry.surfacing, rise)))
 }
 
-pub fn Soap.on_surface(self, cell: Int) -> Amount { @loose.items().get(cell)?.top else 0 }
+pub fn Soap.on_surface(self, cell: Int) -> Amount {
+  claim if 0 <= cell < @mesh.size() { result == @loose.items()[cell].top }
+
+  @loose.items().get(cell)?.top else 0
+}
 
 // How hard the surface is pulled from a cell toward the next one along an axis.
 pub fn Soap.pull(self, cell: Int, axis: Axis) -> i32 {

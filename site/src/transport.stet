@@ -19,6 +19,8 @@ pub fn drift(edit cells: gpu.Buffer<Cell>, edit spare: gpu.Buffer<Cell>, current
     every k, cell in cells.items() { currents.mesh.is_wet(k) or cell == (old cells.items())[k] }
   }
 
+  claim if currents.are_still() { cells.items() == old cells.items() }
+
   // The layer below is too slow for a cell to be drained of all that it has.
   claim every k, cell in old cells.items() { cell.below == 0 or cells.items()[k].below > 0 }
 
@@ -35,6 +37,7 @@ fn sweep(before: gpu.Buffer<Cell>, edit after: gpu.Buffer<Cell>, currents: Curre
   }
 
   claim every k, cell in before.items() { cell.below == 0 or after.items()[k].below > 0 }
+  claim if currents.are_still() { after.items() == before.items() }
 
   after.each((k, edit cell) => { cell = swept(before.items(), currents, axis, k) })
   proof sweep_conserves(before.items(), after.items(), currents, axis)
