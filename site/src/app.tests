@@ -177,6 +177,21 @@ test "the page opens on a dotted dish, and dabs it by itself" {
   expect swab_tip.g > swab_tip.r + 60 and gauge(tab)[0] > 80
 }
 
+test "a dab carries color outward in a desktop's window, where the dyes have their finest mesh" {
+  set_time_limit(8m)
+  tab = open_page(width: 1600, height: 1100)
+  room = tab.bounding_box(css("#stage"))
+  expect min(room.width, room.height) / 2.2 >= 448
+  tab.click("Swab")
+  redraw(tab)
+  expect is_red(look(tab, 0.165, 0)) and is_milk(look(tab, 0.31, 0))
+
+  tap(tab, 0, 0)
+  wait(500ms)
+  redraw(tab)
+  expect is_red(look(tab, 0.31, 0)) and is_milk(look(tab, 0.42, 0))
+}
+
 test "a touch stops the demo, and a button starts it again" {
   set_time_limit(8m)
   tab = open_page()

@@ -55,6 +55,35 @@ test "a dab carries color outward on top, and brings it up from below nearer the
   expect dye_at(dish.blue, 0.14).below > 100_000 and dye_at(dish.blue, 0.14).top > 10_000
 }
 
+// How far to the right of the dish's middle a dye's top layer is, on average.
+fn mean_x(dye: Dye) -> F64 {
+  var moment = 0.0, amount = 0.0
+  for k, cell in dye.cells.items() {
+    moment += F64(dye.mesh.center(k).x) * F64(cell.top)
+    amount += F64(cell.top)
+  }
+
+  moment / amount
+}
+
+// Above 320 cells a side, the dyes make two moves in a step. On the finest mesh, the milk here goes
+// nearly two cells in a step, so one move couldn't keep up.
+test "every dye keeps pace with the milk, however fine its mesh is" {
+  set_time_limit(3m)
+  (side, speed) = each((96, 0.3), (320, 0.3), (321, 0.3), (448, 0.5))
+  var dish = Dish.new(:skim, Mesh { side })
+  dish.add_coloring(Spot { center: Vec2.zero(), radius: 0.1 }, vec3(1, 1, 1))
+  for _ in 0..6 {
+    dish.stir(_ => Paddle { velocity: vec2(F32(speed), 0), grip: 1 })
+    dish.step()
+  }
+
+  // Six steps take a tenth of a second, and drag takes a little off the milk's speed in each.
+  for mean in [mean_x(dish.red), mean_x(dish.yellow), mean_x(dish.blue)] {
+    expect 0.95 < mean / (speed * 0.1) < 1
+  }
+}
+
 // With too long a tick, the flow rang from cell to cell, and bursts came out square.
 test "a burst is smooth from one cell to the next" {
   set_time_limit(2m)

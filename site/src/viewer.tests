@@ -2,10 +2,10 @@
 import test_tabs { BrowserTab, TestColor, css, open_blank_tab, wait }
 
 // Drawing is slow in a test, so it's left off until there's something to look at.
-pub fn open_page() -> BrowserTab {
+pub fn open_page(width: Int = 720, height: Int = 420) -> BrowserTab {
   tab = open_blank_tab()
   tab.add_gpu()
-  tab.resize(720, 420)
+  tab.resize(width, height)
   tab.visit("/")
   wait(50ms)
   tab.set_gpu_drawing(false)
