@@ -190,6 +190,41 @@ test "cream catches a flood of soap and bursts again, where skim milk is spent" 
   }
 }
 
+// Dabs the middle until the gauge says that the fat is full. Soap takes a while to reach the fat at
+// the side of the dish, so someone who hurries gets a few more dabs in.
+fn dabs_until_spent(edit world: World, seconds_apart: F32) -> Int {
+  for dabs in 1..=10 {
+    tap(edit world, :swab, 0, 0)
+    run_for(edit world, seconds_apart)
+    if soap_tally(world).phase() == :spent { return dabs }
+  }
+
+  panic("the fat never filled")
+}
+
+test "skim milk is spent after six dabs" {
+  set_time_limit(15m)
+  var world = World(:skim, Mesh { side: 8 })
+  expect dabs_until_spent(edit world, 8) == 6
+}
+
+test "cream is spent after 31 dabs" {
+  set_time_limit(10m)
+  var world = World(:cream, Mesh { side: 8 })
+
+  // To keep this short, four hands make the first 28 together.
+  for _ in 0..7 {
+    for hand in 0..4 {
+      world.handle(:press(hand, :swab, Vec2.zero()))
+      world.handle(:release(hand))
+    }
+
+    run_for(edit world, 1.05)
+  }
+
+  expect 28 + dabs_until_spent(edit world, 5) == 31
+}
+
 test "ten swabs at once don't make the flow blow up" {
   set_time_limit(2m)
   var world = World(:skim, rough)
