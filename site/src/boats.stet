@@ -121,8 +121,9 @@ fn Boat.sail(edit self, currents: (Vec2, Vec2), pull_ahead: F32, crowding: Vec2)
 // Whatever is in the way only slows a boat that's closing on it. If it pushed one that lay still,
 // an evenly soaped dish would start to move.
 fn Boat.braking(self, crowding: Vec2) -> Vec2 {
-  closing = -@velocity.dot(crowding.normalize_or_zero())
-  crowding * (crowding.length() * 0.2 * saturate(closing * 20))
+  away = crowding.normalize_or_zero()
+  to_stop = -@velocity.dot(away) / step_seconds
+  away * clamp(to_stop, 0, crowding.length_squared() * 0.2)
 }
 
 // A boat that's heading straight at something still has to choose a side.

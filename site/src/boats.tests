@@ -63,6 +63,18 @@ test "a boat that's coasting toward something is slowed, and one that's leaving 
   expect leaving.braking(leaving.crowding([])).length() == 0
 }
 
+test "braking never speeds a boat up, however crowded it is" (speed: (i8, i8), crowd: (i8, i8)) {
+  velocity = vec2(F32(speed.0), F32(speed.1)) / 400
+  boat = Boat { number: 0, at: Vec2.zero(), heading: 0, velocity }
+  braked = velocity + boat.braking(vec2(F32(crowd.0), F32(crowd.1)) / 16) * step_seconds
+  expect braked.length() <= velocity.length() + 0.000001
+}
+
+test "a hard brake stops a slow boat, and doesn't throw it back" {
+  boat = Boat { number: 0, at: Vec2.zero(), heading: 0, velocity: vec2(-0.01, 0) }
+  expect (boat.velocity + boat.braking(vec2(6, 0)) * step_seconds).length() < 0.000001
+}
+
 test "a boat that has run out leaks nothing, until a swab touches it" {
   var fleet = Fleet()
   fleet.boats.write(0, [some(Boat { number: 0, at: Vec2.zero(), heading: 0, soap: 0 })])
