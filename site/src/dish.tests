@@ -1,4 +1,5 @@
 import shading { vec3 }
+import ./probes { energy }
 
 const rough = Mesh { side: 48 }
 
@@ -53,6 +54,23 @@ test "a dab carries color outward on top, and brings it up from below nearer the
   dab(edit dish, Vec2.zero(), 1.5)
   expect dye_at(dish.blue, 0.48).top > 100_000
   expect dye_at(dish.blue, 0.14).below > 100_000 and dye_at(dish.blue, 0.14).top > 10_000
+}
+
+// Stirring bunches the soap up here and there, and the pulls that follow mustn't keep it going.
+test "an evenly soaped dish that has been stirred slows down" {
+  set_time_limit(3m)
+  var dish = Dish.new(each(Milk.skim, Milk.cream), rough)
+  dish.add_soap(_ => 0.5)
+  dish.stir(place => Paddle {
+    velocity: vec2(0.5, 0),
+    grip: if place.length() < 0.4 { 1 } else { 0 },
+  })
+
+  at_first = energy(dish)
+  run_for(edit dish, 1)
+  later = energy(dish)
+  run_for(edit dish, 1)
+  expect 0 < energy(dish) < later * 0.8 and later < at_first * 0.8
 }
 
 // How far to the right of the dish's middle a dye's top layer is, on average.
