@@ -8,6 +8,7 @@ import widgets/tooltips
 import ./bench
 import ./controls
 import ./dish { step_seconds }
+import ./dye
 import ./experiments { first_drops }
 import ./gauge { Gauge }
 import ./help
@@ -15,12 +16,17 @@ import ./keys
 import ./mesh { Mesh }
 import ./milk { Milk }
 import ./picture
+import ./soap
 import ./stage { Stage }
 import ./tally { Tally, count_rows }
 import ./world { World }
 
 // Only the first dish gets drops that didn't come from a dropper.
 claim never uses World.add_drop except [first_world]
+
+// There's no other way for dye or soap to get in, so the claims of a step cover the rest.
+claim never uses dye.Dye.top_up except [World.step, first_world]
+claim never uses soap.Soap.add except [World.step]
 
 var screen: HTMLCanvasElement? = none
 var has_gpu: Bool? = none

@@ -9,6 +9,9 @@ pub fn is_still(dish: Dish) -> Bool {
 // How much motion the top layer has. Unlike its mean speed, this can't grow by spreading out.
 pub fn energy(dish: Dish) -> F32 {
   var sum: F32 = 0
-  for cell in 0..coarse.size() { sum += dish.flow.velocity_at(coarse.center(cell)).length_squared() }
+  for cell in 0..coarse.size() {
+    sum += dish.flow.velocity_at(coarse.center(cell)).length_squared()
+  }
+
   sum
 }
