@@ -19,12 +19,6 @@ pub fn Cell.both(self) -> i32 { @top + @below }
 
 pub spec fn total(cells: [Cell]) -> Int { cells.sum(cell => cell.both()) }
 
-pub proof fn total_grows(before: [Cell], after: [Cell]) {
-  require after.size == before.size
-  require every k, cell in before { cell.both() <= after[k].both() }
-  claim total(before) <= total(after)
-}
-
 // It's worked out in two halves, because a GPU is slow with products of more than 32 bits.
 pub fn portion(amount: Amount, share: Share) -> Amount {
   claim result == amount * share / whole

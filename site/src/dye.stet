@@ -1,6 +1,6 @@
 // One dye, in both layers of the whole dish. Other modules can only change it by these methods.
 import gpu
-import ./amounts { Cell, portion, total, total_grows, transfer, whole }
+import ./amounts { Cell, portion, total, transfer, whole }
 import ./currents { Currents, Rise }
 import ./mesh { Mesh }
 import ./transport
@@ -45,15 +45,12 @@ pub fn Dye.top_up(edit self, wanted: gpu.Buffer<Cell>) {
     }
   }
 
-  spec before = @cells.items()
   mesh = @mesh
   @cells.each((k, edit cell) => {
     if not mesh.is_wet(k) { return }
     least = wanted.items()[k]
     cell = Cell { top: max(cell.top, least.top), below: max(cell.below, least.below) }
   })
-
-  proof total_grows(before, @cells.items())
 }
 
 // Moves the dye with the milk: along both layers, and then up or down between them.

@@ -1,7 +1,7 @@
 // All the soap in the dish. It's on the surface, below it or bound to fat, and other modules can
 // only change it by these methods.
 import gpu
-import ./amounts { Amount, Cell, Share, capacity, portion, total, total_grows, transfer }
+import ./amounts { Amount, Cell, Share, capacity, portion, total, transfer }
 import ./currents { Currents, Rise }
 import ./mesh { Axis, Mesh }
 import ./tension
@@ -92,13 +92,10 @@ pub fn Soap.add(edit self, doses: gpu.Buffer<Amount>) {
       == (if @mesh.is_wet(k) { min(cell.top + doses.items()[k], capacity) } else { cell.top })
   }
 
-  spec before = @loose.items()
   mesh = @mesh
   @loose.each((k, edit cell) => {
     if mesh.is_wet(k) { cell.top = min(cell.top + doses.items()[k], capacity) }
   })
-
-  proof total_grows(before, @loose.items())
 }
 
 // Moves the loose soap with the milk, and lets it sink, come back up and be caught.

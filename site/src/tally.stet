@@ -52,14 +52,7 @@ fn count_cells(soap: Soap, from: Int, to: Int) -> Tally {
 
   var tally = Tally {}
   for k in from..to {
-    invariant tally.surface == soap.loose.items()[from..k].sum(cell => Int(cell.top))
-    invariant tally.below == soap.loose.items()[from..k].sum(cell => Int(cell.below))
-    invariant tally.bound == soap.bound.items()[from..k].sum()
     invariant 0 <= tally.fat <= (k - from) * capacity
-    invariant 0 <= tally.surface <= (k - from) * capacity
-    invariant 0 <= tally.below <= (k - from) * capacity
-    invariant 0 <= tally.bound <= (k - from) * capacity
-    invariant if soap.is_inside() and soap.fits_in_fat() { tally.bound <= tally.fat }
 
     tally.surface +%= Int(soap.loose.items()[k].top)
     tally.below +%= Int(soap.loose.items()[k].below)

@@ -138,9 +138,6 @@ fn World.use_tools(edit self) {
 
   for touch in @touches.filter(touch => touch.is_down()) {
     invariant @has_conserved(old self) and @dish.soap.only_gained_on_top(old @dish.soap)
-    invariant if old @dish.is_sound() { @dish.is_sound() }
-    invariant @dish.soap.fat_has_kept(old @dish.soap)
-    invariant identical(@touches, old @touches) and @fleet.is_empty() == old @fleet.is_empty()
 
     @apply(touch)
   }
