@@ -37,6 +37,16 @@ test "a drop pushes another color under, and loses none of it" {
   expect dye_at(dish.blue, 0.3).top == red_before.top
 }
 
+test "a furrow pushes its share of all three dyes under, in its own cell alone" {
+  var dish = Dish.new(:skim, rough)
+  dish.add_coloring(Spot { center: Vec2.zero(), radius: 2 }, vec3(1, 1, 1))
+  cut = rough.cell_at(vec2(0.3, 0))
+  dish.plow(gpu.Buffer<i32>.filled_by(rough.size(), k => if k == cut { to_share(0.75) } else { 0 }))
+  for cells in [dish.red.cells, dish.yellow.cells, dish.blue.cells] {
+    expect cells.items()[cut - 1..=cut + 1].map(cell => cell.top) == [1_000_000, 250_000, 1_000_000]
+  }
+}
+
 test "a dose of soap lands where it's aimed, on top of what was there" {
   var dish = Dish.new(:skim, rough)
   dish.add_soap(_ => 0.25)

@@ -95,6 +95,7 @@ pub fn Tally.percentages(self) -> (Int, Int, Int) {
 
 pub fn Tally.fat_left(self) -> Int {
   claim if 0 <= @bound <= @fat { 0 <= result <= 100 }
+  claim if 0 <= @bound <= @fat { 2 * (result * @fat - (@fat - @bound) * 100).abs() <= @fat }
 
   if @fat == 0 { 100 } else { percent(@fat - @bound, @fat) }
 }
