@@ -237,3 +237,24 @@ test "ten swabs at once don't make the flow blow up" {
     for x in 0..128 { expect world.dish.flow.slope_at(x, y).length() < 60 }
   }
 }
+
+// How far a dab in the middle has carried a drop that was beside it, after half a second.
+fn distance_carried(fine: Mesh) -> F32 {
+  var world = World(:skim, fine)
+  world.add_drop(:red, vec2(0.13, 0))
+  tap(edit world, :swab, 0, 0)
+  run_for(edit world, 0.5)
+
+  var moment = 0.0, on_top = 0.0
+  for k, cell in world.dish.red.cells.items() {
+    moment += F64(fine.center(k).length()) * F64(cell.top)
+    on_top += F64(cell.top)
+  }
+
+  F32(moment / on_top) - 0.13
+}
+
+test "a dab carries color as far in a laptop's window as in a small one" {
+  set_time_limit(5m)
+  expect 0.97 < distance_carried(Mesh { side: 320 }) / distance_carried(Mesh { side: 128 }) < 1.03
+}
