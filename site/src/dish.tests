@@ -1,4 +1,4 @@
-import shading { vec3 }
+import shading { direction, vec3 }
 import ./probes { energy }
 
 const rough = Mesh { side: 48 }
@@ -110,6 +110,21 @@ test "every dye keeps pace with the milk, however fine its mesh is" {
   for mean in [mean_x(dish.red), mean_x(dish.yellow), mean_x(dish.blue)] {
     expect 0.95 < mean / (speed * 0.1) < 1
   }
+}
+
+// Each of the first three meshes is the finest for its number of moves in a step.
+test "the dyes keep pace with the fastest milk" {
+  set_time_limit(5m)
+  (side, heading) = each((133, 0.0), (266, 3.14), (399, 0.8), (448, 0.0))
+  var dish = Dish.new(:skim, Mesh { side }), milk_x: F32 = 0
+  dish.add_coloring(Spot { center: Vec2.zero(), radius: 0.1 }, vec3(1, 0, 0))
+  for _ in 0..3 {
+    dish.stir(_ => Paddle { velocity: direction(F32(heading)) * 9, grip: 1 })
+    dish.step()
+    milk_x += dish.flow.velocity_at(Vec2.zero()).x * step_seconds
+  }
+
+  expect 0.98 < mean_x(dish.red) / F64(milk_x) < 1.02
 }
 
 // With too long a tick, the flow rang from cell to cell, and bursts came out square.

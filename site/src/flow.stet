@@ -135,6 +135,8 @@ fn lag_behind_neighbors(speeds: Grid<Vec2>, cell: Size) -> Vec2 {
 
 // Sets the currents to how far the milk goes in this many seconds.
 pub fn Flow.measure(self, edit currents: Currents, seconds: F32) {
+  // A current can only cross one cell, so in any longer the dye or soap would fall behind.
+  proved require top_speed * seconds <= currents.mesh.cell_width()
   claim currents.stay_inside() and currents.mesh == old currents.mesh
 
   mesh = currents.mesh
