@@ -4,7 +4,7 @@ import shading { Vec2, Vec3, noise, smoothstep, vec2 }
 import ./amounts { Cell, depth, to_amount, to_share }
 import ./currents { Currents }
 import ./dye { Dye }
-import ./flow { Flow, Paddle, coarse, tick_seconds }
+import ./flow { Flow, Paddle, coarse, moves_needed, tick_seconds }
 import ./mesh { Mesh }
 import ./milk { Milk }
 import ./soap { Soap }
@@ -84,8 +84,8 @@ pub fn Dish.step(edit self) {
     @soap.carry(@soap_currents)
   }
 
-  // A dye can only move one cell at a time, so on a fine mesh it needs two moves to keep up.
-  moves = if @red.mesh.side > 320 { 2 } else { 1 }
+  // A dye can only move one cell at a time, so on a fine mesh it needs several moves to keep up.
+  moves = moves_needed(@red.mesh, step_seconds)
   @flow.measure(edit @dye_currents, step_seconds / F32(moves))
   for _ in 0..moves {
     @red.carry(@dye_currents)

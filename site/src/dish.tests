@@ -94,8 +94,7 @@ fn mean_x(dye: Dye) -> F64 {
   moment / amount
 }
 
-// Above 320 cells a side, the dyes make two moves in a step. On the finest mesh, the milk here goes
-// nearly two cells in a step, so one move couldn't keep up.
+// On the finest mesh, the milk here goes nearly two cells in a step, so one move couldn't keep up.
 test "every dye keeps pace with the milk, however fine its mesh is" {
   set_time_limit(3m)
   (side, speed) = each((96, 0.3), (320, 0.3), (321, 0.3), (448, 0.5))

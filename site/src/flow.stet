@@ -133,6 +133,12 @@ fn lag_behind_neighbors(speeds: Grid<Vec2>, cell: Size) -> Vec2 {
   around / 4 - speeds.at(x, y)
 }
 
+// How many equal moves it takes to cover these seconds, if even the fastest milk is to cross no
+// more than one cell in each.
+pub fn moves_needed(mesh: Mesh, seconds: F32) -> Int {
+  (top_speed * seconds / mesh.cell_width()).to_int_clamped(0, mesh.side) + 1
+}
+
 // Sets the currents to how far the milk goes in this many seconds.
 pub fn Flow.measure(self, edit currents: Currents, seconds: F32) {
   // A current can only cross one cell, so in any longer the dye or soap would fall behind.
