@@ -98,6 +98,20 @@ test "a tool is seen while it's held, and not once it has been lifted" {
   expect is_milk(look(tab, 0.1, -0.1))
 }
 
+// If the right button opens a menu while the left is held, Chromium never sends a pointerup.
+test "a tool is put down when the browser takes the pointer away" {
+  set_time_limit(8m)
+  tab = open_dish()
+  tab.click("Red")
+  point(tab, -0.2, 0.3)
+  tab.pointer_down()
+  tab.fire_event(css("canvas"), "lostpointercapture")
+  point(tab, 0.2, 0.3)
+  wait(800ms)
+  redraw(tab)
+  expect is_red(look(tab, -0.2, 0.3)) and is_milk(look(tab, 0.17, 0.33))
+}
+
 test "pepper is seen where it's shaken" {
   set_time_limit(8m)
   tab = open_dish()
