@@ -99,13 +99,14 @@ test "a tool is seen while it's held, and not once it has been lifted" {
 }
 
 // If the right button opens a menu while the left is held, Chromium never sends a pointerup.
-test "a tool is put down when the browser takes the pointer away" {
+test "a tool is put down however the browser ends the press" {
   set_time_limit(8m)
+  ending = each("pointerup", "pointercancel", "lostpointercapture")
   tab = open_dish()
   tab.click("Red")
   point(tab, -0.2, 0.3)
   tab.pointer_down()
-  tab.fire_event(css("canvas"), "lostpointercapture")
+  tab.fire_event(css("canvas"), ending)
   point(tab, 0.2, 0.3)
   wait(800ms)
   redraw(tab)
