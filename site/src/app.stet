@@ -112,6 +112,7 @@ view Page() {
       on.pointermove={bench.move(event.id, place_of(event))}
       on.pointerup={bench.release(event.id)}
       on.pointercancel={bench.release(event.id)}
+      on.lostpointercapture={bench.release(event.id)}
     ></canvas>
     <section class="kit">
       <h1>"Soap in the Milk"</h1>
