@@ -1,7 +1,7 @@
 import test_tabs { BrowserTab, TestColor, css, open_tab, wait }
 import ./viewer {
   count_near, gauge, is_blue, is_milk, is_orange, is_red, is_yellow, look, open_dish, open_page,
-  point, redraw, tap, use,
+  pixel_at, point, redraw, tap, use,
 }
 
 with test_tabs
@@ -111,6 +111,24 @@ test "a tool is put down however the browser ends the press" {
   wait(800ms)
   redraw(tab)
   expect is_red(look(tab, -0.2, 0.3)) and is_milk(look(tab, 0.17, 0.33))
+}
+
+test "one finger goes on drawing after another has been lifted" {
+  set_time_limit(8m)
+  tab = open_dish()
+  tab.click("Red")
+  for (finger, y) in [(1, -0.4), (2, 0.4)] {
+    (across, down) = pixel_at(tab, -0.2, y)
+    tab.finger_down(css("canvas"), across, down, finger: finger)
+  }
+
+  tab.finger_up(finger: 1)
+  (across, down) = pixel_at(tab, 0.2, 0.4)
+  tab.finger_move(css("canvas"), across, down, finger: 2)
+  wait(800ms)
+  redraw(tab)
+  expect is_red(look(tab, -0.2, -0.4)) and is_milk(look(tab, 0.1, -0.4))
+  expect is_red(look(tab, -0.2, 0.4)) and is_red(look(tab, 0.1, 0.4))
 }
 
 test "pepper is seen where it's shaken" {

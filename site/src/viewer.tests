@@ -26,7 +26,7 @@ pub fn redraw(tab: BrowserTab) {
 }
 
 // x and y are measured from the middle of the dish, whose rim is 1.1 away.
-fn pixel_at(tab: BrowserTab, x: F64, y: F64) -> (F64, F64) {
+pub fn pixel_at(tab: BrowserTab, x: F64, y: F64) -> (F64, F64) {
   room = tab.bounding_box(css("#stage"))
   scale = min(room.width, room.height) / 2.2
   (room.x + room.width / 2 + x * scale, room.y + room.height / 2 + y * scale)
