@@ -113,18 +113,19 @@ test "a tool is put down however the browser ends the press" {
   expect is_red(look(tab, -0.2, 0.3)) and is_milk(look(tab, 0.17, 0.33))
 }
 
-test "one finger goes on drawing after another has been lifted" {
+test "either of two fingers goes on drawing after the other has been lifted" {
   set_time_limit(8m)
+  (lifted, drawing) = each((1, 2), (2, 1))
   tab = open_dish()
   tab.click("Red")
-  for (finger, y) in [(1, -0.4), (2, 0.4)] {
-    (across, down) = pixel_at(tab, -0.2, y)
+  for finger in [1, 2] {
+    (across, down) = pixel_at(tab, -0.2, if finger == drawing { 0.4 } else { -0.4 })
     tab.finger_down(css("canvas"), across, down, finger: finger)
   }
 
-  tab.finger_up(finger: 1)
+  tab.finger_up(finger: lifted)
   (across, down) = pixel_at(tab, 0.2, 0.4)
-  tab.finger_move(css("canvas"), across, down, finger: 2)
+  tab.finger_move(css("canvas"), across, down, finger: drawing)
   wait(800ms)
   redraw(tab)
   expect is_red(look(tab, -0.2, -0.4)) and is_milk(look(tab, 0.1, -0.4))
