@@ -113,6 +113,8 @@ view Page() {
       on.pointerup={bench.release(event.id)}
       on.pointercancel={bench.release(event.id)}
       on.lostpointercapture={bench.release(event.id)}
+      // Chromium forgets the style's touch-action when the first of two fingers is lifted.
+      on.touchmove={event.prevent_default()}
     ></canvas>
     <section class="kit">
       <h1>"Soap in the Milk"</h1>
