@@ -287,6 +287,21 @@ test "the dish comes back after the GPU has been taken away" {
   expect is_red(look(tab, 0.165, 0)) and tab.count(css("[role=alert]")) == 0
 }
 
+test "while the GPU is away there's no dish to gauge or to touch" {
+  set_time_limit(8m)
+  tab = open_page()
+  use(tab, "Swab", 0, 0)
+  wait(300ms)
+  expect gauge(tab)[0] > 80
+
+  tab.lose_gpu(missing_for: 1s)
+  wait(300ms)
+  while_away = gauge(tab)
+  tap(tab, 0, 0)
+  wait(2200ms)
+  expect (while_away, gauge(tab)) == ([0, 0, 0, 100], [0, 0, 0, 100])
+}
+
 test "a boat cuts a pale trail through a drop that's in its way" {
   set_time_limit(8m)
   tab = open_dish()
