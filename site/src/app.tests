@@ -302,6 +302,29 @@ test "while the GPU is away there's no dish to gauge or to touch" {
   expect (while_away, gauge(tab)) == ([0, 0, 0, 100], [0, 0, 0, 100])
 }
 
+test "no tool that's used while the GPU is away leaves a mark on the next dish" {
+  set_time_limit(8m)
+  tab = open_page()
+  tab.click("My turn")
+  redraw(tab)
+  untouched = across_the_dish(tab)
+
+  tab.lose_gpu(missing_for: 1s)
+  wait(100ms)
+  for k, tool in ["Swab", "Pepper", "Boat", "Toothpick", "Blue"] {
+    use(tab, tool, F64(k) * 0.4 - 0.8, 0)
+    tab.press("m")
+  }
+
+  wait(2400ms)
+  redraw(tab)
+  expect across_the_dish(tab) == untouched
+}
+
+fn across_the_dish(tab: BrowserTab) -> List<TestColor> {
+  List.filled_by(41, k => look(tab, F64(k) * 0.04 - 0.8, 0))
+}
+
 test "a boat cuts a pale trail through a drop that's in its way" {
   set_time_limit(8m)
   tab = open_dish()
