@@ -38,7 +38,7 @@ task find_gpu {
     @has_gpu = await gpu.start()
     if @has_gpu == true {
       await gpu.lost()
-      @has_gpu = none
+      (@has_gpu, @tally) = (none, Tally {})
     }
 
     await sleep(2s)
@@ -74,6 +74,7 @@ task play {
   var last_frame = await Window.next_frame(), unspent = step_seconds / 4
   graphics.resize_to_display(canvas)
   var world = first_world(bench.milk, measure_stage().fine_mesh(canvas.width))
+  bench.forget_touches()
   loop {
     now = await Window.next_frame()
 

@@ -47,6 +47,9 @@ pub fn move(hand: Int, place: Vec2) {
 
 pub fn release(hand: Int) { @inputs.push(:release(hand)) }
 
+// A touch that was made while there was no dish to see isn't meant for the one that comes next.
+pub fn forget_touches() { @inputs.retain(input => input is :pour(_)) }
+
 pub fn toggle_demo() {
   if @is_demonstrating { take_over() } else { @is_demonstrating = true }
 }
