@@ -256,6 +256,18 @@ test "keys choose tools and views, and open the explanation" {
   expect not tab.is_visible("Why do the colors move?")
 }
 
+test "a key that's held down dabs once" {
+  set_time_limit(8m)
+  tab = open_page()
+  tab.click("Skim milk")
+  tab.click("Swab")
+  tab.key_down("m")
+  for _ in 0..15 { tab.key_repeat("m") }
+  tab.key_up("m")
+  wait(1500ms)
+  expect 95 <= gauge(tab)[3] < 100
+}
+
 test "a fresh dish puts a dropper in your hand" {
   tab = open_tab("/")
   expect tab.attribute("Swab", "aria-pressed") == "true"
