@@ -268,6 +268,15 @@ test "a key that's held down dabs once" {
   expect 95 <= gauge(tab)[3] < 100
 }
 
+test "no shortcut's repeat changes what the page shows" {
+  key = each(keys.commands.map(command => command.keys))
+  tab = open_tab("/")
+  tab.key_down(key)
+  pressed = (tab.screen(), tab.texts(css("[aria-pressed=true]")))
+  tab.key_repeat(key)
+  expect (tab.screen(), tab.texts(css("[aria-pressed=true]"))) == pressed
+}
+
 test "a fresh dish puts a dropper in your hand" {
   tab = open_tab("/")
   expect tab.attribute("Swab", "aria-pressed") == "true"
