@@ -43,6 +43,7 @@ var listener = Listener()
 
 pub fn press(event: KeyEvent) {
   chosen = @listener.press(event, commands) else return
+  if event.repeat { return }
   match chosen {
     :pick_up(tool) => bench.pick_up(tool)
     :use_in_middle => tap(Vec2.zero())
