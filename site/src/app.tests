@@ -51,6 +51,25 @@ test "a dragged dropper draws a line, and a key makes a drop in the middle" {
   expect drop.g > drop.r + 80 and drop.g > drop.b + 50
 }
 
+fn press_times(tab: BrowserTab, key: Str, times: Int) {
+  for _ in 0..times { tab.press(key) }
+}
+
+test "the keyboard can draw a line, which ends where its key is let go" {
+  set_time_limit(8m)
+  tab = open_dish()
+  press_times(tab, "left", 6)
+  press_times(tab, "down", 10)
+  tab.key_down("u")
+  press_times(tab, "right", 10)
+  tab.key_up("u")
+  press_times(tab, "up", 20)
+  wait(1s)
+  redraw(tab)
+  expect is_red(look(tab, -0.25, 0.5)) and is_red(look(tab, 0.15, 0.5))
+  expect is_milk(look(tab, 0, 0)) and is_milk(look(tab, 0.2, 0))
+}
+
 test "a dab ripples even plain milk" {
   set_time_limit(8m)
   tab = open_dish()
