@@ -70,6 +70,45 @@ test "the keyboard can draw a line, which ends where its key is let go" {
   expect is_milk(look(tab, 0, 0)) and is_milk(look(tab, 0.2, 0))
 }
 
+// Holds each tool for a moment at a place of its own, and drags it down across the first drops.
+fn picture_after_every_tool(with_keys: Bool) -> List<TestColor> {
+  tab = open_page()
+  if with_keys { press_times(tab, "left", 12) }
+  for k, tool in ["Green", "Toothpick", "Pepper", "Boat", "Swab"] {
+    tab.click(tool)
+    x = F64(k) * 0.3 - 0.6
+    if with_keys {
+      press_times(tab, "up", 4)
+      tab.key_down("u")
+      wait(200ms)
+      press_times(tab, "down", 4)
+      tab.key_up("u")
+      press_times(tab, "right", 6)
+    } else {
+      point(tab, x, -0.2)
+      tab.pointer_down()
+      wait(200ms)
+      point(tab, x, 0)
+      tab.pointer_up()
+    }
+  }
+
+  wait(300ms)
+  redraw(tab)
+  picture = across_the_dish(tab)
+  tab.close()
+  picture
+}
+
+test "every tool can be aimed, held and dragged by the keyboard, as by a pointer" {
+  set_time_limit(8m)
+  by_pointer = picture_after_every_tool(false)
+  for k, color in picture_after_every_tool(true) {
+    wanted = by_pointer[k]
+    expect (color.r - wanted.r).abs() + (color.g - wanted.g).abs() + (color.b - wanted.b).abs() < 20
+  }
+}
+
 test "a dab ripples even plain milk" {
   set_time_limit(8m)
   tab = open_dish()
