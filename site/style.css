@@ -18,8 +18,9 @@ main {
   user-select: none;
 }
 
-#stage { grid-area: stage; position: relative; display: grid; place-items: center; pointer-events: none; }
+#stage { grid-area: stage; position: relative; display: grid; place-items: center; container-type: size; pointer-events: none; }
 #stage .alert { background: var(--card); }
+#stage .ring { width: 7cqmin; height: 7cqmin; border: 2px solid #24408e; border-radius: 50%; box-shadow: 0 0 0 2px white; }
 
 .kit { grid-area: kit; }
 .notes { grid-area: notes; }

@@ -104,12 +104,15 @@ action read_gauge(rows: gpu.Buffer<Tally>) {
 }
 
 view Page() {
-  <main class="light" on.keydown={keys.press(event)}>
+  <main class="light" on.keydown={keys.press(event)} on.keyup={keys.release(event)}>
     <canvas
       role="img"
       aria-label="A dish of milk with drops of food coloring in it"
       on.mount={@screen = element}
-      on.pointerdown={if event.button == 0 { bench.press(event.id, place_of(event)) }}
+      on.pointerdown={
+        keys.hide_ring()
+        if event.button == 0 { bench.press(event.id, place_of(event)) }
+      }
       on.pointermove={bench.move(event.id, place_of(event))}
       on.pointerup={bench.release(event.id)}
       on.pointercancel={bench.release(event.id)}
@@ -128,6 +131,8 @@ view Page() {
     <div id="stage">
       if @has_gpu == false {
         <p class="alert">"This page needs a browser that has WebGPU."</p>
+      } else {
+        <keys.Ring/>
       }
     </div>
     <section class="notes">

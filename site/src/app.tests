@@ -109,6 +109,40 @@ test "every tool can be aimed, held and dragged by the keyboard, as by a pointer
   }
 }
 
+test "the ring shows where the keyboard is aiming, stays in the dish and gives way to a pointer" {
+  set_time_limit(8m)
+  tab = open_page()
+  expect tab.count(css(".ring")) == 0
+  tab.key_down("up")
+  for _ in 0..30 { tab.key_repeat("up") }
+  tab.key_up("up")
+  (ring, (x, y)) = (tab.bounding_box(css(".ring")), pixel_at(tab, 0, -0.9))
+  expect (ring.x + ring.width / 2 - x).abs() < 1 and (ring.y + ring.height / 2 - y).abs() < 1
+
+  tap(tab, 0, 0)
+  expect tab.count(css(".ring")) == 0
+}
+
+test "a key that's let go behind the help, or in another window, puts its tool down" {
+  set_time_limit(8m)
+  is_in_help = each(true, false)
+  tab = open_dish()
+  tab.key_down("u")
+  if is_in_help {
+    tab.click("How it works")
+    tab.key_up("u")
+    tab.click("Close")
+  } else {
+    tab.hide()
+    tab.show()
+  }
+
+  press_times(tab, "left", 8)
+  wait(800ms)
+  redraw(tab)
+  expect is_red(look(tab, 0, 0)) and is_milk(look(tab, -0.25, 0))
+}
+
 test "a dab ripples even plain milk" {
   set_time_limit(8m)
   tab = open_dish()

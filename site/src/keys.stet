@@ -1,15 +1,20 @@
-// The keyboard's shortcuts.
+// The keyboard's shortcuts, and the ring with which it aims a tool.
 import math { tau }
-import shading { Vec2, direction, sqrt }
+import shading { Vec2, direction, sqrt, vec2 }
 import widgets/shortcuts { Command, Listener }
 import ./bench
 import ./help
+import ./mesh { no_longer_than }
 import ./milk { Milk }
 import ./paint/layers { Layer }
+import ./paint/tabletop { dish_radius }
 import ./tools { Tool }
+import ./touch { reach }
 
 pub type Action =
   | pick_up(Tool)
+  | move_ring(Vec2)
+  | use_in_ring
   | use_in_middle
   | use_anywhere
   | pour(Milk)
@@ -27,6 +32,11 @@ pub const commands: List<Command<Action>> = [
   Command { id: :pick_up(:dropper(:green)), label: "Green", keys: "3" },
   Command { id: :pick_up(:dropper(:blue)), label: "Blue", keys: "4" },
   Command { id: :pick_up(:dropper(:purple)), label: "Purple", keys: "5" },
+  Command { id: :move_ring(vec2(-1, 0)), label: "Move the ring left", keys: "left" },
+  Command { id: :move_ring(vec2(1, 0)), label: "Move the ring right", keys: "right" },
+  Command { id: :move_ring(vec2(0, -1)), label: "Move the ring up", keys: "up" },
+  Command { id: :move_ring(vec2(0, 1)), label: "Move the ring down", keys: "down" },
+  Command { id: :use_in_ring, label: "Hold it in the ring", keys: "u" },
   Command { id: :use_in_middle, label: "Use it in the middle", keys: "m" },
   Command { id: :use_anywhere, label: "Use it anywhere", keys: "a" },
   Command { id: :pour(:skim), label: "Pour skim milk", keys: "k" },
@@ -39,13 +49,23 @@ pub const commands: List<Command<Action>> = [
 // No pointer has this number, and nor does any of the demo's hands.
 const keyboard_hand = -1
 
+const ring_step: F32 = 0.05
+
 var listener = Listener()
+
+// Where the keyboard is aiming. There's no ring until a key asks for one.
+var ring: Vec2? = none
+
+// The code of the key that's holding a tool in the ring.
+var holding_key: Text? = none
 
 pub fn press(event: KeyEvent) {
   chosen = @listener.press(event, commands) else return
-  if event.repeat { return }
+  if event.repeat and chosen is not :move_ring(_) { return }
   match chosen {
     :pick_up(tool) => bench.pick_up(tool)
+    :move_ring(way) => move_ring(way * ring_step)
+    :use_in_ring => hold_in_ring(event.code)
     :use_in_middle => tap(Vec2.zero())
     :use_anywhere => tap(direction(fraction() * tau) * (sqrt(fraction()) * 0.75))
     :pour(milk) => bench.pour(milk)
@@ -55,9 +75,49 @@ pub fn press(event: KeyEvent) {
   }
 }
 
-fn tap(place: Vec2) {
+pub fn release(event: KeyEvent) {
+  if @holding_key == event.code { let_go() }
+}
+
+// A key that's let go in another window is never reported.
+task let_go_on_leaving {
+  loop {
+    await Window.wait_for(["blur"])
+    let_go()
+  }
+}
+
+fn move_ring(by: Vec2) {
+  place = no_longer_than((@ring else Vec2.zero()) + by, reach)
+  @ring = place
+  bench.move(keyboard_hand, place)
+}
+
+pub fn hide_ring() { @ring = none }
+
+fn hold_in_ring(key: Str) {
+  place = @ring else Vec2.zero()
+  (@ring, @holding_key) = (place, key)
   bench.press(keyboard_hand, place)
+}
+
+fn let_go() {
+  @holding_key = none
   bench.release(keyboard_hand)
 }
 
+fn tap(place: Vec2) {
+  bench.press(keyboard_hand, place)
+  let_go()
+}
+
 fn fraction() -> F32 { F32(Random.below(1000)) / 1000 }
+
+// It's drawn in the stage, whose shorter side is as wide as the dish.
+pub view Ring() {
+  if @ring is some(place) {
+    percent = place / dish_radius * 50
+
+    <div class="ring" style.translate="{percent.x}cqmin {percent.y}cqmin"></div>
+  }
+}

@@ -6,7 +6,7 @@ import ./spot { Spot }
 import ./tools { Tool, least_seconds }
 
 // A tool can't get any nearer to the side of the dish than this.
-const reach: F32 = 0.9
+pub const reach: F32 = 0.9
 
 // A tool trails a fast pointer, so that it leaves an unbroken line.
 const longest_move: F32 = 0.045
