@@ -391,6 +391,13 @@ test "the cards leave the dish most of a phone's screen, either way up" {
   }
 }
 
+test "the dish is big enough to play in, between the browser's bars on a small phone" {
+  tab = open_tab("/")
+  tab.resize(375, 553)
+  room = tab.bounding_box(css("#stage"))
+  expect min(room.width, room.height) > 220
+}
+
 test "the dish comes back after the GPU has been taken away" {
   set_time_limit(8m)
   tab = open_page()
