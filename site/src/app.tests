@@ -398,6 +398,23 @@ test "the dish is big enough to play in, between the browser's bars on a small p
   expect min(room.width, room.height) > 220
 }
 
+test "in a window of any shape the dish has room, and the cards are on screen and clear of it" {
+  set_time_limit(3m)
+  tab = open_tab("/")
+  lengths = [256, 320, 400, 480, 490, 580, 701, 900, 1400]
+  for width in lengths {
+    for height in lengths {
+      tab.resize(width, height)
+      room = tab.bounding_box(css("#stage"))
+      expect min(room.width, room.height) > F64(min(width, height)) * 0.39
+      for card in tab.bounding_boxes(css(".kit, .notes")) {
+        expect card.x >= 0 and card.x + card.width <= F64(width)
+        expect card.y >= 0 and card.y + card.height <= F64(height) and not card.overlaps(room)
+      }
+    }
+  }
+}
+
 test "the dish comes back after the GPU has been taken away" {
   set_time_limit(8m)
   tab = open_page()
