@@ -12,7 +12,11 @@ main {
   position: fixed;
   inset: 0;
   display: grid;
-  grid-template: "kit stage notes" minmax(0, 1fr) / 12.25rem minmax(0, 1fr) 12.25rem;
+
+  /* Where there isn't room for everything, the cards shrink and scroll before the dish is lost. */
+  --dish: minmax(40vmin, 1fr);
+  --card-width: minmax(0, 12.25rem);
+  grid-template: "kit stage notes" var(--dish) / var(--card-width) var(--dish) var(--card-width);
   gap: 0.5rem;
   padding: 0.75rem;
   user-select: none;
@@ -89,7 +93,7 @@ h2 { margin: 0 0 0.35rem; font-size: 0.8rem; font-weight: 700; }
 
 /* On a phone that's held sideways, the cards keep only their buttons and the gauge's bars. */
 @media (max-height: 480px) {
-  main { grid-template-columns: 10.5rem minmax(0, 1fr) 10.5rem; padding: 0.4rem; }
+  main { --card-width: minmax(0, 10.5rem); padding: 0.4rem; }
   .kit, .notes { gap: 0.45rem; padding: 0.55rem; }
   h1 { font-size: 1rem; }
   .hint { min-height: 0; font-size: 0.75rem; }
@@ -102,7 +106,7 @@ h2 { margin: 0 0 0.35rem; font-size: 0.8rem; font-weight: 700; }
 /* In an upright window, the cards go above and below the dish. */
 @media (max-aspect-ratio: 6 / 5) {
   main {
-    grid-template: "notes" auto "stage" minmax(0, 1fr) "kit" auto / minmax(0, 1fr);
+    grid-template: "notes" minmax(0, auto) "stage" var(--dish) "kit" minmax(0, auto) / minmax(0, 1fr);
     padding: 0.5rem;
   }
 
@@ -118,9 +122,19 @@ h2 { margin: 0 0 0.35rem; font-size: 0.8rem; font-weight: 700; }
 
   .tools { grid-template-columns: repeat(4, 1fr); }
   .tools button { padding: 0.35rem 0; }
-  .gauge { font-size: 0.72rem; }
+  .gauge { font-size: min(0.72rem, 3.1vw); white-space: nowrap; }
+  .gauge dt { font-size: inherit; }
   .gauge dl { display: flex; justify-content: space-between; margin-block: 0.25rem; }
   .gauge dl div { gap: 0.3rem; }
   .gauge .fat { grid-template-columns: auto 2.2rem 1fr; align-items: center; gap: 0.4rem; }
   .gauge progress { grid-column: auto; }
+}
+
+/* If it's short too, as a small phone's is, the cards drop their headings and tighten up. */
+@media (max-aspect-ratio: 6 / 5) and (max-height: 700px) {
+  .kit, .notes { row-gap: 0.25rem; padding-block: 0.4rem; }
+  .notes h2 { display: none; }
+  .tools button { gap: 0; padding: 0.15rem 0; }
+  .tools svg { width: 1.25rem; height: 1.25rem; }
+  .colorings button { height: 2.1rem; }
 }
