@@ -61,7 +61,7 @@ fn pixels(x: F64, y: F64) -> Vec2 { vec2(F32(x), F32(y)) }
 fn place_of(event: PointerEvent) -> Vec2 { measure_stage().place_of(pixels(event.x, event.y)) }
 
 fn first_world(milk: Milk, fine: Mesh) -> World {
-  claim result.dish.is_sound()
+  claim result.is_sound()
 
   var world = World(milk, fine)
   for (coloring, place) in first_drops() { world.add_drop(coloring, place) }

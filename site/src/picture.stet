@@ -14,7 +14,7 @@ import ./world { World }
 
 pub fn draw(canvas: HTMLCanvasElement, world: World, stage: Stage, layer: Layer) {
   // So the page has to prove this of every frame, from the first to the last.
-  proved require world.dish.is_sound()
+  proved require world.is_sound()
 
   var frame = Frame.new(canvas)
   pixel_width = stage.camera().size.y / F32(frame.height)

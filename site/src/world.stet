@@ -38,9 +38,16 @@ pub type World {
   pub next_mesh: Mesh,
 }
   claim every method {
-    if old @dish.is_sound() { @dish.is_sound() }
+    if are_sound(old @dish, old @old_dish) { are_sound(@dish, @old_dish) }
   }
   claim every method except [handle] { @dish.soap.fat_has_kept(old @dish.soap) }
+
+pub spec fn World.is_sound(self) -> Bool { are_sound(@dish, @old_dish) }
+
+// The last dish counts too, for as long as it's in the picture.
+spec fn are_sound(dish: Dish, old_dish: OldDish?) -> Bool {
+  dish.is_sound() and if old_dish is some(last) { last.dish.is_sound() }
+}
 
 pub spec fn World.is_fresh(self, milk: Milk) -> Bool {
   @dish.milk == milk and @dish.is_clean() and @touches.is_empty() and @fleet.is_empty()
@@ -64,7 +71,7 @@ spec fn World.has_source_of(self, substance: Substance) -> Bool {
 }
 
 pub fn World.new(milk: Milk, fine: Mesh) -> World {
-  claim result.is_fresh(milk) and result.dish.is_sound()
+  claim result.is_fresh(milk) and result.is_sound()
 
   World { dish: Dish(milk, fine), pepper: Pepper(), fleet: Fleet(), next_mesh: fine }
 }
