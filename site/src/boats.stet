@@ -38,7 +38,7 @@ pub data Boat {
 pub type Fleet {
   pub readonly boats: gpu.Buffer<Boat?>,
   spare: gpu.Buffer<Boat?>,
-  launched: Size = 0,
+  pub readonly launched: Size = 0,
 }
 
 pub fn Fleet.new() -> Fleet {

@@ -53,7 +53,9 @@ pub spec fn World.is_fresh(self, milk: Milk) -> Bool {
   @dish.milk == milk and @dish.is_clean() and @touches.is_empty() and @fleet.is_empty()
 }
 
-// Whether someone has put this tool to the milk, and it hasn't gone yet.
+// The tools that someone has put to the milk, and that haven't gone yet.
+spec fn World.tools(self) -> [Tool] { @touches.map(touch => touch.tool) }
+
 pub spec fn World.is_using(self, tool: Tool) -> Bool {
   any touch in @touches { touch.tool == tool }
 }
@@ -85,12 +87,18 @@ pub fn World.handle(edit self, input: Input) {
   // Only pouring does anything to the dish before the next step.
   claim if input is :pour(milk) { @is_fresh(milk) } else { identical(@dish, old @dish) }
 
-  // A tool or a boat only gets there by being pressed.
-  claim every touch in @touches {
-    old @is_using(touch.tool) or (input is :press(_, tool, _) and tool == touch.tool)
+  // A press brings in just the tool or the boat that was pressed, and nothing else brings any.
+  claim match input {
+    :press(_, tool, _) => @tools() == old @tools() + [tool]
+    :move(_, _) | :release(_) => @tools() == old @tools()
+    :pour(_) => true
   }
 
-  claim if old @fleet.is_empty() { @fleet.is_empty() == (input is not :press(_, :boat, _)) }
+  claim if input is :press(_, :boat, _) {
+    @fleet.launched == old @fleet.launched + 1
+  } else {
+    input is :pour(_) or identical(@fleet, old @fleet)
+  }
 
   match input {
     :press(hand, tool, place) => {
@@ -121,7 +129,7 @@ fn World.handle_release(edit self, hand: Int) {
 pub fn World.step(edit self) {
   claim @has_conserved(old self) and @dish.soap.fat_has_caught(old @dish.soap)
   claim every touch in @touches { old @is_using(touch.tool) }
-  claim @fleet.is_empty() == old @fleet.is_empty()
+  claim @fleet.launched == old @fleet.launched
 
   move_tools(edit @touches)
   @use_tools()
@@ -141,7 +149,7 @@ fn move_tools(edit touches: List<Touch>) {
 
 fn World.use_tools(edit self) {
   claim @has_conserved(old self) and @dish.soap.only_gained_on_top(old @dish.soap)
-  claim identical(@touches, old @touches) and @fleet.is_empty() == old @fleet.is_empty()
+  claim identical(@touches, old @touches) and @fleet.launched == old @fleet.launched
 
   for touch in @touches.filter(touch => touch.is_down()) {
     invariant @has_conserved(old self) and @dish.soap.only_gained_on_top(old @dish.soap)
@@ -160,7 +168,7 @@ fn World.move_floaters(edit self) {
     substance.is_kept(old @dish, @dish, substance is :soap and not old @fleet.is_empty())
   }
 
-  claim identical(@touches, old @touches) and @fleet.is_empty() == old @fleet.is_empty()
+  claim identical(@touches, old @touches) and @fleet.launched == old @fleet.launched
 
   @pepper.step(@dish.flow)
   if not @fleet.is_empty() {
@@ -181,7 +189,7 @@ fn World.apply(edit self, touch: Touch) {
   }
 
   claim @dish.soap.only_gained_on_top(old @dish.soap)
-  claim identical(@touches, old @touches) and @fleet.is_empty() == old @fleet.is_empty()
+  claim identical(@touches, old @touches) and @fleet.launched == old @fleet.launched
 
   match touch.tool {
     :swab => {
