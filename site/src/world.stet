@@ -60,16 +60,17 @@ pub spec fn World.is_using(self, tool: Tool) -> Bool {
   any touch in @touches { touch.tool == tool }
 }
 
-// Whether no substance has been lost, and none has been gained without a source in the dish.
+// Whether no substance has been lost, and none has been gained without a source in the milk.
+// A tool that has been lifted isn't one.
 pub spec fn World.has_conserved(self, earlier: World) -> Bool {
   every substance: Substance {
-    substance.is_kept(earlier.dish, @dish, earlier.has_source_of(substance))
+    substance.is_kept(earlier.dish, @dish, @has_source_of(substance))
   }
 }
 
 spec fn World.has_source_of(self, substance: Substance) -> Bool {
   (substance is :soap and not @fleet.is_empty())
-    or any touch in @touches { substance.is_carried_by(touch.tool) }
+    or any touch in @touches { touch.is_down() and substance.is_carried_by(touch.tool) }
 }
 
 pub fn World.new(milk: Milk, fine: Mesh) -> World {
