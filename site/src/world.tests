@@ -1,3 +1,4 @@
+import random { Rng }
 import shading { direction, vec2, vec3 }
 import ./amounts { Cell }
 import ./dye { Dye }
@@ -223,6 +224,47 @@ test "cream is spent after 31 dabs" {
   }
 
   expect 28 + dabs_until_spent(edit world, 5) == 31
+}
+
+test "it takes 5 dabs to put in more soap than skim milk's fat can hold, and 30 for cream" {
+  set_time_limit(2m)
+  (milk, dabs) = each((Milk.skim, 5), (Milk.cream, 30))
+  var world = World(milk, Mesh { side: 8 })
+  tap(edit world, :swab, 0, 0)
+  run_for(edit world, 1.1)
+  expect soap_tally(world).fat / soap_amount(world) + 1 == dabs
+}
+
+// Some of the places are outside the dish, where a pointer that's dragged can get to.
+fn any_input(edit chance: Rng) -> Input {
+  tools = [Tool.swab, :dropper(:green), :dropper(:red), :pepper, :boat, :toothpick]
+  (hand, place) =
+    (chance.below(5), vec2(F32(chance.float()), F32(chance.float())) * 3 - vec2(1.5, 1.5))
+  match chance.below(4) {
+    0 => :press(hand, tools[chance.below(tools.size)], place)
+    1 => :release(hand)
+    else => :move(hand, place)
+  }
+}
+
+// No claim covers the floats. Each comparison here is false of a NaN.
+test "whatever five hands do, the milk stays smooth and all that floats stays in the dish" {
+  set_time_limit(5m)
+  (milk, seed) = each((Milk.skim, 1), (Milk.cream, 2))
+  var world = World(milk, rough), chance = random.new(seed)
+  for _ in 0..240 {
+    world.handle(any_input(edit chance))
+    world.step()
+    expect flake_places(world).all(at => at.length() < 0.95)
+    for boat in world.fleet.boats.items().filter_map(slot => slot) {
+      expect boat.at.length() < 0.84 and boat.velocity.length() < 1.3 and boat.heading.abs() < 1000
+    }
+  }
+
+  expect not world.pepper.is_empty() and not world.fleet.is_empty()
+  for y in 0..128 {
+    for x in 0..128 { expect world.dish.flow.slope_at(x, y).length() < 60 }
+  }
 }
 
 test "ten swabs at once don't make the flow blow up" {
