@@ -116,7 +116,7 @@ pub fn Dish.add_coloring(edit self, spot: Spot, recipe: Vec3) {
   drip(edit @blue, spot, recipe.z)
 }
 
-// A drop pushes any other dye under, so that it shows its own color wherever it lands.
+// A drop pushes any dye that isn't in it under, so that it never lands muddy.
 fn drip(edit dye: Dye, spot: Spot, strength: F32) {
   mesh = dye.mesh
   if strength > 0 { return stain(edit dye, spot, strength) }
