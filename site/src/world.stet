@@ -56,6 +56,7 @@ pub spec fn World.is_fresh(self, milk: Milk) -> Bool {
 // The tools that someone has put to the milk, and that haven't gone yet.
 spec fn World.tools(self) -> [Tool] { @touches.map(touch => touch.tool) }
 
+// Whether this tool is one of them.
 pub spec fn World.is_using(self, tool: Tool) -> Bool {
   any touch in @touches { touch.tool == tool }
 }
