@@ -3,19 +3,10 @@ import shading { direction, vec2, vec3 }
 import ./amounts { Cell }
 import ./dye { Dye }
 import ./experiments { first_drops }
+import ./handling { run_for, soap_amount, soap_tally, tap }
 import ./probes { is_still }
-import ./tally { Tally, count_rows }
 
 const rough = Mesh { side: 48 }
-
-fn run_for(edit world: World, seconds: F32) {
-  for _ in 0..(seconds / step_seconds).to_int_clamped() { world.step() }
-}
-
-fn tap(edit world: World, tool: Tool, x: F32, y: F32) {
-  world.handle(:press(1, tool, vec2(x, y)))
-  world.handle(:release(1))
-}
 
 fn dye_at(dye: Dye, x: F32, y: F32) -> Cell { dye.cells.items()[dye.mesh.cell_at(vec2(x, y))] }
 
@@ -119,13 +110,6 @@ fn amount(dye: Dye) -> Int { dye.cells.items().sum(cell => Int(cell.both())) }
 
 fn dye_amounts(world: World) -> [Int; 3] {
   [amount(world.dish.red), amount(world.dish.yellow), amount(world.dish.blue)]
-}
-
-fn soap_tally(world: World) -> Tally { Tally.of(count_rows(world.dish.soap).items()) }
-
-fn soap_amount(world: World) -> Int {
-  tally = soap_tally(world)
-  tally.surface + tally.below + tally.bound
 }
 
 // The claims would hold if a swab or a boat added nothing, and they don't cover the gauge's count.
