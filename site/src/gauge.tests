@@ -1,5 +1,10 @@
-import ./handling { run_for, soap_tally, tap }
+import shading { Vec2 }
+import ./dish { Dish }
+import ./handling { run_for, soap_amount, tap }
 import ./mesh { Mesh }
+import ./probes { is_still }
+import ./tally { count_rows }
+import ./tools { Tool }
 import ./world { World }
 
 const off_it_goes = "Clean milk pulls harder than soapy milk, so off it goes!"
@@ -8,7 +13,7 @@ const rush_is_over = "The rush is over, but some soap is still loose."
 // The gauge takes no notice of the dyes, so they get the smallest mesh.
 const tiny = Mesh { side: 8 }
 
-fn said_of(world: World) -> Text { remark(soap_tally(world).phase()) }
+fn said_of(dish: Dish) -> Text { remark(Tally.of(count_rows(dish.soap).items()).phase()) }
 
 test "after skim milk's fifth dab the rush is soon over, and a sixth fills the fat" {
   set_time_limit(40m)
@@ -20,14 +25,49 @@ test "after skim milk's fifth dab the rush is soon over, and a sixth fills the f
 
   tap(edit world, :swab, 0, 0)
   run_for(edit world, 2)
-  expect said_of(world) == off_it_goes
+  expect said_of(world.dish) == off_it_goes
   run_for(edit world, 10)
-  expect said_of(world) == rush_is_over
+  expect said_of(world.dish) == rush_is_over
   run_for(edit world, 48)
-  expect said_of(world) == rush_is_over
+  expect said_of(world.dish) == rush_is_over
 
   run_for(edit world, 10)
   tap(edit world, :swab, 0, 0)
   run_for(edit world, 8)
-  expect said_of(world) == "The fat is full, so bursts fade. Pour a fresh dish."
+  expect said_of(world.dish) == "The fat is full, so bursts fade. Pour a fresh dish."
+}
+
+// This tells when soap went in by weighing the dish, and not by asking the tools.
+test "whatever soap came from, the gauge says that it's off for 8 seconds after the last of it" {
+  set_time_limit(15m)
+  var world = World(:skim, tiny)
+
+  // So much soap stays loose for a long time, and doesn't quite fill the fat.
+  for _ in 0..2 { tap(edit world, :swab, 0, 0) }
+  world.handle(:press(1, :swab, Vec2.zero()))
+  run_for(edit world, 2.8)
+  world.handle(:release(1))
+  if each(false, true) { tap(edit world, :boat, 0.5, 0) }
+
+  var soap = soap_amount(world), quiet_steps = 0
+  while quiet_steps < 9 * 60 {
+    // These keep the dish busy, but have no soap on them.
+    if quiet_steps == 6 * 60 {
+      for tool in [Tool.toothpick, :pepper, :dropper(:red)] { tap(edit world, tool, 0, 0.3) }
+    }
+
+    world.step()
+    earlier = replace(edit soap, soap_amount(world))
+    quiet_steps = if soap > earlier { 0 } else { quiet_steps + 1 }
+    if quiet_steps <= 8 * 60 - 30 { expect said_of(world.dish) == off_it_goes }
+    if quiet_steps >= 8 * 60 + 30 { expect said_of(world.dish) == rush_is_over }
+  }
+}
+
+test "an evenly soaped dish that lies still isn't said to be off for long" {
+  set_time_limit(5m)
+  var dish = Dish(:skim, tiny)
+  dish.add_soap(_ => 0.45)
+  for _ in 0..8 * 60 + 30 { dish.step() }
+  expect is_still(dish) and said_of(dish) == rush_is_over
 }
