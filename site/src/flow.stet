@@ -13,7 +13,8 @@ import ./tension { strongest_pull }
 pub const coarse = Mesh { side: 128 }
 
 // With longer ticks, ripples would cross more than a cell in each, and the flow would blow up.
-pub const tick_seconds: F32 = 1.0 / 180.0
+pub const ticks_per_second = 180
+pub const tick_seconds: F32 = 1 / F32(ticks_per_second)
 
 const soap_strength: F32 = 0.8
 const top_speed: F32 = 0.9

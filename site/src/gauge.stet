@@ -4,6 +4,7 @@ import ./tally { Phase, Tally }
 table remark(phase: Phase) -> Str {
   :clean     => "There's no soap yet, so the surface pulls evenly."
   :spreading => "Clean milk pulls harder than soapy milk, so off it goes!"
+  :lingering => "The rush is over, but some soap is still loose."
   :caught    => "The fat has caught the soap. Dab it again!"
   :spent     => "The fat is full, so bursts fade. Pour a fresh dish."
 }

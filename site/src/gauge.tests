@@ -71,3 +71,27 @@ test "an evenly soaped dish that lies still isn't said to be off for long" {
   for _ in 0..8 * 60 + 30 { dish.step() }
   expect is_still(dish) and said_of(dish) == rush_is_over
 }
+
+test "one dab in cream goes straight from its burst to being caught" {
+  set_time_limit(5m)
+  var world = World(:cream, tiny)
+  tap(edit world, :swab, 0, 0)
+  run_for(edit world, 3)
+
+  var remarks: List<Text> = [said_of(world.dish)]
+  for _ in 0..5 * 60 {
+    world.step()
+    said = said_of(world.dish)
+    if remarks.last() != said { remarks.push(said) }
+  }
+
+  expect remarks == [off_it_goes, "The fat has caught the soap. Dab it again!"]
+}
+
+test "a boat that's still giving off soap keeps the rush going" {
+  set_time_limit(5m)
+  var world = World(:cream, tiny)
+  tap(edit world, :boat, 0, 0)
+  run_for(edit world, 10)
+  expect said_of(world.dish) == off_it_goes
+}

@@ -13,14 +13,17 @@ must only panic explicitly
 // in one step, go below the surface, come back up to it, and are caught by the fat.
 pub data Chemistry { fat: Amount, sinking: Share, surfacing: Share, binding: Share }
 
-// The top of each cell in `loose` is the surface.
+// The top of each cell in `loose` is the surface. `ticks` counts the times that the soap has been
+// carried, and `gained_at` has what that count was when each cell last got new soap.
 pub type Soap {
   pub readonly mesh: Mesh,
   pub readonly chemistry: Chemistry,
   pub readonly loose: gpu.Buffer<Cell>,
   pub readonly bound: gpu.Buffer<Amount>,
+  pub readonly ticks: Size = 0,
+  pub readonly gained_at: gpu.Buffer<Size?>,
   spare: gpu.Buffer<Cell>,
-} where loose.size == mesh.size() and bound.size == mesh.size() and spare.size == mesh.size()
+} where loose.size == bound.size == gained_at.size == spare.size == mesh.size()
   // A type's own claim can't read a Buffer, so `new` starts these off and each method keeps them.
   claim every method {
     @fat_has_kept(old self) and (if old @fits_in_fat() { @fits_in_fat() })
@@ -79,7 +82,14 @@ pub fn Soap.new(mesh: Mesh, chemistry: Chemistry) -> Soap {
   claim result.is_inside() and result.fits_in_fat()
 
   clean = gpu.Buffer.filled(mesh.size(), Cell {})
-  Soap { mesh, chemistry, loose: clean, bound: gpu.Buffer.filled(mesh.size(), 0), spare: clean }
+  Soap {
+    mesh,
+    chemistry,
+    loose: clean,
+    bound: gpu.Buffer.filled(mesh.size(), 0),
+    gained_at: gpu.Buffer.filled(mesh.size(), none),
+    spare: clean,
+  }
 }
 
 // Puts soap on the surface of each wet cell. This is the only way that any gets into the dish.
@@ -92,9 +102,11 @@ pub fn Soap.add(edit self, doses: gpu.Buffer<Amount>) {
       == (if @mesh.is_wet(k) { min(cell.top + doses.items()[k], capacity) } else { cell.top })
   }
 
-  mesh = @mesh
-  @loose.each((k, edit cell) => {
+  (mesh, now) = (@mesh, @ticks)
+  @loose.each_with(edit @gained_at, (k, edit cell, edit gained_at) => {
+    before = cell.top
     if mesh.is_wet(k) { cell.top = min(cell.top + doses.items()[k], capacity) }
+    if cell.top > before { gained_at = now }
   })
 }
 
@@ -116,6 +128,7 @@ pub fn Soap.carry(edit self, currents: Currents) {
 
   transport.drift(edit @loose, edit @spare, currents)
   react_everywhere(edit @loose, edit @bound, currents, @chemistry)
+  @ticks += 1
 }
 
 fn react_everywhere(
@@ -172,6 +185,13 @@ fn react(edit cell: Cell, edit bound: Amount, rise: Rise, chemistry: Chemistry) 
 
   // Soap floats, so a current can bring it up but can't take it under.
   transfer(edit cell.below, edit cell.top, portion(cell.below, max(chemistry.surfacing, rise)))
+}
+
+// Whether new soap has gone into a cell less than this many ticks ago.
+pub fn Soap.has_gained_within(self, cell: Size, ticks: Size) -> Bool {
+  require cell < @mesh.size()
+
+  @gained_at.items()[cell] is some(tick) and @ticks - tick < ticks
 }
 
 pub fn Soap.on_surface(self, cell: Int) -> Amount {

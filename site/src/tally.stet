@@ -1,13 +1,23 @@
 // Where the dish's soap has got to, added up for the gauge.
 import gpu
 import ./amounts { capacity }
+import ./flow { ticks_per_second }
 import ./soap { Soap }
 
+// Soap counts as new for this long after it has gone in.
+const rush_ticks = 8 * ticks_per_second
+
 // `fat` is how much soap all of the dish's fat can bind, including what it has already.
-pub data Tally { surface: Int = 0, below: Int = 0, bound: Int = 0, fat: Int = 0 }
+pub data Tally {
+  surface: Int = 0,
+  below: Int = 0,
+  bound: Int = 0,
+  fat: Int = 0,
+  has_new_soap: Bool = false,
+}
 
 // How the experiment is going.
-pub type Phase = clean | spreading | caught | spent
+pub type Phase = clean | spreading | lingering | caught | spent
 
 // The GPU adds up each row, so that only a little has to be read back from it.
 pub fn count_rows(soap: Soap) -> gpu.Buffer<Tally> {
@@ -58,6 +68,7 @@ fn count_cells(soap: Soap, from: Int, to: Int) -> Tally {
     tally.below +%= Int(soap.loose.items()[k].below)
     tally.bound +%= Int(soap.bound.items()[k])
     if soap.mesh.is_wet(k) { tally.fat +%= Int(soap.chemistry.fat) }
+    if soap.has_gained_within(k, rush_ticks) { tally.has_new_soap = true }
   }
 
   tally
@@ -69,6 +80,7 @@ pub fn Tally.of(rows: [Tally]) -> Tally {
     below: rows.sum(row => row.below),
     bound: rows.sum(row => row.bound),
     fat: rows.sum(row => row.fat),
+    has_new_soap: rows.any(row => row.has_new_soap),
   }
 }
 
@@ -108,5 +120,6 @@ const trace_of_soap = 2_000_000
 pub fn Tally.phase(self) -> Phase {
   if @all() == 0 { return :clean }
   if @fat_left() <= 3 { return :spent }
-  if @surface > trace_of_soap or @surface > @bound / 10 { :spreading } else { :caught }
+  if @surface <= trace_of_soap and @surface <= @bound / 10 { return :caught }
+  if @has_new_soap { :spreading } else { :lingering }
 }

@@ -10,8 +10,13 @@ test "the tally finds all the soap, in each of its three places" {
   for _ in 0..2 { soap.carry(Currents.new(mesh)) }
 
   // There are 32 wet cells. In each, 501 and then 250 have sunk, and the fat has taken 10.
-  expect Tally.of(count_rows(soap).items())
-    == Tally { surface: 32 * 249, below: 32 * 741, bound: 32 * 10, fat: 32 * 10 }
+  expect Tally.of(count_rows(soap).items()) == Tally {
+    surface: 32 * 249,
+    below: 32 * 741,
+    bound: 32 * 10,
+    fat: 32 * 10,
+    has_new_soap: true,
+  }
 }
 
 expect Tally { surface: 1, below: 1, bound: 1 }.percentages() == (33, 34, 33)
@@ -21,10 +26,11 @@ expect Tally { bound: 30, fat: 200 }.fat_left() == 85
 
 test "an experiment goes from clean, through bursts, to spent" {
   fat = 100_000_000
-  expect Tally { fat }.phase() == :clean
-  expect Tally { surface: 1000, fat }.phase() == :spreading
-  expect Tally { surface: 4000, bound: 5000, fat }.phase() == :spreading
-  expect Tally { surface: 9_000_000, bound: 50_000_000, fat }.phase() == :spreading
-  expect Tally { surface: 1000, bound: 50_000_000, fat }.phase() == :caught
-  expect Tally { surface: 9_000_000, bound: 99_000_000, fat }.phase() == :spent
+  (has_new_soap, loose) = each((true, Phase.spreading), (false, Phase.lingering))
+  expect Tally { fat, has_new_soap }.phase() == :clean
+  expect Tally { surface: 1000, fat, has_new_soap }.phase() == loose
+  expect Tally { surface: 4000, bound: 5000, fat, has_new_soap }.phase() == loose
+  expect Tally { surface: 9_000_000, bound: 50_000_000, fat, has_new_soap }.phase() == loose
+  expect Tally { surface: 1000, bound: 50_000_000, fat, has_new_soap }.phase() == :caught
+  expect Tally { surface: 9_000_000, bound: 99_000_000, fat, has_new_soap }.phase() == :spent
 }
