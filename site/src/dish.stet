@@ -11,7 +11,7 @@ import ./soap { Soap }
 import ./spot { Spot }
 import ./tension { saturated }
 
-const ticks_per_step = 3
+pub const ticks_per_step = 3
 pub const step_seconds: F32 = tick_seconds * F32(ticks_per_step)
 
 // The surface itself, with its soap and its fine pepper, goes this much faster than the top layer
@@ -55,13 +55,15 @@ pub fn Dish.new(milk: Milk, fine: Mesh) -> Dish {
   }
 }
 
-// Nothing is outside the dish, and no cell's fat has more soap than it can hold.
+// Nothing is outside the dish, no cell's fat has more soap than it can hold, and no gain of soap is
+// dated in the future.
 pub spec fn Dish.is_sound(self) -> Bool {
   @red.is_inside()
     and @yellow.is_inside()
     and @blue.is_inside()
     and @soap.is_inside()
     and @soap.fits_in_fat()
+    and @soap.is_quiet_for(0)
 }
 
 pub spec fn Dish.is_clean(self) -> Bool {
@@ -76,7 +78,7 @@ pub spec fn Dish.has_same_dyes(self, other: Dish) -> Bool {
 
 pub fn Dish.step(edit self) {
   claim @has_same_dyes(old self) and @soap.amount() == old @soap.amount()
-  claim @soap.fat_has_caught(old @soap)
+  claim @soap.fat_has_caught(old @soap) and @soap.has_aged(old @soap, ticks_per_step)
 
   for _ in 0..ticks_per_step {
     @flow.tick(@soap)
@@ -143,6 +145,7 @@ fn stain(edit dye: Dye, spot: Spot, strength: F32) {
 pub fn Dish.add_soap(edit self, strength: pure fn(Vec2) -> F32) {
   claim @has_same_dyes(old self)
   claim @soap.only_gained_on_top(old @soap) and @soap.amount() >= old @soap.amount()
+  claim @soap.has_aged(old @soap, 0)
 
   @soap.add(gpu.Buffer.filled_by(coarse.size(), cell => {
     to_amount(strength(coarse.center(cell)) * F32(saturated))

@@ -28,6 +28,9 @@ pub type Soap {
   claim every method {
     @fat_has_kept(old self) and (if old @fits_in_fat() { @fits_in_fat() })
   }
+  claim every method {
+    if old @is_quiet_for(0) { @is_quiet_for(0) }
+  }
 
 pub spec fn Soap.amount(self) -> Int { total(@loose.items()) + @bound.items().sum() }
 
@@ -77,9 +80,22 @@ pub spec fn Soap.only_gained_on_top(self, earlier: Soap) -> Bool {
     }
 }
 
+// Whether no cell has had new soap for this many ticks.
+pub spec fn Soap.is_quiet_for(self, ticks: Int) -> Bool {
+  every gain in @gained_at.items() {
+    if gain is some(tick) { @ticks - tick >= ticks }
+  }
+}
+
+// Whether this many ticks have passed, and no gain has been noted unless there's more soap.
+pub spec fn Soap.has_aged(self, earlier: Soap, ticks: Int) -> Bool {
+  @ticks == earlier.ticks + ticks
+    and (@amount() > earlier.amount() or @gained_at.items() == earlier.gained_at.items())
+}
+
 pub fn Soap.new(mesh: Mesh, chemistry: Chemistry) -> Soap {
   claim result.mesh == mesh and result.chemistry == chemistry and result.amount() == 0
-  claim result.is_inside() and result.fits_in_fat()
+  claim result.is_inside() and result.fits_in_fat() and result.is_quiet_for(0)
 
   clean = gpu.Buffer.filled(mesh.size(), Cell {})
   Soap {
@@ -95,7 +111,7 @@ pub fn Soap.new(mesh: Mesh, chemistry: Chemistry) -> Soap {
 // Puts soap on the surface of each wet cell. This is the only way that any gets into the dish.
 pub fn Soap.add(edit self, doses: gpu.Buffer<Amount>) {
   require doses.size == @mesh.size()
-  claim @only_gained_on_top(old self) and @amount() >= old @amount()
+  claim @only_gained_on_top(old self) and @amount() >= old @amount() and @has_aged(old self, 0)
   claim if old @is_inside() { @is_inside() }
   claim every k, cell in old @loose.items() {
     @loose.items()[k].top
@@ -114,7 +130,7 @@ pub fn Soap.add(edit self, doses: gpu.Buffer<Amount>) {
 pub fn Soap.carry(edit self, currents: Currents) {
   proved require currents.mesh == @mesh
   claim @mesh == old @mesh
-  claim @amount() == old @amount()
+  claim @amount() == old @amount() and @has_aged(old self, 1)
   claim @fat_has_caught(old self)
 
   // In still milk, sinking and being caught can't make even soap uneven, and so start a pull.

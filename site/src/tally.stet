@@ -30,6 +30,9 @@ pub fn count_rows(soap: Soap) -> gpu.Buffer<Tally> {
   // So the gauge can't say that less than none of the fat is left.
   claim if soap.is_inside() and soap.fits_in_fat() { 0 <= tally.bound <= tally.fat }
 
+  // Nor can it announce a burst when there's been no new soap for 8 seconds.
+  claim tally.has_new_soap == not soap.is_quiet_for(8 * ticks_per_second)
+
   side = soap.mesh.side
   rows = gpu.Buffer.filled_by(side, row => count_cells(soap, row * side, (row + 1) * side))
   prove every n in 0..=side {
@@ -44,6 +47,10 @@ pub fn count_rows(soap: Soap) -> gpu.Buffer<Tally> {
     rows.items()[..n].sum(row => row.bound) == soap.bound.items()[..n * side].sum()
   }
 
+  prove every n in 0..=side {
+    rows.items()[..n].any(row => row.has_new_soap) == has_new_soap(soap, 0, n * side)
+  }
+
   // A sum of rows that each fit in their fat does too.
   proof if soap.is_inside() and soap.fits_in_fat() {
     sum_le(rows.items(), _ => 0, row => row.bound)
@@ -53,12 +60,17 @@ pub fn count_rows(soap: Soap) -> gpu.Buffer<Tally> {
   rows
 }
 
+spec fn has_new_soap(soap: Soap, from: Int, to: Int) -> Bool {
+  any k in 0..soap.mesh.size() { from <= k < to and soap.has_gained_within(k, rush_ticks) }
+}
+
 fn count_cells(soap: Soap, from: Int, to: Int) -> Tally {
   require 0 <= from <= to <= soap.mesh.size()
   claim result.surface == soap.loose.items()[from..to].sum(cell => Int(cell.top))
   claim result.below == soap.loose.items()[from..to].sum(cell => Int(cell.below))
   claim result.bound == soap.bound.items()[from..to].sum()
   claim if soap.is_inside() and soap.fits_in_fat() { 0 <= result.bound <= result.fat }
+  claim result.has_new_soap == has_new_soap(soap, from, to)
 
   var tally = Tally {}
   for k in from..to {
@@ -118,6 +130,9 @@ fn percent(part: Int, all: Int) -> Int { (part * 100 + all / 2) / all }
 const trace_of_soap = 2_000_000
 
 pub fn Tally.phase(self) -> Phase {
+  claim if result is :spreading { @has_new_soap }
+  claim if result is :lingering { not @has_new_soap }
+
   if @all() == 0 { return :clean }
   if @fat_left() <= 3 { return :spent }
   if @surface <= trace_of_soap and @surface <= @bound / 10 { return :caught }

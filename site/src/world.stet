@@ -1,7 +1,7 @@
 // The dish, and everything that's in it or touching it.
 import shading { Vec2 }
 import ./boats { Fleet }
-import ./dish { Dish, step_seconds }
+import ./dish { Dish, step_seconds, ticks_per_step }
 import ./flow { Paddle }
 import ./mesh { Mesh }
 import ./milk { Milk }
@@ -130,6 +130,7 @@ fn World.handle_release(edit self, hand: Int) {
 
 pub fn World.step(edit self) {
   claim @has_conserved(old self) and @dish.soap.fat_has_caught(old @dish.soap)
+  claim @dish.soap.has_aged(old @dish.soap, ticks_per_step)
   claim every touch in @touches { old @is_using(touch.tool) }
   claim @fleet.launched == old @fleet.launched
 
@@ -151,10 +152,12 @@ fn move_tools(edit touches: List<Touch>) {
 
 fn World.use_tools(edit self) {
   claim @has_conserved(old self) and @dish.soap.only_gained_on_top(old @dish.soap)
+  claim @dish.soap.has_aged(old @dish.soap, 0)
   claim identical(@touches, old @touches) and @fleet.launched == old @fleet.launched
 
   for touch in @touches.filter(touch => touch.is_down()) {
     invariant @has_conserved(old self) and @dish.soap.only_gained_on_top(old @dish.soap)
+    invariant @dish.soap.has_aged(old @dish.soap, 0)
 
     @apply(touch)
   }
@@ -170,6 +173,7 @@ fn World.move_floaters(edit self) {
     substance.is_kept(old @dish, @dish, substance is :soap and not old @fleet.is_empty())
   }
 
+  claim @dish.soap.has_aged(old @dish.soap, 0)
   claim identical(@touches, old @touches) and @fleet.launched == old @fleet.launched
 
   @pepper.step(@dish.flow)
@@ -190,7 +194,7 @@ fn World.apply(edit self, touch: Touch) {
     substance.is_kept(old @dish, @dish, substance.is_carried_by(touch.tool))
   }
 
-  claim @dish.soap.only_gained_on_top(old @dish.soap)
+  claim @dish.soap.only_gained_on_top(old @dish.soap) and @dish.soap.has_aged(old @dish.soap, 0)
   claim identical(@touches, old @touches) and @fleet.launched == old @fleet.launched
 
   match touch.tool {
