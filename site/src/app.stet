@@ -111,12 +111,12 @@ view Page() {
       on.mount={@screen = element}
       on.pointerdown={
         keys.hide_ring()
-        if event.button == 0 { bench.press(event.id, place_of(event)) }
+        if event.button == 0 { bench.press(:pointer(event.id), place_of(event)) }
       }
-      on.pointermove={bench.move(event.id, place_of(event))}
-      on.pointerup={bench.release(event.id)}
-      on.pointercancel={bench.release(event.id)}
-      on.lostpointercapture={bench.release(event.id)}
+      on.pointermove={bench.move(:pointer(event.id), place_of(event))}
+      on.pointerup={bench.release(:pointer(event.id))}
+      on.pointercancel={bench.release(:pointer(event.id))}
+      on.lostpointercapture={bench.release(:pointer(event.id))}
       // Chromium forgets the style's touch-action when the first of two fingers is lifted.
       on.touchmove={event.prevent_default()}
     ></canvas>

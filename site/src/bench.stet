@@ -1,6 +1,7 @@
 // What the experimenter has chosen and done, which the page's controls share with its main loop.
 import shading { Vec2 }
 import ./demo { Demo }
+import ./hand { Hand }
 import ./milk { Milk }
 import ./paint/layers { Layer }
 import ./paint/tabletop { dish_radius }
@@ -33,19 +34,19 @@ pub fn pour(chosen: Milk) {
   @inputs.push(:pour(chosen))
 }
 
-pub fn press(hand: Int, place: Vec2) {
+pub fn press(hand: Hand, place: Vec2) {
   if place.length() > dish_radius { return }
   take_over()
   @inputs.push(:press(hand, @tool, place))
 }
 
 // Only a hand's latest place matters, so moves don't pile up while there are no frames.
-pub fn move(hand: Int, place: Vec2) {
+pub fn move(hand: Hand, place: Vec2) {
   if @inputs.last() is some(:move(earlier, _)) and earlier == hand { _ = @inputs.pop() }
   @inputs.push(:move(hand, place))
 }
 
-pub fn release(hand: Int) { @inputs.push(:release(hand)) }
+pub fn release(hand: Hand) { @inputs.push(:release(hand)) }
 
 // A touch that was made while there was no dish to see isn't meant for the one that comes next.
 pub fn forget_touches() { @inputs.retain(input => input is :pour(_)) }

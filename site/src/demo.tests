@@ -1,3 +1,4 @@
+import ./hand { Hand }
 import ./tools { Tool }
 
 fn play(edit demo: Demo, seconds: Int) -> List<Input> {
@@ -6,8 +7,8 @@ fn play(edit demo: Demo, seconds: Int) -> List<Input> {
   inputs
 }
 
-fn hands_still_pressed(inputs: [Input]) -> Set<Int> {
-  var pressed = Set<Int>()
+fn hands_still_pressed(inputs: [Input]) -> Set<Hand> {
+  var pressed = Set<Hand>()
   for input in inputs {
     if input is :press(hand, _, _) { _ = pressed.add(hand) }
     if input is :release(hand) { _ = pressed.swap_remove(hand) }
@@ -26,7 +27,7 @@ test "the demo uses both milks and every tool, and keeps its hands inside the di
 
   for input in inputs {
     if input is :press(hand, _, place) | :move(hand, place) {
-      expect hand < 0 and place.length() < 0.91
+      expect hand is :show(_) and place.length() < 0.91
     }
   }
 }

@@ -44,9 +44,9 @@ test "whatever soap came from, the gauge says that it's off for 8 seconds after 
 
   // So much soap stays loose for a long time, and doesn't quite fill the fat.
   for _ in 0..2 { tap(edit world, :swab, 0, 0) }
-  world.handle(:press(1, :swab, Vec2.zero()))
+  world.handle(:press(:pointer(1), :swab, Vec2.zero()))
   run_for(edit world, 2.8)
-  world.handle(:release(1))
+  world.handle(:release(:pointer(1)))
   if each(false, true) { tap(edit world, :boat, 0.5, 0) }
 
   var soap = soap_amount(world), quiet_steps = 0

@@ -10,8 +10,8 @@ pub fn run_for(edit world: World, seconds: F32) {
 }
 
 pub fn tap(edit world: World, tool: Tool, x: F32, y: F32) {
-  world.handle(:press(1, tool, vec2(x, y)))
-  world.handle(:release(1))
+  world.handle(:press(:pointer(1), tool, vec2(x, y)))
+  world.handle(:release(:pointer(1)))
 }
 
 pub fn soap_tally(world: World) -> Tally { Tally.of(count_rows(world.dish.soap).items()) }

@@ -46,9 +46,6 @@ pub const commands: List<Command<Action>> = [
   Command { id: :explain, label: "How it works", keys: "?" },
 ]
 
-// No pointer has this number, and nor does any of the demo's hands.
-const keyboard_hand = -1
-
 const ring_step: F32 = 0.05
 
 var listener = Listener()
@@ -90,7 +87,7 @@ task let_go_on_leaving {
 fn move_ring(by: Vec2) {
   place = no_longer_than((@ring else Vec2.zero()) + by, reach)
   @ring = place
-  bench.move(keyboard_hand, place)
+  bench.move(:keyboard, place)
 }
 
 pub fn hide_ring() { @ring = none }
@@ -98,16 +95,16 @@ pub fn hide_ring() { @ring = none }
 fn hold_in_ring(key: Str) {
   place = @ring else Vec2.zero()
   (@ring, @holding_key) = (place, key)
-  bench.press(keyboard_hand, place)
+  bench.press(:keyboard, place)
 }
 
 fn let_go() {
   @holding_key = none
-  bench.release(keyboard_hand)
+  bench.release(:keyboard)
 }
 
 fn tap(place: Vec2) {
-  bench.press(keyboard_hand, place)
+  bench.press(:keyboard, place)
   let_go()
 }
 

@@ -1,6 +1,7 @@
 // A plan of what some hands will do and when, in the same inputs that a person's hands make.
 import shading { Vec2 }
 import ./dish { step_seconds }
+import ./hand { Hand }
 import ./milk { Milk }
 import ./tools { Tool }
 import ./world { Input }
@@ -8,9 +9,8 @@ import ./world { Input }
 // `time` is in seconds from the start.
 pub data Cue { time: F32, input: Input }
 
-// Only `wait` moves `now` on, so whatever is planned between two waits happens together. The hands
-// have negative numbers, which no pointer has.
-pub type Script { cues: List<Cue> = [], pub readonly now: F32 = 0.0, last_hand: Int = -1 }
+// Only `wait` moves `now` on, so whatever is planned between two waits happens together.
+pub type Script { cues: List<Cue> = [], pub readonly now: F32 = 0.0, hands_used: Int = 0 }
 
 pub fn Script.new() -> Script { Script {} }
 
@@ -29,15 +29,16 @@ pub fn Script.hold(edit self, tool: Tool, place: Vec2, seconds: F32) {
 
 // `path` gives the tool's place as its argument goes from 0.0 to 1.0.
 pub fn Script.drag(edit self, tool: Tool, seconds: F32, path: fn(F32) -> Vec2) {
-  @last_hand -= 1
-  @cues.push(Cue { time: @now, input: :press(@last_hand, tool, path(0)) })
+  hand = Hand.show(@hands_used)
+  @hands_used += 1
+  @cues.push(Cue { time: @now, input: :press(hand, tool, path(0)) })
   moves = (seconds / step_seconds).to_int_clamped()
   for move in 1..=moves {
     done = F32(move) / F32(moves)
-    @cues.push(Cue { time: @now + seconds * done, input: :move(@last_hand, path(done)) })
+    @cues.push(Cue { time: @now + seconds * done, input: :move(hand, path(done)) })
   }
 
-  @cues.push(Cue { time: @now + seconds, input: :release(@last_hand) })
+  @cues.push(Cue { time: @now + seconds, input: :release(hand) })
 }
 
 // Removes the inputs that are due by this time, and returns them in the order they were planned.

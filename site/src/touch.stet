@@ -1,6 +1,7 @@
 // One use of a tool, from when it comes down until it has been lifted away.
 import shading { Vec2, saturate }
 import ./dish { step_seconds }
+import ./hand { Hand }
 import ./mesh { no_longer_than }
 import ./spot { Spot }
 import ./tools { Tool, least_seconds }
@@ -17,11 +18,11 @@ const narrowest_drop: F32 = 0.045
 pub const usual_drop: F32 = 0.085
 const widest_drop: F32 = 0.2
 
-// `holder` is the pointer that's holding the tool, until it lets go. `age` is how many seconds ago
+// `holder` is the hand that's holding the tool, until it lets go. `age` is how many seconds ago
 // the tool reached the milk, and `lifted` is how many ago it left.
 pub type Touch {
   pub readonly tool: Tool,
-  pub readonly holder: Int?,
+  pub readonly holder: Hand?,
   pub readonly at: Vec2,
   pub readonly velocity: Vec2 = Vec2.zero(),
   pub readonly age: F32 = 0.0,
@@ -30,7 +31,7 @@ pub type Touch {
   drop_radius: F32 = 0.02,
 }
 
-pub fn Touch.new(holder: Int, tool: Tool, place: Vec2) -> Touch {
+pub fn Touch.new(holder: Hand, tool: Tool, place: Vec2) -> Touch {
   at = no_longer_than(place, reach)
   Touch { tool, holder, at, aim: at }
 }

@@ -5,7 +5,7 @@ fn run_for(edit touch: Touch, steps: Int) {
 }
 
 test "a quick dab stays down for a second, and is then lifted away" {
-  var touch = Touch(1, :swab, Vec2.zero())
+  var touch = Touch(:pointer(1), :swab, Vec2.zero())
   touch.let_go()
   run_for(edit touch, 55)
   expect touch.is_down() and touch.height() == 0
@@ -16,13 +16,13 @@ test "a quick dab stays down for a second, and is then lifted away" {
 }
 
 test "a tool stays down for as long as it's held" {
-  var touch = Touch(1, :toothpick, Vec2.zero())
+  var touch = Touch(:pointer(1), :toothpick, Vec2.zero())
   run_for(edit touch, 600)
   expect touch.is_down()
 }
 
 test "a flick is followed to its end, which is inside the dish" {
-  var touch = Touch(1, :toothpick, vec2(-0.5, 0))
+  var touch = Touch(:pointer(1), :toothpick, vec2(-0.5, 0))
   touch.move_to(vec2(40, 0))
   touch.let_go()
   while touch.is_down() { touch.step() }
@@ -30,7 +30,7 @@ test "a flick is followed to its end, which is inside the dish" {
 }
 
 test "a held dropper makes a wide drop, and a dragged one a thin line" {
-  var touch = Touch(1, :dropper(:red), vec2(-0.8, 0))
+  var touch = Touch(:pointer(1), :dropper(:red), vec2(-0.8, 0))
   run_for(edit touch, 600)
   expect touch.drop().radius == widest_drop
   touch.move_to(vec2(0.8, 0))

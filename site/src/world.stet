@@ -3,6 +3,7 @@ import shading { Vec2 }
 import ./boats { Fleet }
 import ./dish { Dish, step_seconds, ticks_per_step }
 import ./flow { Paddle }
+import ./hand { Hand }
 import ./mesh { Mesh }
 import ./milk { Milk }
 import ./pepper { Pepper }
@@ -20,9 +21,9 @@ const swab_soapiness: F32 = 45
 
 // What an experimenter can do. Several hands can be at work at once.
 pub type Input =
-  | press(hand: Int, tool: Tool, place: Vec2)
-  | move(hand: Int, place: Vec2)
-  | release(hand: Int)
+  | press(hand: Hand, tool: Tool, place: Vec2)
+  | move(hand: Hand, place: Vec2)
+  | release(hand: Hand)
   | pour(Milk)
 
 // The last dish stays in the picture for a moment, while fresh milk spreads over it.
@@ -122,7 +123,7 @@ pub fn World.handle(edit self, input: Input) {
   }
 }
 
-fn World.handle_release(edit self, hand: Int) {
+fn World.handle_release(edit self, hand: Hand) {
   for edit touch in @touches {
     if touch.holder == hand { touch.let_go() }
   }

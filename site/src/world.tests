@@ -24,14 +24,14 @@ test "a drop of green is yellow and blue, and falls where it's aimed" {
 test "two hands each move and let go of their own tool" {
   set_time_limit(2m)
   var world = World(:skim, rough)
-  world.handle(:press(1, :dropper(:red), vec2(-0.5, 0)))
-  world.handle(:press(2, :dropper(:blue), vec2(0.5, 0)))
-  world.handle(:move(1, vec2(-0.5, 0.5)))
-  world.handle(:release(2))
+  world.handle(:press(:pointer(1), :dropper(:red), vec2(-0.5, 0)))
+  world.handle(:press(:pointer(2), :dropper(:blue), vec2(0.5, 0)))
+  world.handle(:move(:pointer(1), vec2(-0.5, 0.5)))
+  world.handle(:release(:pointer(2)))
   run_for(edit world, 1)
   expect dye_at(world.dish.red, -0.5, 0.5).top > 0 and dye_at(world.dish.blue, 0.5, 0).top > 0
   expect dye_at(world.dish.blue, -0.5, 0.5) == Cell {}
-  expect world.touches.map(touch => touch.holder) == [some(1)]
+  expect world.touches.map(touch => touch.holder) == [some(Hand.pointer(1))]
 }
 
 test "a toothpick drags color along with it, and adds no soap" {
@@ -41,9 +41,9 @@ test "a toothpick drags color along with it, and adds no soap" {
   run_for(edit world, 0.5)
   expect dye_at(world.dish.red, 0.16, 0).top == 0
 
-  world.handle(:press(1, :toothpick, vec2(-0.2, 0)))
+  world.handle(:press(:pointer(1), :toothpick, vec2(-0.2, 0)))
   for k in 0..60 {
-    world.handle(:move(1, vec2(F32(k) / 100 - 0.2, 0)))
+    world.handle(:move(:pointer(1), vec2(F32(k) / 100 - 0.2, 0)))
     world.step()
   }
 
@@ -112,6 +112,18 @@ fn dye_amounts(world: World) -> [Int; 3] {
   [amount(world.dish.red), amount(world.dish.yellow), amount(world.dish.blue)]
 }
 
+test "a second and a third drop in the same place add no dye" {
+  set_time_limit(2m)
+  var world = World(:cream, rough), reds = List<Int>()
+  for _ in 0..3 {
+    tap(edit world, :dropper(:red), 0.3, 0.1)
+    run_for(edit world, 1)
+    reds.push(amount(world.dish.red))
+  }
+
+  expect reds[0] > 0 and reds[0] == reds[1] == reds[2]
+}
+
 // The claims would hold if a swab or a boat added nothing, and they don't cover the gauge's count.
 test "only a dropper changes how much dye there is, and only a swab or a boat how much soap" {
   set_time_limit(2m)
@@ -123,8 +135,8 @@ test "only a dropper changes how much dye there is, and only a swab or a boat ho
 
   soap = soap_amount(world)
   tap(edit world, :pepper, 0.3, 0.3)
-  world.handle(:press(2, :toothpick, vec2(-0.5, 0)))
-  world.handle(:move(2, vec2(5, 0)))
+  world.handle(:press(:pointer(2), :toothpick, vec2(-0.5, 0)))
+  world.handle(:move(:pointer(2), vec2(5, 0)))
   run_for(edit world, 1)
   expect soap_amount(world) == soap > 0
 
@@ -200,8 +212,8 @@ test "cream is spent after 31 dabs" {
   // To keep this short, four hands make the first 28 together.
   for _ in 0..7 {
     for hand in 0..4 {
-      world.handle(:press(hand, :swab, Vec2.zero()))
-      world.handle(:release(hand))
+      world.handle(:press(:pointer(hand), :swab, Vec2.zero()))
+      world.handle(:release(:pointer(hand)))
     }
 
     run_for(edit world, 1.05)
@@ -225,9 +237,9 @@ fn any_input(edit chance: Rng) -> Input {
   (hand, place) =
     (chance.below(5), vec2(F32(chance.float()), F32(chance.float())) * 3 - vec2(1.5, 1.5))
   match chance.below(4) {
-    0 => :press(hand, tools[chance.below(tools.size)], place)
-    1 => :release(hand)
-    else => :move(hand, place)
+    0 => :press(:pointer(hand), tools[chance.below(tools.size)], place)
+    1 => :release(:pointer(hand))
+    else => :move(:pointer(hand), place)
   }
 }
 
@@ -255,7 +267,7 @@ test "ten swabs at once don't make the flow blow up" {
   set_time_limit(2m)
   var world = World(:skim, rough)
   for hand in 0..10 {
-    world.handle(:press(hand, :swab, direction(F32(hand) * 2.4) * (F32(hand) * 0.1)))
+    world.handle(:press(:pointer(hand), :swab, direction(F32(hand) * 2.4) * (F32(hand) * 0.1)))
   }
 
   run_for(edit world, 2)
