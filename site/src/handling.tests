@@ -1,6 +1,7 @@
 // How several files of tests play in a world that has no page.
 import shading { vec2 }
 import ./dish { step_seconds }
+import ./dye { Dye }
 import ./tally { Tally, count_rows }
 import ./tools { Tool }
 import ./world { World }
@@ -19,4 +20,10 @@ pub fn soap_tally(world: World) -> Tally { Tally.of(count_rows(world.dish.soap).
 pub fn soap_amount(world: World) -> Int {
   tally = soap_tally(world)
   tally.surface + tally.below + tally.bound
+}
+
+fn amount(dye: Dye) -> Int { dye.cells.items().sum(cell => Int(cell.both())) }
+
+pub fn dye_amounts(world: World) -> [Int; 3] {
+  [amount(world.dish.red), amount(world.dish.yellow), amount(world.dish.blue)]
 }

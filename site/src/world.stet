@@ -25,33 +25,48 @@ pub type Input =
   | move(hand: Hand, place: Vec2)
   | release(hand: Hand)
   | pour(Milk)
+  | bring_back
 
 // The last dish stays in the picture for a moment, while fresh milk spreads over it.
 pub type OldDish { pub readonly dish: Dish, pub readonly covered: F32 = 0.0 }
 
-// `next_mesh` is the mesh that the next dish will have for its dyes.
+// A dish and all that floats in it, which go away and come back together.
+pub data Dishful { dish: Dish, pepper: Pepper, fleet: Fleet }
+
+// `is_own` says whether a person has pressed a tool in the dish. Only such a dish is ever set
+// aside. `next_mesh` is the mesh that the next fresh dish will have for its dyes.
 pub type World {
   pub readonly dish: Dish,
   pub readonly pepper: Pepper,
   pub readonly fleet: Fleet,
   pub readonly touches: List<Touch> = [],
   pub readonly old_dish: OldDish? = none,
+  pub readonly is_own: Bool = false,
+  pub readonly set_aside: Dishful? = none,
   pub next_mesh: Mesh,
 }
   claim every method {
-    if are_sound(old @dish, old @old_dish) { are_sound(@dish, @old_dish) }
+    if are_sound(old @dish, old @old_dish, old @set_aside) {
+      are_sound(@dish, @old_dish, @set_aside)
+    }
   }
-  claim every method except [handle] { @dish.soap.fat_has_kept(old @dish.soap) }
+  claim every method except [handle, pour, bring_back] { @dish.soap.fat_has_kept(old @dish.soap) }
 
-pub spec fn World.is_sound(self) -> Bool { are_sound(@dish, @old_dish) }
+pub spec fn World.is_sound(self) -> Bool { are_sound(@dish, @old_dish, @set_aside) }
 
-// The last dish counts too, for as long as it's in the picture.
-spec fn are_sound(dish: Dish, old_dish: OldDish?) -> Bool {
-  dish.is_sound() and if old_dish is some(last) { last.dish.is_sound() }
+// The last dish counts too, for as long as it's in the picture, and so does one that may return.
+spec fn are_sound(dish: Dish, old_dish: OldDish?, set_aside: Dishful?) -> Bool {
+  dish.is_sound()
+    and (if old_dish is some(last) { last.dish.is_sound() })
+    and (if set_aside is some(kept) { kept.dish.is_sound() })
 }
 
 pub spec fn World.is_fresh(self, milk: Milk) -> Bool {
   @dish.milk == milk and @dish.is_clean() and @touches.is_empty() and @fleet.is_empty()
+}
+
+spec fn World.shows(self, dishful: Dishful) -> Bool {
+  identical(dishful, Dishful { dish: @dish, pepper: @pepper, fleet: @fleet })
 }
 
 // The tools that someone has put to the milk, and that haven't gone yet.
@@ -87,20 +102,26 @@ pub fn World.add_drop(edit self, coloring: Coloring, place: Vec2) {
 }
 
 pub fn World.handle(edit self, input: Input) {
-  // Only pouring does anything to the dish before the next step.
-  claim if input is :pour(milk) { @is_fresh(milk) } else { identical(@dish, old @dish) }
+  // Only a change of dish does anything to the dish before the next step, and it removes every
+  // tool.
+  claim match (input, old @set_aside) {
+    (:pour(milk), _) => @is_fresh(milk)
+    (:bring_back, some(kept)) => @shows(kept) and @touches.is_empty() and @old_dish is none
+    (:bring_back, none) => identical(self, old self)
+    else => identical(@dish, old @dish)
+  }
 
   // A press brings in just the tool or the boat that was pressed, and nothing else brings any.
   claim match input {
     :press(_, tool, _) => @tools() == old @tools() + [tool]
     :move(_, _) | :release(_) => @tools() == old @tools()
-    :pour(_) => true
+    :pour(_) | :bring_back => true
   }
 
   claim if input is :press(_, :boat, _) {
     @fleet.launched == old @fleet.launched + 1
   } else {
-    input is :pour(_) or identical(@fleet, old @fleet)
+    input is :pour(_) | :bring_back or identical(@fleet, old @fleet)
   }
 
   match input {
@@ -108,6 +129,7 @@ pub fn World.handle(edit self, input: Input) {
       // A browser doesn't always report the release of the last press.
       @handle_release(hand)
       @touches.push(Touch(hand, tool, place))
+      if hand.is_a_persons() { @is_own = true }
       if tool is :boat { @fleet.launch(place) }
     }
     :move(hand, place) => {
@@ -116,11 +138,26 @@ pub fn World.handle(edit self, input: Input) {
       }
     }
     :release(hand) => @handle_release(hand)
-    :pour(milk) => {
-      World { dish, .. } = replace(edit self, World(milk, @next_mesh))
-      @old_dish = OldDish { dish }
-    }
+    :pour(milk) => @pour(milk)
+    :bring_back => @bring_back()
   }
+}
+
+fn World.pour(edit self, milk: Milk) {
+  World { dish, pepper, fleet, is_own, set_aside, .. } = replace(edit self, World(milk, @next_mesh))
+  @set_aside = if is_own { Dishful { dish, pepper, fleet } } else { set_aside }
+  @old_dish = OldDish { dish }
+}
+
+fn World.bring_back(edit self) {
+  kept = @set_aside.take() else return
+  World { dish, pepper, fleet, is_own, .. } = replace(edit self, kept.into_world(@next_mesh))
+  if is_own { @set_aside = Dishful { dish, pepper, fleet } }
+}
+
+fn Dishful.into_world(take self, next_mesh: Mesh) -> World {
+  Dishful { dish, pepper, fleet } = take self
+  World { dish, pepper, fleet, is_own: true, next_mesh }
 }
 
 fn World.handle_release(edit self, hand: Hand) {

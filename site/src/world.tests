@@ -3,7 +3,7 @@ import shading { direction, vec2, vec3 }
 import ./amounts { Cell }
 import ./dye { Dye }
 import ./experiments { first_drops }
-import ./handling { run_for, soap_amount, soap_tally, tap }
+import ./handling { dye_amounts, run_for, soap_amount, soap_tally, tap }
 import ./probes { is_still }
 
 const rough = Mesh { side: 48 }
@@ -106,19 +106,13 @@ test "pouring starts again with clean milk, and nothing in it" {
   expect world.pepper.is_empty() and world.fleet.is_empty()
 }
 
-fn amount(dye: Dye) -> Int { dye.cells.items().sum(cell => Int(cell.both())) }
-
-fn dye_amounts(world: World) -> [Int; 3] {
-  [amount(world.dish.red), amount(world.dish.yellow), amount(world.dish.blue)]
-}
-
 test "a second and a third drop in the same place add no dye" {
   set_time_limit(2m)
   var world = World(:cream, rough), reds = List<Int>()
   for _ in 0..3 {
     tap(edit world, :dropper(:red), 0.3, 0.1)
     run_for(edit world, 1)
-    reds.push(amount(world.dish.red))
+    reds.push(dye_amounts(world)[0])
   }
 
   expect reds[0] > 0 and reds[0] == reds[1] == reds[2]

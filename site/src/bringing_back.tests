@@ -1,0 +1,111 @@
+// How the world sets a dish aside, and brings it back.
+import shading { Vec2, vec2 }
+import ./demo { Demo }
+import ./handling { dye_amounts, run_for, soap_amount, soap_tally, tap }
+import ./mesh { Mesh }
+import ./probes { energy }
+import ./tools { Tool }
+import ./world { World }
+
+fn are_alike(a: World, b: World) -> Bool {
+  a.dish.milk == b.dish.milk
+    and a.dish.red.cells.items() == b.dish.red.cells.items()
+    and a.dish.yellow.cells.items() == b.dish.yellow.cells.items()
+    and a.dish.blue.cells.items() == b.dish.blue.cells.items()
+    and a.dish.soap.loose.items() == b.dish.soap.loose.items()
+    and a.dish.soap.bound.items() == b.dish.soap.bound.items()
+    and a.pepper.flakes.items() == b.pepper.flakes.items()
+    and a.fleet.boats.items() == b.fleet.boats.items()
+    and soap_tally(a) == soap_tally(b)
+    and energy(a.dish) == energy(b.dish)
+}
+
+test "a dish that's brought back goes on, step for step, like one that never left" {
+  set_time_limit(5m)
+  (seconds_away, side): (F32, Int) = each((5, 48), (0.2, 48), (0.2, 64))
+  var world = World(:cream, Mesh { side: 48 })
+  for k, tool in [Tool.dropper(:red), :dropper(:blue), :pepper, :boat, :swab] {
+    tap(edit world, tool, F32(k) * 0.2 - 0.5, 0.1)
+  }
+
+  run_for(edit world, 2)
+  var stayed = copy world
+  world.next_mesh = Mesh { side }
+  world.handle(:pour(:skim))
+  run_for(edit world, seconds_away)
+  world.handle(:bring_back)
+  expect world.is_own and world.set_aside is none and world.old_dish is none
+  for _ in 0..20 {
+    expect are_alike(world, stayed)
+    world.step()
+    stayed.step()
+  }
+}
+
+fn red_drop_in_cream() -> World {
+  var world = World(:cream, Mesh { side: 24 })
+  tap(edit world, :dropper(:red), 0, 0)
+  run_for(edit world, 0.5)
+  world
+}
+
+test "the show's dishes never take the place of a person's" {
+  set_time_limit(10m)
+  original = red_drop_in_cream()
+  var world = copy original, demo = Demo(1), pours = 0
+  world.handle(:pour(:skim))
+  world.handle(:pour(:cream))
+  _ = demo.stop()
+  while pours < 2 {
+    for input in demo.step() {
+      world.handle(input)
+      if input is :pour(_) { pours += 1 }
+    }
+
+    world.step()
+  }
+
+  world.handle(:bring_back)
+  expect are_alike(world, original) and soap_tally(world).phase() == :clean
+}
+
+test "two dishes of a person's own change places, and nothing passes between them" {
+  set_time_limit(2m)
+  cream = red_drop_in_cream()
+  var world = copy cream
+  world.handle(:pour(:skim))
+  tap(edit world, :dropper(:blue), 0, 0)
+  run_for(edit world, 0.5)
+  skim = copy world
+  expect dye_amounts(cream).map(units => units > 0) == [true, false, false]
+  expect dye_amounts(skim).map(units => units > 0) == [false, false, true]
+
+  world.handle(:bring_back)
+  expect are_alike(world, cream)
+  world.handle(:bring_back)
+  expect are_alike(world, skim)
+  world.handle(:pour(:cream))
+  world.handle(:bring_back)
+  expect are_alike(world, skim) and world.set_aside is none
+}
+
+test "a swab that's down when the dish changes adds nothing more to either" {
+  set_time_limit(2m)
+  var world = red_drop_in_cream()
+  world.handle(:pour(:skim))
+  world.handle(:press(:keyboard, :swab, Vec2.zero()))
+  run_for(edit world, 0.3)
+  soap = soap_amount(world)
+
+  world.handle(:bring_back)
+  for k in 0..120 {
+    world.handle(:move(:keyboard, vec2(F32(k) / 200, 0)))
+    world.step()
+  }
+
+  expect world.dish.milk == :cream and soap_amount(world) == 0
+  world.handle(:release(:keyboard))
+  world.handle(:bring_back)
+  run_for(edit world, 1)
+  expect soap_amount(world) == soap > 0
+}
