@@ -62,6 +62,12 @@ h2 { margin: 0 0 0.35rem; font-size: 0.8rem; font-weight: 700; }
 .coloring-blue { color: #1e8cf0; }
 .coloring-purple { color: #8a38dc; }
 
+/* These wipe the picture, so they always have their heading, and don't look like the views' switch. */
+.milks { display: flex; gap: 0.25rem; }
+.milks button, .bring-back { gap: 0.2rem; height: 2rem; min-height: 0; padding: 0 0.25rem; font-size: 0.8rem; white-space: nowrap; }
+.milks button { flex: auto; color: #24408e; background: white; border: 1px solid #24408e; }
+.milks [aria-pressed="true"] { color: white; background: #24408e; }
+
 .segmented { display: flex; width: 100%; }
 .segmented button { flex: auto; padding-inline: 0.3rem; font-size: 0.8rem; }
 
@@ -101,6 +107,9 @@ h2 { margin: 0 0 0.35rem; font-size: 0.8rem; font-weight: 700; }
   .tools button { padding: 0.3rem 0; }
   .colorings svg { width: 1.5rem; height: 1.5rem; }
   .choice h2 { display: none; }
+  h2 { margin-bottom: 0.15rem; }
+  .notes { gap: 0.25rem; padding-block: 0.3rem; }
+  .gauge dl { margin-block: 0.1rem; }
 }
 
 /* In an upright window, the cards go above and below the dish. */
@@ -111,9 +120,14 @@ h2 { margin: 0 0 0.35rem; font-size: 0.8rem; font-weight: 700; }
   }
 
   .kit, .notes { justify-self: center; width: min(100%, 34rem); gap: 0.45rem 0.6rem; padding: 0.6rem 0.7rem; }
-  .notes { grid-template-columns: 1fr 1fr; }
+  .notes { grid-template-columns: auto 1fr; align-items: end; }
+  .pouring, .choice { display: flex; flex-wrap: wrap; align-items: center; gap: 0.15rem 0.4rem; }
+  .pouring h2, .choice h2 { margin: 0; }
+  .pouring h2 { flex: 1 1 4.5rem; max-width: max-content; line-height: 1.15; }
+  .milks, .segmented { flex: 1 0 auto; width: auto; }
+  .bring-back { padding-inline: 0.5rem; }
   .kit { grid-template-columns: 1fr auto; align-items: center; }
-  .notes .gauge, .hint, .tools, .colorings { grid-column: 1 / -1; }
+  .pouring, .notes .gauge, .hint, .tools, .colorings { grid-column: 1 / -1; }
   h1 { font-size: 1.2rem; }
   .actions { grid-area: 1 / 2; }
   
@@ -130,10 +144,11 @@ h2 { margin: 0 0 0.35rem; font-size: 0.8rem; font-weight: 700; }
   .gauge progress { grid-column: auto; }
 }
 
-/* If it's short too, as a small phone's is, the cards drop their headings and tighten up. */
+/* If it's short too, as a small phone's is, the cards drop most headings and tighten up. */
 @media (max-aspect-ratio: 6 / 5) and (max-height: 700px) {
-  .kit, .notes { row-gap: 0.25rem; padding-block: 0.4rem; }
-  .notes h2 { display: none; }
+  .kit, .notes { row-gap: 0.25rem; padding-block: 0.3rem; }
+  main { gap: 0.25rem; }
+  .choice h2, .gauge h2 { display: none; }
   .tools button { gap: 0; padding: 0.15rem 0; }
   .tools svg { width: 1.25rem; height: 1.25rem; }
   .colorings button { height: 2.1rem; }

@@ -38,6 +38,7 @@ task find_gpu {
     @has_gpu = await gpu.start()
     if @has_gpu == true {
       await gpu.lost()
+      bench.lose_world()
       (@has_gpu, @tally) = (none, Tally {})
     }
 
@@ -74,7 +75,7 @@ task play {
   var last_frame = await Window.next_frame(), unspent = step_seconds / 4
   graphics.resize_to_display(canvas)
   var world = first_world(bench.milk, measure_stage().fine_mesh(canvas.width))
-  bench.forget_touches()
+  bench.start_world()
   loop {
     now = await Window.next_frame()
 
@@ -83,10 +84,21 @@ task play {
     last_frame = now
     stage = measure_stage()
     world.next_mesh = stage.fine_mesh(canvas.width)
+    var has_changed_dish = false
     while unspent >= step_seconds {
-      for input in bench.take_inputs() { world.handle(input) }
+      for input in bench.take_inputs() {
+        world.handle(input)
+        if input is :pour(_) | :bring_back { has_changed_dish = true }
+      }
+
       world.step()
       unspent -= step_seconds
+    }
+
+    // The picture waits for this reading, so that no dish is seen beside another's gauge.
+    if has_changed_dish {
+      read_gauge.stop()
+      @tally = Tally.of(await count_rows(world.dish.soap).read())
     }
 
     if not read_gauge.running { read_gauge(count_rows(world.dish.soap)) }
@@ -137,6 +149,7 @@ view Page() {
     </div>
     <section class="notes">
       <controls.MilkChoice/>
+      <controls.BringBackButton/>
       <controls.LayerChoice/>
       <Gauge tally={@tally}/>
     </section>

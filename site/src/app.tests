@@ -398,6 +398,17 @@ test "the dish is big enough to play in, between the browser's bars on a small p
   expect min(room.width, room.height) > 220
 }
 
+test "a small phone shows the button that brings a dish back, and all the rest, with no scrolling" {
+  (width, height) = each((320, 568), (568, 320))
+  tab = open_tab("/")
+  tab.resize(width, height)
+  card = tab.bounding_box(css(".notes"))
+  expect tab.is_visible("Bring it back") and not tab.overflows_horizontally(css(".notes"))
+  for part in tab.bounding_boxes(css(".notes > *")) {
+    expect 0 <= card.y <= part.y and part.y + part.height <= card.y + card.height <= F64(height)
+  }
+}
+
 test "in a window of any shape the dish has room, and the cards are on screen and clear of it" {
   set_time_limit(3m)
   tab = open_tab("/")
@@ -407,6 +418,7 @@ test "in a window of any shape the dish has room, and the cards are on screen an
       tab.resize(width, height)
       room = tab.bounding_box(css("#stage"))
       expect min(room.width, room.height) > F64(min(width, height)) * 0.39
+      expect tab.bounding_box(css("h2", text: "Pour a fresh dish")).height > 10
       for card in tab.bounding_boxes(css(".kit, .notes")) {
         expect card.x >= 0 and card.x + card.width <= F64(width)
         expect card.y >= 0 and card.y + card.height <= F64(height) and not card.overlaps(room)
@@ -482,6 +494,113 @@ test "a boat cuts a pale trail through a drop that's in its way" {
 
 fn across_the_drop(tab: BrowserTab) -> List<TestColor> {
   List.filled_by(19, k => look(tab, -0.49 + F64(k) * 0.01, -0.15))
+}
+
+fn marked_milk(tab: BrowserTab) -> List<Text> { tab.texts(css(".milks [aria-pressed=true]")) }
+
+test "a wiped picture is brought back, and changes places with another of a person's own" {
+  set_time_limit(16m)
+  tab = open_page()
+  tab.click("Cream")
+  use(tab, "Red", 0.5, 0)
+  wait(300ms)
+  tab.click("Skim milk")
+  use(tab, "Blue", -0.5, 0)
+  wait(300ms)
+
+  // The skim milk is still spreading.
+  tab.press("z")
+  redraw(tab)
+  expect is_red(look(tab, 0.5, 0)) and is_milk(look(tab, -0.5, 0)) and marked_milk(tab) == ["Cream"]
+  tab.press("z")
+  redraw(tab)
+  expect is_milk(look(tab, 0.5, 0)) and is_blue(look(tab, -0.5, 0))
+
+  tab.click("Cream")
+  tab.resize(760, 460)
+  wait(50ms)
+  tab.click("Bring it back")
+  redraw(tab)
+  expect is_milk(look(tab, 0.5, 0)) and is_blue(look(tab, -0.5, 0))
+  expect marked_milk(tab) == ["Skim milk"] and tab.is_disabled("Bring it back")
+
+  // The button had the focus when it was disabled, which mustn't stop the keys.
+  tab.press("c")
+  expect marked_milk(tab) == ["Cream"] and tab.is_enabled("Bring it back")
+}
+
+test "bringing a dish back stops the show, and leaves the tool and the view alone" {
+  set_time_limit(8m)
+  tab = open_page()
+  for key in ["c", "m", "t", "l", "d"] { tab.press(key) }
+  wait(50ms)
+  expect marked_milk(tab) == ["Skim milk"] and tab.is_visible("My turn")
+
+  tab.press("z")
+  wait(50ms)
+  expect tab.texts(css("[aria-pressed=true]")) == ["Toothpick", "Cream", "Under"]
+  expect tab.is_visible("Show me") and tab.is_disabled("Bring it back")
+}
+
+test "the gauge follows a dish at once, and a swab that's held doesn't" {
+  set_time_limit(8m)
+  tab = open_page()
+  for key in ["c", "m", "k", "s"] { tab.press(key) }
+  point(tab, 0, 0)
+  tab.pointer_down()
+  wait(250ms)
+  expect gauge(tab)[0] > 80
+
+  tab.press("z")
+  point(tab, 0.3, 0)
+  for pause in [34ms, 250ms] {
+    wait(pause)
+    expect gauge(tab) == [0, 0, 0, 100]
+    expect tab.is_visible("There's no soap yet, so the surface pulls evenly.")
+  }
+
+  tab.pointer_up()
+  tab.press("z")
+  wait(34ms)
+  expect gauge(tab)[0] > 80
+  expect tab.is_visible("Clean milk pulls harder than soapy milk, so off it goes!")
+}
+
+test "a pour can be undone before the next frame" {
+  set_time_limit(8m)
+  tab = open_page()
+  tab.press("m")
+  wait(50ms)
+  for key in ["k", "z"] { tab.press(key) }
+  wait(34ms)
+  expect marked_milk(tab) == ["Cream"] and gauge(tab)[0] > 80 and tab.is_disabled("Bring it back")
+}
+
+test "there's nothing to bring back until a person's dish is poured away, or after a lost GPU" {
+  set_time_limit(8m)
+  tab = open_page()
+  tab.press("z")
+  wait(34ms)
+  expect tab.is_disabled("Bring it back") and tab.is_visible("My turn")
+  press_times(tab, "d", 2)
+  wait(34ms)
+  expect marked_milk(tab) == ["Skim milk"] and tab.is_disabled("Bring it back")
+
+  use(tab, "Red", 0, 0)
+  tab.click("Cream")
+  wait(34ms)
+  expect tab.is_enabled("Bring it back")
+
+  tab.lose_gpu(missing_for: 1s)
+  wait(100ms)
+  expect tab.is_disabled("Bring it back")
+  for key in ["m", "k", "z"] { tab.press(key) }
+  expect tab.is_disabled("Bring it back")
+  wait(2100ms)
+  expect marked_milk(tab) == ["Skim milk"] and tab.is_disabled("Bring it back")
+
+  for key in ["m", "c"] { tab.press(key) }
+  expect tab.is_enabled("Bring it back")
 }
 
 test "a browser with no GPU is told what's missing" {

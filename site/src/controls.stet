@@ -50,14 +50,21 @@ view ToolButton(tool: Tool, label: Str, icon: icons.Drawing) {
 }
 
 pub view MilkChoice() {
-  <div class="choice">
+  <div class="pouring">
     <h2>"Pour a fresh dish"</h2>
-    <div class="segmented" role="group" aria-label="Pour a fresh dish">
+    <div class="milks" role="group" aria-label="Pour a fresh dish">
       for milk in Milk.all {
         <button aria-pressed={bench.milk == milk} on.click={bench.pour(milk)}>{milk.label}</button>
       }
     </div>
   </div>
+}
+
+pub view BringBackButton() {
+  <button class="bring-back" disabled={not bench.can_bring_back} on.click={bench.bring_back()}>
+    <Icon name={icons.undo_2}/>
+    <span>"Bring it back"</span>
+  </button>
 }
 
 pub view LayerChoice() {

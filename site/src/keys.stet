@@ -18,6 +18,7 @@ pub type Action =
   | use_in_middle
   | use_anywhere
   | pour(Milk)
+  | bring_back
   | next_layer
   | toggle_demo
   | explain
@@ -41,6 +42,7 @@ pub const commands: List<Command<Action>> = [
   Command { id: :use_anywhere, label: "Use it anywhere", keys: "a" },
   Command { id: :pour(:skim), label: "Pour skim milk", keys: "k" },
   Command { id: :pour(:cream), label: "Pour cream", keys: "c" },
+  Command { id: :bring_back, label: "Bring it back", keys: "z" },
   Command { id: :next_layer, label: "Look at the next layer", keys: "l" },
   Command { id: :toggle_demo, label: "Start or stop the show", keys: "d" },
   Command { id: :explain, label: "How it works", keys: "?" },
@@ -66,6 +68,7 @@ pub fn press(event: KeyEvent) {
     :use_in_middle => tap(Vec2.zero())
     :use_anywhere => tap(direction(fraction() * tau) * (sqrt(fraction()) * 0.75))
     :pour(milk) => bench.pour(milk)
+    :bring_back => bench.bring_back()
     :next_layer => bench.look_at(Layer.all[(Int(bench.layer) + 1) % Layer.all.size])
     :toggle_demo => bench.toggle_demo()
     :explain => help.open()
