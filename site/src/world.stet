@@ -6,6 +6,7 @@ import ./flow { Paddle }
 import ./hand { Hand }
 import ./mesh { Mesh }
 import ./milk { Milk }
+import ./outline { Outline }
 import ./pepper { Pepper }
 import ./spot { Spot }
 import ./substance { Substance }
@@ -51,6 +52,12 @@ pub type World {
     }
   }
   claim every method except [handle, pour, bring_back] { @dish.soap.fat_has_kept(old @dish.soap) }
+  // No time passes for the dish that's set aside, and nothing gets into it or out of it.
+  claim every method except [handle, pour, bring_back] {
+    identical(@set_aside, old @set_aside)
+      and @is_own == old @is_own
+      and @dish.milk == old @dish.milk
+  }
 
 pub spec fn World.is_sound(self) -> Bool { are_sound(@dish, @old_dish, @set_aside) }
 
@@ -67,6 +74,10 @@ pub spec fn World.is_fresh(self, milk: Milk) -> Bool {
 
 spec fn World.shows(self, dishful: Dishful) -> Bool {
   identical(dishful, Dishful { dish: @dish, pepper: @pepper, fleet: @fleet })
+}
+
+spec fn World.outline(self) -> Outline {
+  Outline { milk: @dish.milk, is_own: @is_own, set_aside: @set_aside?.dish.milk }
 }
 
 // The tools that someone has put to the milk, and that haven't gone yet.
@@ -91,7 +102,7 @@ spec fn World.has_source_of(self, substance: Substance) -> Bool {
 }
 
 pub fn World.new(milk: Milk, fine: Mesh) -> World {
-  claim result.is_fresh(milk) and result.is_sound()
+  claim result.is_fresh(milk) and result.is_sound() and result.outline() == Outline { milk }
 
   World { dish: Dish(milk, fine), pepper: Pepper(), fleet: Fleet(), next_mesh: fine }
 }
@@ -110,6 +121,30 @@ pub fn World.handle(edit self, input: Input) {
     (:bring_back, none) => identical(self, old self)
     else => identical(@dish, old @dish)
   }
+
+  // A person's dish is set aside whole when it makes way, and no other dish ever takes its place.
+  spec is_returning = input is :bring_back and old @set_aside is not none
+  claim if old @is_own and (input is :pour(_) or is_returning) {
+    @set_aside is some(kept) and (old self).shows(kept)
+  } else if is_returning {
+    @set_aside is none
+  } else {
+    identical(@set_aside, old @set_aside)
+  }
+
+  // A picture is never lost to a dish that no person has touched.
+  claim if old @set_aside is some(picture) and not old @is_own {
+    @shows(picture) or identical(@set_aside, old @set_aside)
+  }
+
+  claim @is_own == match input {
+    :press(:pointer(_) | :keyboard, _, _) => true
+    :pour(_) => false
+    else => old @is_own or is_returning
+  }
+
+  // The buttons can go by an outline that's been given the same inputs.
+  claim @outline() == (old @outline()).after(input)
 
   // A press brings in just the tool or the boat that was pressed, and nothing else brings any.
   claim match input {
