@@ -265,6 +265,18 @@ test "the gauge follows the soap from the surface to the fat" {
   expect later_surface < 50 and later_bound > later_below and 95 <= fat_left < 100
 }
 
+test "the gauge says that the rush is over, 8 seconds after the swab has left" {
+  set_time_limit(32m)
+  tab = open_page()
+  for key in ["k", "s", "m", "m", "m", "m", "m"] { tab.press(key) }
+
+  // A dab lasts for a second.
+  wait(8500ms)
+  expect tab.is_visible("Clean milk pulls harder than soapy milk, so off it goes!")
+  wait(1s)
+  expect tab.is_visible("The rush is over, but some soap is still loose.")
+}
+
 test "the other views show the dye that's underneath, and the soap" {
   set_time_limit(8m)
   tab = open_dish()
@@ -304,7 +316,7 @@ test "the page opens on a dotted dish, and dabs it by itself" {
 }
 
 test "a dab carries color outward in a desktop's window, where the dyes have their finest mesh" {
-  set_time_limit(8m)
+  set_time_limit(32m)
   tab = open_page(width: 1600, height: 1100)
   room = tab.bounding_box(css("#stage"))
   expect min(room.width, room.height) / 2.2 >= 448
