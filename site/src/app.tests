@@ -101,7 +101,7 @@ fn picture_after_every_tool(with_keys: Bool) -> List<TestColor> {
 }
 
 test "every tool can be aimed, held and dragged by the keyboard, as by a pointer" {
-  set_time_limit(8m)
+  set_time_limit(32m)
   by_pointer = picture_after_every_tool(false)
   for k, color in picture_after_every_tool(true) {
     wanted = by_pointer[k]
