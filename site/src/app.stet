@@ -98,10 +98,10 @@ task play {
     // The picture waits for this reading, so that no dish is seen beside another's gauge.
     if has_changed_dish {
       read_gauge.stop()
-      @tally = Tally.of(await count_rows(world.dish.soap).read())
+      @tally = Tally.of(await count_rows(world.shown.dish.soap).read())
     }
 
-    if not read_gauge.running { read_gauge(count_rows(world.dish.soap)) }
+    if not read_gauge.running { read_gauge(count_rows(world.shown.dish.soap)) }
     graphics.resize_to_display(canvas)
     picture.draw(canvas, world, stage, bench.layer)
   }

@@ -1,23 +1,23 @@
 // How the world sets a dish aside, and brings it back.
 import shading { Vec2, vec2 }
 import ./demo { Demo }
-import ./handling { dye_amounts, run_for, soap_amount, soap_tally, tap }
+import ./handling { lone, dye_amounts, run_for, soap_amount, soap_tally, tap }
 import ./mesh { Mesh }
 import ./probes { energy }
 import ./tools { Tool }
 import ./world { World }
 
 fn are_alike(a: World, b: World) -> Bool {
-  a.dish.milk == b.dish.milk
-    and a.dish.red.cells.items() == b.dish.red.cells.items()
-    and a.dish.yellow.cells.items() == b.dish.yellow.cells.items()
-    and a.dish.blue.cells.items() == b.dish.blue.cells.items()
-    and a.dish.soap.loose.items() == b.dish.soap.loose.items()
-    and a.dish.soap.bound.items() == b.dish.soap.bound.items()
-    and a.pepper.flakes.items() == b.pepper.flakes.items()
-    and a.fleet.boats.items() == b.fleet.boats.items()
+  lone(a).dish.milk == lone(b).dish.milk
+    and lone(a).dish.red.cells.items() == lone(b).dish.red.cells.items()
+    and lone(a).dish.yellow.cells.items() == lone(b).dish.yellow.cells.items()
+    and lone(a).dish.blue.cells.items() == lone(b).dish.blue.cells.items()
+    and lone(a).dish.soap.loose.items() == lone(b).dish.soap.loose.items()
+    and lone(a).dish.soap.bound.items() == lone(b).dish.soap.bound.items()
+    and lone(a).pepper.flakes.items() == lone(b).pepper.flakes.items()
+    and lone(a).fleet.boats.items() == lone(b).fleet.boats.items()
     and soap_tally(a) == soap_tally(b)
-    and energy(a.dish) == energy(b.dish)
+    and energy(lone(a).dish) == energy(lone(b).dish)
 }
 
 test "a dish that's brought back goes on, step for step, like one that never left" {
@@ -103,7 +103,7 @@ test "a swab that's down when the dish changes adds nothing more to either" {
     world.step()
   }
 
-  expect world.dish.milk == :cream and soap_amount(world) == 0
+  expect lone(world).dish.milk == :cream and soap_amount(world) == 0
   world.handle(:release(:keyboard))
   world.handle(:bring_back)
   run_for(edit world, 1)

@@ -1,6 +1,6 @@
 import shading { Vec2 }
 import ./dish { Dish }
-import ./handling { run_for, soap_amount, tap }
+import ./handling { lone, run_for, soap_amount, tap }
 import ./mesh { Mesh }
 import ./probes { is_still }
 import ./tally { count_rows }
@@ -25,16 +25,16 @@ test "after skim milk's fifth dab the rush is soon over, and a sixth fills the f
 
   tap(edit world, :swab, 0, 0)
   run_for(edit world, 2)
-  expect said_of(world.dish) == off_it_goes
+  expect said_of(lone(world).dish) == off_it_goes
   run_for(edit world, 10)
-  expect said_of(world.dish) == rush_is_over
+  expect said_of(lone(world).dish) == rush_is_over
   run_for(edit world, 48)
-  expect said_of(world.dish) == rush_is_over
+  expect said_of(lone(world).dish) == rush_is_over
 
   run_for(edit world, 10)
   tap(edit world, :swab, 0, 0)
   run_for(edit world, 8)
-  expect said_of(world.dish) == "The fat is full, so bursts fade. Pour a fresh dish."
+  expect said_of(lone(world).dish) == "The fat is full, so bursts fade. Pour a fresh dish."
 }
 
 // This tells when soap went in by weighing the dish, and not by asking the tools.
@@ -59,8 +59,8 @@ test "whatever soap came from, the gauge says that it's off for 8 seconds after 
     world.step()
     earlier = replace(edit soap, soap_amount(world))
     quiet_steps = if soap > earlier { 0 } else { quiet_steps + 1 }
-    if quiet_steps <= 8 * 60 - 30 { expect said_of(world.dish) == off_it_goes }
-    if quiet_steps >= 8 * 60 + 30 { expect said_of(world.dish) == rush_is_over }
+    if quiet_steps <= 8 * 60 - 30 { expect said_of(lone(world).dish) == off_it_goes }
+    if quiet_steps >= 8 * 60 + 30 { expect said_of(lone(world).dish) == rush_is_over }
   }
 }
 
@@ -78,10 +78,10 @@ test "one dab in cream goes straight from its burst to being caught" {
   tap(edit world, :swab, 0, 0)
   run_for(edit world, 3)
 
-  var remarks: List<Text> = [said_of(world.dish)]
+  var remarks: List<Text> = [said_of(lone(world).dish)]
   for _ in 0..5 * 60 {
     world.step()
-    said = said_of(world.dish)
+    said = said_of(lone(world).dish)
     if remarks.last() != said { remarks.push(said) }
   }
 
@@ -93,5 +93,5 @@ test "a boat that's still giving off soap keeps the rush going" {
   var world = World(:cream, tiny)
   tap(edit world, :boat, 0, 0)
   run_for(edit world, 10)
-  expect said_of(world.dish) == off_it_goes
+  expect said_of(lone(world).dish) == off_it_goes
 }

@@ -3,7 +3,7 @@ import shading { direction, vec2, vec3 }
 import ./amounts { Cell }
 import ./dye { Dye }
 import ./experiments { first_drops }
-import ./handling { dye_amounts, run_for, soap_amount, soap_tally, tap }
+import ./handling { lone, dye_amounts, run_for, soap_amount, soap_tally, tap }
 import ./probes { is_still }
 
 const rough = Mesh { side: 48 }
@@ -15,9 +15,10 @@ test "a drop of green is yellow and blue, and falls where it's aimed" {
   var world = World(:skim, rough)
   tap(edit world, :dropper(:green), 0.4, -0.2)
   run_for(edit world, 1)
-  expect dye_at(world.dish.yellow, 0.4, -0.2).top > 0 and dye_at(world.dish.blue, 0.4, -0.2).top > 0
-  expect dye_at(world.dish.red, 0.4, -0.2) == Cell {}
-  expect dye_at(world.dish.blue, -0.2, 0.4) == Cell {}
+  expect dye_at(lone(world).dish.yellow, 0.4, -0.2).top > 0
+    and dye_at(lone(world).dish.blue, 0.4, -0.2).top > 0
+  expect dye_at(lone(world).dish.red, 0.4, -0.2) == Cell {}
+  expect dye_at(lone(world).dish.blue, -0.2, 0.4) == Cell {}
   expect world.touches.is_empty()
 }
 
@@ -29,8 +30,9 @@ test "two hands each move and let go of their own tool" {
   world.handle(:move(:pointer(1), vec2(-0.5, 0.5)))
   world.handle(:release(:pointer(2)))
   run_for(edit world, 1)
-  expect dye_at(world.dish.red, -0.5, 0.5).top > 0 and dye_at(world.dish.blue, 0.5, 0).top > 0
-  expect dye_at(world.dish.blue, -0.5, 0.5) == Cell {}
+  expect dye_at(lone(world).dish.red, -0.5, 0.5).top > 0
+    and dye_at(lone(world).dish.blue, 0.5, 0).top > 0
+  expect dye_at(lone(world).dish.blue, -0.5, 0.5) == Cell {}
   expect world.touches.map(touch => touch.holder) == [some(Hand.pointer(1))]
 }
 
@@ -39,7 +41,7 @@ test "a toothpick drags color along with it, and adds no soap" {
   var world = World(:skim, rough)
   tap(edit world, :dropper(:red), 0, 0)
   run_for(edit world, 0.5)
-  expect dye_at(world.dish.red, 0.16, 0).top == 0
+  expect dye_at(lone(world).dish.red, 0.16, 0).top == 0
 
   world.handle(:press(:pointer(1), :toothpick, vec2(-0.2, 0)))
   for k in 0..60 {
@@ -47,13 +49,13 @@ test "a toothpick drags color along with it, and adds no soap" {
     world.step()
   }
 
-  expect dye_at(world.dish.red, 0.16, 0).top > 100_000
-    and dye_at(world.dish.red, -0.16, 0).top < 10_000
-  expect world.dish.soap.loose.items().all(cell => cell == Cell {})
+  expect dye_at(lone(world).dish.red, 0.16, 0).top > 100_000
+    and dye_at(lone(world).dish.red, -0.16, 0).top < 10_000
+  expect lone(world).dish.soap.loose.items().all(cell => cell == Cell {})
 }
 
 fn flake_places(world: World) -> List<Vec2> {
-  world.pepper.flakes.items().filter_map(slot => slot?.at)
+  lone(world).pepper.flakes.items().filter_map(slot => slot?.at)
 }
 
 test "pepper lies still until soap chases it, and stays in the dish" {
@@ -78,11 +80,11 @@ test "pepper lies still until soap chases it, and stays in the dish" {
 fn red_on_top_after_a_dab(has_pepper: Bool) -> Int {
   // A flake is too small to scratch a rough mesh.
   var world = World(:skim, Mesh { side: 160 })
-  world.dish.add_coloring(Spot { center: Vec2.zero(), radius: 2 }, vec3(1, 0, 0))
+  world.shown.dish.add_coloring(Spot { center: Vec2.zero(), radius: 2 }, vec3(1, 0, 0))
   if has_pepper { tap(edit world, :pepper, 0, 0) }
   tap(edit world, :swab, 0, 0)
   run_for(edit world, 1)
-  world.dish.red.cells.items().sum(cell => Int(cell.top))
+  lone(world).dish.red.cells.items().sum(cell => Int(cell.top))
 }
 
 test "moving pepper scratches color out of the top layer" {
@@ -100,10 +102,10 @@ test "pouring starts again with clean milk, and nothing in it" {
   expect world.old_dish?.dish.milk == Milk.skim
 
   run_for(edit world, 1)
-  expect world.dish.milk == :cream and world.old_dish is none
-  expect world.dish.red.cells.items() == List.filled(32 * 32, Cell {})
-  expect world.dish.soap.loose.items().all(cell => cell == Cell {})
-  expect world.pepper.is_empty() and world.fleet.is_empty()
+  expect lone(world).dish.milk == :cream and world.old_dish is none
+  expect lone(world).dish.red.cells.items() == List.filled(32 * 32, Cell {})
+  expect lone(world).dish.soap.loose.items().all(cell => cell == Cell {})
+  expect lone(world).pepper.is_empty() and lone(world).fleet.is_empty()
 }
 
 test "a second and a third drop in the same place add no dye" {
@@ -144,15 +146,15 @@ test "an evenly soaped dish, with its dye and pepper, stays still while the fat 
   set_time_limit(3m)
   var world = World(each(Milk.skim, Milk.cream), rough)
   world.add_drop(:red, vec2(0.3, 0))
-  world.dish.add_soap(_ => 0.9)
+  world.shown.dish.add_soap(_ => 0.9)
   tap(edit world, :pepper, 0.7, 0)
   run_for(edit world, 0.7)
-  (flakes, red) = (flake_places(world), world.dish.red.cells.items().map(cell => cell))
+  (flakes, red) = (flake_places(world), lone(world).dish.red.cells.items().map(cell => cell))
   earlier = soap_tally(world)
 
   run_for(edit world, 0.8)
   expect soap_tally(world).bound > earlier.bound and 0 < soap_tally(world).surface < earlier.surface
-  expect is_still(world.dish) and world.dish.red.cells.items() == red
+  expect is_still(lone(world).dish) and lone(world).dish.red.cells.items() == red
   expect flakes.size > 50 and flake_places(world) == flakes
 }
 
@@ -162,7 +164,8 @@ fn burst_speed(edit world: World) -> F32 {
   run_for(edit world, 0.5)
   var sum: F32 = 0
   for k in 0..12 {
-    sum += world.dish.flow.velocity_at(direction(F32(k) * 0.52) * 0.15)
+    sum += lone(world).dish.flow
+      .velocity_at(direction(F32(k) * 0.52) * 0.15)
       .dot(direction(F32(k) * 0.52))
   }
 
@@ -173,7 +176,7 @@ test "cream catches a flood of soap and bursts again, where skim milk is spent" 
   set_time_limit(5m)
   milk = each(Milk.skim, Milk.cream)
   var world = World(milk, rough)
-  world.dish.add_soap(_ => 2.2)
+  world.shown.dish.add_soap(_ => 2.2)
   run_for(edit world, 8)
   match milk {
     :cream => expect burst_speed(edit world) > 0.2 and soap_tally(world).phase() != :spent
@@ -246,14 +249,14 @@ test "whatever five hands do, the milk stays smooth and all that floats stays in
     world.handle(any_input(edit chance))
     world.step()
     expect flake_places(world).all(at => at.length() < 0.95)
-    for boat in world.fleet.boats.items().filter_map(slot => slot) {
+    for boat in lone(world).fleet.boats.items().filter_map(slot => slot) {
       expect boat.at.length() < 0.84 and boat.velocity.length() < 1.3 and boat.heading.abs() < 1000
     }
   }
 
-  expect not world.pepper.is_empty() and not world.fleet.is_empty()
+  expect not lone(world).pepper.is_empty() and not lone(world).fleet.is_empty()
   for y in 0..128 {
-    for x in 0..128 { expect world.dish.flow.slope_at(x, y).length() < 60 }
+    for x in 0..128 { expect lone(world).dish.flow.slope_at(x, y).length() < 60 }
   }
 }
 
@@ -266,7 +269,7 @@ test "ten swabs at once don't make the flow blow up" {
 
   run_for(edit world, 2)
   for y in 0..128 {
-    for x in 0..128 { expect world.dish.flow.slope_at(x, y).length() < 60 }
+    for x in 0..128 { expect lone(world).dish.flow.slope_at(x, y).length() < 60 }
   }
 }
 
@@ -278,7 +281,7 @@ fn distance_carried(fine: Mesh) -> F32 {
   run_for(edit world, 0.5)
 
   var moment = 0.0, on_top = 0.0
-  for k, cell in world.dish.red.cells.items() {
+  for k, cell in lone(world).dish.red.cells.items() {
     moment += F64(fine.center(k).length()) * F64(cell.top)
     on_top += F64(cell.top)
   }
