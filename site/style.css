@@ -83,6 +83,9 @@ h2 { margin: 0 0 0.35rem; font-size: 0.8rem; font-weight: 700; }
 .gauge .bound { background: #f0b445; }
 .gauge .fat { grid-template-columns: 1fr auto; gap: 0.15rem; font-size: inherit; }
 .gauge progress { grid-column: 1 / -1; width: 100%; }
+.gauge .count { display: flex; flex-wrap: wrap; justify-content: space-between; align-items: baseline; gap: 0 0.3em; margin: 0.5em 0 0; }
+.gauge .count strong { font-size: 1.15em; color: #24408e; font-variant-numeric: tabular-nums; }
+.gauge mark { padding: 0 0.25em; border-radius: 0.4em; color: inherit; background: #f8d58d; }
 
 .actions { display: flex; gap: 0.4rem; }
 .actions .demo { flex: 1; }
@@ -106,10 +109,11 @@ h2 { margin: 0 0 0.35rem; font-size: 0.8rem; font-weight: 700; }
   .kit .hint { display: none; }
   .tools button { padding: 0.3rem 0; }
   .colorings svg { width: 1.5rem; height: 1.5rem; }
-  .choice h2 { display: none; }
+  .choice h2, .gauge h2 { display: none; }
   h2 { margin-bottom: 0.15rem; }
   .notes { gap: 0.25rem; padding-block: 0.3rem; }
   .gauge dl { margin-block: 0.1rem; }
+  .gauge .count { margin-top: 0.2em; font-size: 0.68rem; }
 }
 
 /* In an upright window, the cards go above and below the dish. */
@@ -136,7 +140,9 @@ h2 { margin: 0 0 0.35rem; font-size: 0.8rem; font-weight: 700; }
 
   .tools { grid-template-columns: repeat(4, 1fr); }
   .tools button { padding: 0.35rem 0; }
-  .gauge { font-size: min(0.72rem, 3.1vw); white-space: nowrap; }
+  .gauge { display: grid; grid-template-columns: 1fr auto; align-items: center; column-gap: 0.6em; font-size: min(0.72rem, 3.1vw); white-space: nowrap; }
+  .gauge h2, .gauge .bar, .gauge dl { grid-column: 1 / -1; }
+  .gauge .count { flex-wrap: nowrap; margin: 0; font-size: inherit; line-height: 1.2; }
   .gauge dt { font-size: inherit; }
   .gauge dl { display: flex; justify-content: space-between; margin-block: 0.25rem; }
   .gauge dl div { gap: 0.3rem; }

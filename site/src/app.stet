@@ -19,6 +19,7 @@ import ./picture
 import ./soap
 import ./stage { Stage }
 import ./tally { Tally, count_rows }
+import ./tray { Reading }
 import ./world { World }
 
 // Only the first dish gets drops that didn't come from a dropper.
@@ -30,7 +31,10 @@ claim never uses soap.Soap.add except [World.step]
 
 var screen: HTMLCanvasElement? = none
 var has_gpu: Bool? = none
+
+// The latest count of the soap, which the next frame puts on the gauge.
 var tally = Tally {}
+var reading = Reading {}
 
 // A browser may take its GPU away, as after a long sleep, and then have none for a while.
 task find_gpu {
@@ -39,7 +43,8 @@ task find_gpu {
     if @has_gpu == true {
       await gpu.lost()
       bench.lose_world()
-      (@has_gpu, @tally) = (none, Tally {})
+      read_gauge.stop()
+      (@has_gpu, @tally, @reading) = (none, Tally {}, Reading {})
     }
 
     await sleep(2s)
@@ -98,10 +103,12 @@ task play {
     // The picture waits for this reading, so that no dish is seen beside another's gauge.
     if has_changed_dish {
       read_gauge.stop()
-      @tally = Tally.of(await count_rows(world.shown.dish.soap).read())
+      @tally = Tally.of(await count_rows(world.shown.dishful.dish.soap).read())
     }
 
-    if not read_gauge.running { read_gauge(count_rows(world.shown.dish.soap)) }
+    world.note(@tally)
+    @reading = world.shown.reading(@tally)
+    if not read_gauge.running { read_gauge(count_rows(world.shown.dishful.dish.soap)) }
     graphics.resize_to_display(canvas)
     picture.draw(canvas, world, stage, bench.layer)
   }
@@ -151,7 +158,7 @@ view Page() {
       <controls.MilkChoice/>
       <controls.BringBackButton/>
       <controls.LayerChoice/>
-      <Gauge tally={@tally}/>
+      <Gauge reading={@reading}/>
     </section>
     <help.Help/>
     <tooltips.Tooltips/>

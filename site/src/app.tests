@@ -1,6 +1,6 @@
 import test_tabs { BrowserTab, TestColor, css, open_tab, wait }
 import ./viewer {
-  count_near, gauge, is_blue, is_milk, is_orange, is_red, is_yellow, look, open_dish, open_page,
+  count_near, counts, gauge, is_blue, is_milk, is_orange, is_red, is_yellow, look, open_dish, open_page,
   pixel_at, point, redraw, tap, use,
 }
 
@@ -312,7 +312,7 @@ test "the page opens on a dotted dish, and dabs it by itself" {
   wait(1100ms)
   redraw(tab)
   swab_tip = look(tab, 0.01, 0)
-  expect swab_tip.g > swab_tip.r + 60 and gauge(tab)[0] > 80
+  expect swab_tip.g > swab_tip.r + 60 and gauge(tab)[0] > 80 and counts(tab) == ["Dabs: 1"]
 }
 
 test "a dab carries color outward in a desktop's window, where the dyes have their finest mesh" {

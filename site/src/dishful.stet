@@ -14,7 +14,8 @@ const toothpick_radius: F32 = 0.045
 // How many times over a swab could saturate the surface under it, in a second.
 const swab_soapiness: F32 = 45
 
-pub data Dishful { dish: Dish, pepper: Pepper, fleet: Fleet }
+// `full_after` is how many dabs there had been when the gauge first called the fat full.
+pub data Dishful { dish: Dish, pepper: Pepper, fleet: Fleet, full_after: Size? = none }
 
 pub spec fn Dishful.is_fresh(self) -> Bool { @dish.is_clean() and @fleet.is_empty() }
 

@@ -1,5 +1,6 @@
 // The gauge that shows where the soap is, and says what's going on.
-import ./tally { Phase, Tally }
+import ./tally { Phase }
+import ./tray { Reading }
 
 table remark(phase: Phase) -> Str {
   :clean     => "There's no soap yet, so the surface pulls evenly."
@@ -9,7 +10,10 @@ table remark(phase: Phase) -> Str {
   :spent     => "The fat is full, so bursts fade. Pour a fresh dish."
 }
 
-pub view Gauge(tally: Tally) {
+fn full_after(dabs: Size) -> Text { "Full after {dabs.with_noun("dab", "dabs")}" }
+
+pub view Gauge(reading: Reading) {
+  tally = reading.tally
   (surface, below, bound) = tally.percentages()
 
   <div class="gauge">
@@ -29,6 +33,10 @@ pub view Gauge(tally: Tally) {
       <span class="number">"{tally.fat_left()}%"</span>
       <progress max="100" value={tally.fat_left()}></progress>
     </label>
+    <p class="count">
+      <strong>"Dabs: {reading.dabs}"</strong>
+      if reading.full_after is some(dabs) { <mark>{full_after(dabs)}</mark> }
+    </p>
   </div>
   <p class="hint" role="status">{remark(tally.phase())}</p>
 }

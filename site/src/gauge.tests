@@ -3,7 +3,7 @@ import ./dish { Dish }
 import ./handling { lone, run_for, soap_amount, tap }
 import ./mesh { Mesh }
 import ./probes { is_still }
-import ./tally { count_rows }
+import ./tally { Tally, count_rows }
 import ./tools { Tool }
 import ./world { World }
 
@@ -14,6 +14,8 @@ const rush_is_over = "The rush is over, but some soap is still loose."
 const tiny = Mesh { side: 8 }
 
 fn said_of(dish: Dish) -> Text { remark(Tally.of(count_rows(dish.soap).items()).phase()) }
+
+expect full_after(1) == "Full after 1 dab" and full_after(6) == "Full after 6 dabs"
 
 test "after skim milk's fifth dab the rush is soon over, and a sixth fills the fat" {
   set_time_limit(40m)

@@ -7,7 +7,7 @@ import ./tally { Tally, count_rows }
 import ./tools { Tool }
 import ./world { World }
 
-pub fn lone(world: World) -> read Dishful { world.shown }
+pub fn lone(world: World) -> read Dishful { world.shown.dishful }
 
 pub fn run_for(edit world: World, seconds: F32) {
   for _ in 0..(seconds / step_seconds).to_int_clamped() { world.step() }

@@ -1,6 +1,7 @@
 // One use of a tool, from when it comes down until it has been lifted away.
 import shading { Vec2, saturate }
-import ./dish { step_seconds }
+import ./dish { step_seconds, ticks_per_step }
+import ./flow { ticks_per_second }
 import ./hand { Hand }
 import ./mesh { no_longer_than }
 import ./spot { Spot }
@@ -14,18 +15,23 @@ const longest_move: F32 = 0.045
 
 const lifting_seconds: F32 = 0.45
 
+// A dab lasts a second.
+const dab_steps = ticks_per_second / ticks_per_step
+
 const narrowest_drop: F32 = 0.045
 pub const usual_drop: F32 = 0.085
 const widest_drop: F32 = 0.2
 
 // `holder` is the hand that's holding the tool, until it lets go. `age` is how many seconds ago
-// the tool reached the milk, and `lifted` is how many ago it left.
+// the tool reached the milk, and `lifted` is how many ago it left. `steps` is its age too, without
+// any rounding.
 pub type Touch {
   pub readonly tool: Tool,
   pub readonly holder: Hand?,
   pub readonly at: Vec2,
   pub readonly velocity: Vec2 = Vec2.zero(),
   pub readonly age: F32 = 0.0,
+  pub readonly steps: Size = 0,
   aim: Vec2,
   lifted: F32 = 0.0,
   drop_radius: F32 = 0.02,
@@ -44,6 +50,11 @@ pub fn Touch.is_down(self) -> Bool { @age >= 0 and @lifted == 0 }
 
 pub fn Touch.is_over(self) -> Bool { @lifted >= lifting_seconds }
 
+// Whether the last step has made a held swab worth another dab. Its press stood for the first.
+pub fn Touch.has_dabbed_again(self) -> Bool {
+  @tool is :swab and @holder is not none and @steps > dab_steps and @steps % dab_steps == 0
+}
+
 // It's 0.0 while the tool is in the milk, and 1.0 when it's out of sight.
 pub fn Touch.height(self) -> F32 { saturate(@lifted / lifting_seconds) }
 
@@ -59,6 +70,7 @@ pub fn Touch.step(edit self) {
   move = no_longer_than((@aim - @at) * 0.4, longest_move)
   (@at, @velocity) = (@at + move, move / step_seconds)
   @age += step_seconds
+  @steps += 1
 
   // A drop swells quickly and then slowly while the dropper is still, and thins when it's dragged.
   growth: F32 = if @drop_radius < usual_drop { 0.22 } else { 0.06 }

@@ -76,3 +76,6 @@ pub fn is_orange(color: TestColor) -> Bool { color.r > color.g + 50 and color.g 
 pub fn gauge(tab: BrowserTab) -> List<Int> {
   tab.texts(css(".gauge dd, .gauge .number")).filter_map(text => text.strip_suffix("%")?.to_int())
 }
+
+// What each dish says of its dabs.
+pub fn counts(tab: BrowserTab) -> List<Text> { tab.texts(css(".count > *")) }

@@ -7,8 +7,10 @@ import ./mesh { Mesh }
 import ./milk { Milk }
 import ./outline { Outline }
 import ./spot { Spot }
+import ./tally { Tally }
 import ./tools { Coloring, Tool }
 import ./touch { Touch, usual_drop }
+import ./tray { Tray }
 
 const pouring_seconds: F32 = 0.9
 
@@ -26,43 +28,47 @@ pub type OldDish { pub readonly dish: Dish, pub readonly covered: F32 = 0.0 }
 // `is_own` says whether a person has pressed a tool in the dish. Only such a dish is ever set
 // aside. `next_mesh` is the mesh that the next fresh dish will have for its dyes.
 pub type World {
-  pub readonly shown: Dishful,
+  pub readonly shown: Tray,
   pub readonly touches: List<Touch> = [],
   pub readonly old_dish: OldDish? = none,
   pub readonly is_own: Bool = false,
-  pub readonly set_aside: Dishful? = none,
+  pub readonly set_aside: Tray? = none,
   pub next_mesh: Mesh,
 }
   claim every method {
-    if are_sound(old @shown.dish, old @old_dish, old @set_aside) {
-      are_sound(@shown.dish, @old_dish, @set_aside)
+    if are_sound(old @shown.dishful.dish, old @old_dish, old @set_aside) {
+      are_sound(@shown.dishful.dish, @old_dish, @set_aside)
     }
   }
   claim every method except [handle, pour, bring_back] {
-    @shown.dish.soap.fat_has_kept(old @shown.dish.soap)
+    @shown.dishful.dish.soap.fat_has_kept(old @shown.dishful.dish.soap)
   }
   // No time passes for the dish that's set aside, and nothing gets into it or out of it.
   claim every method except [handle, pour, bring_back] {
     identical(@set_aside, old @set_aside)
       and @is_own == old @is_own
-      and @shown.dish.milk == old @shown.dish.milk
+      and @shown.dishful.dish.milk == old @shown.dishful.dish.milk
   }
 
-pub spec fn World.is_sound(self) -> Bool { are_sound(@shown.dish, @old_dish, @set_aside) }
+pub spec fn World.is_sound(self) -> Bool { are_sound(@shown.dishful.dish, @old_dish, @set_aside) }
 
 // The last dish counts too, for as long as it's in the picture, and so does one that may return.
-spec fn are_sound(dish: Dish, old_dish: OldDish?, set_aside: Dishful?) -> Bool {
+spec fn are_sound(dish: Dish, old_dish: OldDish?, set_aside: Tray?) -> Bool {
   dish.is_sound()
     and (if old_dish is some(last) { last.dish.is_sound() })
-    and (if set_aside is some(kept) { kept.dish.is_sound() })
+    and (if set_aside is some(kept) { kept.dishful.dish.is_sound() })
 }
 
 pub spec fn World.is_fresh(self, milk: Milk) -> Bool {
-  @shown.dish.milk == milk and @shown.is_fresh() and @touches.is_empty()
+  @shown.dishful.dish.milk == milk and @shown.dishful.is_fresh() and @touches.is_empty()
 }
 
 spec fn World.outline(self) -> Outline {
-  Outline { milk: @shown.dish.milk, is_own: @is_own, set_aside: @set_aside?.dish.milk }
+  Outline {
+    milk: @shown.dishful.dish.milk,
+    is_own: @is_own,
+    set_aside: @set_aside?.dishful.dish.milk,
+  }
 }
 
 // The tools that someone has put to the milk, and that haven't gone yet.
@@ -76,12 +82,12 @@ pub spec fn World.is_using(self, tool: Tool) -> Bool {
 pub fn World.new(milk: Milk, fine: Mesh) -> World {
   claim result.is_fresh(milk) and result.is_sound() and result.outline() == Outline { milk }
 
-  World { shown: Dishful(milk, fine), next_mesh: fine }
+  World { shown: Tray { dishful: Dishful(milk, fine) }, next_mesh: fine }
 }
 
 // Adds a whole drop at once, with no dropper.
 pub fn World.add_drop(edit self, coloring: Coloring, place: Vec2) {
-  @shown.dish.add_coloring(Spot { center: place, radius: usual_drop }, coloring.recipe)
+  @shown.dishful.dish.add_coloring(Spot { center: place, radius: usual_drop }, coloring.recipe)
 }
 
 pub fn World.handle(edit self, input: Input) {
@@ -92,7 +98,7 @@ pub fn World.handle(edit self, input: Input) {
     (:bring_back, some(kept)) =>
       identical(@shown, kept) and @touches.is_empty() and @old_dish is none
     (:bring_back, none) => identical(self, old self)
-    else => identical(@shown.dish, old @shown.dish)
+    else => identical(@shown.dishful.dish, old @shown.dishful.dish)
   }
 
   // A person's dish is set aside whole when it makes way, and no other dish ever takes its place.
@@ -127,9 +133,9 @@ pub fn World.handle(edit self, input: Input) {
   }
 
   claim if input is :press(_, :boat, _) {
-    @shown.fleet.launched == old @shown.fleet.launched + 1
+    @shown.dishful.fleet.launched == old @shown.dishful.fleet.launched + 1
   } else {
-    input is :pour(_) | :bring_back or identical(@shown.fleet, old @shown.fleet)
+    input is :pour(_) | :bring_back or identical(@shown.dishful.fleet, old @shown.dishful.fleet)
   }
 
   match input {
@@ -138,7 +144,8 @@ pub fn World.handle(edit self, input: Input) {
       @handle_release(hand)
       @touches.push(Touch(hand, tool, place))
       if hand.is_a_persons() { @is_own = true }
-      if tool is :boat { @shown.fleet.launch(place) }
+      if tool is :swab { @shown.dabs += 1 }
+      if tool is :boat { @shown.dishful.fleet.launch(place) }
     }
     :move(hand, place) => {
       for edit touch in @touches {
@@ -154,7 +161,7 @@ pub fn World.handle(edit self, input: Input) {
 fn World.pour(edit self, milk: Milk) {
   World { shown, is_own, set_aside, .. } = replace(edit self, World(milk, @next_mesh))
   @set_aside = if is_own { shown } else { set_aside }
-  @old_dish = OldDish { dish: shown.dish }
+  @old_dish = OldDish { dish: shown.dishful.dish }
 }
 
 fn World.bring_back(edit self) {
@@ -171,14 +178,15 @@ fn World.handle_release(edit self, hand: Hand) {
 }
 
 pub fn World.step(edit self) {
-  claim @shown.has_conserved(old @shown, @touches)
-    and @shown.dish.soap.fat_has_caught(old @shown.dish.soap)
-  claim @shown.dish.soap.has_aged(old @shown.dish.soap, ticks_per_step)
+  claim @shown.dishful.has_conserved(old @shown.dishful, @touches)
+    and @shown.dishful.dish.soap.fat_has_caught(old @shown.dishful.dish.soap)
+  claim @shown.dishful.dish.soap.has_aged(old @shown.dishful.dish.soap, ticks_per_step)
   claim every touch in @touches { old @is_using(touch.tool) }
-  claim @shown.fleet.launched == old @shown.fleet.launched
+  claim @shown.dishful.fleet.launched == old @shown.dishful.fleet.launched
 
   move_tools(edit @touches)
-  @shown.step(@touches)
+  @shown.dabs += @touches.count(touch => touch.has_dabbed_again())
+  @shown.dishful.step(@touches)
   @go_on_pouring()
 }
 
@@ -190,6 +198,9 @@ fn move_tools(edit touches: List<Touch>) {
   for edit touch in touches { touch.step() }
   touches.retain(touch => not touch.is_over())
 }
+
+// Takes note of what the gauge says of the dish that's shown.
+pub fn World.note(edit self, tally: Tally) { @shown.note(tally) }
 
 fn World.go_on_pouring(edit self) {
   if edit @old_dish is some(last) { last.covered += step_seconds / pouring_seconds }

@@ -80,7 +80,7 @@ test "pepper lies still until soap chases it, and stays in the dish" {
 fn red_on_top_after_a_dab(has_pepper: Bool) -> Int {
   // A flake is too small to scratch a rough mesh.
   var world = World(:skim, Mesh { side: 160 })
-  world.shown.dish.add_coloring(Spot { center: Vec2.zero(), radius: 2 }, vec3(1, 0, 0))
+  world.shown.dishful.dish.add_coloring(Spot { center: Vec2.zero(), radius: 2 }, vec3(1, 0, 0))
   if has_pepper { tap(edit world, :pepper, 0, 0) }
   tap(edit world, :swab, 0, 0)
   run_for(edit world, 1)
@@ -146,7 +146,7 @@ test "an evenly soaped dish, with its dye and pepper, stays still while the fat 
   set_time_limit(3m)
   var world = World(each(Milk.skim, Milk.cream), rough)
   world.add_drop(:red, vec2(0.3, 0))
-  world.shown.dish.add_soap(_ => 0.9)
+  world.shown.dishful.dish.add_soap(_ => 0.9)
   tap(edit world, :pepper, 0.7, 0)
   run_for(edit world, 0.7)
   (flakes, red) = (flake_places(world), lone(world).dish.red.cells.items().map(cell => cell))
@@ -176,7 +176,7 @@ test "cream catches a flood of soap and bursts again, where skim milk is spent" 
   set_time_limit(5m)
   milk = each(Milk.skim, Milk.cream)
   var world = World(milk, rough)
-  world.shown.dish.add_soap(_ => 2.2)
+  world.shown.dishful.dish.add_soap(_ => 2.2)
   run_for(edit world, 8)
   match milk {
     :cream => expect burst_speed(edit world) > 0.2 and soap_tally(world).phase() != :spent
