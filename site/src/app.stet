@@ -14,8 +14,8 @@ import ./gauge { Gauge }
 import ./help
 import ./keys
 import ./mesh { Mesh }
-import ./milk { Milk }
 import ./picture
+import ./serving { Serving }
 import ./soap
 import ./stage { Stage }
 import ./tally { Tally, count_rows }
@@ -34,7 +34,7 @@ var has_gpu: Bool? = none
 
 // The latest count of the soap, which the next frame puts on the gauge.
 var tally = Tally {}
-var reading = Reading {}
+var reading = Reading { milk: :cream }
 
 // A browser may take its GPU away, as after a long sleep, and then have none for a while.
 task find_gpu {
@@ -44,7 +44,7 @@ task find_gpu {
       await gpu.lost()
       bench.lose_world()
       read_gauge.stop()
-      (@has_gpu, @tally, @reading) = (none, Tally {}, Reading {})
+      (@has_gpu, @tally, @reading) = (none, Tally {}, Reading { milk: :cream })
     }
 
     await sleep(2s)
@@ -66,10 +66,10 @@ fn pixels(x: F64, y: F64) -> Vec2 { vec2(F32(x), F32(y)) }
 
 fn place_of(event: PointerEvent) -> Vec2 { measure_stage().place_of(pixels(event.x, event.y)) }
 
-fn first_world(milk: Milk, fine: Mesh) -> World {
+fn first_world(serving: Serving, fine: Mesh) -> World {
   claim result.is_sound()
 
-  var world = World(milk, fine)
+  var world = World(serving, fine)
   for (coloring, place) in first_drops() { world.add_drop(coloring, place) }
   world
 }
@@ -79,7 +79,7 @@ task play {
 
   var last_frame = await Window.next_frame(), unspent = step_seconds / 4
   graphics.resize_to_display(canvas)
-  var world = first_world(bench.milk, measure_stage().fine_mesh(canvas.width))
+  var world = first_world(bench.serving, measure_stage().fine_mesh(canvas.width))
   bench.start_world()
   loop {
     now = await Window.next_frame()
@@ -103,12 +103,12 @@ task play {
     // The picture waits for this reading, so that no dish is seen beside another's gauge.
     if has_changed_dish {
       read_gauge.stop()
-      @tally = Tally.of(await count_rows(world.shown.dishful.dish.soap).read())
+      @tally = Tally.of(await count_rows(world.shown.dishfuls[0].dish.soap).read())
     }
 
-    world.note(@tally)
-    @reading = world.shown.reading(@tally)
-    if not read_gauge.running { read_gauge(count_rows(world.shown.dishful.dish.soap)) }
+    world.note([@tally])
+    @reading = world.shown.readings([@tally])[0]
+    if not read_gauge.running { read_gauge(count_rows(world.shown.dishfuls[0].dish.soap)) }
     graphics.resize_to_display(canvas)
     picture.draw(canvas, world, stage, bench.layer)
   }

@@ -1,7 +1,7 @@
 import test_tabs { BrowserTab, TestColor, css, open_tab, wait }
 import ./viewer {
-  count_near, counts, gauge, is_blue, is_milk, is_orange, is_red, is_yellow, look, open_dish, open_page,
-  pixel_at, point, redraw, tap, use,
+  count_near, counts, gauge, is_blue, is_milk, is_orange, is_red, is_yellow, look, open_dish,
+  open_page, pixel_at, point, redraw, tap, use,
 }
 
 with test_tabs

@@ -2,10 +2,10 @@
 import shading { Vec2 }
 import ./demo { Demo }
 import ./hand { Hand }
-import ./milk { Milk }
 import ./outline { Outline }
 import ./paint/layers { Layer }
 import ./paint/tabletop { dish_radius }
+import ./serving { Serving }
 import ./tools { Tool }
 import ./world { Input }
 
@@ -19,10 +19,10 @@ var demo = Demo(Random.below(1_000_000))
 var inputs: List<Input> = []
 
 // How the world will stand once it has handled them.
-var outline = Outline { milk: :cream }
+var outline = Outline { serving: :cream }
 var has_world = false
 
-pub live milk = @outline.milk
+pub live serving = @outline.serving
 pub live can_bring_back = @has_world and @outline.set_aside is not none
 
 fn send(input: Input) {
@@ -37,7 +37,7 @@ pub fn pick_up(chosen: Tool) {
 
 pub fn look_at(chosen: Layer) { @layer = chosen }
 
-pub fn pour(chosen: Milk) {
+pub fn pour(chosen: Serving) {
   take_over()
 
   // Soap would show nothing in plain milk, so a fresh dish starts with a dropper.
@@ -67,7 +67,7 @@ pub fn release(hand: Hand) { send(:release(hand)) }
 
 // A touch that was made while there was no dish to see isn't meant for the one that comes next.
 pub fn start_world() {
-  (@outline, @has_world) = (Outline { milk: @milk }, true)
+  (@outline, @has_world) = (Outline { serving: @serving }, true)
   for input in replace(edit @inputs, []) {
     if input is :pour(_) { send(input) }
   }

@@ -1,24 +1,12 @@
 // How the world sets a dish aside, and brings it back.
 import shading { Vec2, vec2 }
 import ./demo { Demo }
-import ./handling { lone, dye_amounts, run_for, soap_amount, soap_tally, tap }
+import ./handling { are_twins, lone, dye_amounts, run_for, soap_amount, soap_tally, tap }
 import ./mesh { Mesh }
-import ./probes { energy }
 import ./tools { Tool }
 import ./world { World }
 
-fn are_alike(a: World, b: World) -> Bool {
-  lone(a).dish.milk == lone(b).dish.milk
-    and lone(a).dish.red.cells.items() == lone(b).dish.red.cells.items()
-    and lone(a).dish.yellow.cells.items() == lone(b).dish.yellow.cells.items()
-    and lone(a).dish.blue.cells.items() == lone(b).dish.blue.cells.items()
-    and lone(a).dish.soap.loose.items() == lone(b).dish.soap.loose.items()
-    and lone(a).dish.soap.bound.items() == lone(b).dish.soap.bound.items()
-    and lone(a).pepper.flakes.items() == lone(b).pepper.flakes.items()
-    and lone(a).fleet.boats.items() == lone(b).fleet.boats.items()
-    and soap_tally(a) == soap_tally(b)
-    and energy(lone(a).dish) == energy(lone(b).dish)
-}
+fn are_alike(a: World, b: World) -> Bool { are_twins(lone(a), lone(b)) }
 
 test "a dish that's brought back goes on, step for step, like one that never left" {
   set_time_limit(5m)
@@ -34,7 +22,7 @@ test "a dish that's brought back goes on, step for step, like one that never lef
   world.handle(:pour(:skim))
   run_for(edit world, seconds_away)
   world.handle(:bring_back)
-  expect world.is_own and world.set_aside is none and world.old_dish is none
+  expect world.is_own and world.set_aside is none and world.old_tray is none
   for _ in 0..20 {
     expect are_alike(world, stayed)
     world.step()

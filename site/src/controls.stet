@@ -1,8 +1,8 @@
 // The buttons on the cards beside the dish.
 import icons { Icon }
 import ./bench
-import ./milk { Milk }
 import ./paint/layers { Layer }
+import ./serving { Serving }
 import ./tools { Coloring, Tool }
 
 table hint(tool: Tool) -> Str {
@@ -53,8 +53,10 @@ pub view MilkChoice() {
   <div class="pouring">
     <h2>"Pour a fresh dish"</h2>
     <div class="milks" role="group" aria-label="Pour a fresh dish">
-      for milk in Milk.all {
-        <button aria-pressed={bench.milk == milk} on.click={bench.pour(milk)}>{milk.label}</button>
+      for serving in [Serving.skim, :cream] {
+        <button aria-pressed={bench.serving == serving} on.click={bench.pour(serving)}>
+          {serving.label}
+        </button>
       }
     </div>
   </div>

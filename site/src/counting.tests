@@ -38,18 +38,18 @@ test "a dish keeps the count at which it was first called full, even while it's 
   var world = World(:skim, tiny)
   full = Tally { bound: 97, fat: 100 }
   tap(edit world, :swab, 0, 0)
-  world.note(Tally { bound: 96, fat: 100 })
+  world.note([Tally { bound: 96, fat: 100 }])
   expect lone(world).full_after is none
   for _ in 0..2 {
     tap(edit world, :swab, 0, 0)
-    world.note(full)
+    world.note([full])
     expect lone(world).full_after == 2
   }
 
   world.handle(:pour(:skim))
   expect world.shown.dabs == 0 and lone(world).full_after is none
   world.handle(:bring_back)
-  world.note(full)
+  world.note([full])
   expect world.shown.dabs == 3 and lone(world).full_after == 2
 }
 

@@ -5,9 +5,9 @@ import widgets/shortcuts { Command, Listener }
 import ./bench
 import ./help
 import ./mesh { no_longer_than }
-import ./milk { Milk }
 import ./paint/layers { Layer }
 import ./paint/tabletop { dish_radius }
+import ./serving { Serving }
 import ./tools { Tool }
 import ./touch { reach }
 
@@ -17,7 +17,7 @@ pub type Action =
   | use_in_ring
   | use_in_middle
   | use_anywhere
-  | pour(Milk)
+  | pour(Serving)
   | bring_back
   | next_layer
   | toggle_demo
@@ -67,7 +67,7 @@ pub fn press(event: KeyEvent) {
     :use_in_ring => hold_in_ring(event.code)
     :use_in_middle => tap(Vec2.zero())
     :use_anywhere => tap(direction(fraction() * tau) * (sqrt(fraction()) * 0.75))
-    :pour(milk) => bench.pour(milk)
+    :pour(serving) => bench.pour(serving)
     :bring_back => bench.bring_back()
     :next_layer => bench.look_at(Layer.all[(Int(bench.layer) + 1) % Layer.all.size])
     :toggle_demo => bench.toggle_demo()

@@ -18,8 +18,10 @@ pub fn draw(canvas: HTMLCanvasElement, world: World, stage: Stage, layer: Layer)
 
   var frame = Frame.new(canvas)
   pixel_width = stage.camera().size.y / F32(frame.height)
-  milk = Surface.new(edit frame, world.shown.dishful.dish, layer)
-  old_milk = world.old_dish.map(last => (Surface.new(edit frame, last.dish, layer), last.covered))
+  milk = Surface.new(edit frame, world.shown.dishfuls[0].dish, layer)
+  old_milk = world.old_tray.map(
+    last => (Surface.new(edit frame, last.tray.dishfuls[0].dish, layer), last.covered)
+  )
   frame.render_to_screen(black, (edit pass) => {
     pass.camera = stage.camera()
     pass.fill(pixel => dish_on_table(milk, pixel.position_2d(), pixel_width))
@@ -30,8 +32,8 @@ pub fn draw(canvas: HTMLCanvasElement, world: World, stage: Stage, layer: Layer)
       )
     }
 
-    flakes.draw(edit pass, world.shown.dishful.pepper, pixel_width)
-    hulls.draw(edit pass, world.shown.dishful.fleet, pixel_width)
+    flakes.draw(edit pass, world.shown.dishfuls[0].pepper, pixel_width)
+    hulls.draw(edit pass, world.shown.dishfuls[0].fleet, pixel_width)
     handheld.draw(edit pass, world.touches, pixel_width)
   })
 }

@@ -2,7 +2,7 @@
 import shading { Vec2 }
 import ./dish { step_seconds }
 import ./hand { Hand }
-import ./milk { Milk }
+import ./serving { Serving }
 import ./tools { Tool }
 import ./world { Input }
 
@@ -16,8 +16,8 @@ pub fn Script.new() -> Script { Script {} }
 
 pub fn Script.wait(edit self, seconds: F32) { @now += seconds }
 
-pub fn Script.pour(edit self, milk: Milk) {
-  @cues.push(Cue { time: @now, input: :pour(milk) })
+pub fn Script.pour(edit self, serving: Serving) {
+  @cues.push(Cue { time: @now, input: :pour(serving) })
   @wait(1.1)
 }
 

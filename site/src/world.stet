@@ -1,11 +1,10 @@
-// The dish, and everything that's in it or touching it.
+// The dish or the pair, and everything that's touching it.
 import shading { Vec2 }
-import ./dish { Dish, step_seconds, ticks_per_step }
-import ./dishful { Dishful }
+import ./dish { step_seconds }
 import ./hand { Hand }
 import ./mesh { Mesh }
-import ./milk { Milk }
 import ./outline { Outline }
+import ./serving { Serving }
 import ./spot { Spot }
 import ./tally { Tally }
 import ./tools { Coloring, Tool }
@@ -19,56 +18,49 @@ pub type Input =
   | press(hand: Hand, tool: Tool, place: Vec2)
   | move(hand: Hand, place: Vec2)
   | release(hand: Hand)
-  | pour(Milk)
+  | pour(Serving)
   | bring_back
 
 // The last dish stays in the picture for a moment, while fresh milk spreads over it.
-pub type OldDish { pub readonly dish: Dish, pub readonly covered: F32 = 0.0 }
+pub type OldTray { pub readonly tray: Tray, pub readonly covered: F32 = 0.0 }
 
 // `is_own` says whether a person has pressed a tool in the dish. Only such a dish is ever set
-// aside. `next_mesh` is the mesh that the next fresh dish will have for its dyes.
+// aside. `next_mesh` is the mesh that the next fresh dish will have for its dyes. The two dishes of
+// a pair have these, and the touches, in common.
 pub type World {
   pub readonly shown: Tray,
   pub readonly touches: List<Touch> = [],
-  pub readonly old_dish: OldDish? = none,
+  pub readonly old_tray: OldTray? = none,
   pub readonly is_own: Bool = false,
   pub readonly set_aside: Tray? = none,
   pub next_mesh: Mesh,
 }
   claim every method {
-    if are_sound(old @shown.dishful.dish, old @old_dish, old @set_aside) {
-      are_sound(@shown.dishful.dish, @old_dish, @set_aside)
+    if are_sound(old @shown, old @old_tray, old @set_aside) {
+      are_sound(@shown, @old_tray, @set_aside)
     }
   }
-  claim every method except [handle, pour, bring_back] {
-    @shown.dishful.dish.soap.fat_has_kept(old @shown.dishful.dish.soap)
-  }
+  claim every method except [handle, pour, bring_back] { @shown.has_lasted(old @shown) }
   // No time passes for the dish that's set aside, and nothing gets into it or out of it.
   claim every method except [handle, pour, bring_back] {
-    identical(@set_aside, old @set_aside)
-      and @is_own == old @is_own
-      and @shown.dishful.dish.milk == old @shown.dishful.dish.milk
+    identical(@set_aside, old @set_aside) and @is_own == old @is_own
   }
 
-pub spec fn World.is_sound(self) -> Bool { are_sound(@shown.dishful.dish, @old_dish, @set_aside) }
+pub spec fn World.is_sound(self) -> Bool { are_sound(@shown, @old_tray, @set_aside) }
 
 // The last dish counts too, for as long as it's in the picture, and so does one that may return.
-spec fn are_sound(dish: Dish, old_dish: OldDish?, set_aside: Tray?) -> Bool {
-  dish.is_sound()
-    and (if old_dish is some(last) { last.dish.is_sound() })
-    and (if set_aside is some(kept) { kept.dishful.dish.is_sound() })
+spec fn are_sound(shown: Tray, old_tray: OldTray?, set_aside: Tray?) -> Bool {
+  shown.is_sound()
+    and (if old_tray is some(last) { last.tray.is_sound() })
+    and (if set_aside is some(kept) { kept.is_sound() })
 }
 
-pub spec fn World.is_fresh(self, milk: Milk) -> Bool {
-  @shown.dishful.dish.milk == milk and @shown.dishful.is_fresh() and @touches.is_empty()
+pub spec fn World.is_fresh(self, serving: Serving) -> Bool {
+  @shown.is_fresh(serving) and @touches.is_empty()
 }
 
 spec fn World.outline(self) -> Outline {
-  Outline {
-    milk: @shown.dishful.dish.milk,
-    is_own: @is_own,
-    set_aside: @set_aside?.dishful.dish.milk,
-  }
+  Outline { serving: @shown.serving, is_own: @is_own, set_aside: @set_aside?.serving }
 }
 
 // The tools that someone has put to the milk, and that haven't gone yet.
@@ -79,26 +71,27 @@ pub spec fn World.is_using(self, tool: Tool) -> Bool {
   any touch in @touches { touch.tool == tool }
 }
 
-pub fn World.new(milk: Milk, fine: Mesh) -> World {
-  claim result.is_fresh(milk) and result.is_sound() and result.outline() == Outline { milk }
+pub fn World.new(serving: Serving, fine: Mesh) -> World {
+  claim result.is_fresh(serving) and result.is_sound() and result.outline() == Outline { serving }
 
-  World { shown: Tray { dishful: Dishful(milk, fine) }, next_mesh: fine }
+  World { shown: Tray(serving, fine), next_mesh: fine }
 }
 
 // Adds a whole drop at once, with no dropper.
 pub fn World.add_drop(edit self, coloring: Coloring, place: Vec2) {
-  @shown.dishful.dish.add_coloring(Spot { center: place, radius: usual_drop }, coloring.recipe)
+  @shown.add_coloring(Spot { center: place, radius: usual_drop }, coloring.recipe)
 }
 
 pub fn World.handle(edit self, input: Input) {
   // Only a change of dish does anything to the dish before the next step, and it removes every
   // tool.
   claim match (input, old @set_aside) {
-    (:pour(milk), _) => @is_fresh(milk)
+    (:pour(serving), _) => @is_fresh(serving)
     (:bring_back, some(kept)) =>
-      identical(@shown, kept) and @touches.is_empty() and @old_dish is none
+      identical(@shown, kept) and @touches.is_empty() and @old_tray is none
     (:bring_back, none) => identical(self, old self)
-    else => identical(@shown.dishful.dish, old @shown.dishful.dish)
+    (:press(_, tool, _), _) => @shown.has_been_pressed(old @shown, tool)
+    else => identical(@shown, old @shown)
   }
 
   // A person's dish is set aside whole when it makes way, and no other dish ever takes its place.
@@ -125,17 +118,11 @@ pub fn World.handle(edit self, input: Input) {
   // The buttons can go by an outline that's been given the same inputs.
   claim @outline() == (old @outline()).after(input)
 
-  // A press brings in just the tool or the boat that was pressed, and nothing else brings any.
+  // A press brings in just the tool that was pressed, and nothing else brings any.
   claim match input {
     :press(_, tool, _) => @tools() == old @tools() + [tool]
     :move(_, _) | :release(_) => @tools() == old @tools()
     :pour(_) | :bring_back => true
-  }
-
-  claim if input is :press(_, :boat, _) {
-    @shown.dishful.fleet.launched == old @shown.dishful.fleet.launched + 1
-  } else {
-    input is :pour(_) | :bring_back or identical(@shown.dishful.fleet, old @shown.dishful.fleet)
   }
 
   match input {
@@ -144,8 +131,7 @@ pub fn World.handle(edit self, input: Input) {
       @handle_release(hand)
       @touches.push(Touch(hand, tool, place))
       if hand.is_a_persons() { @is_own = true }
-      if tool is :swab { @shown.dabs += 1 }
-      if tool is :boat { @shown.dishful.fleet.launch(place) }
+      @shown.press(tool, place)
     }
     :move(hand, place) => {
       for edit touch in @touches {
@@ -153,15 +139,17 @@ pub fn World.handle(edit self, input: Input) {
       }
     }
     :release(hand) => @handle_release(hand)
-    :pour(milk) => @pour(milk)
+    :pour(serving) => @pour(serving)
     :bring_back => @bring_back()
   }
 }
 
-fn World.pour(edit self, milk: Milk) {
-  World { shown, is_own, set_aside, .. } = replace(edit self, World(milk, @next_mesh))
+fn World.pour(edit self, serving: Serving) {
+  World { shown, is_own, set_aside, .. } = replace(edit self, World(serving, @next_mesh))
   @set_aside = if is_own { shown } else { set_aside }
-  @old_dish = OldDish { dish: shown.dishful.dish }
+
+  // Where a pair takes the place of a lone dish, or the other way round, there's nothing to cover.
+  if shown.dishfuls.size == @shown.dishfuls.size { @old_tray = OldTray { tray: shown } }
 }
 
 fn World.bring_back(edit self) {
@@ -178,15 +166,11 @@ fn World.handle_release(edit self, hand: Hand) {
 }
 
 pub fn World.step(edit self) {
-  claim @shown.dishful.has_conserved(old @shown.dishful, @touches)
-    and @shown.dishful.dish.soap.fat_has_caught(old @shown.dishful.dish.soap)
-  claim @shown.dishful.dish.soap.has_aged(old @shown.dishful.dish.soap, ticks_per_step)
+  claim @shown.has_stepped(old @shown, @touches)
   claim every touch in @touches { old @is_using(touch.tool) }
-  claim @shown.dishful.fleet.launched == old @shown.dishful.fleet.launched
 
   move_tools(edit @touches)
-  @shown.dabs += @touches.count(touch => touch.has_dabbed_again())
-  @shown.dishful.step(@touches)
+  @shown.step(@touches)
   @go_on_pouring()
 }
 
@@ -199,10 +183,10 @@ fn move_tools(edit touches: List<Touch>) {
   touches.retain(touch => not touch.is_over())
 }
 
-// Takes note of what the gauge says of the dish that's shown.
-pub fn World.note(edit self, tally: Tally) { @shown.note(tally) }
+// Takes note of what the gauge says of each dish that's shown.
+pub fn World.note(edit self, tallies: [Tally]) { @shown.note(tallies) }
 
 fn World.go_on_pouring(edit self) {
-  if edit @old_dish is some(last) { last.covered += step_seconds / pouring_seconds }
-  if @old_dish is some(last) and last.covered >= 1 { @old_dish = none }
+  if edit @old_tray is some(last) { last.covered += step_seconds / pouring_seconds }
+  if @old_tray is some(last) and last.covered >= 1 { @old_tray = none }
 }

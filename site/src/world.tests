@@ -80,7 +80,7 @@ test "pepper lies still until soap chases it, and stays in the dish" {
 fn red_on_top_after_a_dab(has_pepper: Bool) -> Int {
   // A flake is too small to scratch a rough mesh.
   var world = World(:skim, Mesh { side: 160 })
-  world.shown.dishful.dish.add_coloring(Spot { center: Vec2.zero(), radius: 2 }, vec3(1, 0, 0))
+  world.shown.dishfuls[0].dish.add_coloring(Spot { center: Vec2.zero(), radius: 2 }, vec3(1, 0, 0))
   if has_pepper { tap(edit world, :pepper, 0, 0) }
   tap(edit world, :swab, 0, 0)
   run_for(edit world, 1)
@@ -99,10 +99,10 @@ test "pouring starts again with clean milk, and nothing in it" {
   run_for(edit world, 0.1)
   world.next_mesh = Mesh { side: 32 }
   world.handle(:pour(:cream))
-  expect world.old_dish?.dish.milk == Milk.skim
+  expect world.old_tray?.tray.serving == Serving.skim
 
   run_for(edit world, 1)
-  expect lone(world).dish.milk == :cream and world.old_dish is none
+  expect lone(world).dish.milk == :cream and world.old_tray is none
   expect lone(world).dish.red.cells.items() == List.filled(32 * 32, Cell {})
   expect lone(world).dish.soap.loose.items().all(cell => cell == Cell {})
   expect lone(world).pepper.is_empty() and lone(world).fleet.is_empty()
@@ -123,7 +123,7 @@ test "a second and a third drop in the same place add no dye" {
 // The claims would hold if a swab or a boat added nothing, and they don't cover the gauge's count.
 test "only a dropper changes how much dye there is, and only a swab or a boat how much soap" {
   set_time_limit(2m)
-  var world = World(each(Milk.skim, Milk.cream), rough)
+  var world = World(each(Serving.skim, Serving.cream), rough)
   for (coloring, place) in first_drops() { world.add_drop(coloring, place) }
   dyes = dye_amounts(world)
   tap(edit world, :swab, 0.1, 0)
@@ -144,9 +144,9 @@ test "only a dropper changes how much dye there is, and only a swab or a boat ho
 // The surface isn't saturated, so the least unevenness would pull.
 test "an evenly soaped dish, with its dye and pepper, stays still while the fat catches the soap" {
   set_time_limit(3m)
-  var world = World(each(Milk.skim, Milk.cream), rough)
+  var world = World(each(Serving.skim, Serving.cream), rough)
   world.add_drop(:red, vec2(0.3, 0))
-  world.shown.dishful.dish.add_soap(_ => 0.9)
+  world.shown.dishfuls[0].dish.add_soap(_ => 0.9)
   tap(edit world, :pepper, 0.7, 0)
   run_for(edit world, 0.7)
   (flakes, red) = (flake_places(world), lone(world).dish.red.cells.items().map(cell => cell))
@@ -174,13 +174,13 @@ fn burst_speed(edit world: World) -> F32 {
 
 test "cream catches a flood of soap and bursts again, where skim milk is spent" {
   set_time_limit(5m)
-  milk = each(Milk.skim, Milk.cream)
+  milk = each(Serving.skim, Serving.cream)
   var world = World(milk, rough)
-  world.shown.dishful.dish.add_soap(_ => 2.2)
+  world.shown.dishfuls[0].dish.add_soap(_ => 2.2)
   run_for(edit world, 8)
   match milk {
     :cream => expect burst_speed(edit world) > 0.2 and soap_tally(world).phase() != :spent
-    :skim => expect burst_speed(edit world).abs() < 0.03 and soap_tally(world).phase() == :spent
+    else => expect burst_speed(edit world).abs() < 0.03 and soap_tally(world).phase() == :spent
   }
 }
 
@@ -221,7 +221,7 @@ test "cream is spent after 31 dabs" {
 
 test "it takes 5 dabs to put in more soap than skim milk's fat can hold, and 30 for cream" {
   set_time_limit(2m)
-  (milk, dabs) = each((Milk.skim, 5), (Milk.cream, 30))
+  (milk, dabs) = each((Serving.skim, 5), (Serving.cream, 30))
   var world = World(milk, Mesh { side: 8 })
   tap(edit world, :swab, 0, 0)
   run_for(edit world, 1.1)
@@ -243,7 +243,7 @@ fn any_input(edit chance: Rng) -> Input {
 // No claim covers the floats. Each comparison here is false of a NaN.
 test "whatever five hands do, the milk stays smooth and all that floats stays in the dish" {
   set_time_limit(5m)
-  (milk, seed) = each((Milk.skim, 1), (Milk.cream, 2))
+  (milk, seed) = each((Serving.skim, 1), (Serving.cream, 2))
   var world = World(milk, rough), chance = random.new(seed)
   for _ in 0..240 {
     world.handle(any_input(edit chance))

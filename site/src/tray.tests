@@ -1,0 +1,131 @@
+// How the two dishes of a pair go on.
+import shading { Vec2, vec2 }
+import ./handling { are_twins, dyes_in, lone, run_for, soap_in, tallies, tap, watch_for }
+import ./world { Input, World }
+import ./hand { Hand }
+
+const rough = Mesh { side: 48 }
+
+test "a drop in a pair puts exactly the same amount of red in each dish" {
+  set_time_limit(2m)
+  var world = World(:both, rough)
+  tap(edit world, :dropper(:red), 0.5, 0)
+  run_for(edit world, 1)
+  [skim, cream] = world.shown.dishfuls[..] else panic("a pair has two dishes")
+  expect (skim.dish.milk, cream.dish.milk) == (:skim, :cream)
+  expect dyes_in(skim) == dyes_in(cream) and dyes_in(skim)[0] > 0
+}
+
+// Each input comes before the step that has its number.
+fn every_tool() -> List<(Int, Input)> {
+  (a, b) = (Hand.pointer(1), Hand.pointer(2))
+  [
+    (0, :press(a, :dropper(:red), vec2(0.3, 0))),
+    (0, :release(a)),
+    (0, :press(b, :dropper(:blue), vec2(-0.5, 0.4))),
+    (5, :move(b, vec2(0.5, 0.4))),
+    (10, :press(:keyboard, :pepper, vec2(0, -0.3))),
+    (12, :release(:keyboard)),
+    (20, :press(a, :boat, vec2(-0.5, -0.2))),
+    (21, :press(a, :toothpick, vec2(0.3, -0.4))),
+    (25, :move(a, vec2(0.3, 3))),
+    (30, :release(b)),
+    (40, :release(a)),
+    (45, :press(b, :swab, vec2(-0.3, -0.1))),
+    (45, :release(b)),
+  ]
+}
+
+test "each dish of a pair goes on, step for step, as a lone dish of its milk would" {
+  set_time_limit(10m)
+  var worlds = Serving.all.map(serving => World(serving, rough))
+  for step in 0..45 + 5 * 60 {
+    for edit world in worlds {
+      for (due, input) in every_tool() {
+        if due == step { world.handle(input) }
+      }
+
+      world.step()
+    }
+
+    pair = worlds[Int(Serving.both)].shown
+    for k in 0..2 {
+      expect are_twins(pair.dishfuls[k], lone(worlds[k])) and pair.dabs == worlds[k].shown.dabs
+    }
+  }
+
+  // They started alike, and have each ridden their own milk.
+  (skim, cream) = (lone(worlds[0]), lone(worlds[1]))
+  expect not skim.pepper.is_empty() and skim.pepper.flakes.items() != cream.pepper.flakes.items()
+  expect skim.fleet.launched == 1 and skim.fleet.boats.items() != cream.fleet.boats.items()
+}
+
+fn boat_at(dishful: Dishful) -> Vec2 { dishful.fleet.boats.items()[0]?.at else panic("no boat") }
+
+test "a swab resoaps a boat only in the dish where it touches it" {
+  set_time_limit(10m)
+  var world = World(:both, Mesh { side: 8 })
+  tap(edit world, :boat, -0.6, 0)
+  while (boat_at(world.shown.dishfuls[0]) - boat_at(world.shown.dishfuls[1])).length() < 0.16 {
+    world.step()
+  }
+
+  world.handle(:press(:keyboard, :swab, boat_at(world.shown.dishfuls[1])))
+  world.step()
+  soaps = world.shown.dishfuls.filter_map(dishful => dishful.fleet.boats.items()[0]?.soap)
+  expect soaps[0] < 0.97 and soaps[1] > 0.99
+}
+
+fn full_afters(world: World) -> List<Size?> {
+  world.shown.readings(tallies(world)).map(reading => reading.full_after)
+}
+
+test "a pair's skim milk is full after six dabs, when its cream has most of its fat left" {
+  set_time_limit(40m)
+  var world = World(:both, Mesh { side: 8 })
+  for _ in 0..6 {
+    expect full_afters(world) == [none, none]
+    tap(edit world, :swab, 0, 0)
+    watch_for(edit world, 8)
+  }
+
+  expect full_afters(world) == [some(6), none]
+  expect tallies(world).map(tally => tally.phase()) == [:spent, :caught]
+  expect 78 <= tallies(world)[1].fat_left() <= 80
+
+  tap(edit world, :swab, 0, 0)
+  watch_for(edit world, 2)
+  expect world.shown.readings(tallies(world)).map(reading => reading.dabs) == [7, 7]
+  expect soap_in(world.shown.dishfuls[0]) == soap_in(world.shown.dishfuls[1])
+  expect full_afters(world) == [some(6), none]
+}
+
+test "a pair is set aside and brought back as one, with its count" {
+  set_time_limit(5m)
+  var world = World(:both, rough)
+  tap(edit world, :swab, 0, 0)
+  run_for(edit world, 0.5)
+  pair = copy world.shown
+  world.handle(:pour(:cream))
+  tap(edit world, :dropper(:blue), 0, 0)
+  run_for(edit world, 0.5)
+  world.handle(:bring_back)
+  expect world.shown.serving == :both and world.shown.dabs == 1
+  expect every k in 0..2 { are_twins(world.shown.dishfuls[k], pair.dishfuls[k]) }
+
+  world.handle(:press(:pointer(1), :swab, Vec2.zero()))
+  run_for(edit world, 0.5)
+  world.handle(:bring_back)
+  run_for(edit world, 3)
+  expect dyes_in(lone(world))[2] > 0 and soap_in(lone(world)) == 0 and world.shown.dabs == 0
+  world.handle(:release(:pointer(1)))
+  world.handle(:bring_back)
+  expect world.shown.dabs == 2
+}
+
+test "fresh milk covers the last picture only where there are as many dishes as before" {
+  (earlier, later) = (each(Serving.all), each(Serving.all))
+  var world = World(earlier, Mesh { side: 8 })
+  world.handle(:pour(later))
+  expect (world.old_tray is not none) == ((earlier == :both) == (later == :both))
+}
