@@ -45,7 +45,9 @@ main {
 
 h1 { margin: 0; font-size: 1.55rem; font-weight: 800; line-height: 1.05; color: #24408e; }
 h2 { margin: 0 0 0.35rem; font-size: 0.8rem; font-weight: 700; }
-.hint { margin: 0; min-height: 4.2em; font-size: 0.85rem; line-height: 1.4; color: var(--muted-foreground); }
+.hint { display: grid; font-size: 0.85rem; line-height: 1.4; color: var(--muted-foreground); }
+.hint > * { grid-area: 1 / 1; margin: 0; }
+.hint .room::before { content: attr(data-text); visibility: hidden; }
 
 .tools { display: grid; grid-template-columns: 1fr 1fr; gap: 0.4rem; }
 .tools button { flex-direction: column; gap: 0.15rem; height: auto; padding: 0.55rem 0; font-size: 0.8rem; }
@@ -105,7 +107,7 @@ h2 { margin: 0 0 0.35rem; font-size: 0.8rem; font-weight: 700; }
   main { --card-width: minmax(0, 10.5rem); padding: 0.4rem; }
   .kit, .notes { gap: 0.45rem; padding: 0.55rem; }
   h1 { font-size: 1rem; }
-  .hint { min-height: 0; font-size: 0.75rem; }
+  .hint { font-size: 0.75rem; line-height: 1.25; }
   .kit .hint { display: none; }
   .tools button { padding: 0.3rem 0; }
   .colorings svg { width: 1.5rem; height: 1.5rem; }
@@ -129,14 +131,13 @@ h2 { margin: 0 0 0.35rem; font-size: 0.8rem; font-weight: 700; }
   .pouring h2, .choice h2 { margin: 0; }
   .pouring h2 { flex: 1 1 4.5rem; max-width: max-content; line-height: 1.15; }
   .milks, .segmented { flex: 1 0 auto; width: auto; }
-  .bring-back { padding-inline: 0.5rem; }
+  .bring-back { padding-inline: min(0.5rem, 1.5vw); }
+  .bring-back, .segmented button { font-size: min(0.8rem, 4vw); }
   .kit { grid-template-columns: 1fr auto; align-items: center; }
   .pouring, .notes .gauge, .hint, .tools, .colorings { grid-column: 1 / -1; }
   h1 { font-size: 1.2rem; }
   .actions { grid-area: 1 / 2; }
-  
-  /* A hint that wrapped would make the dish jump. */
-  .hint { min-height: 0; overflow: hidden; font-size: 0.78rem; text-align: center; white-space: nowrap; text-overflow: ellipsis; }
+  .hint { font-size: clamp(0.68rem, 3.4vw, 0.78rem); text-align: center; }
 
   .tools { grid-template-columns: repeat(4, 1fr); }
   .tools button { padding: 0.35rem 0; }

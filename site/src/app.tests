@@ -439,6 +439,22 @@ test "in a window of any shape the dish has room, and the cards are on screen an
   }
 }
 
+test "in a narrow window each hint and remark is whole, and the dish stays where it is" {
+  set_time_limit(8m)
+  tab = open_page(width: each(256, 320), height: 568)
+  room = tab.bounding_box(css("#stage"))
+  for key in ["d", "1", "p", "b", "t", "s", "m"] {
+    tab.press(key)
+    if key == "m" {
+      wait(300ms)
+      expect tab.is_visible("Clean milk pulls harder than soapy milk, so off it goes!")
+    }
+
+    expect not tab.overflows_horizontally(css(".hint, .hint p, .kit, .notes"))
+    expect tab.count(css(".hint p")) == 2 and tab.bounding_box(css("#stage")) == room
+  }
+}
+
 test "the dish comes back after the GPU has been taken away" {
   set_time_limit(8m)
   tab = open_page()

@@ -1,6 +1,7 @@
 // The buttons on the cards beside the dish.
 import icons { Icon }
 import ./bench
+import ./hints { Hint }
 import ./paint/layers { Layer }
 import ./serving { Serving }
 import ./tools { Coloring, Tool }
@@ -12,6 +13,12 @@ table hint(tool: Tool) -> Str {
   :boat       => "Tap to launch one. Dab it with soap when it stops."
   :toothpick  => "Drag it through the colors to marble them."
 }
+
+const watching_hint = "Watch a while, or touch the milk to try it yourself."
+
+const all_hints: List<Text> = [Tool.swab, :dropper(:red), :pepper, :boat, :toothpick].map(
+  tool => Text(hint(tool))
+) + [watching_hint]
 
 pub view Tools() {
   <div class="tools" role="group" aria-label="Tools">
@@ -33,13 +40,11 @@ pub view Tools() {
       </button>
     }
   </div>
-  <p class="hint">
-    if bench.is_demonstrating {
-      "Watch a while, or touch the milk to try it yourself."
-    } else {
-      {hint(bench.tool)}
-    }
-  </p>
+  <Hint all={all_hints}>
+    <p>
+      if bench.is_demonstrating { {watching_hint} } else { {hint(bench.tool)} }
+    </p>
+  </Hint>
 }
 
 view ToolButton(tool: Tool, label: Str, icon: icons.Drawing) {

@@ -1,4 +1,5 @@
 // The gauge that shows where the soap is, and says what's going on.
+import ./hints { Hint }
 import ./tally { Phase }
 import ./tray { Reading }
 
@@ -9,6 +10,8 @@ table remark(phase: Phase) -> Str {
   :caught    => "The fat has caught the soap. Dab it again!"
   :spent     => "The fat is full, so bursts fade. Pour a fresh dish."
 }
+
+const all_remarks: List<Text> = Phase.all.map(phase => Text(remark(phase)))
 
 fn full_after(dabs: Size) -> Text { "Full after {dabs.with_noun("dab", "dabs")}" }
 
@@ -38,5 +41,5 @@ pub view Gauge(reading: Reading) {
       if reading.full_after is some(dabs) { <mark>{full_after(dabs)}</mark> }
     </p>
   </div>
-  <p class="hint" role="status">{remark(tally.phase())}</p>
+  <Hint all={all_remarks}><p role="status">{remark(tally.phase())}</p></Hint>
 }
