@@ -23,7 +23,10 @@ main {
 }
 
 #stage { grid-area: stage; position: relative; display: grid; place-items: center; container-type: size; pointer-events: none; }
+#stage > * { grid-area: 1 / 1; }
 #stage .alert { background: var(--card); }
+.dishes { --across: 100cqmin; display: grid; }
+.dish { display: grid; place-items: center; width: var(--across); height: var(--across); container-type: size; }
 #stage .ring { width: 7cqmin; height: 7cqmin; border: 2px solid #24408e; border-radius: 50%; box-shadow: 0 0 0 2px white; }
 
 .kit { grid-area: kit; }
@@ -42,6 +45,9 @@ main {
   background: #fffaf0;
   box-shadow: 5px 8px 20px #04161d80;
 }
+
+/* A pair's gauges leave this card, so it hangs from its top, and its buttons stay where they are. */
+.notes { --above: max(0px, 50vh - 14rem); align-self: start; margin-top: var(--above); max-height: calc(100% - var(--above)); }
 
 h1 { margin: 0; font-size: 1.55rem; font-weight: 800; line-height: 1.05; color: #24408e; }
 h2 { margin: 0 0 0.35rem; font-size: 0.8rem; font-weight: 700; }
@@ -67,7 +73,7 @@ h2 { margin: 0 0 0.35rem; font-size: 0.8rem; font-weight: 700; }
 /* These wipe the picture, so they always have their heading, and don't look like the views' switch. */
 .milks { display: flex; gap: 0.25rem; }
 .milks button, .bring-back { gap: 0.2rem; height: 2rem; min-height: 0; padding: 0 0.25rem; font-size: 0.8rem; white-space: nowrap; }
-.milks button { flex: auto; color: #24408e; background: white; border: 1px solid #24408e; }
+.milks button { flex: auto; padding: 0 0.1rem; color: #24408e; background: white; border: 1px solid #24408e; }
 .milks [aria-pressed="true"] { color: white; background: #24408e; }
 
 .segmented { display: flex; width: 100%; }
@@ -111,11 +117,11 @@ h2 { margin: 0 0 0.35rem; font-size: 0.8rem; font-weight: 700; }
   .kit .hint { display: none; }
   .tools button { padding: 0.3rem 0; }
   .colorings svg { width: 1.5rem; height: 1.5rem; }
-  .choice h2, .gauge h2 { display: none; }
+  .choice h2, .notes .gauge h2 { display: none; }
   h2 { margin-bottom: 0.15rem; }
-  .notes { gap: 0.25rem; padding-block: 0.3rem; }
-  .gauge dl { margin-block: 0.1rem; }
-  .gauge .count { margin-top: 0.2em; font-size: 0.68rem; }
+  .notes { --above: max(0px, 50vh - 10rem); gap: 0.25rem; padding-block: 0.3rem; }
+  .notes dl { margin-block: 0.1rem; }
+  .notes .count { margin-top: 0.2em; font-size: 0.68rem; }
 }
 
 /* In an upright window, the cards go above and below the dish. */
@@ -126,7 +132,7 @@ h2 { margin: 0 0 0.35rem; font-size: 0.8rem; font-weight: 700; }
   }
 
   .kit, .notes { justify-self: center; width: min(100%, 34rem); gap: 0.45rem 0.6rem; padding: 0.6rem 0.7rem; }
-  .notes { grid-template-columns: auto 1fr; align-items: end; }
+  .notes { --above: 0px; grid-template-columns: auto 1fr; align-items: end; }
   .pouring, .choice { display: flex; flex-wrap: wrap; align-items: center; gap: 0.15rem 0.4rem; }
   .pouring h2, .choice h2 { margin: 0; }
   .pouring h2 { flex: 1 1 4.5rem; max-width: max-content; line-height: 1.15; }
@@ -141,22 +147,94 @@ h2 { margin: 0 0 0.35rem; font-size: 0.8rem; font-weight: 700; }
 
   .tools { grid-template-columns: repeat(4, 1fr); }
   .tools button { padding: 0.35rem 0; }
-  .gauge { display: grid; grid-template-columns: 1fr auto; align-items: center; column-gap: 0.6em; font-size: min(0.72rem, 3.1vw); white-space: nowrap; }
-  .gauge h2, .gauge .bar, .gauge dl { grid-column: 1 / -1; }
-  .gauge .count { flex-wrap: nowrap; margin: 0; font-size: inherit; line-height: 1.2; }
-  .gauge dt { font-size: inherit; }
-  .gauge dl { display: flex; justify-content: space-between; margin-block: 0.25rem; }
-  .gauge dl div { gap: 0.3rem; }
-  .gauge .fat { grid-template-columns: auto 2.2rem 1fr; align-items: center; gap: 0.4rem; }
-  .gauge progress { grid-column: auto; }
+  .notes .gauge { display: grid; grid-template-columns: 1fr auto; align-items: center; column-gap: 0.6em; font-size: min(0.72rem, 3.1vw); white-space: nowrap; }
+  .notes .soap { grid-column: 1 / -1; }
+  .notes .count { flex-wrap: nowrap; margin: 0; font-size: inherit; line-height: 1.2; }
+  .notes dt { font-size: inherit; }
+  .notes dl { display: flex; justify-content: space-between; margin-block: 0.25rem; }
+  .notes dl div { gap: 0.3rem; }
+  .notes .fat { grid-template-columns: auto 2.2rem 1fr; align-items: center; gap: 0.4rem; }
+  .notes progress { grid-column: auto; }
 }
 
 /* If it's short too, as a small phone's is, the cards drop most headings and tighten up. */
 @media (max-aspect-ratio: 6 / 5) and (max-height: 700px) {
   .kit, .notes { row-gap: 0.25rem; padding-block: 0.3rem; }
   main { gap: 0.25rem; }
-  .choice h2, .gauge h2 { display: none; }
+  .choice h2, .notes .gauge h2 { display: none; }
   .tools button { gap: 0; padding: 0.15rem 0; }
   .tools svg { width: 1.25rem; height: 1.25rem; }
   .colorings button { height: 2.1rem; }
+}
+
+/* A pair stands side by side, with a margin below each dish for its gauge. No size here depends on
+   what a gauge says, so the dishes can't jump. */
+.dishes.pair {
+  --gap: 0.5rem;
+  --across: min((100cqw - var(--gap)) / 2, 100cqh - min(4.25rem, 50cqh));
+  grid-auto-flow: column;
+  grid-template: var(--across) min(100cqh - var(--across), 12rem) / repeat(2, max(var(--across), min((100cqw - var(--gap)) / 2, 9rem)));
+  column-gap: var(--gap);
+  justify-items: center;
+}
+
+.margin { display: grid; align-items: start; justify-items: center; justify-self: stretch; margin-top: 0.25rem; container: margin / size; }
+
+/* In a tall room the dishes are larger one above the other, with their margins beside them. */
+@container (orientation: portrait) and (min-width: 12rem) {
+  .dishes.pair {
+    --across: min((100cqh - var(--gap)) / 2, 100cqw - clamp(6.25rem, 36cqw, 10rem));
+    grid-auto-flow: row;
+    grid-template: repeat(2, var(--across)) / var(--across) min(100cqw - var(--across), 13rem);
+    gap: var(--gap) 0;
+  }
+
+  .margin { align-items: center; margin: 0 0 0 0.25rem; }
+}
+
+.caption {
+  display: grid;
+  gap: 0.25em;
+  width: min(100cqw, 25rem);
+  max-height: 100cqh;
+  overflow: auto;
+  padding: 0.35em 0.5em;
+  border-radius: 0.9em;
+  font-size: 0.7rem;
+  line-height: 1.25;
+  color: var(--foreground);
+  background: #fffaf0;
+  box-shadow: 3px 5px 12px #04161d80;
+  pointer-events: auto;
+}
+
+.caption header { display: flex; flex-wrap: wrap; justify-content: space-between; align-items: baseline; gap: 0 0.4em; }
+.caption header h2 { margin: 0; font-size: 1.15em; line-height: inherit; }
+.caption .count { display: contents; }
+.caption .fat { grid-template-columns: auto 2.7em 1fr; align-items: center; gap: 0.3em; line-height: inherit; white-space: nowrap; }
+.caption progress { grid-column: auto; min-width: 0; }
+.caption dl { margin: 0.25em 0 0; }
+.caption dt, .caption .hint { font-size: inherit; line-height: inherit; text-align: start; }
+.caption .soap h2 { margin-bottom: 0.25em; font-size: inherit; }
+
+/* The name, the counts and the fat always show. The remark comes next, and then the soap. */
+.caption .hint, .caption .soap, .caption .soap h2 { display: none; }
+
+@container margin ((width >= 5.5rem) and (height >= 11.5rem)) or ((width >= 8.5rem) and (height >= 7.25rem)) or ((width >= 14rem) and (height >= 5.75rem)) {
+  .caption .hint { display: grid; }
+}
+
+@container margin ((width >= 8rem) and (height >= 13rem)) or ((width >= 8.5rem) and (height >= 11rem)) or ((width >= 14rem) and (height >= 8.5rem)) {
+  .caption .soap { display: block; }
+}
+
+@container margin (width >= 14rem) {
+  .caption dl { display: flex; flex-wrap: wrap; justify-content: space-between; column-gap: 0.5em; }
+  .caption dl div { gap: 0.3em; }
+  .caption header h2 { flex: auto; }
+}
+
+@container margin (width >= 24rem) and (height >= 11rem) {
+  .caption { gap: 0.4em; padding: 0.7em 0.9em; font-size: 0.85rem; }
+  .caption .soap h2 { display: block; }
 }

@@ -10,7 +10,7 @@ import ./controls
 import ./dish { step_seconds }
 import ./dye
 import ./experiments { first_drops }
-import ./gauge { Gauge }
+import ./gauge { Caption, Gauge }
 import ./help
 import ./keys
 import ./mesh { Mesh }
@@ -32,9 +32,15 @@ claim never uses soap.Soap.add except [World.step]
 var screen: HTMLCanvasElement? = none
 var has_gpu: Bool? = none
 
-// The latest count of the soap, which the next frame puts on the gauge.
-var tally = Tally {}
-var reading = Reading { milk: :cream }
+// The latest count of the soap in each dish, which the next frame puts on its gauge.
+var tallies: List<Tally> = [Tally {}]
+
+// There's one for each dish in the picture, so these also decide how the page is laid out.
+var readings = fresh_readings(:cream)
+live is_pair = @readings.size > 1
+
+// The dish in which each pointer that's down began its drag.
+var dragged_dishes = Map<Int, Size>()
 
 // A browser may take its GPU away, as after a long sleep, and then have none for a while.
 task find_gpu {
@@ -44,17 +50,23 @@ task find_gpu {
       await gpu.lost()
       bench.lose_world()
       read_gauge.stop()
-      (@has_gpu, @tally, @reading) = (none, Tally {}, Reading { milk: :cream })
+      (@has_gpu, @tallies, @readings) = (none, [Tally {}], fresh_readings(:cream))
     }
 
     await sleep(2s)
   }
 }
 
-// The style sheet decides how much room the dish has.
-fn measure_stage() -> Stage {
+fn fresh_readings(serving: Serving) -> List<Reading> {
+  serving.milks().map(milk => Reading { milk })
+}
+
+// The style sheet decides how much room each dish has.
+fn measure_stages() -> List<Stage> { List.filled_by(@readings.size, k => measure_stage(k)) }
+
+fn measure_stage(dish: Size) -> Stage {
   window = page.rect("canvas") else panic("the page has no canvas")
-  room = page.rect("#stage") else panic("the page has no stage")
+  room = page.rect("#dish-{dish}") else panic("the page has no room for a dish")
   Stage(
     pixels(window.width, window.height),
     pixels(room.x, room.y),
@@ -62,9 +74,39 @@ fn measure_stage() -> Stage {
   )
 }
 
+// A fresh dish's mesh goes by the size that it's about to have. So this tries out that layout,
+// which the browser gets no chance to show.
+fn mesh_for(serving: Serving, canvas: HTMLCanvasElement) -> Mesh {
+  seen = replace(edit @readings, fresh_readings(serving))
+  await next_draw()
+  mesh = measure_stage(0).fine_mesh(canvas.width)
+  @readings = seen
+  await next_draw()
+  mesh
+}
+
 fn pixels(x: F64, y: F64) -> Vec2 { vec2(F32(x), F32(y)) }
 
-fn place_of(event: PointerEvent) -> Vec2 { measure_stage().place_of(pixels(event.x, event.y)) }
+fn place_of(event: PointerEvent, dish: Size) -> Vec2 {
+  measure_stage(dish).place_of(pixels(event.x, event.y))
+}
+
+fn press(event: PointerEvent) {
+  dish = if @is_pair and place_of(event, 1).length() < place_of(event, 0).length() { 1 } else { 0 }
+  @dragged_dishes[event.id] = dish
+  bench.press(:pointer(event.id), place_of(event, dish))
+}
+
+// If the drag's dish has gone, then so has its tool.
+fn drag(event: PointerEvent) {
+  dish = @dragged_dishes.get(event.id) else return
+  if dish < @readings.size { bench.move(:pointer(event.id), place_of(event, dish)) }
+}
+
+fn release(event: PointerEvent) {
+  _ = @dragged_dishes.swap_remove(event.id)
+  bench.release(:pointer(event.id))
+}
 
 fn first_world(serving: Serving, fine: Mesh) -> World {
   claim result.is_sound()
@@ -79,19 +121,17 @@ task play {
 
   var last_frame = await Window.next_frame(), unspent = step_seconds / 4
   graphics.resize_to_display(canvas)
-  var world = first_world(bench.serving, measure_stage().fine_mesh(canvas.width))
-  bench.start_world()
+  var world = first_world(bench.start_world(), measure_stage(0).fine_mesh(canvas.width))
   loop {
     now = await Window.next_frame()
 
     // Steps are all the same length. A slow GPU gets slow motion, rather than ever more to do.
     unspent = min(unspent + F32(now - last_frame) / 1000, 2.25 * step_seconds)
     last_frame = now
-    stage = measure_stage()
-    world.next_mesh = stage.fine_mesh(canvas.width)
     var has_changed_dish = false
     while unspent >= step_seconds {
       for input in bench.take_inputs() {
+        if input is :pour(serving) { world.next_mesh = await mesh_for(serving, canvas) }
         world.handle(input)
         if input is :pour(_) | :bring_back { has_changed_dish = true }
       }
@@ -103,22 +143,33 @@ task play {
     // The picture waits for this reading, so that no dish is seen beside another's gauge.
     if has_changed_dish {
       read_gauge.stop()
-      @tally = Tally.of(await count_rows(world.shown.dishfuls[0].dish.soap).read())
+      @tallies = await add_up(count_soap(world))
     }
 
-    world.note([@tally])
-    @reading = world.shown.readings([@tally])[0]
-    if not read_gauge.running { read_gauge(count_rows(world.shown.dishfuls[0].dish.soap)) }
+    world.note(@tallies)
+    @readings = world.shown.readings(@tallies)
+    if has_changed_dish { await next_draw() }
+    if not read_gauge.running { read_gauge(count_soap(world)) }
     graphics.resize_to_display(canvas)
-    picture.draw(canvas, world, stage, bench.layer)
+    picture.draw(canvas, world, measure_stages(), bench.layer)
   }
 }
 
+fn count_soap(world: World) -> List<gpu.Buffer<Tally>> {
+  world.shown.dishfuls.map(dishful => count_rows(dishful.dish.soap))
+}
+
+fn add_up(counts: [gpu.Buffer<Tally>]) -> List<Tally> {
+  var sums = List<Tally>()
+  for rows in counts { sums.push(Tally.of(await rows.read())) }
+  sums
+}
+
 // The pause keeps the figures from changing faster than anyone could read them.
-action read_gauge(rows: gpu.Buffer<Tally>) {
+action read_gauge(counts: List<gpu.Buffer<Tally>>) {
   skip if running
 
-  @tally = Tally.of(await rows.read())
+  @tallies = await add_up(counts)
   await sleep(200ms)
 }
 
@@ -126,16 +177,22 @@ view Page() {
   <main class="light" on.keydown={keys.press(event)} on.keyup={keys.release(event)}>
     <canvas
       role="img"
-      aria-label="A dish of milk with drops of food coloring in it"
+      aria-label={
+        if @is_pair {
+          "A dish of skim milk and a dish of cream"
+        } else {
+          "A dish of milk with drops of food coloring in it"
+        }
+      }
       on.mount={@screen = element}
       on.pointerdown={
         keys.hide_ring()
-        if event.button == 0 { bench.press(:pointer(event.id), place_of(event)) }
+        if event.button == 0 { press(event) }
       }
-      on.pointermove={bench.move(:pointer(event.id), place_of(event))}
-      on.pointerup={bench.release(:pointer(event.id))}
-      on.pointercancel={bench.release(:pointer(event.id))}
-      on.lostpointercapture={bench.release(:pointer(event.id))}
+      on.pointermove={drag(event)}
+      on.pointerup={release(event)}
+      on.pointercancel={release(event)}
+      on.lostpointercapture={release(event)}
       // Chromium forgets the style's touch-action when the first of two fingers is lifted.
       on.touchmove={event.prevent_default()}
     ></canvas>
@@ -148,17 +205,23 @@ view Page() {
       </div>
     </section>
     <div id="stage">
+      <div class="dishes" class.pair={@is_pair}>
+        for k, reading in @readings key k {
+          <div id="dish-{k}" class="dish">
+            if @has_gpu != false { <keys.Ring/> }
+          </div>
+          if @is_pair { <div class="margin"><Caption reading={reading}/></div> }
+        }
+      </div>
       if @has_gpu == false {
         <p class="alert">"This page needs a browser that has WebGPU."</p>
-      } else {
-        <keys.Ring/>
       }
     </div>
     <section class="notes">
       <controls.MilkChoice/>
       <controls.BringBackButton/>
       <controls.LayerChoice/>
-      <Gauge reading={@reading}/>
+      if not @is_pair { <Gauge reading={@readings[0]}/> }
     </section>
     <help.Help/>
     <tooltips.Tooltips/>

@@ -1,6 +1,6 @@
 import test_tabs { BrowserTab, TestColor, css, open_tab, wait }
 import ./viewer {
-  count_near, counts, gauge, is_blue, is_milk, is_orange, is_red, is_yellow, look, open_dish,
+  count_near, counts, gauge, is_blue, is_milk, is_orange, is_red, is_yellow, look, marked_milk, open_dish,
   open_page, pixel_at, point, redraw, tap, use,
 }
 
@@ -523,8 +523,6 @@ test "a boat cuts a pale trail through a drop that's in its way" {
 fn across_the_drop(tab: BrowserTab) -> List<TestColor> {
   List.filled_by(19, k => look(tab, -0.49 + F64(k) * 0.01, -0.15))
 }
-
-fn marked_milk(tab: BrowserTab) -> List<Text> { tab.texts(css(".milks [aria-pressed=true]")) }
 
 test "a wiped picture is brought back, and changes places with another of a person's own" {
   set_time_limit(16m)

@@ -66,14 +66,25 @@ pub fn move(hand: Hand, place: Vec2) {
 pub fn release(hand: Hand) { send(:release(hand)) }
 
 // A touch that was made while there was no dish to see isn't meant for the one that comes next.
-pub fn start_world() {
-  (@outline, @has_world) = (Outline { serving: @serving }, true)
+// Returns what that one has to be.
+pub fn start_world() -> Serving {
+  first = opening_after(@serving)
+  (@outline, @has_world) = (Outline { serving: first }, true)
   for input in replace(edit @inputs, []) {
     if input is :pour(_) { send(input) }
   }
+
+  first
 }
 
-pub fn lose_world() { @has_world = false }
+pub fn lose_world() {
+  (@outline, @has_world) = (Outline { serving: opening_after(@serving) }, false)
+}
+
+// The opening dish is always a lone one.
+fn opening_after(lost: Serving) -> Serving {
+  if lost is :both { :cream } else { lost }
+}
 
 pub fn toggle_demo() {
   if @is_demonstrating { take_over() } else { @is_demonstrating = true }

@@ -58,7 +58,7 @@ pub view MilkChoice() {
   <div class="pouring">
     <h2>"Pour a fresh dish"</h2>
     <div class="milks" role="group" aria-label="Pour a fresh dish">
-      for serving in [Serving.skim, :cream] {
+      for serving in Serving.all {
         <button aria-pressed={bench.serving == serving} on.click={bench.pour(serving)}>
           {serving.label}
         </button>

@@ -1,6 +1,6 @@
-// The gauge that shows where the soap is, and says what's going on.
+// The gauge that shows where the soap is, counts the dabs, and says what's going on.
 import ./hints { Hint }
-import ./tally { Phase }
+import ./tally { Phase, Tally }
 import ./tray { Reading }
 
 table remark(phase: Phase) -> Str {
@@ -15,11 +15,33 @@ const all_remarks: List<Text> = Phase.all.map(phase => Text(remark(phase)))
 
 fn full_after(dabs: Size) -> Text { "Full after {dabs.with_noun("dab", "dabs")}" }
 
+// A lone dish's gauge, which goes on a card with the buttons.
 pub view Gauge(reading: Reading) {
-  tally = reading.tally
+  <div class="gauge">
+    <Soap tally={reading.tally}/>
+    <Fat tally={reading.tally}/>
+    <Count reading={reading}/>
+  </div>
+  <Remark tally={reading.tally}/>
+}
+
+// Each dish of a pair has its own gauge next to it, under the name of its milk.
+pub view Caption(reading: Reading) {
+  <section class="caption gauge" aria-label={reading.milk.label}>
+    <header>
+      <h2>{reading.milk.label}</h2>
+      <Count reading={reading}/>
+    </header>
+    <Soap tally={reading.tally}/>
+    <Fat tally={reading.tally}/>
+    <Remark tally={reading.tally}/>
+  </section>
+}
+
+view Soap(tally: Tally) {
   (surface, below, bound) = tally.percentages()
 
-  <div class="gauge">
+  <div class="soap">
     <h2>"Where's the soap?"</h2>
     <div class="bar" aria-hidden="true">
       <span class="surface" style.width="{surface}%"></span>
@@ -31,15 +53,24 @@ pub view Gauge(reading: Reading) {
       <div><dt><i class="below"></i>"Underneath"</dt><dd>"{below}%"</dd></div>
       <div><dt><i class="bound"></i>"Caught by fat"</dt><dd>"{bound}%"</dd></div>
     </dl>
-    <label class="fat">
-      <span>"Fat left"</span>
-      <span class="number">"{tally.fat_left()}%"</span>
-      <progress max="100" value={tally.fat_left()}></progress>
-    </label>
-    <p class="count">
-      <strong>"Dabs: {reading.dabs}"</strong>
-      if reading.full_after is some(dabs) { <mark>{full_after(dabs)}</mark> }
-    </p>
   </div>
+}
+
+view Fat(tally: Tally) {
+  <label class="fat">
+    <span>"Fat left"</span>
+    <span class="number">"{tally.fat_left()}%"</span>
+    <progress max="100" value={tally.fat_left()}></progress>
+  </label>
+}
+
+view Count(reading: Reading) {
+  <p class="count">
+    <strong>"Dabs: {reading.dabs}"</strong>
+    if reading.full_after is some(dabs) { <mark>{full_after(dabs)}</mark> }
+  </p>
+}
+
+view Remark(tally: Tally) {
   <Hint all={all_remarks}><p role="status">{remark(tally.phase())}</p></Hint>
 }

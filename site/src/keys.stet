@@ -42,6 +42,7 @@ pub const commands: List<Command<Action>> = [
   Command { id: :use_anywhere, label: "Use it anywhere", keys: "a" },
   Command { id: :pour(:skim), label: "Pour skim milk", keys: "k" },
   Command { id: :pour(:cream), label: "Pour cream", keys: "c" },
+  Command { id: :pour(:both), label: "Pour both", keys: "v" },
   Command { id: :bring_back, label: "Bring it back", keys: "z" },
   Command { id: :next_layer, label: "Look at the next layer", keys: "l" },
   Command { id: :toggle_demo, label: "Start or stop the show", keys: "d" },
@@ -113,7 +114,7 @@ fn tap(place: Vec2) {
 
 fn fraction() -> F32 { F32(Random.below(1000)) / 1000 }
 
-// It's drawn in the stage, whose shorter side is as wide as the dish.
+// It's drawn in each dish's square.
 pub view Ring() {
   if @ring is some(place) {
     percent = place / dish_radius * 50

@@ -8,43 +8,70 @@ import ./paint/hulls
 import ./paint/layers { Layer }
 import ./paint/light { coverage, shadow }
 import ./paint/surface { Surface }
-import ./paint/tabletop { milk_radius }
+import ./paint/tabletop { dish_radius, milk_radius }
 import ./stage { Stage }
+import ./tray { Tray }
 import ./world { World }
 
-pub fn draw(canvas: HTMLCanvasElement, world: World, stage: Stage, layer: Layer) {
+// `stages` says where each dish stands.
+pub fn draw(canvas: HTMLCanvasElement, world: World, stages: [Stage], layer: Layer) {
   // So the page has to prove this of every frame, from the first to the last.
   proved require world.is_sound()
 
   var frame = Frame.new(canvas)
-  pixel_width = stage.camera().size.y / F32(frame.height)
-  milk = Surface.new(edit frame, world.shown.dishfuls[0].dish, layer)
-  old_milk = world.old_tray.map(
-    last => (Surface.new(edit frame, last.tray.dishfuls[0].dish, layer), last.covered)
-  )
+  pixel_width = stages[0].camera().size.y / F32(frame.height)
+  milks = surfaces(edit frame, world.shown, layer)
+  old_milks = world.old_tray.map(last => (surfaces(edit frame, last.tray, layer), last.covered))
   frame.render_to_screen(black, (edit pass) => {
-    pass.camera = stage.camera()
-    pass.fill(pixel => dish_on_table(milk, pixel.position_2d(), pixel_width))
-    if old_milk is some((surface, covered)) {
-      pass.fill_with_alpha(
-        :alpha,
-        pixel => uncovered(surface, covered, pixel.position_2d(), pixel_width),
-      )
+    for k, dishful in world.shown.dishfuls {
+      pass.camera = stages[k].camera()
+      (milk, partner) = (milks[k], stages[k].place_of(stages[stages.size - 1 - k].center))
+      if k == 0 {
+        pass.fill(pixel => dish_on_table(milk, pixel.position_2d(), partner, pixel_width))
+      } else {
+        pass.fill_with_alpha(
+          :alpha,
+          pixel => dish_alone(milk, pixel.position_2d(), partner, pixel_width),
+        )
+      }
+
+      if old_milks is some((old_surfaces, covered)) {
+        surface = old_surfaces[k]
+        pass.fill_with_alpha(
+          :alpha,
+          pixel => uncovered(surface, covered, pixel.position_2d(), pixel_width),
+        )
+      }
+
+      flakes.draw(edit pass, dishful.pepper, pixel_width)
+      hulls.draw(edit pass, dishful.fleet, pixel_width)
     }
 
-    flakes.draw(edit pass, world.shown.dishfuls[0].pepper, pixel_width)
-    hulls.draw(edit pass, world.shown.dishfuls[0].fleet, pixel_width)
-    handheld.draw(edit pass, world.touches, pixel_width)
+    // The tools come last, since a handle may reach over the other dish.
+    for stage in stages {
+      pass.camera = stage.camera()
+      handheld.draw(edit pass, world.touches, pixel_width)
+    }
   })
 }
 
+fn surfaces(edit frame: Frame, tray: Tray, layer: Layer) -> List<Surface> {
+  tray.dishfuls.map(dishful => Surface.new(edit frame, dishful.dish, layer))
+}
+
+// A pair's second dish is set down on the cloth that was drawn with the first.
+fn dish_alone(milk: Surface, place: Vec2, partner: Vec2, pixel_width: F32) -> Rgba {
+  if place.length() > dish_radius + pixel_width { return transparent }
+  dish_on_table(milk, place, partner, pixel_width).opaque()
+}
+
 // Most pixels are wholly milk or wholly table, and needn't work out the other.
-fn dish_on_table(milk: Surface, place: Vec2, pixel_width: F32) -> Rgb {
+fn dish_on_table(milk: Surface, place: Vec2, partner: Vec2, pixel_width: F32) -> Rgb {
   in_milk = coverage(place.length() - milk_radius, pixel_width)
   var color = black
   if in_milk > 0 { color += milk.color_at(place) * in_milk }
   if in_milk < 1 {
-    color += tabletop.color_at(place, pixel_width) * (1 - in_milk)
+    color += tabletop.color_at(place, partner, pixel_width) * (1 - in_milk)
   }
 
   color

@@ -25,15 +25,15 @@ pub fn redraw(tab: BrowserTab) {
   tab.set_gpu_drawing(false)
 }
 
-// x and y are measured from the middle of the dish, whose rim is 1.1 away.
-pub fn pixel_at(tab: BrowserTab, x: F64, y: F64) -> (F64, F64) {
-  room = tab.bounding_box(css("#stage"))
+// x and y are measured from the middle of the dish, whose rim is 1.1 away. A pair's cream is dish 1.
+pub fn pixel_at(tab: BrowserTab, x: F64, y: F64, dish: Int = 0) -> (F64, F64) {
+  room = tab.bounding_box(css("#dish-{dish}"))
   scale = min(room.width, room.height) / 2.2
   (room.x + room.width / 2 + x * scale, room.y + room.height / 2 + y * scale)
 }
 
-pub fn look(tab: BrowserTab, x: F64, y: F64) -> TestColor {
-  (across, down) = pixel_at(tab, x, y)
+pub fn look(tab: BrowserTab, x: F64, y: F64, dish: Int = 0) -> TestColor {
+  (across, down) = pixel_at(tab, x, y, dish: dish)
   tab.color_at(css("canvas"), across, down)
 }
 
@@ -45,13 +45,13 @@ pub fn is_yellow(color: TestColor) -> Bool { color.r > 220 and color.g > 170 and
 
 pub fn is_blue(color: TestColor) -> Bool { color.r < 100 and color.g < 180 and color.b > 190 }
 
-pub fn point(tab: BrowserTab, x: F64, y: F64) {
-  (across, down) = pixel_at(tab, x, y)
+pub fn point(tab: BrowserTab, x: F64, y: F64, dish: Int = 0) {
+  (across, down) = pixel_at(tab, x, y, dish: dish)
   tab.point_at(css("canvas"), across, down)
 }
 
-pub fn tap(tab: BrowserTab, x: F64, y: F64) {
-  point(tab, x, y)
+pub fn tap(tab: BrowserTab, x: F64, y: F64, dish: Int = 0) {
+  point(tab, x, y, dish: dish)
   tab.pointer_down()
   tab.pointer_up()
 }
@@ -79,3 +79,5 @@ pub fn gauge(tab: BrowserTab) -> List<Int> {
 
 // What each dish says of its dabs.
 pub fn counts(tab: BrowserTab) -> List<Text> { tab.texts(css(".count > *")) }
+
+pub fn marked_milk(tab: BrowserTab) -> List<Text> { tab.texts(css(".milks [aria-pressed=true]")) }

@@ -12,15 +12,17 @@ const light_thread = srgb(0x2f7886)
 const enamel = srgb(0xd9e1e8)
 const rim_enamel = srgb(0x24408e)
 
-// `pixel_width` is in the dish's units, as `place` is.
-pub fn color_at(place: Vec2, pixel_width: F32) -> Rgb {
+// `pixel_width` is in the dish's units, as `place` is. `partner` is the middle of a pair's other
+// dish, and is zero for a lone one.
+pub fn color_at(place: Vec2, partner: Vec2, pixel_width: F32) -> Rgb {
   distance = place.length()
-  cloth = cloth_at(place, pixel_width)
+  cloth = cloth_at(place - partner / 2, partner / 2, pixel_width)
   if distance > dish_radius + pixel_width { return cloth }
   cloth.mix(dish_at(place, pixel_width), coverage(distance - dish_radius, pixel_width))
 }
 
-fn cloth_at(place: Vec2, pixel_width: F32) -> Rgb {
+// Here `place` is measured from the middle of the table, and a dish stands `apart` to each side.
+fn cloth_at(place: Vec2, apart: Vec2, pixel_width: F32) -> Rgb {
   wrinkles = vec2(noise(place * 1.3), noise(place * 1.3 + vec2(9, 4)))
   on_cloth = place.rotate(vec2(0.978, 0.208)) + wrinkles * 0.025
   checks = (stripe(on_cloth.x) + stripe(on_cloth.y)) / 2
@@ -31,10 +33,14 @@ fn cloth_at(place: Vec2, pixel_width: F32) -> Rgb {
   threads = 1 + weave * smoothstep(0.012, 0.005, pixel_width)
 
   daylight = 0.6 + 0.6 * smoothstep(3.2, 0, (place + shadow_direction * 0.9).length())
-  cast = coverage((place - shadow_direction * 0.09).length() - dish_radius, 0.11)
-  contact = coverage(place.length() - dish_radius, 0.05)
+  cast = coverage(from_dishes(place - shadow_direction * 0.09, apart), 0.11)
+  contact = coverage(from_dishes(place, apart), 0.05)
   dark_thread.mix(light_thread, checks)
     * (threads * daylight * (1 - cast * 0.68) * (1 - contact * 0.6))
+}
+
+fn from_dishes(place: Vec2, apart: Vec2) -> F32 {
+  min((place - apart).length(), (place + apart).length()) - dish_radius
 }
 
 fn stripe(along: F32) -> F32 { smoothstep(0.235, 0.265, abs(fract(along * 2.6) - 0.5)) }

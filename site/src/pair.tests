@@ -1,0 +1,246 @@
+// A pair of dishes on the page.
+import test_tabs { BoundingBox, BrowserTab, becomes_true, css, wait }
+import ./viewer {
+  counts, gauge, is_blue, is_milk, is_red, look, marked_milk, open_page, pixel_at, point, redraw,
+  tap,
+}
+
+with test_tabs
+
+fn open_pair(width: Int = 844, height: Int = 390) -> BrowserTab {
+  tab = open_page(width: width, height: height)
+  tab.click("Both")
+  wait(50ms)
+  tab
+}
+
+fn names(tab: BrowserTab) -> List<Text> { tab.texts(css(".caption header h2")) }
+
+test "Both pours two clean dishes, and a drop in either lands in each" {
+  set_time_limit(16m)
+  tab = open_page(width: 1280, height: 720)
+  button = tab.bounding_box("Both")
+  tab.click("Both")
+  wait(50ms)
+  [skim, cream] = tab.bounding_boxes(css(".dish")) else panic("a pair has two dishes")
+  expect skim.width == cream.width >= 380 and skim.x + skim.width < cream.x
+  expect names(tab) == ["Skim milk", "Cream"] and counts(tab) == ["Dabs: 0", "Dabs: 0"]
+  expect gauge(tab) == [0, 0, 0, 100, 0, 0, 0, 100] and marked_milk(tab) == ["Both"]
+  expect tab.bounding_box("Both") == button
+
+  tap(tab, 0.5, 0, dish: 1)
+
+  // This is the cloth between the two.
+  tap(tab, 1.12, -0.6)
+  wait(900ms)
+  redraw(tab)
+  for dish in 0..2 {
+    expect is_red(look(tab, 0.5, 0, dish: dish))
+    for (x, y) in [(0.165, 0.0), (-0.5, 0.0), (0.79, -0.42), (-0.79, -0.42)] {
+      expect is_milk(look(tab, x, y, dish: dish))
+    }
+
+    rim = look(tab, 0, 1.08, dish: dish)
+    expect rim.b > rim.g + 40 and rim.r < 90
+  }
+
+  // Skim milk is bluish, and cream is yellowish.
+  expect look(tab, 0, 0).r < look(tab, 0, 0).b
+  expect look(tab, 0, 0, dish: 1).r > look(tab, 0, 0, dish: 1).b
+}
+
+test "a drag stops at the side of the dish where it began, even if it crosses the other" {
+  set_time_limit(16m)
+  (from, to, way) = each((0, 1, 1.0), (1, 0, -1.0))
+  tab = open_pair(width: 1280, height: 720)
+  tab.click("Blue")
+  point(tab, 0, 0, dish: from)
+  tab.pointer_down()
+  for x in [-0.8, -0.33, 0.0] {
+    wait(100ms)
+    point(tab, x * way, 0, dish: to)
+  }
+
+  tab.pointer_up()
+  wait(900ms)
+  redraw(tab)
+  for dish in 0..2 {
+    for k in 0..9 {
+      expect is_blue(look(tab, F64(k) * 0.11 * way, 0, dish: dish))
+    }
+
+    expect is_milk(look(tab, -0.33 * way, 0, dish: dish))
+  }
+}
+
+test "a finger in each dish draws in both, and the ring and the view are in both" {
+  set_time_limit(16m)
+  tab = open_pair()
+  for x in [-0.3, 0.3] {
+    for dish in 0..2 {
+      (across, down) = pixel_at(tab, x, F64(dish) - 0.5, dish: dish)
+      if x < 0 {
+        tab.finger_down(css("canvas"), across, down, finger: dish + 1)
+      } else {
+        tab.finger_move(css("canvas"), across, down, finger: dish + 1)
+      }
+    }
+  }
+
+  for finger in [1, 2] { tab.finger_up(finger: finger) }
+  tab.press("up")
+  wait(1s)
+  redraw(tab)
+  for dish, ring in tab.bounding_boxes(css(".ring")) {
+    expect is_red(look(tab, 0, -0.5, dish: dish)) and is_red(look(tab, 0, 0.5, dish: dish))
+    (x, y) = pixel_at(tab, 0, -0.05, dish: dish)
+    expect (ring.x + ring.width / 2 - x).abs() < 1 and (ring.y + ring.height / 2 - y).abs() < 1
+  }
+
+  expect tab.count(css(".ring")) == 2
+  tab.click("Soap")
+  redraw(tab)
+  expect is_milk(look(tab, 0, 0.5)) and is_milk(look(tab, 0, 0.5, dish: 1))
+}
+
+test "a pair comes back as it left, and a swab that's held doesn't follow it" {
+  set_time_limit(16m)
+  tab = open_page()
+  for key in ["v", "s", "m"] { tab.press(key) }
+  wait(300ms)
+  for key in ["c", "4", "m"] { tab.press(key) }
+  wait(400ms)
+  tab.press("z")
+  redraw(tab)
+  expect marked_milk(tab) == ["Both"] and counts(tab) == ["Dabs: 1", "Dabs: 1"]
+  expect is_milk(look(tab, -0.05, 0.03)) and is_milk(look(tab, -0.05, 0.03, dish: 1))
+
+  tab.click("Swab")
+  point(tab, 0, 0, dish: 1)
+  tab.pointer_down()
+  wait(500ms)
+  tab.press("z")
+  wait(3s)
+  point(tab, 0.3, 0)
+  redraw(tab)
+  expect is_blue(look(tab, -0.05, 0.03)) and gauge(tab) == [0, 0, 0, 100]
+  expect marked_milk(tab) == ["Cream"] and counts(tab) == ["Dabs: 0"]
+
+  tab.pointer_up()
+  tab.press("z")
+  wait(50ms)
+  expect counts(tab) == ["Dabs: 2", "Dabs: 2"]
+}
+
+fn holds(box: BoundingBox, part: BoundingBox) -> Bool {
+  box.x - 0.1 <= part.x
+    and part.x + part.width <= box.x + box.width + 0.1
+    and box.y - 0.1 <= part.y
+    and part.y + part.height <= box.y + box.height + 0.1
+}
+
+// Whether all that's on each card can be seen without scrolling.
+fn needs_no_scrolling(tab: BrowserTab) -> Bool {
+  cards = tab.bounding_boxes(css(".kit, .notes, .caption"))
+  parts = tab.bounding_boxes(css("button, .hint, .caption > *, .count > *"))
+  parts.all(part => cards.any(card => holds(card, part)))
+    and not tab.overflows_horizontally(css(".kit, .notes, .caption"))
+}
+
+// Dabs a pair on a small phone. The phone is then turned, at once or at the end.
+fn pair_on_a_phone(turns_at_once: Bool) -> BrowserTab {
+  tab = open_pair(width: 320, height: 568)
+  expect tab.bounding_boxes(css(".dish")).all(dish => dish.width >= 130)
+  expect names(tab) == ["Skim milk", "Cream"] and counts(tab) == ["Dabs: 0", "Dabs: 0"]
+  expect tab.texts(css(".fat .number")) == ["100%", "100%"] and needs_no_scrolling(tab)
+
+  for key in ["s", "m"] { tab.press(key) }
+  wait(2s)
+  if turns_at_once { tab.resize(844, 390) }
+  wait(300ms)
+  tab.resize(844, 390)
+  tab
+}
+
+test "a pair fits a small phone, is the same once that's turned, and is lost with the GPU" {
+  set_time_limit(32m)
+  unturned = pair_on_a_phone(false)
+  figures = gauge(unturned)
+  unturned.close()
+  tab = pair_on_a_phone(true)
+  expect gauge(tab) == figures and figures.size == 8 and figures[3] < figures[7]
+
+  for dish in 0..2 {
+    tab.click("Red")
+    tap(tab, 0.5, F64(dish) * 0.8 - 0.4, dish: dish)
+    wait(200ms)
+    redraw(tab)
+    expect is_red(look(tab, 0.48, F64(dish) * 0.8 - 0.38, dish: dish))
+  }
+
+  tab.lose_gpu(missing_for: 1s)
+  wait(2200ms)
+  redraw(tab)
+  expect tab.count(css(".dish")) == 1 and marked_milk(tab) == ["Cream"]
+  expect is_red(look(tab, 0.165, 0)) and counts(tab) == ["Dabs: 0"]
+  expect look(tab, 0, 0).r > look(tab, 0, 0).b
+}
+
+test "a pair that's asked for while the GPU is away is poured when it's back" {
+  set_time_limit(8m)
+  tab = open_page()
+  tab.lose_gpu(missing_for: 1s)
+  wait(100ms)
+  tab.press("v")
+  wait(2200ms)
+  expect marked_milk(tab) == ["Both"] and names(tab) == ["Skim milk", "Cream"]
+}
+
+const the_fat_is_full = "The fat is full, so bursts fade. Pour a fresh dish."
+
+// The gauges are at their tallest here, since the skim milk's says "Full after".
+test "each dish has its own gauge, and in any window they're whole and clear of the cards" {
+  set_time_limit(32m)
+  tab = open_pair()
+  before = tab.bounding_boxes(css(".dish"))
+  tab.press("s")
+  for _ in 0..16 { tab.press("a") }
+  expect becomes_true(10s, () => tab.is_visible(the_fat_is_full))
+  expect counts(tab) == ["Dabs: 16", "Full after 16 dabs", "Dabs: 16"]
+  tab.press("m")
+  wait(300ms)
+  expect counts(tab) == ["Dabs: 17", "Full after 16 dabs", "Dabs: 17"]
+  expect tab.texts(css(".caption [role=status]"))
+    == [the_fat_is_full, "Clean milk pulls harder than soapy milk, so off it goes!"]
+  expect gauge(tab)[3] <= 3 and gauge(tab)[7] > 40 and tab.bounding_boxes(css(".dish")) == before
+
+  lengths = [256, 320, 390, 480, 568, 667, 720, 844, 1280, 1920]
+  for width in lengths {
+    for height in lengths {
+      tab.resize(width, height)
+      window = BoundingBox { x: 0, y: 0, width: F64(width), height: F64(height) }
+      things = tab.bounding_boxes(css(".dish, .caption, .kit, .notes"))
+      for k, thing in things {
+        expect holds(window, thing) and not things[..k].any(other => other.overlaps(thing))
+      }
+
+      [skim, cream] = tab.bounding_boxes(css(".dish")) else panic("a pair has two dishes")
+      expect (skim.width - cream.width).abs() < 0.1 and skim.x <= cream.x and skim.y <= cream.y
+
+      // They're no smaller than they would be the other way round, even with no gauges.
+      room = tab.bounding_box(css("#stage"))
+      expect skim.width > min(room.width, room.height) / 2 - 4.1
+      expect counts(tab).size == 3 and names(tab).size == 2
+      expect tab.texts(css(".fat .number")).size == 2
+      if min(width, height) >= 320 and max(width, height) >= 568 { expect needs_no_scrolling(tab) }
+    }
+  }
+
+  // What it's full after goes and returns with it.
+  for key in ["k", "z"] {
+    tab.press(key)
+    wait(50ms)
+  }
+
+  expect counts(tab) == ["Dabs: 17", "Full after 16 dabs", "Dabs: 17"]
+}
