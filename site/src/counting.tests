@@ -1,11 +1,11 @@
 // How a dish counts its dabs, and remembers when its fat was full.
 import shading { Vec2, vec2 }
-import test_tabs { BrowserTab, css, wait }
+import test_tabs { BrowserTab, becomes_true, css, wait }
 import ./handling { lone, run_for, tap }
 import ./mesh { Mesh }
 import ./tally { Tally }
 import ./tools { Tool }
-import ./viewer { counts, open_page, pixel_at, point, use }
+import ./viewer { counts, needs_no_scrolling, open_page, pixel_at, point, use }
 import ./world { World }
 
 const tiny = Mesh { side: 8 }
@@ -87,4 +87,20 @@ test "the page counts taps, seconds and fingers, and the count goes with its dis
   expect next_count(tab) == ["Dabs: 0"]
   tab.press("z")
   expect next_count(tab) == ["Dabs: 6"]
+}
+
+test "a lone dish says when it was full, which moves nothing on a small phone" with test_tabs {
+  set_time_limit(16m)
+  tab = open_page(width: 320, height: 568)
+  room = tab.bounding_box(css("#stage"))
+  for key in ["k", "s"] { tab.press(key) }
+  for _ in 0..16 { tab.press("a") }
+  expect becomes_true(10s, () => {
+    tab.is_visible("The fat is full, so bursts fade. Pour a fresh dish.")
+  })
+
+  expect counts(tab) == ["Dabs: 16", "Full after 16 dabs"]
+  expect tab.bounding_box(css("#stage")) == room and needs_no_scrolling(tab)
+  tab.resize(568, 320)
+  expect needs_no_scrolling(tab)
 }

@@ -1,8 +1,8 @@
 // A pair of dishes on the page.
 import test_tabs { BoundingBox, BrowserTab, becomes_true, css, wait }
 import ./viewer {
-  counts, gauge, is_blue, is_milk, is_red, look, marked_milk, open_page, pixel_at, point, redraw,
-  tap,
+  counts, gauge, holds, is_blue, is_milk, is_red, look, marked_milk, needs_no_scrolling, open_page,
+  pixel_at, point, redraw, tap,
 }
 
 with test_tabs
@@ -130,21 +130,6 @@ test "a pair comes back as it left, and a swab that's held doesn't follow it" {
   tab.press("z")
   wait(50ms)
   expect counts(tab) == ["Dabs: 2", "Dabs: 2"]
-}
-
-fn holds(box: BoundingBox, part: BoundingBox) -> Bool {
-  box.x - 0.1 <= part.x
-    and part.x + part.width <= box.x + box.width + 0.1
-    and box.y - 0.1 <= part.y
-    and part.y + part.height <= box.y + box.height + 0.1
-}
-
-// Whether all that's on each card can be seen without scrolling.
-fn needs_no_scrolling(tab: BrowserTab) -> Bool {
-  cards = tab.bounding_boxes(css(".kit, .notes, .caption"))
-  parts = tab.bounding_boxes(css("button, .hint, .caption > *, .count > *"))
-  parts.all(part => cards.any(card => holds(card, part)))
-    and not tab.overflows_horizontally(css(".kit, .notes, .caption"))
 }
 
 // Dabs a pair on a small phone. The phone is then turned, at once or at the end.

@@ -1,5 +1,5 @@
 // How the page's tests handle the dish and look at it.
-import test_tabs { BrowserTab, TestColor, css, open_blank_tab, wait }
+import test_tabs { BoundingBox, BrowserTab, TestColor, css, open_blank_tab, wait }
 
 // Drawing is slow in a test, so it's left off until there's something to look at.
 pub fn open_page(width: Int = 720, height: Int = 420) -> BrowserTab {
@@ -25,7 +25,8 @@ pub fn redraw(tab: BrowserTab) {
   tab.set_gpu_drawing(false)
 }
 
-// x and y are measured from the middle of the dish, whose rim is 1.1 away. A pair's cream is dish 1.
+// x and y are measured from the middle of the dish, whose rim is 1.1 away. A pair's cream is
+// dish 1.
 pub fn pixel_at(tab: BrowserTab, x: F64, y: F64, dish: Int = 0) -> (F64, F64) {
   room = tab.bounding_box(css("#dish-{dish}"))
   scale = min(room.width, room.height) / 2.2
@@ -81,3 +82,18 @@ pub fn gauge(tab: BrowserTab) -> List<Int> {
 pub fn counts(tab: BrowserTab) -> List<Text> { tab.texts(css(".count > *")) }
 
 pub fn marked_milk(tab: BrowserTab) -> List<Text> { tab.texts(css(".milks [aria-pressed=true]")) }
+
+pub fn holds(box: BoundingBox, part: BoundingBox) -> Bool {
+  box.x - 0.1 <= part.x
+    and part.x + part.width <= box.x + box.width + 0.1
+    and box.y - 0.1 <= part.y
+    and part.y + part.height <= box.y + box.height + 0.1
+}
+
+// Whether all that's on each card can be seen without scrolling.
+pub fn needs_no_scrolling(tab: BrowserTab) -> Bool {
+  cards = tab.bounding_boxes(css(".kit, .notes, .caption"))
+  parts = tab.bounding_boxes(css("button, .hint, .caption > *, .count > *"))
+  parts.all(part => cards.any(card => holds(card, part)))
+    and not tab.overflows_horizontally(css(".kit, .notes, .caption"))
+}
