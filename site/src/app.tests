@@ -1,7 +1,7 @@
 import test_tabs { BrowserTab, TestColor, css, open_tab, wait }
 import ./viewer {
-  count_near, counts, gauge, is_blue, is_milk, is_orange, is_red, is_yellow, look, marked_milk, open_dish,
-  open_page, pixel_at, point, redraw, tap, use,
+  count_near, counts, gauge, is_blue, is_milk, is_orange, is_red, is_yellow, look, marked_milk,
+  open_dish, open_page, pixel_at, point, redraw, tap, use,
 }
 
 with test_tabs
@@ -356,6 +356,7 @@ test "keys choose tools and views, and open the explanation" {
   expect tab.is_visible("Tap for a drop, or drag to draw a line.")
   tab.press("?")
   expect tab.is_visible("Why do the colors move?")
+  expect tab.has_text(css(".help ul"), "Press \"Both\"") and tab.has_text(css(".help ul"), "dabs")
   tab.click("Close")
   expect not tab.is_visible("Why do the colors move?")
 }

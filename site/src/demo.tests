@@ -1,5 +1,9 @@
+import ./dishful { Dishful }
 import ./hand { Hand }
+import ./handling { dyes_in, tallies }
+import ./mesh { Mesh }
 import ./tools { Tool }
+import ./world { World }
 
 fn play(edit demo: Demo, seconds: Int) -> List<Input> {
   var inputs = List<Input>()
@@ -43,4 +47,40 @@ test "the demo dabs the first dish within a second" {
   var demo = Demo(1)
   inputs = play(edit demo, 1)
   expect inputs[0] is :press(_, :swab, _) and hands_still_pressed(inputs).size == 1
+}
+
+// How far from the middle the blue on top is, on average.
+fn spread_of_blue(dishful: Dishful) -> F64 {
+  blue = dishful.dish.blue
+  var moment = 0.0, on_top = 0.0
+  for k, cell in blue.cells.items() {
+    moment += F64(blue.mesh.center(k).length()) * F64(cell.top)
+    on_top += F64(cell.top)
+  }
+
+  moment / on_top
+}
+
+test "in its turn the demo pours a pair, and goes on dabbing after the skim milk is full" {
+  set_time_limit(40m)
+  var demo = Demo(1), world = World(:cream, Mesh { side: 24 })
+  while not demo.step().has(:pour(:both)) {}
+  world.handle(:pour(:both))
+  for step in 0..90 * 60 {
+    inputs = demo.step()
+    if inputs.any(input => input is :pour(_)) { break }
+    for input in inputs { world.handle(input) }
+    world.step()
+    if step % 12 == 0 { world.note(tallies(world)) }
+  }
+
+  [skim, cream] = world.shown.dishfuls[..] else panic("a pair has two dishes")
+  expect dyes_in(skim).any(units => units > 0) and dyes_in(cream).any(units => units > 0)
+  expect skim.full_after is some(dabs) and world.shown.dabs >= dabs + 5
+  expect cream.full_after is none
+
+  // Blue is only there for the last burst.
+  expect spread_of_blue(skim) < spread_of_blue(cream) * 0.7
+  world.handle(:pour(:skim))
+  expect world.set_aside is none
 }

@@ -36,9 +36,9 @@ pub fn opening(edit chance: Rng) -> Script {
   script
 }
 
-type Design = rings | pinwheel | stripes | confetti
+type Design = rings | pinwheel | stripes | confetti | side_by_side
 
-// The designs take turns. So do the palettes, which every second design uses.
+// The designs take turns. So do the palettes, which some of them use.
 pub fn experiment(number: Size, edit chance: Rng) -> Script {
   var script = Script.new()
   (palette, angle) = (palettes[number / 2 % palettes.size], any_angle(edit chance))
@@ -47,6 +47,7 @@ pub fn experiment(number: Size, edit chance: Rng) -> Script {
     :pinwheel => pinwheel(edit script, palette, angle)
     :stripes => stripes(edit script, angle)
     :confetti => confetti(edit script, palette, angle)
+    :side_by_side => side_by_side(edit script, angle)
   }
 
   script
@@ -123,6 +124,29 @@ fn confetti(edit script: Script, palette: [Coloring; 3], angle: F32) {
   dab(edit script, Vec2.zero())
   two_blooms(edit script, palette, angle)
   sail(edit script, angle)
+}
+
+// The same dab again and again in both milks, until well after the skim milk is spent. Pepper shows
+// how far each burst goes. The milk is kept pale at first, so that the last bursts stand out in it.
+fn side_by_side(edit script: Script, angle: F32) {
+  script.pour(:both)
+  for round in 1..=14 {
+    if round is 1 | 4 | 8 { circle_the_middle(edit script, :yellow, angle) }
+    if round == 12 { circle_the_middle(edit script, :red, angle) }
+    if round == 14 { circle_the_middle(edit script, :blue, angle) }
+    script.tap(:pepper, Vec2.zero())
+    script.wait(1)
+    script.tap(:swab, Vec2.zero())
+    script.wait(3.5)
+  }
+
+  script.wait(3)
+}
+
+fn circle_the_middle(edit script: Script, coloring: Coloring, angle: F32) {
+  for k in 0..5 {
+    script.tap(:dropper(coloring), around(angle, F32(k) / 5) * 0.16)
+  }
 }
 
 // ## Steps that the experiments share

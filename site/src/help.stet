@@ -34,7 +34,10 @@ pub view Help() {
       </p>
       <h3>"Things to try"</h3>
       <ul>
-        <li>"Count the dabs that it takes to use up the fat in skim milk. What about cream?"</li>
+        <li>
+          "How many dabs does it take to use up the fat in skim milk? What about cream? Press "
+          "\"Both\" to try them side by side."
+        </li>
         <li>"Put a drop next to the swab, and look under it while it bursts."</li>
         <li>"Dab two places at once, and see where the colors meet."</li>
         <li>"Hold the swab down until the whole dish is soapy. Will a boat still go?"</li>
