@@ -42,6 +42,7 @@ pub type Dish {
 // `fine` is the mesh for the dyes.
 pub fn Dish.new(milk: Milk, fine: Mesh) -> Dish {
   claim result.milk == milk and result.is_clean() and result.is_sound()
+  claim result.red.mesh == fine
 
   Dish {
     milk,

@@ -17,7 +17,9 @@ const swab_soapiness: F32 = 45
 // `full_after` is how many dabs there had been when the gauge first called the fat full.
 pub data Dishful { dish: Dish, pepper: Pepper, fleet: Fleet, full_after: Size? = none }
 
-pub spec fn Dishful.is_fresh(self) -> Bool { @dish.is_clean() and @fleet.is_empty() }
+pub spec fn Dishful.is_fresh(self) -> Bool {
+  @dish.is_clean() and @fleet.is_empty() and @full_after is none
+}
 
 // Whether no substance has been lost, and none has been gained without a source in the milk.
 // A tool that has been lifted isn't one.
@@ -32,24 +34,27 @@ spec fn Dishful.has_source_of(self, substance: Substance, touches: [Touch]) -> B
     or any touch in touches { touch.is_down() and substance.is_carried_by(touch.tool) }
 }
 
-// Whether it's the same milk, its fat has kept what it caught, and no boat has been launched.
+// Whether it's the same milk, its fat has kept what it caught, no boat has been launched, and any
+// "Full after" is as it was.
 pub spec fn Dishful.has_lasted(self, earlier: Dishful) -> Bool {
   @dish.milk == earlier.dish.milk
     and @dish.soap.fat_has_kept(earlier.dish.soap)
     and @fleet.launched == earlier.fleet.launched
+    and (earlier.full_after is none or @full_after == earlier.full_after)
     and if earlier.dish.is_sound() { @dish.is_sound() }
 }
 
 // `fine` is the mesh for the dyes.
 pub fn Dishful.new(milk: Milk, fine: Mesh) -> Dishful {
   claim result.dish.milk == milk and result.is_fresh() and result.dish.is_sound()
+  claim result.dish.red.mesh == fine
 
   Dishful { dish: Dish(milk, fine), pepper: Pepper(), fleet: Fleet() }
 }
 
 pub fn Dishful.step(edit self, touches: [Touch]) {
   claim @has_conserved(old self, touches) and @has_lasted(old self)
-  claim @dish.soap.fat_has_caught(old @dish.soap)
+  claim @dish.soap.fat_has_caught(old @dish.soap) and @full_after == old @full_after
   claim @dish.soap.has_aged(old @dish.soap, ticks_per_step)
 
   @use_tools(touches)

@@ -67,6 +67,8 @@ pub fn Touch.tip(self, radius: F32) -> Spot {
 pub fn Touch.drop(self) -> Spot { @tip(@drop_radius) }
 
 pub fn Touch.step(edit self) {
+  claim @steps == old @steps + 1 and @tool == old @tool and @holder == old @holder
+
   move = no_longer_than((@aim - @at) * 0.4, longest_move)
   (@at, @velocity) = (@at + move, move / step_seconds)
   @age += step_seconds

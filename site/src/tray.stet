@@ -22,21 +22,27 @@ pub spec fn Tray.is_sound(self) -> Bool {
 
 pub spec fn Tray.is_fresh(self, serving: Serving) -> Bool {
   @serving == serving
+    and @dabs == 0
     and @dishfuls.map(dishful => dishful.dish.milk) == serving.milks()
-    and every dishful in @dishfuls { dishful.is_fresh() }
+    and every dishful in @dishfuls {
+      dishful.is_fresh() and dishful.dish.red.mesh == @dishfuls[0].dish.red.mesh
+    }
 }
 
-// Whether these are the same dishes as before.
+// Whether these are the same dishes as before, and their count hasn't fallen.
 pub spec fn Tray.has_lasted(self, earlier: Tray) -> Bool {
   @serving == earlier.serving
     and @dishfuls.size == earlier.dishfuls.size
+    and @dabs >= earlier.dabs
     and every k, before in earlier.dishfuls { @dishfuls[k].has_lasted(before) }
 }
 
-// Whether a boat has been launched in each dish if that's the tool, and the milk is as it was.
+// Whether a swab has counted one, a boat has been launched in each dish, and nothing else has
+// changed.
 pub spec fn Tray.has_been_pressed(self, earlier: Tray, tool: Tool) -> Bool {
   @serving == earlier.serving
     and @dishfuls.size == earlier.dishfuls.size
+    and @dabs == earlier.dabs + (if tool is :swab { 1 } else { 0 })
     and every k, before in earlier.dishfuls {
       identical(@dishfuls[k], Dishful { ..before, fleet: @dishfuls[k].fleet })
         and if tool is :boat {
@@ -67,6 +73,8 @@ pub fn Tray.add_coloring(edit self, spot: Spot, recipe: Vec3) {
 
 // Does what a tool does at once. The rest comes in the steps for which it's down.
 pub fn Tray.press(edit self, tool: Tool, place: Vec2) {
+  claim @has_been_pressed(old self, tool)
+
   if tool is :swab { @dabs += 1 }
   if tool is :boat {
     for edit dishful in @dishfuls { dishful.fleet.launch(place) }
@@ -74,6 +82,17 @@ pub fn Tray.press(edit self, tool: Tool, place: Vec2) {
 }
 
 pub fn Tray.step(edit self, touches: [Touch]) {
+  // It's a fair test. Each dish takes one step of its own, from just where it was, with the same
+  // touches as the other, and is left as that step left it.
+  claim Dishful.step.calls.size == @dishfuls.size
+  claim before Dishful.step(dishful, given) {
+    identical(given, touches) and identical(dishful, (old @dishfuls)[Dishful.step.calls.size])
+  }
+
+  claim every dishful in @dishfuls {
+    any Dishful.step(stepped, _) returned _ { identical(stepped, dishful) }
+  }
+
   @dabs += touches.count(touch => touch.has_dabbed_again())
   for edit dishful in @dishfuls { dishful.step(touches) }
 }
@@ -86,6 +105,14 @@ pub fn Tray.note(edit self, tallies: [Tally]) {
 }
 
 pub fn Tray.readings(self, tallies: [Tally]) -> List<Reading> {
+  claim result.size == @dishfuls.size
+  claim every k, reading in result {
+    reading.dabs == @dabs
+      and reading.milk == @dishfuls[k].dish.milk
+      and reading.full_after == @dishfuls[k].full_after
+      and reading.tally == tallies[k]
+  }
+
   List.filled_by(@dishfuls.size, k => Reading {
     milk: @dishfuls[k].dish.milk,
     tally: tallies[k],

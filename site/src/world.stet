@@ -1,6 +1,7 @@
 // The dish or the pair, and everything that's touching it.
 import shading { Vec2 }
 import ./dish { step_seconds }
+import ./dishful { Dishful }
 import ./hand { Hand }
 import ./mesh { Mesh }
 import ./outline { Outline }
@@ -169,6 +170,15 @@ pub fn World.step(edit self) {
   claim @shown.has_stepped(old @shown, @touches)
   claim every touch in @touches { old @is_using(touch.tool) }
 
+  // A swab that's still held counts one more at 2 seconds, at 3, and so on.
+  claim @shown.dabs
+    == old @shown.dabs + @touches.count(touch => {
+      touch.tool is :swab
+        and touch.holder is not none
+        and touch.steps >= 120
+        and touch.steps % 60 == 0
+    })
+
   move_tools(edit @touches)
   @shown.step(@touches)
   @go_on_pouring()
@@ -184,7 +194,18 @@ fn move_tools(edit touches: List<Touch>) {
 }
 
 // Takes note of what the gauge says of each dish that's shown.
-pub fn World.note(edit self, tallies: [Tally]) { @shown.note(tallies) }
+pub fn World.note(edit self, tallies: [Tally]) {
+  claim @shown.dabs == old @shown.dabs and identical(@touches, old @touches)
+  claim every k, before in old @shown.dishfuls {
+    spec is_first_time = before.full_after is none and tallies[k].phase() is :spent
+    identical(
+      @shown.dishfuls[k],
+      if is_first_time { Dishful { ..before, full_after: @shown.dabs } } else { before },
+    )
+  }
+
+  @shown.note(tallies)
+}
 
 fn World.go_on_pouring(edit self) {
   if edit @old_tray is some(last) { last.covered += step_seconds / pouring_seconds }
