@@ -228,6 +228,12 @@ h2 { margin: 0 0 0.35rem; font-size: 0.8rem; font-weight: 700; }
   .caption .soap { display: block; }
 }
 
+@container margin (width < 5.5rem) {
+  .caption { padding-inline: 0.25em; }
+  .caption .fat { display: flex; flex-wrap: wrap; gap: 0 0.3em; }
+  .caption progress { display: none; }
+}
+
 @container margin (width >= 14rem) {
   .caption dl { display: flex; flex-wrap: wrap; justify-content: space-between; column-gap: 0.5em; }
   .caption dl div { gap: 0.3em; }

@@ -217,6 +217,7 @@ test "each dish has its own gauge, and in any window they're whole and clear of 
       expect skim.width > min(room.width, room.height) / 2 - 4.1
       expect counts(tab).size == 3 and names(tab).size == 2
       expect tab.texts(css(".fat .number")).size == 2
+      expect not tab.overflows_horizontally(css(".caption"))
       if min(width, height) >= 320 and max(width, height) >= 568 { expect needs_no_scrolling(tab) }
     }
   }
