@@ -111,7 +111,7 @@ pub fn World.handle(edit self, input: Input) {
   }
 
   claim @is_own == match input {
-    :press(:pointer(_) | :keyboard, _, _) => true
+    :press(:pointer(_) | :keyboard | :dotting, _, _) => true
     :pour(_) => false
     else => old @is_own or is_returning
   }

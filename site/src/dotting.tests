@@ -1,0 +1,129 @@
+import shading { Vec2, vec2 }
+import ./dishful { Dishful }
+import ./hand { Hand }
+import ./handling { are_twins, dyes_in, lone, run_for, soap_amount, soap_in, soap_tally }
+import ./mesh { Mesh }
+import ./probes { energy, is_still }
+import ./world { World }
+
+const rough = Mesh { side: 48 }
+
+fn start(edit world: World) -> Dotting {
+  var dotting = Dotting()
+  for input in dotting.start() { world.handle(input) }
+  dotting
+}
+
+fn play(edit world: World, edit dotting: Dotting, steps: Int) {
+  for _ in 0..steps {
+    for input in dotting.step() { world.handle(input) }
+    world.step()
+  }
+}
+
+fn dot(edit world: World) {
+  var dotting = start(edit world)
+  play(edit world, edit dotting, 4 * 60)
+}
+
+// Whether each of the twenty places has just the dyes of its color on top.
+fn has_twenty_drops(dishful: Dishful) -> Bool {
+  dish = dishful.dish
+  first_drops().size == 20 and first_drops().all(((coloring, place)) => {
+    cell = dish.red.mesh.cell_at(place)
+    (dish.red.cells.items()[cell].top > 1_000_000) == (coloring is :red | :purple)
+      and (dish.yellow.cells.items()[cell].top > 1_000_000) == (coloring is :yellow | :green)
+      and (dish.blue.cells.items()[cell].top > 1_000_000) == (coloring is :green | :blue | :purple)
+  })
+}
+
+test "twenty drops fall one at a time, from the middle outward, in about 3 seconds" {
+  var dotting = Dotting(), falls = List<(Int, F32)>()
+  expect not dotting.is_falling() and dotting.step().is_empty()
+  var inputs = dotting.start()
+  for step in 0..10 * 60 {
+    for input in replace(edit inputs, []) + dotting.step() {
+      if input is :press(_, _, place) { falls.push((step, place.length())) }
+    }
+  }
+
+  expect falls.map(fall => fall.0) == List.filled_by(20, k => k * 9)
+  expect every k in 1..20 { falls[k].1 > falls[k - 1].1 }
+}
+
+test "the drops are falling for as long as a dropper is in the milk" {
+  set_time_limit(2m)
+  var world = World(:cream, Mesh { side: 8 })
+  var dotting = start(edit world)
+  while dotting.is_falling() {
+    expect world.touches.any(touch => touch.is_down())
+    play(edit world, edit dotting, 1)
+  }
+
+  world.step()
+  expect not world.touches.any(touch => touch.is_down())
+}
+
+test "each drop is like one that's tapped, and the milk stays still and free of soap" {
+  set_time_limit(5m)
+  var dotted = World(:cream, rough), tapped = World(:cream, rough)
+  dot(edit dotted)
+  for (coloring, place) in first_drops() {
+    handling.tap(edit tapped, :dropper(coloring), place.x, place.y)
+  }
+
+  run_for(edit tapped, 1)
+  expect are_twins(lone(dotted), lone(tapped)) and has_twenty_drops(lone(dotted))
+  expect is_still(lone(dotted).dish) and soap_amount(dotted) == 0 and dotted.shown.dabs == 0
+  expect dotted.is_own and dotted.touches.is_empty()
+}
+
+test "a pair gets the same drops at the same moments, and dotting it again adds no dye" {
+  set_time_limit(10m)
+  var world = World(:both, Mesh { side: 96 })
+  var dotting = start(edit world)
+  for _ in 0..4 * 60 {
+    play(edit world, edit dotting, 1)
+    expect dyes_in(world.shown.dishfuls[0]) == dyes_in(world.shown.dishfuls[1])
+  }
+
+  expect world.shown.dishfuls.all(has_twenty_drops)
+  dyes = world.shown.dishfuls.map(dyes_in)
+  dot(edit world)
+  expect world.shown.dishfuls.map(dyes_in) == dyes
+}
+
+test "a dab among falling drops does just what it does in plain cream" {
+  set_time_limit(5m)
+  var dotted = World(:cream, rough), plain = World(:cream, rough)
+  var dotting = start(edit dotted)
+  handling.tap(edit dotted, :swab, 0, 0)
+  handling.tap(edit plain, :swab, 0, 0)
+  play(edit dotted, edit dotting, 4 * 60)
+  for _ in 0..4 * 60 { plain.step() }
+
+  (dish, other) = (lone(dotted).dish, lone(plain).dish)
+  expect dotted.shown.dabs == 1 and soap_tally(dotted) == soap_tally(plain)
+  expect dish.soap.loose.items() == other.soap.loose.items()
+  expect dish.soap.bound.items() == other.soap.bound.items()
+  expect energy(dish) == energy(other) > 0 and dyes_in(lone(dotted)).all(units => units > 0)
+}
+
+test "falling drops don't take the tool out of anyone's hand" {
+  set_time_limit(2m)
+  var world = World(:cream, Mesh { side: 8 })
+  hands = [Hand.keyboard, :pointer(0), :pointer(1)]
+  for hand in hands { world.handle(:press(hand, :toothpick, vec2(0.8, 0))) }
+  dot(edit world)
+  expect world.touches.map(touch => touch.holder) == hands.map(hand => some(hand))
+}
+
+test "once it's stopped no more drops fall, and it starts again from the middle" {
+  var dotting = Dotting()
+  first = dotting.start()
+  for _ in 0..each(0, 9, 100) { _ = dotting.step() }
+  dotting.stop()
+  expect not dotting.is_falling()
+  for _ in 0..4 * 60 { expect dotting.step().is_empty() }
+  expect dotting.start() == first and dotting.is_falling()
+}
