@@ -60,6 +60,8 @@ h2 { margin: 0 0 0.35rem; font-size: 0.8rem; font-weight: 700; }
 .tools svg { width: 1.6rem; height: 1.6rem; }
 .tools [aria-pressed="true"] { color: white; background: #24408e; border-color: #24408e; }
 
+.colors { display: grid; gap: 0.25rem; }
+.dot-it { gap: 0.3rem; height: 2rem; min-height: 0; padding: 0 0.5rem; font-size: 0.8rem; white-space: nowrap; }
 .colorings { display: grid; grid-template-columns: repeat(5, 1fr); }
 .colorings button { display: grid; place-items: center; height: 2.5rem; padding: 0; border-radius: 10px; }
 .colorings svg { width: 1.85rem; height: 1.85rem; fill: currentColor; }
@@ -140,13 +142,15 @@ h2 { margin: 0 0 0.35rem; font-size: 0.8rem; font-weight: 700; }
   .bring-back { padding-inline: min(0.5rem, 1.5vw); }
   .bring-back, .segmented button { font-size: min(0.8rem, 4vw); }
   .kit { grid-template-columns: 1fr auto; align-items: center; }
-  .pouring, .notes .gauge, .hint, .tools, .colorings { grid-column: 1 / -1; }
+  .pouring, .notes .gauge, .hint, .tools, .colors { grid-column: 1 / -1; }
   h1 { font-size: 1.2rem; }
   .actions { grid-area: 1 / 2; }
   .hint { font-size: clamp(0.68rem, 3.4vw, 0.78rem); text-align: center; }
 
   .tools { grid-template-columns: repeat(4, 1fr); }
   .tools button { padding: 0.35rem 0; }
+  .colors { grid-template-columns: 1fr auto; align-items: center; }
+  .colorings svg { max-width: 9.5vw; }
   .notes .gauge { display: grid; grid-template-columns: 1fr auto; align-items: center; column-gap: 0.6em; font-size: min(0.72rem, 3.1vw); white-space: nowrap; }
   .notes .soap { grid-column: 1 / -1; }
   .notes .count { flex-wrap: nowrap; margin: 0; font-size: inherit; line-height: 1.2; }

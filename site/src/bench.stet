@@ -1,6 +1,7 @@
 // What the experimenter has chosen and done, which the page's controls share with its main loop.
 import shading { Vec2 }
 import ./demo { Demo }
+import ./dotting { Dotting }
 import ./hand { Hand }
 import ./outline { Outline }
 import ./paint/layers { Layer }
@@ -14,6 +15,7 @@ pub var layer = Layer.top
 pub var is_demonstrating = true
 
 var demo = Demo(Random.below(1_000_000))
+var dotting = Dotting()
 
 // These wait here until the next step.
 var inputs: List<Input> = []
@@ -26,6 +28,8 @@ pub live serving = @outline.serving
 pub live can_bring_back = @has_world and @outline.set_aside is not none
 
 fn send(input: Input) {
+  // Drops that were meant for one dish never fall into the next.
+  if input is :pour(_) | :bring_back { @dotting.stop() }
   @outline = @outline.after(input)
   @inputs.push(input)
 }
@@ -49,6 +53,14 @@ pub fn bring_back() {
   if not @can_bring_back { return }
   take_over()
   send(:bring_back)
+}
+
+// A dab comes next, so this picks up the swab.
+pub fn dot() {
+  if @dotting.is_falling() { return }
+  pick_up(:swab)
+  if not @has_world { return }
+  for input in @dotting.start() { send(input) }
 }
 
 pub fn press(hand: Hand, place: Vec2) {
@@ -78,6 +90,7 @@ pub fn start_world() -> Serving {
 }
 
 pub fn lose_world() {
+  @dotting.stop()
   (@outline, @has_world) = (Outline { serving: opening_after(@serving) }, false)
 }
 
@@ -101,5 +114,6 @@ pub fn take_inputs() -> List<Input> {
     for input in @demo.step() { send(input) }
   }
 
+  for input in @dotting.step() { send(input) }
   replace(edit @inputs, [])
 }

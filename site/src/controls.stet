@@ -27,6 +27,21 @@ pub view Tools() {
     <ToolButton tool={:boat} label="Boat" icon={icons.sailboat}/>
     <ToolButton tool={:toothpick} label="Toothpick" icon={icons.spline}/>
   </div>
+  <div class="colors">
+    <Colorings/>
+    <button class="dot-it" data-tip="A rainbow of twenty drops" on.click={bench.dot()}>
+      <Icon name={icons.droplets}/>
+      <span>"Dot it"</span>
+    </button>
+  </div>
+  <Hint all={all_hints}>
+    <p>
+      if bench.is_demonstrating { {watching_hint} } else { {hint(bench.tool)} }
+    </p>
+  </Hint>
+}
+
+view Colorings() {
   <div class="colorings" role="group" aria-label="Food coloring">
     for coloring in Coloring.all {
       <button
@@ -40,11 +55,6 @@ pub view Tools() {
       </button>
     }
   </div>
-  <Hint all={all_hints}>
-    <p>
-      if bench.is_demonstrating { {watching_hint} } else { {hint(bench.tool)} }
-    </p>
-  </Hint>
 }
 
 view ToolButton(tool: Tool, label: Str, icon: icons.Drawing) {

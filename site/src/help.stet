@@ -34,6 +34,7 @@ pub view Help() {
       </p>
       <h3>"Things to try"</h3>
       <ul>
+        <li>"Press \"Dot it\" for a rainbow of drops, and then dab the middle."</li>
         <li>
           "How many dabs does it take to use up the fat in skim milk? What about cream? Press "
           "\"Both\" to try them side by side."

@@ -13,6 +13,7 @@ import ./touch { reach }
 
 pub type Action =
   | pick_up(Tool)
+  | dot
   | move_ring(Vec2)
   | use_in_ring
   | use_in_middle
@@ -33,6 +34,7 @@ pub const commands: List<Command<Action>> = [
   Command { id: :pick_up(:dropper(:green)), label: "Green", keys: "3" },
   Command { id: :pick_up(:dropper(:blue)), label: "Blue", keys: "4" },
   Command { id: :pick_up(:dropper(:purple)), label: "Purple", keys: "5" },
+  Command { id: :dot, label: "Dot it", keys: "o" },
   Command { id: :move_ring(vec2(-1, 0)), label: "Move the ring left", keys: "left" },
   Command { id: :move_ring(vec2(1, 0)), label: "Move the ring right", keys: "right" },
   Command { id: :move_ring(vec2(0, -1)), label: "Move the ring up", keys: "up" },
@@ -64,6 +66,7 @@ pub fn press(event: KeyEvent) {
   if event.repeat and chosen is not :move_ring(_) { return }
   match chosen {
     :pick_up(tool) => bench.pick_up(tool)
+    :dot => bench.dot()
     :move_ring(way) => move_ring(way * ring_step)
     :use_in_ring => hold_in_ring(event.code)
     :use_in_middle => tap(Vec2.zero())
