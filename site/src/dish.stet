@@ -109,7 +109,7 @@ spec fn only_gained(dye: Dye, earlier: Dye, strength: F32) -> Bool {
 
 // `recipe` has the strengths of red, yellow and blue.
 pub fn Dish.add_coloring(edit self, spot: Spot, recipe: Vec3) {
-  claim identical(@soap, old @soap)
+  claim identical(@soap, old @soap) and identical(@flow, old @flow)
   claim only_gained(@red, old @red, recipe.x)
   claim only_gained(@yellow, old @yellow, recipe.y)
   claim only_gained(@blue, old @blue, recipe.z)

@@ -44,6 +44,14 @@ pub spec fn Dishful.has_lasted(self, earlier: Dishful) -> Bool {
     and if earlier.dish.is_sound() { @dish.is_sound() }
 }
 
+// Whether the soap, the milk's motion and all that floats are exactly as they were.
+spec fn Dishful.differs_only_in_color(self, earlier: Dishful) -> Bool {
+  identical(@dish.soap, earlier.dish.soap)
+    and identical(@dish.flow, earlier.dish.flow)
+    and identical(@pepper, earlier.pepper)
+    and identical(@fleet, earlier.fleet)
+}
+
 // `fine` is the mesh for the dyes.
 pub fn Dishful.new(milk: Milk, fine: Mesh) -> Dishful {
   claim result.dish.milk == milk and result.is_fresh() and result.dish.is_sound()
@@ -103,6 +111,7 @@ fn Dishful.apply(edit self, touch: Touch) {
 
   claim @dish.soap.only_gained_on_top(old @dish.soap) and @dish.soap.has_aged(old @dish.soap, 0)
   claim @has_lasted(old self)
+  claim if touch.tool is :dropper(_) { @differs_only_in_color(old self) }
 
   match touch.tool {
     :swab => {
