@@ -2,9 +2,10 @@
 import test_tabs { BoundingBox, BrowserTab, TestColor, css, open_blank_tab, wait }
 
 // Drawing is slow in a test, so it's left off until there's something to look at.
-pub fn open_page(width: Int = 720, height: Int = 420) -> BrowserTab {
+pub fn open_page(width: Int = 720, height: Int = 420, has_touch: Bool = false) -> BrowserTab {
   tab = open_blank_tab()
   tab.add_gpu()
+  if has_touch { tab.add_touch_screen() }
   tab.resize(width, height)
   tab.visit("/")
   wait(50ms)
