@@ -3,6 +3,10 @@
 @palette { color: #24408e; gray: warm }
 
 :root { --radius: 12px; --font-heading: ui-rounded, "Nunito", "Varela Round", system-ui, sans-serif; }
+
+/* The look would enlarge these for a touch screen, and then less would fit than with a mouse. */
+:root { --control-height: 2rem; --look-text: 0.875rem; --small: calc(0.875rem * 0.93); }
+
 html, body { height: 100%; overflow: hidden; background: #17485a; }
 
 /* The canvas fills the window, and the dish is drawn in whatever room the cards leave. */
@@ -103,6 +107,12 @@ h2 { margin: 0 0 0.35rem; font-size: 0.8rem; font-weight: 700; }
 .help { user-select: text; }
 .help header { display: flex; align-items: center; justify-content: space-between; }
 .help h2 { margin: 0; font-size: 1.3rem; color: #24408e; }
+
+/* Fingers get taller buttons wherever there's height to spare. Cards at the sides have no width to spare. */
+@media (pointer: coarse) and ((min-height: 760px) or (max-aspect-ratio: 3 / 4)) {
+  .kit, .notes { --control-height: 2.75rem; }
+  @media (aspect-ratio > 6 / 5) { .actions .icon { width: 2rem; } }
+}
 
 /* In a large window there's room for larger cards. */
 @media (min-width: 1400px) and (min-height: 760px) {
