@@ -1,5 +1,5 @@
 // Fingers on the cards, while others are busy.
-import test_tabs { BrowserTab, css, wait }
+import test_tabs { BrowserTab, css, open_blank_tab, wait }
 import ./viewer {
   count_near, counts, is_blue, is_milk, is_red, look, marked_milk, open_page, pixel_at, redraw,
 }
@@ -86,4 +86,127 @@ test "a finger that slides off a button presses nothing, and a lone tap acts onc
   tab.finger_up()
   tab.tap("Show me")
   expect tab.is_visible("My turn")
+}
+
+// The buttons need no GPU, and are much quicker without one.
+fn open_cards(width: Int = 844, height: Int = 600) -> BrowserTab {
+  tab = open_blank_tab()
+  tab.add_touch_screen()
+  tab.resize(width, height)
+  tab.visit("/")
+  tab
+}
+
+// Each of these changes what the page shows. A second press of "Keys" or of the show's button
+// would change it back.
+const presses: List<Text> = [
+  "Pepper", "Boat", "Toothpick", "Swab", "Red", "Yellow", "Green", "Blue", "Purple", "Dot it",
+  "Skim milk", "Both", "Cream", "Under", "Soap", "Top", "Show me", "My turn", "How it works",
+  "Keys", "Keys", "Close",
+]
+
+fn screens_after_each_press(tab: BrowserTab, press: fn(Str)) -> List<Text> {
+  var screens = List<Text>()
+  for button in presses {
+    press(button)
+    screens.push(tab.screen())
+  }
+
+  tab.close()
+  screens
+}
+
+type OtherFinger = away | in_the_milk | stirring | on_a_card | slid_on_a_card | on_a_button
+
+fn keep_busy(tab: BrowserTab, other: OtherFinger) {
+  match other {
+    :away => {}
+    :in_the_milk | :stirring => hold_in_milk(tab, 0, 0)
+    :on_a_card | :slid_on_a_card => hold(tab, css("h1"))
+    :on_a_button => hold(tab, "Under")
+  }
+
+  if other is :stirring { slide(tab, css("canvas"), 60, 60) }
+  if other is :slid_on_a_card { slide(tab, css("h1"), 0, 24) }
+}
+
+test "a tap on any button does just what a click does, whatever another finger is doing" {
+  set_time_limit(8m)
+  with_mouse = open_cards()
+  with_mouse.click("My turn")
+
+  // The one that's left out is "Bring it back", which needs a dish.
+  expect with_mouse.count(css("button:enabled")) == Set.of(presses).size - 3
+  clicked = screens_after_each_press(with_mouse, button => with_mouse.click(button))
+
+  for other in OtherFinger.all {
+    tab = open_cards()
+    tab.tap("My turn")
+    keep_busy(tab, other)
+    expect (other, screens_after_each_press(tab, button => second_tap(tab, button)))
+      == (other, clicked)
+  }
+}
+
+test "two taps that overlap both work, whichever ends first" {
+  set_time_limit(2m)
+  tab = open_cards()
+  hold(tab, "Boat")
+  hold(tab, "Soap", finger: 2)
+  for finger in each([1, 2], [2, 1]) { tab.finger_up(finger: finger) }
+  expect tab.texts(css("[aria-pressed=true]")) == ["Boat", "Cream", "Soap"]
+}
+
+test "a tap works even if another finger changes the button's label in the middle of it" {
+  set_time_limit(2m)
+  tab = open_cards()
+  hold(tab, "My turn")
+  hold_in_milk(tab, 0, 0, finger: 2)
+  expect tab.is_visible("Show me")
+  tab.finger_up()
+  expect tab.is_visible("My turn")
+}
+
+test "a tap may wobble, but not slide away or be interrupted" {
+  set_time_limit(2m)
+  tab = open_cards()
+  if each(false, true) { hold_in_milk(tab, 0, 0, finger: 2) }
+  hold(tab, "Boat")
+  slide(tab, "Boat", 6, -6)
+  tab.finger_up()
+  expect is_marked(tab, "Boat")
+
+  // The first ends on the next button, and the second comes back to its own.
+  for path in [[-80.0], [60.0, 0.0]] {
+    hold(tab, "Pepper")
+    for x in path { slide(tab, "Pepper", x, 0) }
+    tab.finger_up()
+    expect is_marked(tab, "Boat")
+  }
+
+  // This one only just leaves it.
+  tab.finger_down("Pepper", 40, 3)
+  tab.finger_move("Pepper", 40, -7)
+  tab.finger_up()
+  hold(tab, "Pepper")
+  tab.cancel_touch()
+  expect is_marked(tab, "Boat")
+}
+
+test "a finger that scrolls a card presses nothing, and another can still tap" {
+  set_time_limit(2m)
+  tab = open_cards(width: 640, height: 200)
+  top = tab.bounding_box(css("h1")).y
+  hold(tab, "Toothpick")
+  slide(tab, "Toothpick", 0, -40)
+  expect tab.bounding_box(css("h1")).y < top
+  second_tap(tab, "Under")
+  tab.finger_up()
+  expect is_marked(tab, "Swab") and is_marked(tab, "Under")
+
+  // Some phones begin to scroll after a shorter slide than this one does.
+  hold(tab, "Toothpick")
+  tab.scroll_by("Boat", 0, -4)
+  tab.finger_up()
+  expect is_marked(tab, "Swab")
 }
