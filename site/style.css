@@ -59,6 +59,9 @@ h2 { margin: 0 0 0.35rem; font-size: 0.8rem; font-weight: 700; }
 .hint > * { grid-area: 1 / 1; margin: 0; }
 .hint .room::before { content: attr(data-text); visibility: hidden; }
 
+/* A finger's events go to whatever it landed on, and are lost if that's a label that then changes. */
+button * { pointer-events: none; }
+
 .tools { display: grid; grid-template-columns: 1fr 1fr; gap: 0.4rem; }
 .tools button { flex-direction: column; gap: 0.15rem; height: auto; padding: 0.55rem 0; font-size: 0.8rem; }
 .tools svg { width: 1.6rem; height: 1.6rem; }

@@ -10,6 +10,7 @@ import ./controls
 import ./dish { step_seconds }
 import ./dye
 import ./experiments { first_drops }
+import ./fingers
 import ./gauge { Caption, Gauge }
 import ./help
 import ./keys
@@ -174,7 +175,7 @@ action read_gauge(counts: List<gpu.Buffer<Tally>>) {
 }
 
 view Page() {
-  <main class="light" on.keydown={keys.press(event)} on.keyup={keys.release(event)}>
+  <main class="light" on.mount={fingers.follow(element)} on.keydown={keys.press(event)} on.keyup={keys.release(event)}>
     <canvas
       role="img"
       aria-label={

@@ -1,0 +1,79 @@
+// What fingers do on the cards. A browser takes all the fingers on a screen for one gesture, and
+// clicks nothing while there are two. So the page follows each one, and does the clicking itself.
+import browser
+
+// A finger that strays more pixels than this is sliding, and not tapping.
+const wobble = 15.0
+
+// A finger that came down on a button, when its card was at `scroll`.
+data Tap { button: HTMLElement, x: F64, y: F64, scroll: (F64, F64) }
+
+var taps = Map<Int, Tap>()
+
+// Listens for the fingers on everything that's in `page`.
+pub fn follow(page: HTMLElement) {
+  page.on_touchstart(event => land(event))
+  page.on_touchmove(event => move(event))
+  page.on_touchend(event => lift(event), passive: false)
+  page.on_touchcancel(event => {
+    for finger in event.changed_touches { _ = @taps.swap_remove(finger.identifier) }
+  })
+}
+
+fn button_of(target: EventTarget?) -> HTMLElement? {
+  target?.as<Element>()?.closest("button, summary")?.as<HTMLElement>()
+}
+
+fn scroll_around(button: HTMLElement) -> (F64, F64) {
+  card = button.closest("section, dialog") else return (0.0, 0.0)
+  (card.scroll_left, card.scroll_top)
+}
+
+fn land(event: TouchEvent) {
+  for finger in event.changed_touches {
+    _ = @taps.swap_remove(finger.identifier)
+    button = button_of(finger.target) else continue
+    @taps[finger.identifier] = Tap {
+      button,
+      x: finger.client_x,
+      y: finger.client_y,
+      scroll: scroll_around(button),
+    }
+  }
+}
+
+fn move(event: TouchEvent) {
+  for finger in event.changed_touches {
+    if @taps.get(finger.identifier) is some(tap) and tap.is_spoiled_by(finger) {
+      _ = @taps.swap_remove(finger.identifier)
+    }
+  }
+}
+
+fn lift(event: TouchEvent) {
+  // Otherwise the browser would click too, after a finger that was alone.
+  if event.cancelable and button_of(event.target) is not none { event.prevent_default() }
+  for finger in event.changed_touches {
+    tap = @taps.swap_remove(finger.identifier) else continue
+    if not tap.is_spoiled_by(finger) { click(tap.button) }
+  }
+}
+
+fn Tap.is_spoiled_by(self, finger: Touch) -> Bool {
+  (x, y) = (finger.client_x, finger.client_y)
+
+  // A browser gives a button the fingers that only just miss it, and those can't slide off it.
+  has_slid_off = is_over(@button, @x, @y) and not is_over(@button, x, y)
+  has_slid_off or (x - @x).hypot(y - @y) > wobble or scroll_around(@button) != @scroll
+}
+
+fn is_over(button: HTMLElement, x: F64, y: F64) -> Bool {
+  box = button.get_bounding_client_rect()
+  box.left <= x <= box.right and box.top <= y <= box.bottom
+}
+
+action click(button: HTMLElement) {
+  overlap if running
+
+  await button.click()
+}
