@@ -107,6 +107,9 @@ button * { pointer-events: none; }
 .actions { display: flex; gap: 0.4rem; }
 .actions .demo { flex: 1; }
 
+.tip { pointer-events: none; }
+.tip.in-the-way { visibility: hidden; }
+
 .help { user-select: text; }
 .help header { display: flex; align-items: center; justify-content: space-between; }
 .help h2 { margin: 0; font-size: 1.3rem; color: #24408e; }

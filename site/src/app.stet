@@ -4,7 +4,6 @@ import gpu
 import graphics
 import page
 import shading { Vec2, vec2 }
-import widgets/tooltips
 import ./bench
 import ./controls
 import ./dish { step_seconds }
@@ -20,6 +19,7 @@ import ./serving { Serving }
 import ./soap
 import ./stage { Stage }
 import ./tally { Tally, count_rows }
+import ./tips
 import ./tray { Reading }
 import ./world { World }
 
@@ -225,6 +225,6 @@ view Page() {
       if not @is_pair { <Gauge reading={@readings[0]}/> }
     </section>
     <help.Help/>
-    <tooltips.Tooltips/>
+    <tips.Tips/>
   </main>
 }

@@ -10,10 +10,10 @@ const with_tips: List<Text> = [
 fn show_tip(tab: BrowserTab, button: Str, by_key: Bool) -> BoundingBox {
   tab.hover(css("h1"))
   if by_key {
-    tab.press_in(button, "tab")
+    tab.press_in(role(:button, button), "tab")
     tab.press("shift+tab")
   } else {
-    tab.hover(button)
+    tab.hover(role(:button, button))
   }
 
   wait(400ms)
