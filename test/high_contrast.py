@@ -27,6 +27,20 @@ function pause() { isPaused = true }
 function play() { isPaused = false; held.splice(0).forEach(draw => nextFrame(draw)) }
 const all = selector => [...document.querySelectorAll(selector)];
 const boxOf = thing => (box => [box.x, box.y, box.width, box.height])(thing.getBoundingClientRect());
+// Every run of words and every shape, apart from those that are meant to be faint.
+function sights() {
+  const isShape = part => part.matches("svg") || !part.textContent && !part.firstElementChild;
+  return all(":is(section, #stage, dialog) *:not(svg *, .room, .dish, :disabled, :disabled *)")
+    .filter(part => part.checkVisibility() && (!all("dialog").length || part.closest("dialog")))
+    .flatMap(part => {
+      if (isShape(part)) return [[part.cloneNode().outerHTML.slice(0, 60), boxOf(part), 3]];
+      return [...part.childNodes].filter(node => node.nodeName == "#text").map(words => {
+        const range = new Range();
+        range.selectNode(words);
+        return [words.data, boxOf(range), 4.5];
+      });
+    });
+}
 async function keep(png) {
   const bytes = Uint8Array.from(atob(png), letter => letter.charCodeAt(0));
   const bitmap = await createImageBitmap(new Blob([bytes]));
@@ -161,6 +175,46 @@ def faults_in_cards(tab):
             yield "the fat's bar can't be seen"
 
 
+def clarity(tab):
+    """The contrast of each word and shape with what's around it, and how much it needs."""
+    tab.look()
+    return [
+        (name, contrast(tab.pixels([x - 1, y - 1, width + 2, height + 2])) if width >= 4 else 0, enough)
+        for name, (x, y, width, height), enough in tab.run("sights()")
+    ]
+
+
+def faded_sights(tab, usual):
+    for (name, now, enough), (_, before, _) in zip(clarity(tab), usual, strict=True):
+        if now < min(enough, 0.9 * before):
+            yield f"{name} has faded"
+
+
+def faults_in_marks(tab):
+    marks = "all('[aria-pressed]').forEach((button, k) => button.ariaPressed = {}[k])"
+    chosen = tab.run("all('[aria-pressed]').map(button => button.ariaPressed)")
+    names = tab.run("all('[aria-pressed]').map(button => button.ariaLabel ?? button.textContent)")
+    looks = []
+    for state in ["false", "true"]:
+        tab.run(marks.format([state] * len(chosen)))
+        tab.look()
+        looks.append([tab.pixels(box) for box in tab.boxes("[aria-pressed]")])
+        yield from faults_in_cards(tab)
+    tab.run(marks.format(chosen))
+    for name, plain, marked in zip(names, *looks):
+        if sum(contrast(pair) >= 3 for pair in zip(plain, marked)) < len(plain) / 5:
+            yield f"it isn't plain when {name} is marked"
+
+
+def faults_in_themes(tab, scene, checks):
+    tab.set_theme(None)
+    usual = clarity(tab)
+    for theme in ["light", "dark"]:
+        tab.set_theme(theme)
+        for fault in [*faded_sights(tab, usual), *checks(tab)]:
+            yield f"{scene}, {theme}: {fault}"
+
+
 def faults(tab):
     for serving, key, dishes in [("cream", "c", 1), ("a pair", "v", 2)]:
         tab.run("play()")
@@ -168,11 +222,11 @@ def faults(tab):
         tab.wait_until(f"all('[role=status]').filter(p => p.textContent == '{REMARK}').length == {dishes}")
         tab.run("pause()")
         tab.wait_until("held.length > 0")
-        for theme in ["light", "dark"]:
-            tab.set_theme(theme)
-            tab.look()
-            for fault in faults_in_cards(tab):
-                yield f"{serving}, {theme}: {fault}"
+        if dishes == 2:
+            tab.press(*["ArrowLeft"] * 10)  # This puts the keyboard's ring over plain milk.
+        yield from faults_in_themes(tab, serving, faults_in_marks)
+    tab.press("?")
+    yield from faults_in_themes(tab, "the help", lambda _: [])
 
 
 def main():
