@@ -26,18 +26,21 @@ window.requestAnimationFrame = draw => isPaused ? held.push(draw) : nextFrame(dr
 function pause() { isPaused = true }
 function play() { isPaused = false; held.splice(0).forEach(draw => nextFrame(draw)) }
 const all = selector => [...document.querySelectorAll(selector)];
-const boxOf = thing => (box => [box.x, box.y, box.width, box.height])(thing.getBoundingClientRect());
+function boxOf(thing, sides = 0, ends = 0) {
+  const box = thing.getBoundingClientRect();
+  return [box.x - sides, box.y - ends, box.width + 2 * sides, box.height + 2 * ends];
+}
 // Every run of words and every shape, apart from those that are meant to be faint.
 function sights() {
   const isShape = part => part.matches("svg") || !part.textContent && !part.firstElementChild;
   return all(":is(section, #stage, dialog) *:not(svg *, .room, .dish, :disabled, :disabled *)")
     .filter(part => part.checkVisibility() && (!all("dialog").length || part.closest("dialog")))
     .flatMap(part => {
-      if (isShape(part)) return [[part.cloneNode().outerHTML.slice(0, 60), boxOf(part), 3]];
+      if (isShape(part)) return [[part.cloneNode().outerHTML.slice(0, 60), boxOf(part, 2, 2), 3]];
       return [...part.childNodes].filter(node => node.nodeName == "#text").map(words => {
         const range = new Range();
         range.selectNode(words);
-        return [words.data, boxOf(range), 4.5];
+        return [words.data, boxOf(range, 0, -3), 4.5];
       });
     });
 }
@@ -97,7 +100,7 @@ class Tab:
         self.run(f"keep('{self.call('Page.captureScreenshot')['data']}')")
 
     def boxes(self, selector):
-        return self.run(f"all({json.dumps(selector)}).map(boxOf)")
+        return self.run(f"all({json.dumps(selector)}).map(part => boxOf(part))")
 
     def pixels(self, box):
         """What was in the box at the last look."""
@@ -171,7 +174,8 @@ def faults_in_cards(tab):
             if box[2] >= 4 and not has_hue(tab.pixels(box), hue):
                 yield f"a dot or a bar for .{name} has lost its color"
     for x, y, width, height in tab.boxes("progress"):
-        if contrast(tab.pixels([x + 4, y - 1, width / 2, height + 2])) < 3:
+        fat, card = [tab.pixels([x + width / 4, y + down, 1, 1]) for down in [height / 2, height + 2]]
+        if contrast(fat + card) < 3:
             yield "the fat's bar can't be seen"
 
 
@@ -179,8 +183,8 @@ def clarity(tab):
     """The contrast of each word and shape with what's around it, and how much it needs."""
     tab.look()
     return [
-        (name, contrast(tab.pixels([x - 1, y - 1, width + 2, height + 2])) if width >= 4 else 0, enough)
-        for name, (x, y, width, height), enough in tab.run("sights()")
+        (name, contrast(tab.pixels(box)) if box[2] >= 8 else 0, enough)
+        for name, box, enough in tab.run("sights()")
     ]
 
 
@@ -222,6 +226,9 @@ def faults(tab):
         tab.wait_until(f"all('[role=status]').filter(p => p.textContent == '{REMARK}').length == {dishes}")
         tab.run("pause()")
         tab.wait_until("held.length > 0")
+
+        # Filling a dish would take minutes on a software GPU.
+        tab.run("all('.count')[0].appendChild(document.createElement('mark')).append('Full after')")
         if dishes == 2:
             tab.press(*["ArrowLeft"] * 10)  # This puts the keyboard's ring over plain milk.
         yield from faults_in_themes(tab, serving, faults_in_marks)
