@@ -57,7 +57,8 @@ h1 { margin: 0; font-size: 1.55rem; font-weight: 800; line-height: 1.05; color: 
 h2 { margin: 0 0 0.35rem; font-size: 0.8rem; font-weight: 700; }
 .hint { display: grid; font-size: 0.85rem; line-height: 1.4; color: var(--muted-foreground); }
 .hint > * { grid-area: 1 / 1; margin: 0; }
-.hint .room::before { content: attr(data-text); visibility: hidden; }
+.hint .room { visibility: hidden; }
+.hint .room::before { content: attr(data-text); }
 
 /* A finger's events go to whatever it landed on, and are lost if that's a label that then changes. */
 button * { pointer-events: none; }
@@ -263,4 +264,21 @@ button * { pointer-events: none; }
 @container margin (width >= 24rem) and (height >= 11rem) {
   .caption { gap: 0.4em; padding: 0.7em 0.9em; font-size: 0.85rem; }
   .caption .soap h2 { display: block; }
+}
+
+/* A high-contrast theme replaces every color and drops every shadow, so what's told by color keeps its own. */
+@media (forced-colors: active) {
+  .colorings button, .gauge .bar, .gauge i, .gauge progress, .gauge mark, #stage .ring { forced-color-adjust: none; }
+  :is(.tools, .milks) [aria-pressed="true"] { color: HighlightText; background: Highlight; border-color: Highlight; }
+
+  .colorings button { border: 0; outline-color: CanvasText; }
+  .colorings svg { stroke: CanvasText; stroke-width: 1; }
+  .colorings [aria-pressed="true"] { box-shadow: inset 0 0 0 3px Highlight; }
+
+  .gauge mark { color: MarkText; background: Mark; }
+  .gauge .bar, .gauge i, .gauge progress { outline: 1px solid CanvasText; }
+  .gauge .bar, .gauge progress, .gauge progress::-webkit-progress-bar { background: Canvas; }
+  .gauge progress { appearance: none; }
+  .gauge progress::-webkit-progress-value { background: CanvasText; }
+  .gauge progress::-moz-progress-bar { background: CanvasText; }
 }
