@@ -1,7 +1,8 @@
 // Fingers on the cards, while others are busy.
 import test_tabs { BrowserTab, css, open_blank_tab, wait }
 import ./viewer {
-  count_near, counts, is_blue, is_milk, is_red, look, marked_milk, open_page, pixel_at, redraw,
+  count_near, counts, holds, is_blue, is_milk, is_red, look, marked_milk, open_page, pixel_at,
+  redraw,
 }
 
 with test_tabs
@@ -209,4 +210,47 @@ test "a finger that scrolls a card presses nothing, and another can still tap" {
   tab.scroll_by("Boat", 0, -4)
   tab.finger_up()
   expect is_marked(tab, "Swab")
+}
+
+fn second_dab(tab: BrowserTab) {
+  hold_in_milk(tab, 0, 0, finger: 2)
+  tab.finger_up(finger: 2)
+  wait(50ms)
+}
+
+const creams_gauge = ".caption[aria-label=Cream]"
+
+test "a thumb that has slid on a gauge or on the tools doesn't block the milk" {
+  set_time_limit(8m)
+  tab = open_page(width: 390, height: 660, has_touch: true)
+  for button in ["Both", "Swab"] { tab.tap(button) }
+  wait(50ms)
+  for (card, dabs) in [(css(creams_gauge), "Dabs: 1"), (css("h1"), "Dabs: 2")] {
+    hold(tab, card)
+    slide(tab, card, 0, 24)
+    second_dab(tab)
+    expect counts(tab) == [dabs, dabs]
+    tab.finger_up()
+  }
+}
+
+test "a finger scrolls the help to the end of its keys, and doesn't touch the dish" {
+  set_time_limit(8m)
+  tab = open_page(width: 320, height: 568, has_touch: true)
+  for button in ["Cream", "Swab", "How it works", "Keys"] { tab.tap(button) }
+  expect not shows_last_key(tab)
+  for _ in 0..4 {
+    tab.finger_down(css(".help"), 140, 450)
+    tab.finger_move(css(".help"), 140, 50)
+    tab.finger_up()
+  }
+
+  expect shows_last_key(tab)
+  tab.press("escape")
+  wait(50ms)
+  expect counts(tab) == ["Dabs: 0"]
+}
+
+fn shows_last_key(tab: BrowserTab) -> Bool {
+  holds(tab.bounding_box(css(".help")), tab.bounding_box(css(".help dt", text: "How it works")))
 }
