@@ -225,11 +225,11 @@ test "a thumb that has slid on a gauge or on the tools doesn't block the milk" {
   tab = open_page(width: 390, height: 660, has_touch: true)
   for button in ["Both", "Swab"] { tab.tap(button) }
   wait(50ms)
-  for (card, dabs) in [(css(creams_gauge), "Dabs: 1"), (css("h1"), "Dabs: 2")] {
+  for (card, count) in [(css(creams_gauge), "Dabs: 1"), (css("h1"), "Dabs: 2")] {
     hold(tab, card)
     slide(tab, card, 0, 24)
     second_dab(tab)
-    expect counts(tab) == [dabs, dabs]
+    expect counts(tab) == [count, count]
     tab.finger_up()
   }
 }
@@ -253,4 +253,67 @@ test "a finger scrolls the help to the end of its keys, and doesn't touch the di
 
 fn shows_last_key(tab: BrowserTab) -> Bool {
   holds(tab.bounding_box(css(".help")), tab.bounding_box(css(".help dt", text: "How it works")))
+}
+
+fn dabs(tab: BrowserTab) -> Int {
+  counts(tab)[0].strip_prefix("Dabs: ")?.to_int() else panic("the gauge has no count")
+}
+
+// Each has slid by this much, from the middle of its card or of something on it.
+const slides: List<(F64, F64)> = [(0.0, 0.0), (0.0, 24.0), (0.0, -60.0), (40.0, 0.0), (-24.0, 9.0)]
+
+test "no finger on a card with nothing to scroll blocks the milk, wherever it slides" {
+  set_time_limit(16m)
+  (width, height) = each((390, 660), (667, 375))
+  tab = open_page(width: width, height: height, has_touch: true)
+  for button in ["Both", "Swab"] { tab.tap(button) }
+  wait(50ms)
+  for place in [css(".kit"), css(".notes"), css(creams_gauge), "Boat", "Bring it back"] {
+    for (x, y) in slides {
+      before = dabs(tab)
+      hold(tab, place)
+      slide(tab, place, x, y)
+      second_dab(tab)
+      tab.cancel_touch()
+      expect (place, x, y, dabs(tab)) == (place, x, y, before + 1)
+    }
+  }
+}
+
+type Thumb = comes_later | outlasts_another | outlasts_its_card
+
+test "a thumb that slides on a card never ends a line that a finger is drawing" {
+  set_time_limit(16m)
+  thumb = each(Thumb.all)
+  tab = open_page(has_touch: true)
+  tab.tap("Both")
+  wait(50ms)
+  if thumb is :comes_later { hold_in_milk(tab, -0.2, 0, finger: 2) }
+  hold(tab, css(creams_gauge))
+  match thumb {
+    :comes_later => {}
+    :outlasts_another => second_tap(tab, "Red")
+    :outlasts_its_card => second_tap(tab, "Cream")
+  }
+
+  wait(50ms)
+  slide(tab, css("canvas"), 0, 60)
+  if thumb is not :comes_later { hold_in_milk(tab, -0.2, 0, finger: 2) }
+  (across, down) = pixel_at(tab, 0.2, 0)
+  tab.finger_move(css("canvas"), across, down, finger: 2)
+  wait(900ms)
+  redraw(tab)
+  expect is_red(look(tab, -0.2, 0)) and is_red(look(tab, 0.1, 0))
+}
+
+test "a card that doesn't fit scrolls by finger, down or across" {
+  set_time_limit(2m)
+  (width, height, x, y) = each((640, 200, 0.0, -40.0), (400, 320, -40.0, 0.0))
+  tab = open_cards(width: width, height: height)
+  before = tab.bounding_box(css("h1"))
+  hold(tab, "Pepper")
+  slide(tab, "Pepper", x, y)
+  tab.finger_up()
+  after = tab.bounding_box(css("h1"))
+  expect (after.x < before.x, after.y < before.y) == (x < 0, y < 0)
 }
