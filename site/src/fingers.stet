@@ -1,9 +1,12 @@
-// What fingers do on the cards. A browser takes all the fingers on a screen for one gesture, and
-// clicks nothing while there are two. So the page follows each one, and does the clicking itself.
+// What fingers do on the cards. A browser takes all the fingers on a screen for one gesture. It
+// clicks nothing while there are two, and keeps them all from the milk once one begins to scroll.
+// So the page follows each finger itself, and leaves the browser only the scrolling that's needed.
 import browser
 
 // A finger that strays more pixels than this is sliding, and not tapping.
 const wobble = 15.0
+
+const cards = ".kit, .notes, .caption"
 
 // A finger that came down on a button, when its card was at `scroll`.
 data Tap { button: HTMLElement, x: F64, y: F64, scroll: (F64, F64) }
@@ -12,7 +15,7 @@ var taps = Map<Int, Tap>()
 
 // Listens for the fingers on everything that's in `page`.
 pub fn follow(page: HTMLElement) {
-  page.on_touchstart(event => land(event))
+  page.on_touchstart(event => land(event), passive: false)
   page.on_touchmove(event => move(event))
   page.on_touchend(event => lift(event), passive: false)
   page.on_touchcancel(event => {
@@ -25,11 +28,22 @@ fn button_of(target: EventTarget?) -> HTMLElement? {
 }
 
 fn scroll_around(button: HTMLElement) -> (F64, F64) {
-  card = button.closest("section, dialog") else return (0.0, 0.0)
+  card = button.closest("{cards}, dialog") else return (0.0, 0.0)
   (card.scroll_left, card.scroll_top)
 }
 
+// A page that was zoomed from the help needs its cards to pan it, and to zoom out again.
+fn has_anything_to_scroll(card: Element) -> Bool {
+  card.scroll_height > card.client_height
+    or card.scroll_width > card.client_width
+    or (window.visual_viewport is some(seen) and seen.scale > 1)
+}
+
 fn land(event: TouchEvent) {
+  if event.target_element?.closest(cards) is some(card) and not has_anything_to_scroll(card) {
+    if event.cancelable { event.prevent_default() }
+  }
+
   for finger in event.changed_touches {
     _ = @taps.swap_remove(finger.identifier)
     button = button_of(finger.target) else continue

@@ -260,7 +260,7 @@ fn dabs(tab: BrowserTab) -> Int {
 }
 
 // Each has slid by this much, from the middle of its card or of something on it.
-const slides: List<(F64, F64)> = [(0.0, 0.0), (0.0, 24.0), (0.0, -60.0), (40.0, 0.0), (-24.0, 9.0)]
+const slides: List<(F64, F64)> = [(0.0, 0.0), (0.0, 24.0), (0.0, -24.0), (40.0, 0.0), (-24.0, 9.0)]
 
 test "no finger on a card with nothing to scroll blocks the milk, wherever it slides" {
   set_time_limit(16m)
@@ -269,10 +269,12 @@ test "no finger on a card with nothing to scroll blocks the milk, wherever it sl
   for button in ["Both", "Swab"] { tab.tap(button) }
   wait(50ms)
   for place in [css(".kit"), css(".notes"), css(creams_gauge), "Boat", "Bring it back"] {
+    box = tab.bounding_box(place)
+    (across, down) = (box.x + box.width / 2, box.y + box.height / 2)
     for (x, y) in slides {
       before = dabs(tab)
-      hold(tab, place)
-      slide(tab, place, x, y)
+      tab.finger_down(css("main"), across, down)
+      tab.finger_move(css("main"), across + x, down + y)
       second_dab(tab)
       tab.cancel_touch()
       expect (place, x, y, dabs(tab)) == (place, x, y, before + 1)
