@@ -40,11 +40,13 @@ fn has_anything_to_scroll(card: Element) -> Bool {
 }
 
 fn land(event: TouchEvent) {
+  // This has to be settled now, since the card may be gone by the time that the finger slides.
   if event.target_element?.closest(cards) is some(card) and not has_anything_to_scroll(card) {
     if event.cancelable { event.prevent_default() }
   }
 
   for finger in event.changed_touches {
+    // A browser uses its numbers again, and the last finger's lifting may not have been heard.
     _ = @taps.swap_remove(finger.identifier)
     button = button_of(finger.target) else continue
     @taps[finger.identifier] = Tap {
@@ -89,5 +91,6 @@ fn is_over(button: HTMLElement, x: F64, y: F64) -> Bool {
 action click(button: HTMLElement) {
   overlap if running
 
+  button.focus(prevent_scroll: true, focus_visible: false)
   await button.click()
 }

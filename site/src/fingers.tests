@@ -1,5 +1,5 @@
 // Fingers on the cards, while others are busy.
-import test_tabs { BrowserTab, css, open_blank_tab, wait }
+import test_tabs { BrowserTab, css, open_blank_tab, role, wait }
 import ./viewer {
   count_near, counts, holds, is_blue, is_milk, is_red, look, marked_milk, open_page, pixel_at,
   redraw,
@@ -147,6 +147,17 @@ test "a tap on any button does just what a click does, whatever another finger i
     expect (other, screens_after_each_press(tab, button => second_tap(tab, button)))
       == (other, clicked)
   }
+}
+
+test "a tap takes the focus, and the keyboard's tooltip with it" {
+  set_time_limit(2m)
+  tab = open_cards()
+  tab.press_in("Yellow", "tab")
+  wait(400ms)
+  expect tab.is_visible("Green coloring")
+  tab.tap("Blue")
+  wait(400ms)
+  expect tab.is_focused("Blue") and not tab.is_visible(role(:tooltip))
 }
 
 test "two taps that overlap both work, whichever ends first" {
