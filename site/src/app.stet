@@ -175,7 +175,12 @@ action read_gauge(counts: List<gpu.Buffer<Tally>>) {
 }
 
 view Page() {
-  <main class="light" on.mount={fingers.follow(element)} on.keydown={keys.press(event)} on.keyup={keys.release(event)}>
+  <main
+    class="light"
+    on.mount={fingers.follow(element)}
+    on.keydown={keys.press(event)}
+    on.keyup={keys.release(event)}
+  >
     <canvas
       role="img"
       aria-label={
