@@ -1,5 +1,5 @@
 // How several files of tests play in a world that has no page.
-import shading { vec2 }
+import shading { Vec2, vec2 }
 import ./dish { step_seconds }
 import ./dishful { Dishful }
 import ./dye { Dye }
@@ -51,6 +51,10 @@ pub fn dyes_in(dishful: Dishful) -> [Int; 3] {
 }
 
 pub fn dye_amounts(world: World) -> [Int; 3] { dyes_in(lone(world)) }
+
+pub fn flakes_in(dishful: Dishful) -> List<Vec2> {
+  dishful.pepper.flakes.items().filter_map(slot => slot?.at)
+}
 
 pub fn are_twins(a: Dishful, b: Dishful) -> Bool {
   a.dish.milk == b.dish.milk

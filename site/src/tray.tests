@@ -1,6 +1,6 @@
 // How the two dishes of a pair go on.
 import shading { Vec2, vec2 }
-import ./handling { are_twins, dyes_in, lone, run_for, soap_in, tallies, tap, watch_for }
+import ./handling { are_twins, dyes_in, flakes_in, lone, run_for, soap_in, tallies, tap, watch_for }
 import ./world { Input, World }
 import ./hand { Hand }
 
@@ -58,6 +58,35 @@ test "each dish of a pair goes on, step for step, as a lone dish of its milk wou
   (skim, cream) = (lone(worlds[0]), lone(worlds[1]))
   expect not skim.pepper.is_empty() and skim.pepper.flakes.items() != cream.pepper.flakes.items()
   expect skim.fleet.launched == 1 and skim.fleet.boats.items() != cream.fleet.boats.items()
+}
+
+test "a boat starts at the same place in both dishes of a pair, and points the same way" {
+  var world = World(:both, Mesh { side: 8 })
+  tap(edit world, :boat, -0.5, 0.2)
+  tap(edit world, :boat, 0, 1)
+  [skim, cream] = world.shown.dishfuls.map(dishful => {
+    dishful.fleet.boats.items().filter_map(slot => slot)
+  }) else panic("a pair has two dishes")
+  expect skim.map(boat => boat.at) == [vec2(-0.5, 0.2), vec2(0, 0.83)] and cream == skim
+}
+
+fn flake_counts(world: World) -> List<Int> {
+  world.shown.dishfuls.map(dishful => flakes_in(dishful).size)
+}
+
+test "each dish of a pair holds 1,200 flakes, and then each new one takes the oldest's place" {
+  set_time_limit(20m)
+  var world = World(:both, Mesh { side: 8 })
+  world.handle(:press(:pointer(1), :pepper, vec2(-0.5, 0)))
+  for (steps, flakes) in [(300, 600), (300, 1200), (120, 1200)] {
+    for _ in 0..steps { world.step() }
+    expect flake_counts(world) == [flakes, flakes]
+  }
+
+  world.handle(:move(:pointer(1), vec2(0.5, 0)))
+  for _ in 0..660 { world.step() }
+  expect flake_counts(world) == [1200, 1200]
+  expect world.shown.dishfuls.flat_map(flakes_in).all(at => at.x >= 0)
 }
 
 fn boat_at(dishful: Dishful) -> Vec2 { dishful.fleet.boats.items()[0]?.at else panic("no boat") }

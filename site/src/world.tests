@@ -3,7 +3,7 @@ import shading { direction, vec2, vec3 }
 import ./amounts { Cell }
 import ./dye { Dye }
 import ./experiments { first_drops }
-import ./handling { lone, dye_amounts, run_for, soap_amount, soap_tally, tap }
+import ./handling { lone, dye_amounts, flakes_in, run_for, soap_amount, soap_tally, tap }
 import ./probes { is_still }
 
 const rough = Mesh { side: 48 }
@@ -20,6 +20,28 @@ test "a drop of green is yellow and blue, and falls where it's aimed" {
   expect dye_at(lone(world).dish.red, 0.4, -0.2) == Cell {}
   expect dye_at(lone(world).dish.blue, -0.2, 0.4) == Cell {}
   expect world.touches.is_empty()
+}
+
+test "a tap keeps each tool down for its own number of steps, and it's gone 27 steps later" {
+  set_time_limit(5m)
+  (tool, last_down, gone_after, soap, flakes) = each(
+    (Tool.swab, 60, 87, 42_340_800, 0),
+    (Tool.dropper(:red), 17, 44, 0, 0),
+    (Tool.pepper, 35, 62, 0, 70),
+    (Tool.toothpick, 9, 36, 0, 0),
+  )
+
+  var world = World(:cream, Mesh { side: 8 })
+  tap(edit world, tool, 0, 0)
+  for step in 1..=gone_after {
+    earlier = soap_amount(world)
+    world.step()
+    expect world.touches.any(touch => touch.is_down()) == (step <= last_down)
+    expect (soap_amount(world) > earlier) == (tool is :swab and step <= last_down)
+    expect world.touches.is_empty() == (step == gone_after)
+  }
+
+  expect soap_amount(world) == soap and flakes_in(lone(world)).size == flakes
 }
 
 test "two hands each move and let go of their own tool" {
@@ -54,26 +76,22 @@ test "a toothpick drags color along with it, and adds no soap" {
   expect lone(world).dish.soap.loose.items().all(cell => cell == Cell {})
 }
 
-fn flake_places(world: World) -> List<Vec2> {
-  lone(world).pepper.flakes.items().filter_map(slot => slot?.at)
-}
-
 test "pepper lies still until soap chases it, and stays in the dish" {
   set_time_limit(2m)
   var world = World(:skim, rough)
   tap(edit world, :pepper, 0.1, 0)
   tap(edit world, :pepper, 0, 2)
   run_for(edit world, 0.7)
-  fallen = flake_places(world)
+  fallen = flakes_in(lone(world))
   run_for(edit world, 0.1)
-  expect fallen.size > 100 and flake_places(world) == fallen
+  expect fallen.size > 100 and flakes_in(lone(world)) == fallen
 
   tap(edit world, :swab, 0.1, 0)
   run_for(edit world, 1.5)
 
   // The few that lay right under the swab are pulled every way at once, and are the last to leave.
-  expect flake_places(world).count(at => (at - vec2(0.1, 0)).length() < 0.26) < 10
-  expect flake_places(world).all(at => at.length() < 0.95)
+  expect flakes_in(lone(world)).count(at => (at - vec2(0.1, 0)).length() < 0.26) < 10
+  expect flakes_in(lone(world)).all(at => at.length() < 0.95)
 }
 
 // How much of the top layer's red is left after a dab, in a dish that was red all over.
@@ -149,13 +167,13 @@ test "an evenly soaped dish, with its dye and pepper, stays still while the fat 
   world.shown.dishfuls[0].dish.add_soap(_ => 0.9)
   tap(edit world, :pepper, 0.7, 0)
   run_for(edit world, 0.7)
-  (flakes, red) = (flake_places(world), lone(world).dish.red.cells.items().map(cell => cell))
+  (flakes, red) = (flakes_in(lone(world)), lone(world).dish.red.cells.items().map(cell => cell))
   earlier = soap_tally(world)
 
   run_for(edit world, 0.8)
   expect soap_tally(world).bound > earlier.bound and 0 < soap_tally(world).surface < earlier.surface
   expect is_still(lone(world).dish) and lone(world).dish.red.cells.items() == red
-  expect flakes.size > 50 and flake_places(world) == flakes
+  expect flakes.size > 50 and flakes_in(lone(world)) == flakes
 }
 
 // How fast the top layer is moving around a dab in the middle, half a second after it began.
@@ -248,7 +266,7 @@ test "whatever five hands do, the milk stays smooth and all that floats stays in
   for _ in 0..240 {
     world.handle(any_input(edit chance))
     world.step()
-    expect flake_places(world).all(at => at.length() < 0.95)
+    expect flakes_in(lone(world)).all(at => at.length() < 0.95)
     for boat in lone(world).fleet.boats.items().filter_map(slot => slot) {
       expect boat.at.length() < 0.84 and boat.velocity.length() < 1.3 and boat.heading.abs() < 1000
     }
