@@ -1,4 +1,4 @@
-import test_tabs { BrowserTab, TestColor, css, open_tab, wait }
+import test_tabs { BrowserTab, TestColor, becomes_true, css, open_tab, wait }
 import ./viewer {
   count_near, counts, gauge, is_blue, is_milk, is_orange, is_red, is_yellow, look, marked_milk,
   open_dish, open_page, pixel_at, point, redraw, tap, use,
@@ -389,6 +389,55 @@ test "a fresh dish puts a dropper in your hand" {
   expect tab.attribute("Red", "aria-pressed") == "true"
 }
 
+test "pouring keeps a dropper's color, and swaps any other tool for red" {
+  tab = open_tab("/")
+  for button in ["Blue", "Skim milk"] { tab.click(button) }
+  expect tab.attribute("Blue", "aria-pressed") == "true"
+  for button in ["Pepper", "Cream"] { tab.click(button) }
+  expect tab.attribute("Red", "aria-pressed") == "true"
+}
+
+test "the show goes on through a change of view, and a click on the cloth" {
+  set_time_limit(8m)
+  tab = open_page()
+  for view_name in ["Under", "Soap", "Top"] {
+    tab.press("l")
+    expect tab.texts(css(".segmented [aria-pressed=true]")) == [view_name]
+    expect tab.is_visible("My turn")
+  }
+
+  tap(tab, -1, -1)
+  expect becomes_true(2s, () => counts(tab) == ["Dabs: 1"]) and tab.is_visible("My turn")
+}
+
+test "the right button dabs nothing, and doesn't make the dish a person's own" {
+  set_time_limit(8m)
+  tab = open_page()
+  for button in ["Cream", "Swab"] { tab.click(button) }
+  tab.right_click(css("canvas"))
+  wait(300ms)
+  expect counts(tab) == ["Dabs: 0"] and gauge(tab) == [0, 0, 0, 100]
+  tab.click("Skim milk")
+  expect tab.is_disabled("Bring it back")
+
+  // The left button does dab there.
+  tab.click("Swab")
+  tab.click(css("canvas"))
+  wait(50ms)
+  expect counts(tab) == ["Dabs: 1"]
+}
+
+test "a tap on the dish's wall lands in the milk beside it" {
+  set_time_limit(8m)
+  tab = open_page()
+  tab.click("Cream")
+  wait(1s)
+  use(tab, "Red", -1.05, 0)
+  wait(1s)
+  redraw(tab)
+  expect is_red(look(tab, -0.9, 0)) and is_milk(look(tab, -0.75, 0))
+}
+
 test "the cards leave the dish most of a phone's screen, either way up" {
   (width, height) = each((390, 760), (780, 360))
   tab = open_tab("/")
@@ -463,6 +512,21 @@ test "the dish comes back after the GPU has been taken away" {
   wait(2200ms)
   redraw(tab)
   expect is_red(look(tab, 0.165, 0)) and tab.count(css("[role=alert]")) == 0
+}
+
+test "the opening's drops come back in the milk that was lost, with nothing counted or set aside" {
+  set_time_limit(8m)
+  tab = open_page()
+  for key in ["c", "m", "k", "s", "m"] { tab.press(key) }
+  wait(50ms)
+  expect counts(tab) == ["Dabs: 1"] and tab.is_enabled("Bring it back")
+
+  tab.lose_gpu(missing_for: 1s)
+  wait(2200ms)
+  redraw(tab)
+  expect is_red(look(tab, 0.165, 0)) and is_yellow(look(tab, 0.174, 0.227))
+  expect look(tab, 0, 0).r < look(tab, 0, 0).b and marked_milk(tab) == ["Skim milk"]
+  expect counts(tab) == ["Dabs: 0"] and tab.is_disabled("Bring it back")
 }
 
 test "while the GPU is away there's no dish to gauge or to touch" {

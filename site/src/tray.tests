@@ -67,6 +67,7 @@ test "a boat starts at the same place in both dishes of a pair, and points the s
   [skim, cream] = world.shown.dishfuls.map(dishful => {
     dishful.fleet.boats.items().filter_map(slot => slot)
   }) else panic("a pair has two dishes")
+
   expect skim.map(boat => boat.at) == [vec2(-0.5, 0.2), vec2(0, 0.83)] and cream == skim
 }
 
