@@ -4,7 +4,7 @@ import shading { Vec2, Vec3, noise, smoothstep, vec2 }
 import ./amounts { Cell, depth, to_amount, to_share }
 import ./currents { Currents }
 import ./dye { Dye }
-import ./flow { Flow, Paddle, coarse, moves_needed, tick_seconds }
+import ./flow { Flow, Paddle, coarse, moves_needed, tick_seconds, ticks_per_second }
 import ./mesh { Mesh }
 import ./milk { Milk }
 import ./soap { Soap }
@@ -12,6 +12,7 @@ import ./spot { Spot }
 import ./tension { saturated }
 
 pub const ticks_per_step = 3
+pub const steps_per_second = ticks_per_second / ticks_per_step
 pub const step_seconds: F32 = tick_seconds * F32(ticks_per_step)
 
 // The surface itself, with its soap and its fine pepper, goes this much faster than the top layer

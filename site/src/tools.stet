@@ -1,5 +1,6 @@
 // The things that an experimenter can pick up.
 import shading { Vec3, vec3 }
+import ./dish { steps_per_second }
 
 // A recipe has the strengths of the three dyes: red, yellow and blue.
 pub table Coloring | label: Str | recipe: Vec3 {
@@ -12,11 +13,14 @@ pub table Coloring | label: Str | recipe: Vec3 {
 
 pub type Tool = swab | dropper(Coloring) | pepper | boat | toothpick
 
-// How long a tool stays at work after even the quickest tap.
-pub table least_seconds(tool: Tool) -> F32 {
-  :swab       => 1.0
-  :dropper(_) => 0.3
-  :pepper     => 0.6
-  :boat       => 0.0
-  :toothpick  => 0.15
+// A dab lasts a second.
+pub const dab_steps = steps_per_second
+
+// How many steps a tool stays at work for, after even the quickest tap.
+pub table least_steps(tool: Tool) -> Size {
+  :swab       => dab_steps
+  :dropper(_) => 17
+  :pepper     => 35
+  :boat       => 0
+  :toothpick  => 9
 }

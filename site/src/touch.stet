@@ -1,11 +1,10 @@
 // One use of a tool, from when it comes down until it has been lifted away.
 import shading { Vec2, saturate }
-import ./dish { step_seconds, ticks_per_step }
-import ./flow { ticks_per_second }
+import ./dish { step_seconds }
 import ./hand { Hand }
 import ./mesh { no_longer_than }
 import ./spot { Spot }
-import ./tools { Tool, least_seconds }
+import ./tools { Tool, dab_steps, least_steps }
 
 // A tool can't get any nearer to the side of the dish than this.
 pub const reach: F32 = 0.9
@@ -13,27 +12,23 @@ pub const reach: F32 = 0.9
 // A tool trails a fast pointer, so that it leaves an unbroken line.
 const longest_move: F32 = 0.045
 
-const lifting_seconds: F32 = 0.45
-
-// A dab lasts a second.
-const dab_steps = ticks_per_second / ticks_per_step
+// A tool is out of sight this many steps after it has left the milk.
+const lifting_steps = 27
 
 const narrowest_drop: F32 = 0.045
 pub const usual_drop: F32 = 0.085
 const widest_drop: F32 = 0.2
 
-// `holder` is the hand that's holding the tool, until it lets go. `age` is how many seconds ago
-// the tool reached the milk, and `lifted` is how many ago it left. `steps` is its age too, without
-// any rounding.
+// `holder` is the hand that's holding the tool, until it lets go. `steps` have passed since the
+// tool reached the milk, and it has been on its way out for the last `lifted` of them.
 pub type Touch {
   pub readonly tool: Tool,
   pub readonly holder: Hand?,
   pub readonly at: Vec2,
   pub readonly velocity: Vec2 = Vec2.zero(),
-  pub readonly age: F32 = 0.0,
   pub readonly steps: Size = 0,
   aim: Vec2,
-  lifted: F32 = 0.0,
+  lifted: Size = 0,
   drop_radius: F32 = 0.02,
 }
 
@@ -46,9 +41,9 @@ pub fn Touch.move_to(edit self, place: Vec2) { @aim = no_longer_than(place, reac
 
 pub fn Touch.let_go(edit self) { @holder = none }
 
-pub fn Touch.is_down(self) -> Bool { @age >= 0 and @lifted == 0 }
+pub fn Touch.is_down(self) -> Bool { @lifted == 0 }
 
-pub fn Touch.is_over(self) -> Bool { @lifted >= lifting_seconds }
+pub fn Touch.is_over(self) -> Bool { @lifted >= lifting_steps }
 
 // Whether the last step has made a held swab worth another dab. Its press stood for the first.
 pub fn Touch.has_dabbed_again(self) -> Bool {
@@ -56,7 +51,7 @@ pub fn Touch.has_dabbed_again(self) -> Bool {
 }
 
 // It's 0.0 while the tool is in the milk, and 1.0 when it's out of sight.
-pub fn Touch.height(self) -> F32 { saturate(@lifted / lifting_seconds) }
+pub fn Touch.height(self) -> F32 { saturate(F32(@lifted) / F32(lifting_steps)) }
 
 // The part of the dish that a tip of this radius has just passed over.
 pub fn Touch.tip(self, radius: F32) -> Spot {
@@ -71,7 +66,6 @@ pub fn Touch.step(edit self) {
 
   move = no_longer_than((@aim - @at) * 0.4, longest_move)
   (@at, @velocity) = (@at + move, move / step_seconds)
-  @age += step_seconds
   @steps += 1
 
   // A drop swells quickly and then slowly while the dropper is still, and thins when it's dragged.
@@ -79,6 +73,6 @@ pub fn Touch.step(edit self) {
   thinning = min(move.length() * 0.6, max(@drop_radius - narrowest_drop, 0))
   @drop_radius = min(@drop_radius + growth * step_seconds - thinning, widest_drop)
 
-  has_finished = @holder is none and @age > least_seconds(@tool) and move.length() < 0.004
-  if has_finished { @lifted += step_seconds }
+  has_finished = @holder is none and @steps > least_steps(@tool) and move.length() < 0.004
+  if has_finished { @lifted += 1 }
 }

@@ -4,6 +4,7 @@ import graphics { RenderPass }
 import shading {
   Quad, Rgb, Rgba, Vec2, gray, mix, noise, saturate, sin, smoothstep, sqrt, srgb, vec2,
 }
+import ../dish { step_seconds }
 import ../tools { Tool }
 import ../touch { Touch }
 import ./light { brightness, coverage, glint, shadow, shadow_direction }
@@ -59,7 +60,8 @@ data Rod { part: Part, from: Vec2, to: Vec2, heights: (F32, F32), opacity: F32 }
 
 fn rods(touch: Touch) -> List<Rod> {
   lift = touch.height() * touch.height()
-  shaking = if touch.tool is :pepper { sin(touch.age * 32) * 0.025 } else { 0 }
+  seconds = F32(touch.steps) * step_seconds
+  shaking = if touch.tool is :pepper { sin(seconds * 32) * 0.025 } else { 0 }
   tip = touch.at + toward_hand * (lift * 0.3 + shaking)
   parts(touch.tool).map(part => Rod {
     part,
