@@ -6,13 +6,13 @@ import page
 import shading { Vec2, vec2 }
 import ./bench
 import ./controls
-import ./dish { step_seconds }
 import ./dye
 import ./experiments { first_drops }
 import ./fingers
 import ./gauge { Caption, Gauge }
 import ./help
 import ./keys
+import ./liquid { step_seconds }
 import ./mesh { Mesh }
 import ./picture
 import ./serving { Serving }
@@ -157,7 +157,7 @@ task play {
 }
 
 fn count_soap(world: World) -> List<gpu.Buffer<Tally>> {
-  world.shown.dishfuls.map(dishful => count_rows(dishful.dish.soap))
+  world.shown.dishes.map(dish => count_rows(dish.liquid.soap))
 }
 
 fn add_up(counts: [gpu.Buffer<Tally>]) -> List<Tally> {

@@ -3,8 +3,8 @@
 import gpu
 import shading { Vec2, clamp, direction, noise, random, saturate, smoothstep, vec2 }
 import ./amounts { to_share }
-import ./dish { Dish, step_seconds }
 import ./flow { Paddle, coarse }
+import ./liquid { Liquid, step_seconds }
 import ./mesh { Mesh, no_longer_than }
 import ./soap { Soap }
 import ./spot { Spot }
@@ -63,8 +63,8 @@ pub fn Fleet.resoap(edit self, swab: Vec2) {
   })
 }
 
-pub fn Fleet.step(edit self, dish: Dish) {
-  (flow, soap) = (dish.flow, dish.soap)
+pub fn Fleet.step(edit self, liquid: Liquid) {
+  (flow, soap) = (liquid.flow, liquid.soap)
   @spare.each((k, edit slot) => {
     slot = @boats.items()[k]
     if edit slot is some(boat) {
@@ -132,7 +132,7 @@ fn turn_toward(forward: Vec2, goal: Vec2) -> F32 {
   side * (goal.length() - forward.dot(goal)) * 0.8
 }
 
-// How much soap washes off the sterns at a place in one step, as `Dish.add_soap` takes it.
+// How much soap washes off the sterns at a place in one step, as `Liquid.add_soap` takes it.
 pub fn Fleet.leak_at(self, place: Vec2) -> F32 {
   var leak: F32 = 0
   for slot in @boats.items() {
@@ -154,7 +154,7 @@ pub fn Fleet.paddle_at(self, place: Vec2) -> Paddle {
   Paddle {}
 }
 
-// The furrow that the keels cut in each cell in one step, as `Dish.plow` takes it.
+// The furrow that the keels cut in each cell in one step, as `Liquid.plow` takes it.
 pub fn Fleet.furrows(self, mesh: Mesh) -> gpu.Buffer<i32> {
   gpu.Buffer<i32>.filled_by(mesh.size(), cell => {
     var depth: F32 = 0

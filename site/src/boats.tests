@@ -3,30 +3,30 @@ import ./probes { is_still }
 
 fn first(fleet: Fleet) -> Boat { fleet.boats.items()[0] else panic("no boat was launched") }
 
-fn sail_for(edit fleet: Fleet, edit dish: Dish, seconds: F32) {
+fn sail_for(edit fleet: Fleet, edit liquid: Liquid, seconds: F32) {
   for _ in 0..(seconds / step_seconds).to_int_clamped() {
-    dish.add_soap(place => fleet.leak_at(place))
-    dish.stir(place => fleet.paddle_at(place))
-    dish.step()
-    fleet.step(dish)
-    dish.plow(fleet.furrows(dish.red.mesh))
+    liquid.add_soap(place => fleet.leak_at(place))
+    liquid.stir(place => fleet.paddle_at(place))
+    liquid.step()
+    fleet.step(liquid)
+    liquid.plow(fleet.furrows(liquid.red.mesh))
   }
 }
 
-fn clean_dish() -> Dish { Dish(:cream, Mesh { side: 96 }) }
+fn clean_cream() -> Liquid { Liquid(:cream, Mesh { side: 96 }) }
 
 test "a boat sails bow first, away from its own soap, and cuts a white trail" {
   set_time_limit(2m)
-  var fleet = Fleet(), dish = clean_dish()
-  dish.add_coloring(Spot { center: Vec2.zero(), radius: 2 }, vec3(1, 0, 0))
+  var fleet = Fleet(), liquid = clean_cream()
+  liquid.add_coloring(Spot { center: Vec2.zero(), radius: 2 }, vec3(1, 0, 0))
   fleet.launch(vec2(-0.5, 0))
   start = first(fleet)
-  sail_for(edit fleet, edit dish, 1.5)
+  sail_for(edit fleet, edit liquid, 1.5)
   expect (first(fleet).at - start.at).dot(start.forward()) > 0.2
   expect first(fleet).soap < 1
 
-  in_wake = dish.red.mesh.cell_at(first(fleet).at - first(fleet).forward() * 0.05)
-  expect dish.red.cells.items()[in_wake].top < 500_000
+  in_wake = liquid.red.mesh.cell_at(first(fleet).at - first(fleet).forward() * 0.05)
+  expect liquid.red.cells.items()[in_wake].top < 500_000
 }
 
 // Boats used to be pushed away from the side and from each other, and then stirred the milk.
@@ -36,24 +36,24 @@ fn places(fleet: Fleet) -> List<Vec2> { fleet.boats.items().filter_map(slot => s
 
 test "a boat can't sail on a surface that's already saturated" {
   set_time_limit(2m)
-  var fleet = Fleet(), dish = clean_dish()
-  dish.add_soap(_ => 4)
+  var fleet = Fleet(), liquid = clean_cream()
+  liquid.add_soap(_ => 4)
   for place in crowded_places { fleet.launch(place) }
-  sail_for(edit fleet, edit dish, 0.5)
-  expect places(fleet) == crowded_places and is_still(dish)
+  sail_for(edit fleet, edit liquid, 0.5)
+  expect places(fleet) == crowded_places and is_still(liquid)
 }
 
 test "boats that have no soap lie still on an even surface, clean or half saturated" {
   set_time_limit(2m)
   strength: F32 = each(0, 0.5)
-  var fleet = Fleet(), dish = clean_dish()
-  dish.add_soap(_ => strength)
+  var fleet = Fleet(), liquid = clean_cream()
+  liquid.add_soap(_ => strength)
   for number, at in crowded_places {
     fleet.boats.write(number, [some(Boat { number, at, heading: F32(number) * 2, soap: 0 })])
   }
 
-  sail_for(edit fleet, edit dish, 0.5)
-  expect places(fleet) == crowded_places and is_still(dish)
+  sail_for(edit fleet, edit liquid, 0.5)
+  expect places(fleet) == crowded_places and is_still(liquid)
 }
 
 test "a boat that's coasting toward something is slowed, and one that's leaving isn't hurried" {
@@ -92,10 +92,10 @@ test "a sixth boat takes the place of the first" {
 
 test "boats that are launched together move apart, and stay in the dish" {
   set_time_limit(2m)
-  var fleet = Fleet(), dish = clean_dish()
+  var fleet = Fleet(), liquid = clean_cream()
   fleet.launch(vec2(3, 0))
   fleet.launch(vec2(3, 0))
-  sail_for(edit fleet, edit dish, 2)
+  sail_for(edit fleet, edit liquid, 2)
   [a, b] = places(fleet) else panic("a boat is missing")
   expect (a - b).length() > half_length and max(a.length(), b.length()) < 0.86
 }

@@ -91,7 +91,7 @@ test "a swab that's down when the dish changes adds nothing more to either" {
     world.step()
   }
 
-  expect lone(world).dish.milk == :cream and soap_amount(world) == 0
+  expect lone(world).liquid.milk == :cream and soap_amount(world) == 0
   world.handle(:release(:keyboard))
   world.handle(:bring_back)
   run_for(edit world, 1)

@@ -1,7 +1,7 @@
 // Plays one experiment after another, for as long as nobody else wants a turn.
 import random { Rng }
-import ./dish { step_seconds }
 import ./experiments
+import ./liquid { step_seconds }
 import ./script { Script }
 import ./world { Input }
 

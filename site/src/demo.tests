@@ -1,4 +1,4 @@
-import ./dishful { Dishful }
+import ./dish { Dish }
 import ./hand { Hand }
 import ./handling { dyes_in, tallies }
 import ./mesh { Mesh }
@@ -50,8 +50,8 @@ test "the demo dabs the first dish within a second" {
 }
 
 // How far from the middle the blue on top is, on average.
-fn spread_of_blue(dishful: Dishful) -> F64 {
-  blue = dishful.dish.blue
+fn spread_of_blue(dish: Dish) -> F64 {
+  blue = dish.liquid.blue
   var moment = 0.0, on_top = 0.0
   for k, cell in blue.cells.items() {
     moment += F64(blue.mesh.center(k).length()) * F64(cell.top)
@@ -74,7 +74,7 @@ test "in its turn the demo pours a pair, and goes on dabbing after the skim milk
     if step % 12 == 0 { world.note(tallies(world)) }
   }
 
-  [skim, cream] = world.shown.dishfuls[..] else panic("a pair has two dishes")
+  [skim, cream] = world.shown.dishes[..] else panic("a pair has two dishes")
   expect dyes_in(skim).any(units => units > 0) and dyes_in(cream).any(units => units > 0)
   expect skim.full_after is some(dabs) and world.shown.dabs >= dabs + 5
   expect cream.full_after is none

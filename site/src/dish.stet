@@ -1,171 +1,132 @@
-// A dish of milk, with its dyes and its soap.
-import gpu
-import shading { Vec2, Vec3, noise, smoothstep, vec2 }
-import ./amounts { Cell, depth, to_amount, to_share }
-import ./currents { Currents }
-import ./dye { Dye }
-import ./flow { Flow, Paddle, coarse, moves_needed, tick_seconds, ticks_per_second }
+// One dish: its liquid and all that floats on that, and what each tool does to them.
+import ./boats { Fleet }
+import ./flow { Paddle }
+import ./liquid { Liquid, step_seconds, ticks_per_step }
 import ./mesh { Mesh }
 import ./milk { Milk }
-import ./soap { Soap }
-import ./spot { Spot }
-import ./tension { saturated }
+import ./pepper { Pepper }
+import ./substance { Substance }
+import ./touch { Touch }
 
-pub const ticks_per_step = 3
-pub const steps_per_second = ticks_per_second / ticks_per_step
-pub const step_seconds: F32 = tick_seconds * F32(ticks_per_step)
+const swab_radius: F32 = 0.055
+const toothpick_radius: F32 = 0.045
 
-// The surface itself, with its soap and its fine pepper, goes this much faster than the top layer
-// does.
-pub const surface_slip: F32 = 1.5
+// How many times over a swab could saturate the surface under it, in a second.
+const swab_soapiness: F32 = 45
 
-// The amount of dye that gives a cell's top layer a full color.
-pub const full_color: F32 = 1_000_000
+// `full_after` is how many dabs there had been when the gauge first called the fat full.
+pub data Dish { liquid: Liquid, pepper: Pepper, fleet: Fleet, full_after: Size? = none }
 
-pub type Dish {
-  pub readonly milk: Milk,
-  pub readonly flow: Flow,
-  pub readonly soap: Soap,
-  pub readonly red: Dye,
-  pub readonly yellow: Dye,
-  pub readonly blue: Dye,
-  soap_currents: Currents,
-  dye_currents: Currents,
+pub spec fn Dish.is_fresh(self) -> Bool {
+  @liquid.is_clean() and @fleet.is_empty() and @full_after is none
 }
-  claim @soap.mesh == coarse and @soap_currents.mesh == coarse
-  claim @soap.chemistry == @milk.chemistry()
-  claim @red.mesh == @dye_currents.mesh and @yellow.mesh == @red.mesh and @blue.mesh == @red.mesh
-  claim every method {
-    if old @is_sound() { @is_sound() }
+
+// Whether no substance has been lost, and none has been gained without a source in the milk.
+// A tool that has been lifted isn't one.
+pub spec fn Dish.has_conserved(self, earlier: Dish, touches: [Touch]) -> Bool {
+  every substance: Substance {
+    substance.is_kept(earlier.liquid, @liquid, @has_source_of(substance, touches))
   }
-  claim every method { @milk == old @milk and @soap.fat_has_kept(old @soap) }
+}
+
+spec fn Dish.has_source_of(self, substance: Substance, touches: [Touch]) -> Bool {
+  (substance is :soap and not @fleet.is_empty())
+    or any touch in touches { touch.is_down() and substance.is_carried_by(touch.tool) }
+}
+
+// Whether it's the same milk, its fat has kept what it caught, no boat has been launched, and any
+// "Full after" is as it was.
+pub spec fn Dish.has_lasted(self, earlier: Dish) -> Bool {
+  @liquid.milk == earlier.liquid.milk
+    and @liquid.soap.fat_has_kept(earlier.liquid.soap)
+    and @fleet.launched == earlier.fleet.launched
+    and (earlier.full_after is none or @full_after == earlier.full_after)
+    and if earlier.liquid.is_sound() { @liquid.is_sound() }
+}
+
+// Whether the soap, the milk's motion and all that floats are exactly as they were.
+spec fn Dish.differs_only_in_color(self, earlier: Dish) -> Bool {
+  identical(@liquid.soap, earlier.liquid.soap)
+    and identical(@liquid.flow, earlier.liquid.flow)
+    and identical(@pepper, earlier.pepper)
+    and identical(@fleet, earlier.fleet)
+}
 
 // `fine` is the mesh for the dyes.
 pub fn Dish.new(milk: Milk, fine: Mesh) -> Dish {
-  claim result.milk == milk and result.is_clean() and result.is_sound()
-  claim result.red.mesh == fine
+  claim result.liquid.milk == milk and result.is_fresh() and result.liquid.is_sound()
+  claim result.liquid.red.mesh == fine
 
-  Dish {
-    milk,
-    flow: Flow.new(milk),
-    soap: Soap.new(coarse, milk.chemistry()),
-    red: Dye.new(fine),
-    yellow: Dye.new(fine),
-    blue: Dye.new(fine),
-    soap_currents: Currents.new(coarse),
-    dye_currents: Currents.new(fine),
+  Dish { liquid: Liquid(milk, fine), pepper: Pepper(), fleet: Fleet() }
+}
+
+pub fn Dish.step(edit self, touches: [Touch]) {
+  claim @has_conserved(old self, touches) and @has_lasted(old self)
+  claim @liquid.soap.fat_has_caught(old @liquid.soap) and @full_after == old @full_after
+  claim @liquid.soap.has_aged(old @liquid.soap, ticks_per_step)
+
+  @use_tools(touches)
+  @liquid.step()
+  if not (@pepper.is_empty() and @fleet.is_empty()) { @move_floaters() }
+}
+
+fn Dish.use_tools(edit self, touches: [Touch]) {
+  claim @has_conserved(old self, touches) and @has_lasted(old self)
+  claim @liquid.soap.only_gained_on_top(old @liquid.soap)
+    and @liquid.soap.has_aged(old @liquid.soap, 0)
+
+  for touch in touches.filter(touch => touch.is_down()) {
+    invariant @has_conserved(old self, touches) and @has_lasted(old self)
+    invariant @liquid.soap.only_gained_on_top(old @liquid.soap)
+    invariant @liquid.soap.has_aged(old @liquid.soap, 0)
+
+    @apply(touch)
   }
 }
 
-// Nothing is outside the dish, no cell's fat has more soap than it can hold, and no gain of soap is
-// dated in the future.
-pub spec fn Dish.is_sound(self) -> Bool {
-  @red.is_inside()
-    and @yellow.is_inside()
-    and @blue.is_inside()
-    and @soap.is_inside()
-    and @soap.fits_in_fat()
-    and @soap.is_quiet_for(0)
-}
-
-pub spec fn Dish.is_clean(self) -> Bool {
-  @red.amount() == 0 and @yellow.amount() == 0 and @blue.amount() == 0 and @soap.amount() == 0
-}
-
-pub spec fn Dish.has_same_dyes(self, other: Dish) -> Bool {
-  @red.amount() == other.red.amount()
-    and @yellow.amount() == other.yellow.amount()
-    and @blue.amount() == other.blue.amount()
-}
-
-pub fn Dish.step(edit self) {
-  claim @has_same_dyes(old self) and @soap.amount() == old @soap.amount()
-  claim @soap.fat_has_caught(old @soap) and @soap.has_aged(old @soap, ticks_per_step)
-
-  for _ in 0..ticks_per_step {
-    @flow.tick(@soap)
-    @flow.measure(edit @soap_currents, tick_seconds * surface_slip)
-    @soap.carry(@soap_currents)
+fn Dish.move_floaters(edit self) {
+  claim every substance: Substance {
+    substance.is_kept(old @liquid, @liquid, substance is :soap and not old @fleet.is_empty())
   }
 
-  // A dye can only move one cell at a time, so on a fine mesh it needs several moves to keep up.
-  moves = moves_needed(@red.mesh, step_seconds)
-  @flow.measure(edit @dye_currents, step_seconds / F32(moves))
-  for _ in 0..moves {
-    @red.carry(@dye_currents)
-    @yellow.carry(@dye_currents)
-    @blue.carry(@dye_currents)
+  claim @liquid.soap.has_aged(old @liquid.soap, 0)
+  claim @has_lasted(old self)
+
+  @pepper.step(@liquid.flow)
+  if not @fleet.is_empty() {
+    @fleet.step(@liquid)
+    @liquid.add_soap(place => @fleet.leak_at(place))
+    @liquid.stir(place => @fleet.paddle_at(place))
   }
+
+  fine = @liquid.red.mesh
+  var furrows = @fleet.furrows(fine)
+  @pepper.scratch(edit furrows, fine)
+  @liquid.plow(furrows)
 }
 
-// Whether no dye has been lost, and none has been gained that isn't in the recipe.
-spec fn only_gained(dye: Dye, earlier: Dye, strength: F32) -> Bool {
-  dye.has_lost_none(earlier)
-    and if strength > 0 {
-      dye.amount() >= earlier.amount()
-    } else {
-      dye.amount() == earlier.amount()
+fn Dish.apply(edit self, touch: Touch) {
+  claim every substance: Substance {
+    substance.is_kept(old @liquid, @liquid, substance.is_carried_by(touch.tool))
+  }
+
+  claim @liquid.soap.only_gained_on_top(old @liquid.soap)
+    and @liquid.soap.has_aged(old @liquid.soap, 0)
+  claim @has_lasted(old self)
+  claim if touch.tool is :dropper(_) { @differs_only_in_color(old self) }
+
+  match touch.tool {
+    :swab => {
+      tip = touch.tip(swab_radius)
+      @liquid.add_soap(place => tip.cover(place) * swab_soapiness * step_seconds)
+      @fleet.resoap(touch.at)
     }
-}
-
-// `recipe` has the strengths of red, yellow and blue.
-pub fn Dish.add_coloring(edit self, spot: Spot, recipe: Vec3) {
-  claim identical(@soap, old @soap) and identical(@flow, old @flow)
-  claim only_gained(@red, old @red, recipe.x)
-  claim only_gained(@yellow, old @yellow, recipe.y)
-  claim only_gained(@blue, old @blue, recipe.z)
-
-  drip(edit @red, spot, recipe.x)
-  drip(edit @yellow, spot, recipe.y)
-  drip(edit @blue, spot, recipe.z)
-}
-
-// A drop pushes any dye that isn't in it under, so that it never lands muddy.
-fn drip(edit dye: Dye, spot: Spot, strength: F32) {
-  mesh = dye.mesh
-  if strength > 0 { return stain(edit dye, spot, strength) }
-  dye.push_under(
-    gpu.Buffer<i32>.filled_by(mesh.size(), cell => to_share(spot.cover(mesh.center(cell)) * 0.5))
-  )
-}
-
-// Coloring is heavier than milk, so most of a drop sinks, and spreads out of sight below. It sinks
-// in uneven threads, which a burst later draws out into rays.
-fn stain(edit dye: Dye, spot: Spot, strength: F32) {
-  (mesh, sunken) = (dye.mesh, Spot { ..spot, radius: spot.radius * 1.35 })
-  dye.top_up(gpu.Buffer.filled_by(mesh.size(), cell => {
-    place = mesh.center(cell)
-    threads = 0.15 + 2.6 * smoothstep(0.3, 0.75, noise(place.rotate(vec2(21, 13))))
-    Cell {
-      top: to_amount(spot.cover(place) * strength * full_color),
-      below: to_amount(sunken.cover(place) * threads * strength * full_color * F32(depth)),
+    :dropper(coloring) => @liquid.add_coloring(touch.drop(), coloring.recipe)
+    :pepper => @pepper.shake(touch.at)
+    :boat => {}  // It was launched by the press itself.
+    :toothpick => {
+      (tip, velocity) = (touch.tip(toothpick_radius), touch.velocity)
+      @liquid.stir(place => Paddle { velocity, grip: tip.cover(place) * 0.5 })
     }
-  }))
-}
-
-// A `strength` of 1.0 is enough to saturate clean surface.
-pub fn Dish.add_soap(edit self, strength: pure fn(Vec2) -> F32) {
-  claim @has_same_dyes(old self)
-  claim @soap.only_gained_on_top(old @soap) and @soap.amount() >= old @soap.amount()
-  claim @soap.has_aged(old @soap, 0)
-
-  @soap.add(gpu.Buffer.filled_by(coarse.size(), cell => {
-    to_amount(strength(coarse.center(cell)) * F32(saturated))
-  }))
-}
-
-pub fn Dish.stir(edit self, paddle_at: pure fn(Vec2) -> Paddle) {
-  claim @has_same_dyes(old self) and identical(@soap, old @soap)
-
-  @flow.stir(paddle_at)
-}
-
-// Pushes a share of each cell's top layer of dye under, which leaves the milk there white.
-pub fn Dish.plow(edit self, furrows: gpu.Buffer<i32>) {
-  require furrows.size == @red.mesh.size()
-  claim @has_same_dyes(old self) and identical(@soap, old @soap)
-
-  @red.push_under(furrows)
-  @yellow.push_under(furrows)
-  @blue.push_under(furrows)
+  }
 }

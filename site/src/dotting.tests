@@ -1,5 +1,5 @@
 import shading { Vec2, vec2 }
-import ./dishful { Dishful }
+import ./dish { Dish }
 import ./hand { Hand }
 import ./handling { are_twins, dyes_in, lone, run_for, soap_amount, soap_in, soap_tally }
 import ./mesh { Mesh }
@@ -27,13 +27,14 @@ fn dot(edit world: World) {
 }
 
 // Whether each of the twenty places has just the dyes of its color on top.
-fn has_twenty_drops(dishful: Dishful) -> Bool {
-  dish = dishful.dish
+fn has_twenty_drops(dish: Dish) -> Bool {
+  liquid = dish.liquid
   first_drops().size == 20 and first_drops().all(((coloring, place)) => {
-    cell = dish.red.mesh.cell_at(place)
-    (dish.red.cells.items()[cell].top > 1_000_000) == (coloring is :red | :purple)
-      and (dish.yellow.cells.items()[cell].top > 1_000_000) == (coloring is :yellow | :green)
-      and (dish.blue.cells.items()[cell].top > 1_000_000) == (coloring is :green | :blue | :purple)
+    cell = liquid.red.mesh.cell_at(place)
+    (liquid.red.cells.items()[cell].top > 1_000_000) == (coloring is :red | :purple)
+      and (liquid.yellow.cells.items()[cell].top > 1_000_000) == (coloring is :yellow | :green)
+      and (liquid.blue.cells.items()[cell].top > 1_000_000)
+        == (coloring is :green | :blue | :purple)
   })
 }
 
@@ -74,7 +75,7 @@ test "each drop is like one that's tapped, and the milk stays still and free of 
 
   run_for(edit tapped, 1)
   expect are_twins(lone(dotted), lone(tapped)) and has_twenty_drops(lone(dotted))
-  expect is_still(lone(dotted).dish) and soap_amount(dotted) == 0 and dotted.shown.dabs == 0
+  expect is_still(lone(dotted).liquid) and soap_amount(dotted) == 0 and dotted.shown.dabs == 0
   expect dotted.is_own and dotted.touches.is_empty()
 }
 
@@ -84,13 +85,13 @@ test "a pair gets the same drops at the same moments, and dotting it again adds 
   var dotting = start(edit world)
   for _ in 0..4 * 60 {
     play(edit world, edit dotting, 1)
-    expect dyes_in(world.shown.dishfuls[0]) == dyes_in(world.shown.dishfuls[1])
+    expect dyes_in(world.shown.dishes[0]) == dyes_in(world.shown.dishes[1])
   }
 
-  expect world.shown.dishfuls.all(has_twenty_drops)
-  dyes = world.shown.dishfuls.map(dyes_in)
+  expect world.shown.dishes.all(has_twenty_drops)
+  dyes = world.shown.dishes.map(dyes_in)
   dot(edit world)
-  expect world.shown.dishfuls.map(dyes_in) == dyes
+  expect world.shown.dishes.map(dyes_in) == dyes
 }
 
 test "a dab among falling drops does just what it does in plain cream" {
@@ -102,11 +103,11 @@ test "a dab among falling drops does just what it does in plain cream" {
   play(edit dotted, edit dotting, 4 * 60)
   for _ in 0..4 * 60 { plain.step() }
 
-  (dish, other) = (lone(dotted).dish, lone(plain).dish)
+  (liquid, other) = (lone(dotted).liquid, lone(plain).liquid)
   expect dotted.shown.dabs == 1 and soap_tally(dotted) == soap_tally(plain)
-  expect dish.soap.loose.items() == other.soap.loose.items()
-  expect dish.soap.bound.items() == other.soap.bound.items()
-  expect energy(dish) == energy(other) > 0 and dyes_in(lone(dotted)).all(units => units > 0)
+  expect liquid.soap.loose.items() == other.soap.loose.items()
+  expect liquid.soap.bound.items() == other.soap.bound.items()
+  expect energy(liquid) == energy(other) > 0 and dyes_in(lone(dotted)).all(units => units > 0)
 }
 
 test "falling drops don't take the tool out of anyone's hand" {

@@ -1,6 +1,6 @@
 import shading { Vec2 }
-import ./dish { Dish }
 import ./handling { lone, run_for, soap_amount, tap }
+import ./liquid { Liquid }
 import ./mesh { Mesh }
 import ./probes { is_still }
 import ./tally { Tally, count_rows }
@@ -13,7 +13,7 @@ const rush_is_over = "The rush is over, but some soap is still loose."
 // The gauge takes no notice of the dyes, so they get the smallest mesh.
 const tiny = Mesh { side: 8 }
 
-fn said_of(dish: Dish) -> Text { remark(Tally.of(count_rows(dish.soap).items()).phase()) }
+fn said_of(liquid: Liquid) -> Text { remark(Tally.of(count_rows(liquid.soap).items()).phase()) }
 
 expect full_after(1) == "Full after 1 dab" and full_after(6) == "Full after 6 dabs"
 
@@ -27,16 +27,16 @@ test "after skim milk's fifth dab the rush is soon over, and a sixth fills the f
 
   tap(edit world, :swab, 0, 0)
   run_for(edit world, 2)
-  expect said_of(lone(world).dish) == off_it_goes
+  expect said_of(lone(world).liquid) == off_it_goes
   run_for(edit world, 10)
-  expect said_of(lone(world).dish) == rush_is_over
+  expect said_of(lone(world).liquid) == rush_is_over
   run_for(edit world, 48)
-  expect said_of(lone(world).dish) == rush_is_over
+  expect said_of(lone(world).liquid) == rush_is_over
 
   run_for(edit world, 10)
   tap(edit world, :swab, 0, 0)
   run_for(edit world, 8)
-  expect said_of(lone(world).dish) == "The fat is full, so bursts fade. Pour a fresh dish."
+  expect said_of(lone(world).liquid) == "The fat is full, so bursts fade. Pour a fresh dish."
 }
 
 // This tells when soap went in by weighing the dish, and not by asking the tools.
@@ -61,17 +61,17 @@ test "whatever soap came from, the gauge says that it's off for 8 seconds after 
     world.step()
     earlier = replace(edit soap, soap_amount(world))
     quiet_steps = if soap > earlier { 0 } else { quiet_steps + 1 }
-    if quiet_steps <= 8 * 60 - 30 { expect said_of(lone(world).dish) == off_it_goes }
-    if quiet_steps >= 8 * 60 + 30 { expect said_of(lone(world).dish) == rush_is_over }
+    if quiet_steps <= 8 * 60 - 30 { expect said_of(lone(world).liquid) == off_it_goes }
+    if quiet_steps >= 8 * 60 + 30 { expect said_of(lone(world).liquid) == rush_is_over }
   }
 }
 
 test "an evenly soaped dish that lies still isn't said to be off for long" {
   set_time_limit(5m)
-  var dish = Dish(:skim, tiny)
-  dish.add_soap(_ => 0.45)
-  for _ in 0..8 * 60 + 30 { dish.step() }
-  expect is_still(dish) and said_of(dish) == rush_is_over
+  var liquid = Liquid(:skim, tiny)
+  liquid.add_soap(_ => 0.45)
+  for _ in 0..8 * 60 + 30 { liquid.step() }
+  expect is_still(liquid) and said_of(liquid) == rush_is_over
 }
 
 test "one dab in cream goes straight from its burst to being caught" {
@@ -80,10 +80,10 @@ test "one dab in cream goes straight from its burst to being caught" {
   tap(edit world, :swab, 0, 0)
   run_for(edit world, 3)
 
-  var remarks: List<Text> = [said_of(lone(world).dish)]
+  var remarks: List<Text> = [said_of(lone(world).liquid)]
   for _ in 0..5 * 60 {
     world.step()
-    said = said_of(lone(world).dish)
+    said = said_of(lone(world).liquid)
     if remarks.last() != said { remarks.push(said) }
   }
 
@@ -95,5 +95,5 @@ test "a boat that's still giving off soap keeps the rush going" {
   var world = World(:cream, tiny)
   tap(edit world, :boat, 0, 0)
   run_for(edit world, 10)
-  expect said_of(lone(world).dish) == off_it_goes
+  expect said_of(lone(world).liquid) == off_it_goes
 }

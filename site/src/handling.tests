@@ -1,17 +1,17 @@
 // How several files of tests play in a world that has no page.
 import shading { Vec2, vec2 }
-import ./dish { step_seconds }
-import ./dishful { Dishful }
+import ./dish { Dish }
 import ./dye { Dye }
+import ./liquid { step_seconds }
 import ./probes { energy }
 import ./tally { Tally, count_rows }
 import ./tools { Tool }
 import ./world { World }
 
-pub fn lone(world: World) -> read Dishful {
-  require world.shown.dishfuls.size == 1
+pub fn lone(world: World) -> read Dish {
+  require world.shown.dishes.size == 1
 
-  world.shown.dishfuls[0]
+  world.shown.dishes[0]
 }
 
 pub fn run_for(edit world: World, seconds: F32) {
@@ -31,14 +31,14 @@ pub fn watch_for(edit world: World, seconds: Int) {
   }
 }
 
-pub fn tally_in(dishful: Dishful) -> Tally { Tally.of(count_rows(dishful.dish.soap).items()) }
+pub fn tally_in(dish: Dish) -> Tally { Tally.of(count_rows(dish.liquid.soap).items()) }
 
-pub fn tallies(world: World) -> List<Tally> { world.shown.dishfuls.map(tally_in) }
+pub fn tallies(world: World) -> List<Tally> { world.shown.dishes.map(tally_in) }
 
 pub fn soap_tally(world: World) -> Tally { tally_in(lone(world)) }
 
-pub fn soap_in(dishful: Dishful) -> Int {
-  tally = tally_in(dishful)
+pub fn soap_in(dish: Dish) -> Int {
+  tally = tally_in(dish)
   tally.surface + tally.below + tally.bound
 }
 
@@ -46,25 +46,25 @@ pub fn soap_amount(world: World) -> Int { soap_in(lone(world)) }
 
 fn amount(dye: Dye) -> Int { dye.cells.items().sum(cell => Int(cell.both())) }
 
-pub fn dyes_in(dishful: Dishful) -> [Int; 3] {
-  [amount(dishful.dish.red), amount(dishful.dish.yellow), amount(dishful.dish.blue)]
+pub fn dyes_in(dish: Dish) -> [Int; 3] {
+  [amount(dish.liquid.red), amount(dish.liquid.yellow), amount(dish.liquid.blue)]
 }
 
 pub fn dye_amounts(world: World) -> [Int; 3] { dyes_in(lone(world)) }
 
-pub fn flakes_in(dishful: Dishful) -> List<Vec2> {
-  dishful.pepper.flakes.items().filter_map(slot => slot?.at)
+pub fn flakes_in(dish: Dish) -> List<Vec2> {
+  dish.pepper.flakes.items().filter_map(slot => slot?.at)
 }
 
-pub fn are_twins(a: Dishful, b: Dishful) -> Bool {
-  a.dish.milk == b.dish.milk
-    and a.dish.red.cells.items() == b.dish.red.cells.items()
-    and a.dish.yellow.cells.items() == b.dish.yellow.cells.items()
-    and a.dish.blue.cells.items() == b.dish.blue.cells.items()
-    and a.dish.soap.loose.items() == b.dish.soap.loose.items()
-    and a.dish.soap.bound.items() == b.dish.soap.bound.items()
+pub fn are_twins(a: Dish, b: Dish) -> Bool {
+  a.liquid.milk == b.liquid.milk
+    and a.liquid.red.cells.items() == b.liquid.red.cells.items()
+    and a.liquid.yellow.cells.items() == b.liquid.yellow.cells.items()
+    and a.liquid.blue.cells.items() == b.liquid.blue.cells.items()
+    and a.liquid.soap.loose.items() == b.liquid.soap.loose.items()
+    and a.liquid.soap.bound.items() == b.liquid.soap.bound.items()
     and a.pepper.flakes.items() == b.pepper.flakes.items()
     and a.fleet.boats.items() == b.fleet.boats.items()
     and tally_in(a) == tally_in(b)
-    and energy(a.dish) == energy(b.dish)
+    and energy(a.liquid) == energy(b.liquid)
 }

@@ -4,8 +4,8 @@ import gpu
 import math { tau }
 import shading { Vec2, abs, direction, random, sqrt, vec2 }
 import ./amounts { to_share }
-import ./dish { step_seconds, surface_slip }
 import ./flow { Flow }
+import ./liquid { step_seconds, surface_slip }
 import ./mesh { Mesh, no_longer_than }
 import ./spot { Spot }
 

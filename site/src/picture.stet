@@ -23,7 +23,7 @@ pub fn draw(canvas: HTMLCanvasElement, world: World, stages: [Stage], layer: Lay
   milks = surfaces(edit frame, world.shown, layer)
   old_milks = world.old_tray.map(last => (surfaces(edit frame, last.tray, layer), last.covered))
   frame.render_to_screen(black, (edit pass) => {
-    for k, dishful in world.shown.dishfuls {
+    for k, dish in world.shown.dishes {
       pass.camera = stages[k].camera()
       (milk, partner) = (milks[k], stages[k].place_of(stages[stages.size - 1 - k].center))
       if k == 0 {
@@ -43,8 +43,8 @@ pub fn draw(canvas: HTMLCanvasElement, world: World, stages: [Stage], layer: Lay
         )
       }
 
-      flakes.draw(edit pass, dishful.pepper, pixel_width)
-      hulls.draw(edit pass, dishful.fleet, pixel_width)
+      flakes.draw(edit pass, dish.pepper, pixel_width)
+      hulls.draw(edit pass, dish.fleet, pixel_width)
     }
 
     // The tools come last, since a handle may reach over the other dish.
@@ -56,7 +56,7 @@ pub fn draw(canvas: HTMLCanvasElement, world: World, stages: [Stage], layer: Lay
 }
 
 fn surfaces(edit frame: Frame, tray: Tray, layer: Layer) -> List<Surface> {
-  tray.dishfuls.map(dishful => Surface.new(edit frame, dishful.dish, layer))
+  tray.dishes.map(dish => Surface.new(edit frame, dish.liquid, layer))
 }
 
 // A pair's second dish is set down on the cloth that was drawn with the first.

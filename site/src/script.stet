@@ -1,7 +1,7 @@
 // A plan of what some hands will do and when, in the same inputs that a person's hands make.
 import shading { Vec2 }
-import ./dish { step_seconds }
 import ./hand { Hand }
+import ./liquid { step_seconds }
 import ./serving { Serving }
 import ./tools { Tool }
 import ./world { Input }

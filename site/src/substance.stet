@@ -1,5 +1,5 @@
 // The things that are conserved, and the tools that may add each. Only claims use these.
-import ./dish { Dish }
+import ./liquid { Liquid }
 import ./tools { Tool }
 
 pub type Substance = red | yellow | blue | soap
@@ -14,17 +14,17 @@ pub spec fn Substance.is_carried_by(self, tool: Tool) -> Bool {
   }
 }
 
-spec fn Substance.amount_in(self, dish: Dish) -> Int {
+spec fn Substance.amount_in(self, liquid: Liquid) -> Int {
   match self {
-    :red => dish.red.amount()
-    :yellow => dish.yellow.amount()
-    :blue => dish.blue.amount()
-    :soap => dish.soap.amount()
+    :red => liquid.red.amount()
+    :yellow => liquid.yellow.amount()
+    :blue => liquid.blue.amount()
+    :soap => liquid.soap.amount()
   }
 }
 
 // Whether there's just as much as before, or more where something could have added it.
-pub spec fn Substance.is_kept(self, before: Dish, after: Dish, has_source: Bool) -> Bool {
+pub spec fn Substance.is_kept(self, before: Liquid, after: Liquid, has_source: Bool) -> Bool {
   gain = @amount_in(after) - @amount_in(before)
   gain == 0 or (gain > 0 and has_source)
 }

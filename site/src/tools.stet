@@ -1,6 +1,6 @@
 // The things that an experimenter can pick up.
 import shading { Vec3, vec3 }
-import ./dish { steps_per_second }
+import ./liquid { steps_per_second }
 
 // A recipe has the strengths of the three dyes: red, yellow and blue.
 pub table Coloring | label: Str | recipe: Vec3 {

@@ -1,7 +1,7 @@
 // One use of a tool, from when it comes down until it has been lifted away.
 import shading { Vec2, saturate }
-import ./dish { step_seconds }
 import ./hand { Hand }
+import ./liquid { step_seconds }
 import ./mesh { no_longer_than }
 import ./spot { Spot }
 import ./tools { Tool, dab_steps, least_steps }

@@ -1,8 +1,8 @@
 // How the two dishes of a pair go on.
 import shading { Vec2, vec2 }
+import ./hand { Hand }
 import ./handling { are_twins, dyes_in, flakes_in, lone, run_for, soap_in, tallies, tap, watch_for }
 import ./world { Input, World }
-import ./hand { Hand }
 
 const rough = Mesh { side: 48 }
 
@@ -11,8 +11,8 @@ test "a drop in a pair puts exactly the same amount of red in each dish" {
   var world = World(:both, rough)
   tap(edit world, :dropper(:red), 0.5, 0)
   run_for(edit world, 1)
-  [skim, cream] = world.shown.dishfuls[..] else panic("a pair has two dishes")
-  expect (skim.dish.milk, cream.dish.milk) == (:skim, :cream)
+  [skim, cream] = world.shown.dishes[..] else panic("a pair has two dishes")
+  expect (skim.liquid.milk, cream.liquid.milk) == (:skim, :cream)
   expect dyes_in(skim) == dyes_in(cream) and dyes_in(skim)[0] > 0
 }
 
@@ -50,7 +50,7 @@ test "each dish of a pair goes on, step for step, as a lone dish of its milk wou
 
     pair = worlds[Int(Serving.both)].shown
     for k in 0..2 {
-      expect are_twins(pair.dishfuls[k], lone(worlds[k])) and pair.dabs == worlds[k].shown.dabs
+      expect are_twins(pair.dishes[k], lone(worlds[k])) and pair.dabs == worlds[k].shown.dabs
     }
   }
 
@@ -64,16 +64,14 @@ test "a boat starts at the same place in both dishes of a pair, and points the s
   var world = World(:both, Mesh { side: 8 })
   tap(edit world, :boat, -0.5, 0.2)
   tap(edit world, :boat, 0, 1)
-  [skim, cream] = world.shown.dishfuls.map(dishful => {
-    dishful.fleet.boats.items().filter_map(slot => slot)
+  [skim, cream] = world.shown.dishes.map(dish => {
+    dish.fleet.boats.items().filter_map(slot => slot)
   }) else panic("a pair has two dishes")
 
   expect skim.map(boat => boat.at) == [vec2(-0.5, 0.2), vec2(0, 0.83)] and cream == skim
 }
 
-fn flake_counts(world: World) -> List<Int> {
-  world.shown.dishfuls.map(dishful => flakes_in(dishful).size)
-}
+fn flake_counts(world: World) -> List<Int> { world.shown.dishes.map(dish => flakes_in(dish).size) }
 
 test "each dish of a pair holds 1,200 flakes, and then each new one takes the oldest's place" {
   set_time_limit(20m)
@@ -87,22 +85,22 @@ test "each dish of a pair holds 1,200 flakes, and then each new one takes the ol
   world.handle(:move(:pointer(1), vec2(0.5, 0)))
   for _ in 0..660 { world.step() }
   expect flake_counts(world) == [1200, 1200]
-  expect world.shown.dishfuls.flat_map(flakes_in).all(at => at.x >= 0)
+  expect world.shown.dishes.flat_map(flakes_in).all(at => at.x >= 0)
 }
 
-fn boat_at(dishful: Dishful) -> Vec2 { dishful.fleet.boats.items()[0]?.at else panic("no boat") }
+fn boat_at(dish: Dish) -> Vec2 { dish.fleet.boats.items()[0]?.at else panic("no boat") }
 
 test "a swab resoaps a boat only in the dish where it touches it" {
   set_time_limit(10m)
   var world = World(:both, Mesh { side: 8 })
   tap(edit world, :boat, -0.6, 0)
-  while (boat_at(world.shown.dishfuls[0]) - boat_at(world.shown.dishfuls[1])).length() < 0.16 {
+  while (boat_at(world.shown.dishes[0]) - boat_at(world.shown.dishes[1])).length() < 0.16 {
     world.step()
   }
 
-  world.handle(:press(:keyboard, :swab, boat_at(world.shown.dishfuls[1])))
+  world.handle(:press(:keyboard, :swab, boat_at(world.shown.dishes[1])))
   world.step()
-  soaps = world.shown.dishfuls.filter_map(dishful => dishful.fleet.boats.items()[0]?.soap)
+  soaps = world.shown.dishes.filter_map(dish => dish.fleet.boats.items()[0]?.soap)
   expect soaps[0] < 0.97 and soaps[1] > 0.99
 }
 
@@ -126,7 +124,7 @@ test "a pair's skim milk is full after six dabs, when its cream has most of its 
   tap(edit world, :swab, 0, 0)
   watch_for(edit world, 2)
   expect world.shown.readings(tallies(world)).map(reading => reading.dabs) == [7, 7]
-  expect soap_in(world.shown.dishfuls[0]) == soap_in(world.shown.dishfuls[1])
+  expect soap_in(world.shown.dishes[0]) == soap_in(world.shown.dishes[1])
   expect full_afters(world) == [some(6), none]
 }
 
@@ -141,7 +139,7 @@ test "a pair is set aside and brought back as one, with its count" {
   run_for(edit world, 0.5)
   world.handle(:bring_back)
   expect world.shown.serving == :both and world.shown.dabs == 1
-  expect every k in 0..2 { are_twins(world.shown.dishfuls[k], pair.dishfuls[k]) }
+  expect every k in 0..2 { are_twins(world.shown.dishes[k], pair.dishes[k]) }
 
   world.handle(:press(:pointer(1), :swab, Vec2.zero()))
   run_for(edit world, 0.5)

@@ -1,8 +1,8 @@
 // The dish or the pair, and everything that's touching it.
 import shading { Vec2 }
-import ./dish { step_seconds }
-import ./dishful { Dishful }
+import ./dish { Dish }
 import ./hand { Hand }
+import ./liquid { step_seconds }
 import ./mesh { Mesh }
 import ./outline { Outline }
 import ./serving { Serving }
@@ -150,7 +150,7 @@ fn World.pour(edit self, serving: Serving) {
   @set_aside = if is_own { shown } else { set_aside }
 
   // Where a pair takes the place of a lone dish, or the other way round, there's nothing to cover.
-  if shown.dishfuls.size == @shown.dishfuls.size { @old_tray = OldTray { tray: shown } }
+  if shown.dishes.size == @shown.dishes.size { @old_tray = OldTray { tray: shown } }
 }
 
 fn World.bring_back(edit self) {
@@ -196,11 +196,11 @@ fn move_tools(edit touches: List<Touch>) {
 // Takes note of what the gauge says of each dish that's shown.
 pub fn World.note(edit self, tallies: [Tally]) {
   claim @shown.dabs == old @shown.dabs and identical(@touches, old @touches)
-  claim every k, before in old @shown.dishfuls {
+  claim every k, before in old @shown.dishes {
     spec is_first_time = before.full_after is none and tallies[k].phase() is :spent
     identical(
-      @shown.dishfuls[k],
-      if is_first_time { Dishful { ..before, full_after: @shown.dabs } } else { before },
+      @shown.dishes[k],
+      if is_first_time { Dish { ..before, full_after: @shown.dabs } } else { before },
     )
   }
 

@@ -15,10 +15,10 @@ test "a drop of green is yellow and blue, and falls where it's aimed" {
   var world = World(:skim, rough)
   tap(edit world, :dropper(:green), 0.4, -0.2)
   run_for(edit world, 1)
-  expect dye_at(lone(world).dish.yellow, 0.4, -0.2).top > 0
-    and dye_at(lone(world).dish.blue, 0.4, -0.2).top > 0
-  expect dye_at(lone(world).dish.red, 0.4, -0.2) == Cell {}
-  expect dye_at(lone(world).dish.blue, -0.2, 0.4) == Cell {}
+  expect dye_at(lone(world).liquid.yellow, 0.4, -0.2).top > 0
+    and dye_at(lone(world).liquid.blue, 0.4, -0.2).top > 0
+  expect dye_at(lone(world).liquid.red, 0.4, -0.2) == Cell {}
+  expect dye_at(lone(world).liquid.blue, -0.2, 0.4) == Cell {}
   expect world.touches.is_empty()
 }
 
@@ -52,9 +52,9 @@ test "two hands each move and let go of their own tool" {
   world.handle(:move(:pointer(1), vec2(-0.5, 0.5)))
   world.handle(:release(:pointer(2)))
   run_for(edit world, 1)
-  expect dye_at(lone(world).dish.red, -0.5, 0.5).top > 0
-    and dye_at(lone(world).dish.blue, 0.5, 0).top > 0
-  expect dye_at(lone(world).dish.blue, -0.5, 0.5) == Cell {}
+  expect dye_at(lone(world).liquid.red, -0.5, 0.5).top > 0
+    and dye_at(lone(world).liquid.blue, 0.5, 0).top > 0
+  expect dye_at(lone(world).liquid.blue, -0.5, 0.5) == Cell {}
   expect world.touches.map(touch => touch.holder) == [some(Hand.pointer(1))]
 }
 
@@ -63,7 +63,7 @@ test "a toothpick drags color along with it, and adds no soap" {
   var world = World(:skim, rough)
   tap(edit world, :dropper(:red), 0, 0)
   run_for(edit world, 0.5)
-  expect dye_at(lone(world).dish.red, 0.16, 0).top == 0
+  expect dye_at(lone(world).liquid.red, 0.16, 0).top == 0
 
   world.handle(:press(:pointer(1), :toothpick, vec2(-0.2, 0)))
   for k in 0..60 {
@@ -71,9 +71,9 @@ test "a toothpick drags color along with it, and adds no soap" {
     world.step()
   }
 
-  expect dye_at(lone(world).dish.red, 0.16, 0).top > 100_000
-    and dye_at(lone(world).dish.red, -0.16, 0).top < 10_000
-  expect lone(world).dish.soap.loose.items().all(cell => cell == Cell {})
+  expect dye_at(lone(world).liquid.red, 0.16, 0).top > 100_000
+    and dye_at(lone(world).liquid.red, -0.16, 0).top < 10_000
+  expect lone(world).liquid.soap.loose.items().all(cell => cell == Cell {})
 }
 
 test "pepper lies still until soap chases it, and stays in the dish" {
@@ -98,11 +98,11 @@ test "pepper lies still until soap chases it, and stays in the dish" {
 fn red_on_top_after_a_dab(has_pepper: Bool) -> Int {
   // A flake is too small to scratch a rough mesh.
   var world = World(:skim, Mesh { side: 160 })
-  world.shown.dishfuls[0].dish.add_coloring(Spot { center: Vec2.zero(), radius: 2 }, vec3(1, 0, 0))
+  world.shown.dishes[0].liquid.add_coloring(Spot { center: Vec2.zero(), radius: 2 }, vec3(1, 0, 0))
   if has_pepper { tap(edit world, :pepper, 0, 0) }
   tap(edit world, :swab, 0, 0)
   run_for(edit world, 1)
-  lone(world).dish.red.cells.items().sum(cell => Int(cell.top))
+  lone(world).liquid.red.cells.items().sum(cell => Int(cell.top))
 }
 
 test "moving pepper scratches color out of the top layer" {
@@ -120,9 +120,9 @@ test "pouring starts again with clean milk, and nothing in it" {
   expect world.old_tray?.tray.serving == Serving.skim
 
   run_for(edit world, 1)
-  expect lone(world).dish.milk == :cream and world.old_tray is none
-  expect lone(world).dish.red.cells.items() == List.filled(32 * 32, Cell {})
-  expect lone(world).dish.soap.loose.items().all(cell => cell == Cell {})
+  expect lone(world).liquid.milk == :cream and world.old_tray is none
+  expect lone(world).liquid.red.cells.items() == List.filled(32 * 32, Cell {})
+  expect lone(world).liquid.soap.loose.items().all(cell => cell == Cell {})
   expect lone(world).pepper.is_empty() and lone(world).fleet.is_empty()
 }
 
@@ -164,15 +164,15 @@ test "an evenly soaped dish, with its dye and pepper, stays still while the fat 
   set_time_limit(3m)
   var world = World(each(Serving.skim, Serving.cream), rough)
   world.add_drop(:red, vec2(0.3, 0))
-  world.shown.dishfuls[0].dish.add_soap(_ => 0.9)
+  world.shown.dishes[0].liquid.add_soap(_ => 0.9)
   tap(edit world, :pepper, 0.7, 0)
   run_for(edit world, 0.7)
-  (flakes, red) = (flakes_in(lone(world)), lone(world).dish.red.cells.items().map(cell => cell))
+  (flakes, red) = (flakes_in(lone(world)), lone(world).liquid.red.cells.items().map(cell => cell))
   earlier = soap_tally(world)
 
   run_for(edit world, 0.8)
   expect soap_tally(world).bound > earlier.bound and 0 < soap_tally(world).surface < earlier.surface
-  expect is_still(lone(world).dish) and lone(world).dish.red.cells.items() == red
+  expect is_still(lone(world).liquid) and lone(world).liquid.red.cells.items() == red
   expect flakes.size > 50 and flakes_in(lone(world)) == flakes
 }
 
@@ -182,7 +182,7 @@ fn burst_speed(edit world: World) -> F32 {
   run_for(edit world, 0.5)
   var sum: F32 = 0
   for k in 0..12 {
-    sum += lone(world).dish.flow
+    sum += lone(world).liquid.flow
       .velocity_at(direction(F32(k) * 0.52) * 0.15)
       .dot(direction(F32(k) * 0.52))
   }
@@ -194,7 +194,7 @@ test "cream catches a flood of soap and bursts again, where skim milk is spent" 
   set_time_limit(5m)
   milk = each(Serving.skim, Serving.cream)
   var world = World(milk, rough)
-  world.shown.dishfuls[0].dish.add_soap(_ => 2.2)
+  world.shown.dishes[0].liquid.add_soap(_ => 2.2)
   run_for(edit world, 8)
   match milk {
     :cream => expect burst_speed(edit world) > 0.2 and soap_tally(world).phase() != :spent
@@ -274,7 +274,7 @@ test "whatever five hands do, the milk stays smooth and all that floats stays in
 
   expect not lone(world).pepper.is_empty() and not lone(world).fleet.is_empty()
   for y in 0..128 {
-    for x in 0..128 { expect lone(world).dish.flow.slope_at(x, y).length() < 60 }
+    for x in 0..128 { expect lone(world).liquid.flow.slope_at(x, y).length() < 60 }
   }
 }
 
@@ -287,7 +287,7 @@ test "ten swabs at once don't make the flow blow up" {
 
   run_for(edit world, 2)
   for y in 0..128 {
-    for x in 0..128 { expect lone(world).dish.flow.slope_at(x, y).length() < 60 }
+    for x in 0..128 { expect lone(world).liquid.flow.slope_at(x, y).length() < 60 }
   }
 }
 
@@ -299,7 +299,7 @@ fn distance_carried(fine: Mesh) -> F32 {
   run_for(edit world, 0.5)
 
   var moment = 0.0, on_top = 0.0
-  for k, cell in lone(world).dish.red.cells.items() {
+  for k, cell in lone(world).liquid.red.cells.items() {
     moment += F64(fine.center(k).length()) * F64(cell.top)
     on_top += F64(cell.top)
   }

@@ -4,7 +4,7 @@ import graphics { RenderPass }
 import shading {
   Quad, Rgb, Rgba, Vec2, gray, mix, noise, saturate, sin, smoothstep, sqrt, srgb, vec2,
 }
-import ../dish { step_seconds }
+import ../liquid { step_seconds }
 import ../tools { Tool }
 import ../touch { Touch }
 import ./light { brightness, coverage, glint, shadow, shadow_direction }

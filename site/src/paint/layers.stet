@@ -4,7 +4,7 @@ import shading {
   Rgb, Vec3, floor, fract, saturate, smoothstep, sqrt, srgb, transparent, vec2, vec3,
 }
 import ../amounts { Cell, depth }
-import ../dish { Dish, full_color }
+import ../liquid { Liquid, full_color }
 import ../mesh { Mesh }
 import ../soap { Soap }
 import ../tension { saturated }
@@ -17,14 +17,14 @@ pub table Layer | label: Str | description: Str {
 }
 
 // Copies the strengths into a texture, so that the GPU can blend between cells.
-pub fn Layer.render(self, edit frame: Frame, dish: Dish) -> Texture {
+pub fn Layer.render(self, edit frame: Frame, liquid: Liquid) -> Texture {
   if self is :soap {
-    soap = dish.soap
+    soap = liquid.soap
     return render_cells(edit frame, soap.mesh, cell => soap_strengths(soap, cell))
   }
 
-  (red, yellow, blue) = (dish.red.cells, dish.yellow.cells, dish.blue.cells)
-  render_cells(edit frame, dish.red.mesh, cell => {
+  (red, yellow, blue) = (liquid.red.cells, liquid.yellow.cells, liquid.blue.cells)
+  render_cells(edit frame, liquid.red.mesh, cell => {
     vec3(
       @strength(red.items()[cell]),
       @strength(yellow.items()[cell]),

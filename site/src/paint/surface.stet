@@ -1,8 +1,8 @@
 // The milk: its colors, its ripples and its shine.
 import graphics { Frame, Texture }
 import shading { Rgb, Rgba, Vec2, Vec3, exp, floor, gray, smoothstep, transparent, vec2, vec3 }
-import ../dish { Dish }
 import ../flow { coarse }
+import ../liquid { Liquid }
 import ../mesh { uv_of }
 import ./layers { Layer }
 import ./light { brightness, glint, shadow }
@@ -11,13 +11,13 @@ import ./tabletop { milk_radius, wall_shadow }
 // `slopes` has the surface's slope as its red and green.
 pub type Surface { layer: Layer, strengths: Texture, slopes: Texture, milk_color: Rgb }
 
-pub fn Surface.new(edit frame: Frame, dish: Dish, layer: Layer) -> Surface {
-  strengths = layer.render(edit frame, dish)
+pub fn Surface.new(edit frame: Frame, liquid: Liquid, layer: Layer) -> Surface {
+  strengths = layer.render(edit frame, liquid)
   slopes = frame.render_to_texture(coarse.side, coarse.side, transparent, (edit pass) => {
-    pass.fill(pixel => Rgb.of(Vec3.of(dish.flow.slope_at(pixel.column(), pixel.row()), 0)))
+    pass.fill(pixel => Rgb.of(Vec3.of(liquid.flow.slope_at(pixel.column(), pixel.row()), 0)))
   })
 
-  Surface { layer, strengths, slopes, milk_color: dish.milk.color() }
+  Surface { layer, strengths, slopes, milk_color: liquid.milk.color() }
 }
 
 pub fn Surface.color_at(self, place: Vec2) -> Rgb {
