@@ -220,7 +220,7 @@ def faults_in_themes(tab, scene, checks):
 
 
 def faults(tab):
-    for serving, key, dishes in [("cream", "c", 1), ("a pair", "v", 2)]:
+    for scene, key, dishes in [("cream", "c", 1), ("a pair", "v", 2)]:
         tab.run("play()")
         tab.press(key, "s", "m")
         tab.wait_until(f"all('[role=status]').filter(p => p.textContent == '{REMARK}').length == {dishes}")
@@ -231,7 +231,7 @@ def faults(tab):
         tab.run("all('.count')[0].appendChild(document.createElement('mark')).append('Full after')")
         if dishes == 2:
             tab.press(*["ArrowLeft"] * 10)  # This puts the keyboard's ring over plain milk.
-        yield from faults_in_themes(tab, serving, faults_in_marks)
+        yield from faults_in_themes(tab, scene, faults_in_marks)
     tab.press("?")
     yield from faults_in_themes(tab, "the help", lambda _: [])
 

@@ -14,8 +14,8 @@ import ./help
 import ./keys
 import ./liquid { step_seconds }
 import ./mesh { Mesh }
+import ./milk_choice { MilkChoice }
 import ./picture
-import ./serving { Serving }
 import ./soap
 import ./stage { Stage }
 import ./tally { Tally, count_rows }
@@ -58,8 +58,8 @@ task find_gpu {
   }
 }
 
-fn fresh_readings(serving: Serving) -> List<Reading> {
-  serving.milks().map(milk => Reading { milk })
+fn fresh_readings(choice: MilkChoice) -> List<Reading> {
+  choice.milks().map(milk => Reading { milk })
 }
 
 // The style sheet decides how much room each dish has.
@@ -77,8 +77,8 @@ fn measure_stage(dish: Size) -> Stage {
 
 // A fresh dish's mesh goes by the size that it's about to have. So this tries out that layout,
 // which the browser gets no chance to show.
-fn mesh_for(serving: Serving, canvas: HTMLCanvasElement) -> Mesh {
-  seen = replace(edit @readings, fresh_readings(serving))
+fn mesh_for(choice: MilkChoice, canvas: HTMLCanvasElement) -> Mesh {
+  seen = replace(edit @readings, fresh_readings(choice))
   await next_draw()
   mesh = measure_stage(0).fine_mesh(canvas.width)
   @readings = seen
@@ -109,10 +109,10 @@ fn release(event: PointerEvent) {
   bench.release(:pointer(event.id))
 }
 
-fn first_world(serving: Serving, fine: Mesh) -> World {
+fn first_world(choice: MilkChoice, fine: Mesh) -> World {
   claim result.is_sound()
 
-  var world = World(serving, fine)
+  var world = World(choice, fine)
   for (coloring, place) in first_drops() { world.add_drop(coloring, place) }
   world
 }
@@ -129,12 +129,12 @@ task play {
     // Steps are all the same length. A slow GPU gets slow motion, rather than ever more to do.
     unspent = min(unspent + F32(now - last_frame) / 1000, 2.25 * step_seconds)
     last_frame = now
-    var has_changed_dish = false
+    var has_changed_tray = false
     while unspent >= step_seconds {
       for input in bench.take_inputs() {
-        if input is :pour(serving) { world.next_mesh = await mesh_for(serving, canvas) }
+        if input is :pour(choice) { world.next_mesh = await mesh_for(choice, canvas) }
         world.handle(input)
-        if input is :pour(_) | :bring_back { has_changed_dish = true }
+        if input is :pour(_) | :bring_back { has_changed_tray = true }
       }
 
       world.step()
@@ -142,14 +142,14 @@ task play {
     }
 
     // The picture waits for this reading, so that no dish is seen beside another's gauge.
-    if has_changed_dish {
+    if has_changed_tray {
       read_gauge.stop()
       @tallies = await add_up(count_soap(world))
     }
 
     world.note(@tallies)
     @readings = world.shown.readings(@tallies)
-    if has_changed_dish { await next_draw() }
+    if has_changed_tray { await next_draw() }
     if not read_gauge.running { read_gauge(count_soap(world)) }
     graphics.resize_to_display(canvas)
     picture.draw(canvas, world, measure_stages(), bench.layer)
@@ -224,9 +224,9 @@ view Page() {
       }
     </div>
     <section class="notes">
-      <controls.MilkChoice/>
+      <controls.MilkButtons/>
       <controls.BringBackButton/>
-      <controls.LayerChoice/>
+      <controls.LayerButtons/>
       if not @is_pair { <Gauge reading={@readings[0]}/> }
     </section>
     <help.Help/>

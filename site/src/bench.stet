@@ -3,10 +3,10 @@ import shading { Vec2 }
 import ./demo { Demo }
 import ./dotting { Dotting }
 import ./hand { Hand }
+import ./milk_choice { MilkChoice }
 import ./outline { Outline }
 import ./paint/layers { Layer }
 import ./paint/tabletop { dish_radius }
-import ./serving { Serving }
 import ./tools { Tool }
 import ./world { Input }
 
@@ -21,14 +21,14 @@ var dotting = Dotting()
 var inputs: List<Input> = []
 
 // How the world will stand once it has handled them.
-var outline = Outline { serving: :cream }
+var outline = Outline { choice: :cream }
 var has_world = false
 
-pub live serving = @outline.serving
+pub live milk_choice = @outline.choice
 pub live can_bring_back = @has_world and @outline.set_aside is not none
 
 fn send(input: Input) {
-  // Drops that were meant for one dish never fall into the next.
+  // Drops that were meant for one tray never fall into the next.
   if input is :pour(_) | :bring_back { @dotting.stop() }
   @outline = @outline.after(input)
   @inputs.push(input)
@@ -41,7 +41,7 @@ pub fn pick_up(chosen: Tool) {
 
 pub fn look_at(chosen: Layer) { @layer = chosen }
 
-pub fn pour(chosen: Serving) {
+pub fn pour(chosen: MilkChoice) {
   take_over()
 
   // Soap would show nothing in plain milk, so a fresh dish starts with a dropper.
@@ -79,9 +79,9 @@ pub fn release(hand: Hand) { send(:release(hand)) }
 
 // A touch that was made while there was no dish to see isn't meant for the one that comes next.
 // Returns what that one has to be.
-pub fn start_world() -> Serving {
-  first = opening_after(@serving)
-  (@outline, @has_world) = (Outline { serving: first }, true)
+pub fn start_world() -> MilkChoice {
+  first = opening_after(@milk_choice)
+  (@outline, @has_world) = (Outline { choice: first }, true)
   for input in replace(edit @inputs, []) {
     if input is :pour(_) { send(input) }
   }
@@ -91,11 +91,11 @@ pub fn start_world() -> Serving {
 
 pub fn lose_world() {
   @dotting.stop()
-  (@outline, @has_world) = (Outline { serving: opening_after(@serving) }, false)
+  (@outline, @has_world) = (Outline { choice: opening_after(@milk_choice) }, false)
 }
 
 // The opening dish is always a lone one.
-fn opening_after(lost: Serving) -> Serving {
+fn opening_after(lost: MilkChoice) -> MilkChoice {
   if lost is :both { :cream } else { lost }
 }
 

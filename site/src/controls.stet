@@ -2,8 +2,8 @@
 import icons { Icon }
 import ./bench
 import ./hints { Hint }
+import ./milk_choice { MilkChoice }
 import ./paint/layers { Layer }
-import ./serving { Serving }
 import ./tools { Coloring, Tool }
 
 table hint(tool: Tool) -> Str {
@@ -64,13 +64,13 @@ view ToolButton(tool: Tool, label: Str, icon: icons.Drawing) {
   </button>
 }
 
-pub view MilkChoice() {
+pub view MilkButtons() {
   <div class="pouring">
     <h2>"Pour a fresh dish"</h2>
     <div class="milks" role="group" aria-label="Pour a fresh dish">
-      for serving in Serving.all {
-        <button aria-pressed={bench.serving == serving} on.click={bench.pour(serving)}>
-          {serving.label}
+      for choice in MilkChoice.all {
+        <button aria-pressed={bench.milk_choice == choice} on.click={bench.pour(choice)}>
+          {choice.label}
         </button>
       }
     </div>
@@ -84,7 +84,7 @@ pub view BringBackButton() {
   </button>
 }
 
-pub view LayerChoice() {
+pub view LayerButtons() {
   <div class="choice">
     <h2>"Look at"</h2>
     <div class="segmented" role="group" aria-label="Look at">

@@ -5,9 +5,9 @@ import widgets/shortcuts { Command, Listener }
 import ./bench
 import ./help
 import ./mesh { no_longer_than }
+import ./milk_choice { MilkChoice }
 import ./paint/layers { Layer }
 import ./paint/tabletop { dish_radius }
-import ./serving { Serving }
 import ./tools { Tool }
 import ./touch { reach }
 
@@ -18,7 +18,7 @@ pub type Action =
   | use_in_ring
   | use_in_middle
   | use_anywhere
-  | pour(Serving)
+  | pour(MilkChoice)
   | bring_back
   | next_layer
   | toggle_demo
@@ -71,7 +71,7 @@ pub fn press(event: KeyEvent) {
     :use_in_ring => hold_in_ring(event.code)
     :use_in_middle => tap(Vec2.zero())
     :use_anywhere => tap(direction(fraction() * tau) * (sqrt(fraction()) * 0.75))
-    :pour(serving) => bench.pour(serving)
+    :pour(choice) => bench.pour(choice)
     :bring_back => bench.bring_back()
     :next_layer => bench.look_at(Layer.all[(Int(bench.layer) + 1) % Layer.all.size])
     :toggle_demo => bench.toggle_demo()

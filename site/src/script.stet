@@ -2,7 +2,7 @@
 import shading { Vec2 }
 import ./hand { Hand }
 import ./liquid { step_seconds }
-import ./serving { Serving }
+import ./milk_choice { MilkChoice }
 import ./tools { Tool }
 import ./world { Input }
 
@@ -16,8 +16,8 @@ pub fn Script.new() -> Script { Script {} }
 
 pub fn Script.wait(edit self, seconds: F32) { @now += seconds }
 
-pub fn Script.pour(edit self, serving: Serving) {
-  @cues.push(Cue { time: @now, input: :pour(serving) })
+pub fn Script.pour(edit self, choice: MilkChoice) {
+  @cues.push(Cue { time: @now, input: :pour(choice) })
   @wait(1.1)
 }
 

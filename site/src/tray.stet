@@ -4,14 +4,14 @@ import ./dish { Dish }
 import ./liquid { ticks_per_step }
 import ./mesh { Mesh }
 import ./milk { Milk }
-import ./serving { Serving }
+import ./milk_choice { MilkChoice }
 import ./spot { Spot }
 import ./tally { Tally }
 import ./tools { Tool }
 import ./touch { Touch }
 
 // Every touch goes into every dish, so one count of dabs does for them all.
-pub data Tray { serving: Serving, dishes: List<Dish>, dabs: Size = 0 }
+pub data Tray { choice: MilkChoice, dishes: List<Dish>, dabs: Size = 0 }
 
 // All that the page says of one dish.
 pub data Reading { milk: Milk, tally: Tally = Tally {}, dabs: Size = 0, full_after: Size? = none }
@@ -20,10 +20,10 @@ pub spec fn Tray.is_sound(self) -> Bool {
   every dish in @dishes { dish.liquid.is_sound() }
 }
 
-pub spec fn Tray.is_fresh(self, serving: Serving) -> Bool {
-  @serving == serving
+pub spec fn Tray.is_fresh(self, choice: MilkChoice) -> Bool {
+  @choice == choice
     and @dabs == 0
-    and @dishes.map(dish => dish.liquid.milk) == serving.milks()
+    and @dishes.map(dish => dish.liquid.milk) == choice.milks()
     and every dish in @dishes {
       dish.is_fresh() and dish.liquid.red.mesh == @dishes[0].liquid.red.mesh
     }
@@ -31,7 +31,7 @@ pub spec fn Tray.is_fresh(self, serving: Serving) -> Bool {
 
 // Whether these are the same dishes as before, and their count hasn't fallen.
 pub spec fn Tray.has_lasted(self, earlier: Tray) -> Bool {
-  @serving == earlier.serving
+  @choice == earlier.choice
     and @dishes.size == earlier.dishes.size
     and @dabs >= earlier.dabs
     and every k, before in earlier.dishes { @dishes[k].has_lasted(before) }
@@ -40,7 +40,7 @@ pub spec fn Tray.has_lasted(self, earlier: Tray) -> Bool {
 // Whether a swab has counted one, a boat has been launched in each dish, and nothing else has
 // changed.
 pub spec fn Tray.has_been_pressed(self, earlier: Tray, tool: Tool) -> Bool {
-  @serving == earlier.serving
+  @choice == earlier.choice
     and @dishes.size == earlier.dishes.size
     and @dabs == earlier.dabs + (if tool is :swab { 1 } else { 0 })
     and every k, before in earlier.dishes {
@@ -63,8 +63,8 @@ pub spec fn Tray.has_stepped(self, earlier: Tray, touches: [Touch]) -> Bool {
 }
 
 // `fine` is the mesh for the dyes.
-pub fn Tray.new(serving: Serving, fine: Mesh) -> Tray {
-  Tray { serving, dishes: serving.milks().map(milk => Dish(milk, fine)) }
+pub fn Tray.new(choice: MilkChoice, fine: Mesh) -> Tray {
+  Tray { choice, dishes: choice.milks().map(milk => Dish(milk, fine)) }
 }
 
 pub fn Tray.add_coloring(edit self, spot: Spot, recipe: Vec3) {

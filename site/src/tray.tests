@@ -38,7 +38,7 @@ fn every_tool() -> List<(Int, Input)> {
 
 test "each dish of a pair goes on, step for step, as a lone dish of its milk would" {
   set_time_limit(10m)
-  var worlds = Serving.all.map(serving => World(serving, rough))
+  var worlds = MilkChoice.all.map(choice => World(choice, rough))
   for step in 0..45 + 5 * 60 {
     for edit world in worlds {
       for (due, input) in every_tool() {
@@ -48,7 +48,7 @@ test "each dish of a pair goes on, step for step, as a lone dish of its milk wou
       world.step()
     }
 
-    pair = worlds[Int(Serving.both)].shown
+    pair = worlds[Int(MilkChoice.both)].shown
     for k in 0..2 {
       expect are_twins(pair.dishes[k], lone(worlds[k])) and pair.dabs == worlds[k].shown.dabs
     }
@@ -138,7 +138,7 @@ test "a pair is set aside and brought back as one, with its count" {
   tap(edit world, :dropper(:blue), 0, 0)
   run_for(edit world, 0.5)
   world.handle(:bring_back)
-  expect world.shown.serving == :both and world.shown.dabs == 1
+  expect world.shown.choice == :both and world.shown.dabs == 1
   expect every k in 0..2 { are_twins(world.shown.dishes[k], pair.dishes[k]) }
 
   world.handle(:press(:pointer(1), :swab, Vec2.zero()))
@@ -152,7 +152,7 @@ test "a pair is set aside and brought back as one, with its count" {
 }
 
 test "fresh milk covers the last picture only where there are as many dishes as before" {
-  (earlier, later) = (each(Serving.all), each(Serving.all))
+  (earlier, later) = (each(MilkChoice.all), each(MilkChoice.all))
   var world = World(earlier, Mesh { side: 8 })
   world.handle(:pour(later))
   expect (world.old_tray is not none) == ((earlier == :both) == (later == :both))

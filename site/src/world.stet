@@ -1,11 +1,11 @@
-// The dish or the pair, and everything that's touching it.
+// The tray that's shown, any that's set aside, and everything that's touching the milk.
 import shading { Vec2 }
 import ./dish { Dish }
 import ./hand { Hand }
 import ./liquid { step_seconds }
 import ./mesh { Mesh }
+import ./milk_choice { MilkChoice }
 import ./outline { Outline }
-import ./serving { Serving }
 import ./spot { Spot }
 import ./tally { Tally }
 import ./tools { Coloring, Tool }
@@ -19,14 +19,14 @@ pub type Input =
   | press(hand: Hand, tool: Tool, place: Vec2)
   | move(hand: Hand, place: Vec2)
   | release(hand: Hand)
-  | pour(Serving)
+  | pour(MilkChoice)
   | bring_back
 
-// The last dish stays in the picture for a moment, while fresh milk spreads over it.
+// The last tray stays in the picture for a moment, while fresh milk spreads over it.
 pub type OldTray { pub readonly tray: Tray, pub readonly covered: F32 = 0.0 }
 
-// `is_own` says whether a person has pressed a tool in the dish. Only such a dish is ever set
-// aside. `next_mesh` is the mesh that the next fresh dish will have for its dyes. The two dishes of
+// `is_own` says whether a person has pressed a tool in the tray. Only such a tray is ever set
+// aside. `next_mesh` is the mesh that the next fresh tray will have for its dyes. The two dishes of
 // a pair have these, and the touches, in common.
 pub type World {
   pub readonly shown: Tray,
@@ -42,26 +42,26 @@ pub type World {
     }
   }
   claim every method except [handle, pour, bring_back] { @shown.has_lasted(old @shown) }
-  // No time passes for the dish that's set aside, and nothing gets into it or out of it.
+  // No time passes for the tray that's set aside, and nothing gets into it or out of it.
   claim every method except [handle, pour, bring_back] {
     identical(@set_aside, old @set_aside) and @is_own == old @is_own
   }
 
 pub spec fn World.is_sound(self) -> Bool { are_sound(@shown, @old_tray, @set_aside) }
 
-// The last dish counts too, for as long as it's in the picture, and so does one that may return.
+// The last tray counts too, for as long as it's in the picture, and so does one that may return.
 spec fn are_sound(shown: Tray, old_tray: OldTray?, set_aside: Tray?) -> Bool {
   shown.is_sound()
     and (if old_tray is some(last) { last.tray.is_sound() })
     and (if set_aside is some(kept) { kept.is_sound() })
 }
 
-pub spec fn World.is_fresh(self, serving: Serving) -> Bool {
-  @shown.is_fresh(serving) and @touches.is_empty()
+pub spec fn World.is_fresh(self, choice: MilkChoice) -> Bool {
+  @shown.is_fresh(choice) and @touches.is_empty()
 }
 
 spec fn World.outline(self) -> Outline {
-  Outline { serving: @shown.serving, is_own: @is_own, set_aside: @set_aside?.serving }
+  Outline { choice: @shown.choice, is_own: @is_own, set_aside: @set_aside?.choice }
 }
 
 // The tools that someone has put to the milk, and that haven't gone yet.
@@ -72,10 +72,10 @@ pub spec fn World.is_using(self, tool: Tool) -> Bool {
   any touch in @touches { touch.tool == tool }
 }
 
-pub fn World.new(serving: Serving, fine: Mesh) -> World {
-  claim result.is_fresh(serving) and result.is_sound() and result.outline() == Outline { serving }
+pub fn World.new(choice: MilkChoice, fine: Mesh) -> World {
+  claim result.is_fresh(choice) and result.is_sound() and result.outline() == Outline { choice }
 
-  World { shown: Tray(serving, fine), next_mesh: fine }
+  World { shown: Tray(choice, fine), next_mesh: fine }
 }
 
 // Adds a whole drop at once, with no dropper.
@@ -84,10 +84,10 @@ pub fn World.add_drop(edit self, coloring: Coloring, place: Vec2) {
 }
 
 pub fn World.handle(edit self, input: Input) {
-  // Only a change of dish does anything to the dish before the next step, and it removes every
+  // Only a change of tray does anything to the milk before the next step, and it removes every
   // tool.
   claim match (input, old @set_aside) {
-    (:pour(serving), _) => @is_fresh(serving)
+    (:pour(choice), _) => @is_fresh(choice)
     (:bring_back, some(kept)) =>
       identical(@shown, kept) and @touches.is_empty() and @old_tray is none
     (:bring_back, none) => identical(self, old self)
@@ -95,7 +95,7 @@ pub fn World.handle(edit self, input: Input) {
     else => identical(@shown, old @shown)
   }
 
-  // A person's dish is set aside whole when it makes way, and no other dish ever takes its place.
+  // A person's tray is set aside whole when it makes way, and no other tray ever takes its place.
   spec is_returning = input is :bring_back and old @set_aside is not none
   claim if old @is_own and (input is :pour(_) or is_returning) {
     @set_aside is some(kept) and identical(kept, old @shown)
@@ -105,7 +105,7 @@ pub fn World.handle(edit self, input: Input) {
     identical(@set_aside, old @set_aside)
   }
 
-  // A picture is never lost to a dish that no person has touched.
+  // A picture is never lost to a tray that no person has touched.
   claim if old @set_aside is some(picture) and not old @is_own {
     identical(@shown, picture) or identical(@set_aside, old @set_aside)
   }
@@ -140,13 +140,13 @@ pub fn World.handle(edit self, input: Input) {
       }
     }
     :release(hand) => @handle_release(hand)
-    :pour(serving) => @pour(serving)
+    :pour(choice) => @pour(choice)
     :bring_back => @bring_back()
   }
 }
 
-fn World.pour(edit self, serving: Serving) {
-  World { shown, is_own, set_aside, .. } = replace(edit self, World(serving, @next_mesh))
+fn World.pour(edit self, choice: MilkChoice) {
+  World { shown, is_own, set_aside, .. } = replace(edit self, World(choice, @next_mesh))
   @set_aside = if is_own { shown } else { set_aside }
 
   // Where a pair takes the place of a lone dish, or the other way round, there's nothing to cover.

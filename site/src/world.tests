@@ -117,7 +117,7 @@ test "pouring starts again with clean milk, and nothing in it" {
   run_for(edit world, 0.1)
   world.next_mesh = Mesh { side: 32 }
   world.handle(:pour(:cream))
-  expect world.old_tray?.tray.serving == Serving.skim
+  expect world.old_tray?.tray.choice == MilkChoice.skim
 
   run_for(edit world, 1)
   expect lone(world).liquid.milk == :cream and world.old_tray is none
@@ -141,7 +141,7 @@ test "a second and a third drop in the same place add no dye" {
 // The claims would hold if a swab or a boat added nothing, and they don't cover the gauge's count.
 test "only a dropper changes how much dye there is, and only a swab or a boat how much soap" {
   set_time_limit(2m)
-  var world = World(each(Serving.skim, Serving.cream), rough)
+  var world = World(each(MilkChoice.skim, MilkChoice.cream), rough)
   for (coloring, place) in first_drops() { world.add_drop(coloring, place) }
   dyes = dye_amounts(world)
   tap(edit world, :swab, 0.1, 0)
@@ -162,7 +162,7 @@ test "only a dropper changes how much dye there is, and only a swab or a boat ho
 // The surface isn't saturated, so the least unevenness would pull.
 test "an evenly soaped dish, with its dye and pepper, stays still while the fat catches the soap" {
   set_time_limit(3m)
-  var world = World(each(Serving.skim, Serving.cream), rough)
+  var world = World(each(MilkChoice.skim, MilkChoice.cream), rough)
   world.add_drop(:red, vec2(0.3, 0))
   world.shown.dishes[0].liquid.add_soap(_ => 0.9)
   tap(edit world, :pepper, 0.7, 0)
@@ -192,7 +192,7 @@ fn burst_speed(edit world: World) -> F32 {
 
 test "cream catches a flood of soap and bursts again, where skim milk is spent" {
   set_time_limit(5m)
-  milk = each(Serving.skim, Serving.cream)
+  milk = each(MilkChoice.skim, MilkChoice.cream)
   var world = World(milk, rough)
   world.shown.dishes[0].liquid.add_soap(_ => 2.2)
   run_for(edit world, 8)
@@ -239,7 +239,7 @@ test "cream is spent after 31 dabs" {
 
 test "it takes 5 dabs to put in more soap than skim milk's fat can hold, and 30 for cream" {
   set_time_limit(2m)
-  (milk, dabs) = each((Serving.skim, 5), (Serving.cream, 30))
+  (milk, dabs) = each((MilkChoice.skim, 5), (MilkChoice.cream, 30))
   var world = World(milk, Mesh { side: 8 })
   tap(edit world, :swab, 0, 0)
   run_for(edit world, 1.1)
@@ -261,7 +261,7 @@ fn any_input(edit chance: Rng) -> Input {
 // No claim covers the floats. Each comparison here is false of a NaN.
 test "whatever five hands do, the milk stays smooth and all that floats stays in the dish" {
   set_time_limit(5m)
-  (milk, seed) = each((Serving.skim, 1), (Serving.cream, 2))
+  (milk, seed) = each((MilkChoice.skim, 1), (MilkChoice.cream, 2))
   var world = World(milk, rough), chance = random.new(seed)
   for _ in 0..240 {
     world.handle(any_input(edit chance))
