@@ -106,7 +106,7 @@ button * { pointer-events: none; }
 .gauge mark { padding: 0 0.25em; border-radius: 0.4em; color: inherit; background: #f8d58d; }
 
 .actions { display: flex; gap: 0.4rem; }
-.actions .demo { flex: 1; }
+.actions .show { flex: 1; }
 
 .tip { pointer-events: none; }
 .tip.in-the-way { visibility: hidden; }

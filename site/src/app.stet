@@ -206,7 +206,7 @@ view Page() {
       <h1>"Soap in the Milk"</h1>
       <controls.Tools/>
       <div class="actions">
-        <controls.DemoButton/>
+        <controls.ShowButton/>
         <help.HelpButton/>
       </div>
     </section>

@@ -330,7 +330,7 @@ test "a dab carries color outward in a desktop's window, where the dyes have the
   expect is_red(look(tab, 0.31, 0)) and is_milk(look(tab, 0.42, 0))
 }
 
-test "a touch stops the demo, and a button starts it again" {
+test "a touch stops the show, and a button starts it again" {
   set_time_limit(8m)
   tab = open_page()
   expect tab.is_visible("My turn")

@@ -1,20 +1,20 @@
 // What the experimenter has chosen and done, which the page's controls share with its main loop.
 import shading { Vec2 }
-import ./demo { Demo }
 import ./dotting { Dotting }
 import ./hand { Hand }
 import ./milk_choice { MilkChoice }
 import ./outline { Outline }
 import ./paint/layers { Layer }
 import ./paint/tabletop { dish_radius }
+import ./show { Show }
 import ./tools { Tool }
 import ./world { Input }
 
 pub var tool = Tool.swab
 pub var layer = Layer.top
-pub var is_demonstrating = true
+pub var is_show_running = true
 
-var demo = Demo(Random.below(1_000_000))
+var show = Show(Random.below(1_000_000))
 var dotting = Dotting()
 
 // These wait here until the next step.
@@ -99,19 +99,19 @@ fn opening_after(lost: MilkChoice) -> MilkChoice {
   if lost is :both { :cream } else { lost }
 }
 
-pub fn toggle_demo() {
-  if @is_demonstrating { take_over() } else { @is_demonstrating = true }
+pub fn toggle_show() {
+  if @is_show_running { take_over() } else { @is_show_running = true }
 }
 
 fn take_over() {
-  @is_demonstrating = false
-  for input in @demo.stop() { send(input) }
+  @is_show_running = false
+  for input in @show.stop() { send(input) }
 }
 
-// All that's been done since the last step, by a person or by the demo.
+// All that's been done since the last step, by a person or by the show.
 pub fn take_inputs() -> List<Input> {
-  if @is_demonstrating {
-    for input in @demo.step() { send(input) }
+  if @is_show_running {
+    for input in @show.step() { send(input) }
   }
 
   for input in @dotting.step() { send(input) }

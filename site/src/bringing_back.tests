@@ -1,8 +1,8 @@
 // How the world sets a dish aside, and brings it back.
 import shading { Vec2, vec2 }
-import ./demo { Demo }
 import ./handling { are_twins, lone, dye_amounts, run_for, soap_amount, soap_tally, tap }
 import ./mesh { Mesh }
+import ./show { Show }
 import ./tools { Tool }
 import ./world { World }
 
@@ -40,12 +40,12 @@ fn red_drop_in_cream() -> World {
 test "the show's dishes never take the place of a person's" {
   set_time_limit(10m)
   original = red_drop_in_cream()
-  var world = copy original, demo = Demo(1), pours = 0
+  var world = copy original, show = Show(1), pours = 0
   world.handle(:pour(:skim))
   world.handle(:pour(:cream))
-  _ = demo.stop()
+  _ = show.stop()
   while pours < 2 {
-    for input in demo.step() {
+    for input in show.step() {
       world.handle(input)
       if input is :pour(_) { pours += 1 }
     }

@@ -36,7 +36,7 @@ pub view Tools() {
   </div>
   <Hint all={all_hints}>
     <p>
-      if bench.is_demonstrating { {watching_hint} } else { {hint(bench.tool)} }
+      if bench.is_show_running { {watching_hint} } else { {hint(bench.tool)} }
     </p>
   </Hint>
 }
@@ -101,9 +101,9 @@ pub view LayerButtons() {
   </div>
 }
 
-pub view DemoButton() {
-  <button class="demo" on.click={bench.toggle_demo()}>
-    if bench.is_demonstrating {
+pub view ShowButton() {
+  <button class="show" on.click={bench.toggle_show()}>
+    if bench.is_show_running {
       <Icon name={icons.hand}/>
       <span>"My turn"</span>
     } else {

@@ -21,7 +21,7 @@ pub type Action =
   | pour(MilkChoice)
   | bring_back
   | next_layer
-  | toggle_demo
+  | toggle_show
   | explain
 
 pub const commands: List<Command<Action>> = [
@@ -47,7 +47,7 @@ pub const commands: List<Command<Action>> = [
   Command { id: :pour(:both), label: "Pour both", keys: "v" },
   Command { id: :bring_back, label: "Bring it back", keys: "z" },
   Command { id: :next_layer, label: "Look at the next layer", keys: "l" },
-  Command { id: :toggle_demo, label: "Start or stop the show", keys: "d" },
+  Command { id: :toggle_show, label: "Start or stop the show", keys: "d" },
   Command { id: :explain, label: "How it works", keys: "?" },
 ]
 
@@ -74,7 +74,7 @@ pub fn press(event: KeyEvent) {
     :pour(choice) => bench.pour(choice)
     :bring_back => bench.bring_back()
     :next_layer => bench.look_at(Layer.all[(Int(bench.layer) + 1) % Layer.all.size])
-    :toggle_demo => bench.toggle_demo()
+    :toggle_show => bench.toggle_show()
     :explain => help.open()
   }
 }

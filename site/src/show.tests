@@ -5,9 +5,9 @@ import ./mesh { Mesh }
 import ./tools { Tool }
 import ./world { World }
 
-fn play(edit demo: Demo, seconds: Int) -> List<Input> {
+fn play(edit show: Show, seconds: Int) -> List<Input> {
   var inputs = List<Input>()
-  for _ in 0..seconds * 60 { inputs.append(demo.step()) }
+  for _ in 0..seconds * 60 { inputs.append(show.step()) }
   inputs
 }
 
@@ -21,9 +21,9 @@ fn hands_still_pressed(inputs: [Input]) -> Set<Hand> {
   pressed
 }
 
-test "the demo uses both milks and every tool, and keeps its hands inside the dish" {
-  var demo = Demo(each(1, 2, 3))
-  inputs = play(edit demo, 250)
+test "the show uses both milks and every tool, and keeps its hands inside the dish" {
+  var show = Show(each(1, 2, 3))
+  inputs = play(edit show, 250)
   expect inputs.has(:pour(:skim)) and inputs.has(:pour(:cream))
   for tool in [Tool.swab, :dropper(:purple), :pepper, :boat, :toothpick] {
     expect inputs.any(input => input is :press(_, used, _) and used == tool)
@@ -36,16 +36,16 @@ test "the demo uses both milks and every tool, and keeps its hands inside the di
   }
 }
 
-test "a demo that's stopped lets go of everything, and starts again with fresh milk" {
-  var demo = Demo(1)
-  inputs = play(edit demo, each(1, 9, 20, 46))
-  expect hands_still_pressed(inputs + demo.stop()).is_empty()
-  expect demo.step().first() is some(:pour(_))
+test "a show that's stopped lets go of everything, and starts again with fresh milk" {
+  var show = Show(1)
+  inputs = play(edit show, each(1, 9, 20, 46))
+  expect hands_still_pressed(inputs + show.stop()).is_empty()
+  expect show.step().first() is some(:pour(_))
 }
 
-test "the demo dabs the first dish within a second" {
-  var demo = Demo(1)
-  inputs = play(edit demo, 1)
+test "the show dabs the first dish within a second" {
+  var show = Show(1)
+  inputs = play(edit show, 1)
   expect inputs[0] is :press(_, :swab, _) and hands_still_pressed(inputs).size == 1
 }
 
@@ -61,13 +61,13 @@ fn spread_of_blue(dish: Dish) -> F64 {
   moment / on_top
 }
 
-test "in its turn the demo pours a pair, and goes on dabbing after the skim milk is full" {
+test "in its turn the show pours a pair, and goes on dabbing after the skim milk is full" {
   set_time_limit(40m)
-  var demo = Demo(1), world = World(:cream, Mesh { side: 24 })
-  while not demo.step().has(:pour(:both)) {}
+  var show = Show(1), world = World(:cream, Mesh { side: 24 })
+  while not show.step().has(:pour(:both)) {}
   world.handle(:pour(:both))
   for step in 0..90 * 60 {
-    inputs = demo.step()
+    inputs = show.step()
     if inputs.any(input => input is :pour(_)) { break }
     for input in inputs { world.handle(input) }
     world.step()

@@ -5,17 +5,17 @@ import ./liquid { step_seconds }
 import ./script { Script }
 import ./world { Input }
 
-// `time` is how far into its script the demo is.
-pub type Demo { chance: Rng, script: Script, time: F32 = 0.0, played: Size = 0 }
+// `time` is how far into its script the show is.
+pub type Show { chance: Rng, script: Script, time: F32 = 0.0, played: Size = 0 }
 
-pub fn Demo.new(seed: Int) -> Demo {
+pub fn Show.new(seed: Int) -> Show {
   var chance = random.new(seed)
   script = experiments.opening(edit chance)
-  Demo { chance, script }
+  Show { chance, script }
 }
 
 // What the hands do in the next step.
-pub fn Demo.step(edit self) -> List<Input> {
+pub fn Show.step(edit self) -> List<Input> {
   if @time >= @script.now {
     @script = experiments.experiment(@played, edit @chance)
     (@time, @played) = (0, @played + 1)
@@ -25,8 +25,8 @@ pub fn Demo.step(edit self) -> List<Input> {
   @script.take_due(@time)
 }
 
-// Lets go of every tool. If the demo is stepped again, it starts a new experiment.
-pub fn Demo.stop(edit self) -> List<Input> {
+// Lets go of every tool. If the show is stepped again, it starts a new experiment.
+pub fn Show.stop(edit self) -> List<Input> {
   @time = @script.now
   @script.abandon()
 }
