@@ -20,7 +20,7 @@ main {
   /* Where there isn't room for everything, the cards shrink and scroll before the dish is lost. */
   --dish: minmax(40vmin, 1fr);
   --card-width: minmax(0, 12.25rem);
-  grid-template: "kit stage notes" var(--dish) / var(--card-width) var(--dish) var(--card-width);
+  grid-template: "tool-card stage milk-card" var(--dish) / var(--card-width) var(--dish) var(--card-width);
   gap: 0.5rem;
   padding: 0.75rem;
   user-select: none;
@@ -33,10 +33,10 @@ main {
 .dish { display: grid; place-items: center; width: var(--across); height: var(--across); container-type: size; }
 #stage .ring { width: 7cqmin; height: 7cqmin; border: 2px solid #24408e; border-radius: 50%; box-shadow: 0 0 0 2px white; }
 
-.kit { grid-area: kit; }
-.notes { grid-area: notes; }
+.tool-card { grid-area: tool-card; }
+.milk-card { grid-area: milk-card; }
 
-.kit, .notes {
+.tool-card, .milk-card {
   position: relative;
   align-self: center;
   display: grid;
@@ -51,7 +51,7 @@ main {
 }
 
 /* A pair's gauges leave this card, so it hangs from its top, and its buttons stay where they are. */
-.notes { --above: max(0px, 50vh - 14rem); align-self: start; margin-top: var(--above); max-height: calc(100% - var(--above)); }
+.milk-card { --above: max(0px, 50vh - 14rem); align-self: start; margin-top: var(--above); max-height: calc(100% - var(--above)); }
 
 h1 { margin: 0; font-size: 1.55rem; font-weight: 800; line-height: 1.05; color: #24408e; }
 h2 { margin: 0 0 0.35rem; font-size: 0.8rem; font-weight: 700; }
@@ -117,7 +117,7 @@ button * { pointer-events: none; }
 
 /* Fingers get taller buttons wherever there's height to spare. Cards at the sides have no width to spare. */
 @media (pointer: coarse) and ((min-height: 760px) or (max-aspect-ratio: 3 / 4)) {
-  .kit, .notes { --control-height: 2.75rem; }
+  .tool-card, .milk-card { --control-height: 2.75rem; }
   @media (aspect-ratio > 6 / 5) { .actions .icon { width: 2rem; } }
 }
 
@@ -130,36 +130,36 @@ button * { pointer-events: none; }
 /* On a phone that's held sideways, the cards keep only their buttons and the gauge's bars. */
 @media (max-height: 480px) {
   main { --card-width: minmax(0, 10.5rem); padding: 0.4rem; }
-  .kit, .notes { gap: 0.45rem; padding: 0.55rem; }
+  .tool-card, .milk-card { gap: 0.45rem; padding: 0.55rem; }
   h1 { font-size: 1rem; }
   .hint { font-size: 0.75rem; line-height: 1.25; }
-  .kit .hint { display: none; }
+  .tool-card .hint { display: none; }
   .tools button { padding: 0.3rem 0; }
   .colorings svg { width: 1.5rem; height: 1.5rem; }
-  .choice h2, .notes .gauge h2 { display: none; }
+  .looking h2, .milk-card .gauge h2 { display: none; }
   h2 { margin-bottom: 0.15rem; }
-  .notes { --above: max(0px, 50vh - 10rem); gap: 0.25rem; padding-block: 0.3rem; }
-  .notes dl { margin-block: 0.1rem; }
-  .notes .count { margin-top: 0.2em; font-size: 0.68rem; }
+  .milk-card { --above: max(0px, 50vh - 10rem); gap: 0.25rem; padding-block: 0.3rem; }
+  .milk-card dl { margin-block: 0.1rem; }
+  .milk-card .count { margin-top: 0.2em; font-size: 0.68rem; }
 }
 
 /* In an upright window, the cards go above and below the dish. */
 @media (max-aspect-ratio: 6 / 5) {
   main {
-    grid-template: "notes" minmax(0, auto) "stage" var(--dish) "kit" minmax(0, auto) / minmax(0, 1fr);
+    grid-template: "milk-card" minmax(0, auto) "stage" var(--dish) "tool-card" minmax(0, auto) / minmax(0, 1fr);
     padding: 0.5rem;
   }
 
-  .kit, .notes { justify-self: center; width: min(100%, 34rem); gap: 0.45rem 0.6rem; padding: 0.6rem 0.7rem; }
-  .notes { --above: 0px; grid-template-columns: auto 1fr; align-items: end; }
-  .pouring, .choice { display: flex; flex-wrap: wrap; align-items: center; gap: 0.15rem 0.4rem; }
-  .pouring h2, .choice h2 { margin: 0; }
+  .tool-card, .milk-card { justify-self: center; width: min(100%, 34rem); gap: 0.45rem 0.6rem; padding: 0.6rem 0.7rem; }
+  .milk-card { --above: 0px; grid-template-columns: auto 1fr; align-items: end; }
+  .pouring, .looking { display: flex; flex-wrap: wrap; align-items: center; gap: 0.15rem 0.4rem; }
+  .pouring h2, .looking h2 { margin: 0; }
   .pouring h2 { flex: 1 1 4.5rem; max-width: max-content; line-height: 1.15; }
   .milks, .segmented { flex: 1 0 auto; width: auto; }
   .bring-back { padding-inline: min(0.5rem, 1.5vw); }
   .bring-back, .segmented button { font-size: min(0.8rem, 4vw); }
-  .kit { grid-template-columns: 1fr auto; align-items: center; }
-  .pouring, .notes .gauge, .hint, .tools, .colors { grid-column: 1 / -1; }
+  .tool-card { grid-template-columns: 1fr auto; align-items: center; }
+  .pouring, .milk-card .gauge, .hint, .tools, .colors { grid-column: 1 / -1; }
   h1 { font-size: 1.2rem; }
   .actions { grid-area: 1 / 2; }
   .hint { font-size: clamp(0.68rem, 3.4vw, 0.78rem); text-align: center; }
@@ -168,21 +168,21 @@ button * { pointer-events: none; }
   .tools button { padding: 0.35rem 0; }
   .colors { grid-template-columns: 1fr auto; align-items: center; }
   .colorings svg { max-width: 9.5vw; }
-  .notes .gauge { display: grid; grid-template-columns: 1fr auto; align-items: center; column-gap: 0.6em; font-size: min(0.72rem, 3.1vw); white-space: nowrap; }
-  .notes .soap { grid-column: 1 / -1; }
-  .notes .count { flex-wrap: nowrap; margin: 0; font-size: inherit; line-height: 1.2; }
-  .notes dt { font-size: inherit; }
-  .notes dl { display: flex; justify-content: space-between; margin-block: 0.25rem; }
-  .notes dl div { gap: 0.3rem; }
-  .notes .fat { grid-template-columns: auto 2.2rem 1fr; align-items: center; gap: 0.4rem; }
-  .notes progress { grid-column: auto; }
+  .milk-card .gauge { display: grid; grid-template-columns: 1fr auto; align-items: center; column-gap: 0.6em; font-size: min(0.72rem, 3.1vw); white-space: nowrap; }
+  .milk-card .soap { grid-column: 1 / -1; }
+  .milk-card .count { flex-wrap: nowrap; margin: 0; font-size: inherit; line-height: 1.2; }
+  .milk-card dt { font-size: inherit; }
+  .milk-card dl { display: flex; justify-content: space-between; margin-block: 0.25rem; }
+  .milk-card dl div { gap: 0.3rem; }
+  .milk-card .fat { grid-template-columns: auto 2.2rem 1fr; align-items: center; gap: 0.4rem; }
+  .milk-card progress { grid-column: auto; }
 }
 
 /* If it's short too, as a small phone's is, the cards drop most headings and tighten up. */
 @media (max-aspect-ratio: 6 / 5) and (max-height: 700px) {
-  .kit, .notes { row-gap: 0.25rem; padding-block: 0.3rem; }
+  .tool-card, .milk-card { row-gap: 0.25rem; padding-block: 0.3rem; }
   main { gap: 0.25rem; }
-  .choice h2, .notes .gauge h2 { display: none; }
+  .looking h2, .milk-card .gauge h2 { display: none; }
   .tools button { gap: 0; padding: 0.15rem 0; }
   .tools svg { width: 1.25rem; height: 1.25rem; }
   .colorings button { height: 2.1rem; }

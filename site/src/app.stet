@@ -16,8 +16,8 @@ import ./liquid { step_seconds }
 import ./mesh { Mesh }
 import ./milk_choice { MilkChoice }
 import ./picture
+import ./placement { Placement }
 import ./soap
-import ./stage { Stage }
 import ./tally { Tally, count_rows }
 import ./tips
 import ./tray { Reading }
@@ -63,12 +63,14 @@ fn fresh_readings(choice: MilkChoice) -> List<Reading> {
 }
 
 // The style sheet decides how much room each dish has.
-fn measure_stages() -> List<Stage> { List.filled_by(@readings.size, k => measure_stage(k)) }
+fn measure_placements() -> List<Placement> {
+  List.filled_by(@readings.size, k => measure_placement(k))
+}
 
-fn measure_stage(dish: Size) -> Stage {
+fn measure_placement(dish: Size) -> Placement {
   window = page.rect("canvas") else panic("the page has no canvas")
   room = page.rect("#dish-{dish}") else panic("the page has no room for a dish")
-  Stage(
+  Placement(
     pixels(window.width, window.height),
     pixels(room.x, room.y),
     pixels(room.width, room.height),
@@ -80,7 +82,7 @@ fn measure_stage(dish: Size) -> Stage {
 fn mesh_for(choice: MilkChoice, canvas: HTMLCanvasElement) -> Mesh {
   seen = replace(edit @readings, fresh_readings(choice))
   await next_draw()
-  mesh = measure_stage(0).fine_mesh(canvas.width)
+  mesh = measure_placement(0).fine_mesh(canvas.width)
   @readings = seen
   await next_draw()
   mesh
@@ -89,7 +91,7 @@ fn mesh_for(choice: MilkChoice, canvas: HTMLCanvasElement) -> Mesh {
 fn pixels(x: F64, y: F64) -> Vec2 { vec2(F32(x), F32(y)) }
 
 fn place_of(event: PointerEvent, dish: Size) -> Vec2 {
-  measure_stage(dish).place_of(pixels(event.x, event.y))
+  measure_placement(dish).place_of(pixels(event.x, event.y))
 }
 
 fn press(event: PointerEvent) {
@@ -122,7 +124,7 @@ task play {
 
   var last_frame = await Window.next_frame(), unspent = step_seconds / 4
   graphics.resize_to_display(canvas)
-  var world = first_world(bench.start_world(), measure_stage(0).fine_mesh(canvas.width))
+  var world = first_world(bench.start_world(), measure_placement(0).fine_mesh(canvas.width))
   loop {
     now = await Window.next_frame()
 
@@ -152,7 +154,7 @@ task play {
     if has_changed_tray { await next_draw() }
     if not read_gauge.running { read_gauge(count_soap(world)) }
     graphics.resize_to_display(canvas)
-    picture.draw(canvas, world, measure_stages(), bench.layer)
+    picture.draw(canvas, world, measure_placements(), bench.layer)
   }
 }
 
@@ -202,7 +204,7 @@ view Page() {
       // Chromium forgets the style's touch-action when the first of two fingers is lifted.
       on.touchmove={event.prevent_default()}
     ></canvas>
-    <section class="kit">
+    <section class="tool-card">
       <h1>"Soap in the Milk"</h1>
       <controls.Tools/>
       <div class="actions">
@@ -223,7 +225,7 @@ view Page() {
         <p class="alert">"This page needs a browser that has WebGPU."</p>
       }
     </div>
-    <section class="notes">
+    <section class="milk-card">
       <controls.MilkButtons/>
       <controls.BringBackButton/>
       <controls.LayerButtons/>

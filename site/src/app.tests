@@ -444,7 +444,7 @@ test "the cards leave the dish most of a phone's screen, either way up" {
   tab.resize(width, height)
   room = tab.bounding_box(css("#stage"))
   expect min(room.width, room.height) > 330
-  for card in [".kit", ".notes"] {
+  for card in [".tool-card", ".milk-card"] {
     box = tab.bounding_box(css(card))
     expect box.x >= 0
       and box.x + box.width <= F64(width)
@@ -464,9 +464,9 @@ test "a small phone shows the button that brings a dish back, and all the rest, 
   (width, height) = each((320, 568), (568, 320))
   tab = open_tab("/")
   tab.resize(width, height)
-  card = tab.bounding_box(css(".notes"))
-  expect tab.is_visible("Bring it back") and not tab.overflows_horizontally(css(".notes"))
-  for part in tab.bounding_boxes(css(".notes > *")) {
+  card = tab.bounding_box(css(".milk-card"))
+  expect tab.is_visible("Bring it back") and not tab.overflows_horizontally(css(".milk-card"))
+  for part in tab.bounding_boxes(css(".milk-card > *")) {
     expect 0 <= card.y <= part.y and part.y + part.height <= card.y + card.height <= F64(height)
   }
 }
@@ -481,7 +481,7 @@ test "in a window of any shape the dish has room, and the cards are on screen an
       room = tab.bounding_box(css("#stage"))
       expect min(room.width, room.height) > F64(min(width, height)) * 0.39
       expect tab.bounding_box(css("h2", text: "Pour a fresh dish")).height > 10
-      for card in tab.bounding_boxes(css(".kit, .notes")) {
+      for card in tab.bounding_boxes(css(".tool-card, .milk-card")) {
         expect card.x >= 0 and card.x + card.width <= F64(width)
         expect card.y >= 0 and card.y + card.height <= F64(height) and not card.overlaps(room)
       }
@@ -500,7 +500,7 @@ test "in a narrow window each hint and remark is whole, and the dish stays where
       expect tab.is_visible("Clean milk pulls harder than soapy milk, so off it goes!")
     }
 
-    expect not tab.overflows_horizontally(css(".hint, .hint p, .kit, .notes"))
+    expect not tab.overflows_horizontally(css(".hint, .hint p, .tool-card, .milk-card"))
     expect tab.count(css(".hint p")) == 2 and tab.bounding_box(css("#stage")) == room
   }
 }

@@ -85,7 +85,7 @@ pub view BringBackButton() {
 }
 
 pub view LayerButtons() {
-  <div class="choice">
+  <div class="looking">
     <h2>"Look at"</h2>
     <div class="segmented" role="group" aria-label="Look at">
       for layer in Layer.all {

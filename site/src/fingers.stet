@@ -6,7 +6,7 @@ import browser
 // A finger that strays more pixels than this is sliding, and not tapping.
 const wobble = 15.0
 
-const cards = ".kit, .notes, .caption"
+const cards = ".tool-card, .milk-card, .caption"
 
 // A finger that came down on a button, when its card was at `scroll`.
 data Tap { button: HTMLElement, x: F64, y: F64, scroll: (F64, F64) }

@@ -279,7 +279,7 @@ test "no finger on a card with nothing to scroll blocks the milk, wherever it sl
   tab = open_page(width: width, height: height, has_touch: true)
   for button in ["Both", "Swab"] { tab.tap(button) }
   wait(50ms)
-  for place in [css(".kit"), css(".notes"), css(creams_gauge), "Boat", "Bring it back"] {
+  for place in [css(".tool-card"), css(".milk-card"), css(creams_gauge), "Boat", "Bring it back"] {
     box = tab.bounding_box(place)
     (across, down) = (box.x + box.width / 2, box.y + box.height / 2)
     for (x, y) in slides {

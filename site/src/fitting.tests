@@ -40,7 +40,7 @@ test "upright, a small phone with a touch screen has room for a pair" {
 
 data Layout { window: (Int, Int), cut_off: List<Text>, buttons: List<BoundingBox> }
 
-const cards: List<Text> = [".kit", ".notes", ".caption", ".help"]
+const cards: List<Text> = [".tool-card", ".milk-card", ".caption", ".help"]
 
 fn fits(tab: BrowserTab, card: Str) -> Bool {
   if tab.count(css(card)) == 0 { return true }

@@ -204,7 +204,7 @@ test "each dish has its own gauge, and in any window they're whole and clear of 
     for height in lengths {
       tab.resize(width, height)
       window = BoundingBox { x: 0, y: 0, width: F64(width), height: F64(height) }
-      things = tab.bounding_boxes(css(".dish, .caption, .kit, .notes"))
+      things = tab.bounding_boxes(css(".dish, .caption, .tool-card, .milk-card"))
       for k, thing in things {
         expect holds(window, thing) and not things[..k].any(other => other.overlaps(thing))
       }

@@ -9,23 +9,24 @@ import ./paint/layers { Layer }
 import ./paint/light { coverage, shadow }
 import ./paint/surface { Surface }
 import ./paint/tabletop { dish_radius, milk_radius }
-import ./stage { Stage }
+import ./placement { Placement }
 import ./tray { Tray }
 import ./world { World }
 
-// `stages` says where each dish stands.
-pub fn draw(canvas: HTMLCanvasElement, world: World, stages: [Stage], layer: Layer) {
+// `placements` says where each dish stands.
+pub fn draw(canvas: HTMLCanvasElement, world: World, placements: [Placement], layer: Layer) {
   // So the page has to prove this of every frame, from the first to the last.
   proved require world.is_sound()
 
   var frame = Frame.new(canvas)
-  pixel_width = stages[0].camera().size.y / F32(frame.height)
+  pixel_width = placements[0].camera().size.y / F32(frame.height)
   milks = surfaces(edit frame, world.shown, layer)
   old_milks = world.old_tray.map(last => (surfaces(edit frame, last.tray, layer), last.covered))
   frame.render_to_screen(black, (edit pass) => {
     for k, dish in world.shown.dishes {
-      pass.camera = stages[k].camera()
-      (milk, partner) = (milks[k], stages[k].place_of(stages[stages.size - 1 - k].center))
+      pass.camera = placements[k].camera()
+      (milk, partner) =
+        (milks[k], placements[k].place_of(placements[placements.size - 1 - k].center))
       if k == 0 {
         pass.fill(pixel => dish_on_table(milk, pixel.position_2d(), partner, pixel_width))
       } else {
@@ -48,8 +49,8 @@ pub fn draw(canvas: HTMLCanvasElement, world: World, stages: [Stage], layer: Lay
     }
 
     // The tools come last, since a handle may reach over the other dish.
-    for stage in stages {
-      pass.camera = stage.camera()
+    for placement in placements {
+      pass.camera = placement.camera()
       handheld.draw(edit pass, world.touches, pixel_width)
     }
   })

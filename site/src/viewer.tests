@@ -93,8 +93,8 @@ pub fn holds(box: BoundingBox, part: BoundingBox) -> Bool {
 
 // Whether all that's on each card can be seen without scrolling.
 pub fn needs_no_scrolling(tab: BrowserTab) -> Bool {
-  cards = tab.bounding_boxes(css(".kit, .notes, .caption"))
+  cards = tab.bounding_boxes(css(".tool-card, .milk-card, .caption"))
   parts = tab.bounding_boxes(css("button, .hint, .caption > *, .count > *"))
   parts.all(part => cards.any(card => holds(card, part)))
-    and not tab.overflows_horizontally(css(".kit, .notes, .caption"))
+    and not tab.overflows_horizontally(css(".tool-card, .milk-card, .caption"))
 }
