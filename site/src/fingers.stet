@@ -88,6 +88,8 @@ fn is_over(button: HTMLElement, x: F64, y: F64) -> Bool {
   box.left <= x <= box.right and box.top <= y <= box.bottom
 }
 
+// A click runs the button's own handler, so it has to be awaited, which only an action can do for a
+// listener. Two fingers may lift in one event, and neither's click may skip or stop the other's.
 action click(button: HTMLElement) {
   overlap if running
 
