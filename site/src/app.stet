@@ -134,9 +134,9 @@ task play {
     var has_changed_tray = false
     while unspent >= step_seconds {
       for input in bench.take_inputs() {
-        if input is :pour(choice) { world.next_mesh = await mesh_for(choice, canvas) }
-        world.handle(input)
-        if input is :pour(_) | :bring_back { has_changed_tray = true }
+        fine = if input is :pour(choice) { some(await mesh_for(choice, canvas)) } else { none }
+        world.handle(input, fine: fine)
+        if input.changes_tray() { has_changed_tray = true }
       }
 
       world.step()

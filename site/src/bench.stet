@@ -29,7 +29,7 @@ pub live can_bring_back = @has_world and @outline.set_aside is not none
 
 fn send(input: Input) {
   // Drops that were meant for one tray never fall into the next.
-  if input is :pour(_) | :bring_back { @dotting.stop() }
+  if input.changes_tray() { @dotting.stop() }
   @outline = @outline.after(input)
   @inputs.push(input)
 }

@@ -1,6 +1,8 @@
 // How the world sets a dish aside, and brings it back.
 import shading { Vec2, vec2 }
-import ./handling { are_twins, lone, dye_amounts, run_for, soap_amount, soap_tally, tap }
+import ./handling {
+  are_twins, dye_amounts, handle, lone, pour, run_for, soap_amount, soap_tally, tap,
+}
 import ./mesh { Mesh }
 import ./show { Show }
 import ./tools { Tool }
@@ -18,8 +20,7 @@ test "a dish that's brought back goes on, step for step, like one that never lef
 
   run_for(edit world, 2)
   var stayed = copy world
-  world.next_mesh = Mesh { side }
-  world.handle(:pour(:skim))
+  world.handle(:pour(:skim), fine: Mesh { side })
   run_for(edit world, seconds_away)
   world.handle(:bring_back)
   expect world.is_own and world.set_aside is none and world.old_tray is none
@@ -41,12 +42,12 @@ test "the show's dishes never take the place of a person's" {
   set_time_limit(10m)
   original = red_drop_in_cream()
   var world = copy original, show = Show(1), pours = 0
-  world.handle(:pour(:skim))
-  world.handle(:pour(:cream))
+  pour(edit world, :skim)
+  pour(edit world, :cream)
   _ = show.stop()
   while pours < 2 {
     for input in show.step() {
-      world.handle(input)
+      handle(edit world, input)
       if input is :pour(_) { pours += 1 }
     }
 
@@ -61,7 +62,7 @@ test "two dishes of a person's own change places, and nothing passes between the
   set_time_limit(2m)
   cream = red_drop_in_cream()
   var world = copy cream
-  world.handle(:pour(:skim))
+  pour(edit world, :skim)
   tap(edit world, :dropper(:blue), 0, 0)
   run_for(edit world, 0.5)
   skim = copy world
@@ -72,7 +73,7 @@ test "two dishes of a person's own change places, and nothing passes between the
   expect are_alike(world, cream)
   world.handle(:bring_back)
   expect are_alike(world, skim)
-  world.handle(:pour(:cream))
+  pour(edit world, :cream)
   world.handle(:bring_back)
   expect are_alike(world, skim) and world.set_aside is none
 }
@@ -80,7 +81,7 @@ test "two dishes of a person's own change places, and nothing passes between the
 test "a swab that's down when the dish changes adds nothing more to either" {
   set_time_limit(2m)
   var world = red_drop_in_cream()
-  world.handle(:pour(:skim))
+  pour(edit world, :skim)
   world.handle(:press(:keyboard, :swab, Vec2.zero()))
   run_for(edit world, 0.3)
   soap = soap_amount(world)

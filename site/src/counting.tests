@@ -1,7 +1,7 @@
 // How a dish counts its dabs, and remembers when its fat was full.
 import shading { Vec2, vec2 }
 import test_tabs { BrowserTab, becomes_true, css, wait }
-import ./handling { lone, run_for, tap }
+import ./handling { lone, pour, run_for, tap }
 import ./mesh { Mesh }
 import ./tally { Tally }
 import ./tools { Tool }
@@ -46,7 +46,7 @@ test "a dish keeps the count at which it was first called full, even while it's 
     expect lone(world).full_after == 2
   }
 
-  world.handle(:pour(:skim))
+  pour(edit world, :skim)
   expect world.shown.dabs == 0 and lone(world).full_after is none
   world.handle(:bring_back)
   world.note([full])

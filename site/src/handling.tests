@@ -3,10 +3,11 @@ import shading { Vec2, vec2 }
 import ./dish { Dish }
 import ./dye { Dye }
 import ./liquid { step_seconds }
+import ./milk_choice { MilkChoice }
 import ./probes { energy }
 import ./tally { Tally, count_rows }
 import ./tools { Tool }
-import ./world { World }
+import ./world { Input, World }
 
 pub fn lone(world: World) -> read Dish {
   require world.shown.dishes.size == 1
@@ -22,6 +23,14 @@ pub fn tap(edit world: World, tool: Tool, x: F32, y: F32) {
   world.handle(:press(:pointer(1), tool, vec2(x, y)))
   world.handle(:release(:pointer(1)))
 }
+
+// Handles any input, as in a window that keeps its size.
+pub fn handle(edit world: World, input: Input) {
+  same_mesh = world.shown.dishes[0].liquid.red.mesh
+  world.handle(input, fine: if input is :pour(_) { same_mesh } else { none })
+}
+
+pub fn pour(edit world: World, choice: MilkChoice) { handle(edit world, :pour(choice)) }
 
 // Plays as the page does, which reads the gauge five times a second.
 pub fn watch_for(edit world: World, seconds: Int) {

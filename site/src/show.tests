@@ -1,6 +1,6 @@
 import ./dish { Dish }
 import ./hand { Hand }
-import ./handling { dyes_in, tallies }
+import ./handling { dyes_in, pour, tallies }
 import ./mesh { Mesh }
 import ./tools { Tool }
 import ./world { World }
@@ -65,7 +65,7 @@ test "in its turn the show pours a pair, and goes on dabbing after the skim milk
   set_time_limit(40m)
   var show = Show(1), world = World(:cream, Mesh { side: 24 })
   while not show.step().has(:pour(:both)) {}
-  world.handle(:pour(:both))
+  pour(edit world, :both)
   for step in 0..90 * 60 {
     inputs = show.step()
     if inputs.any(input => input is :pour(_)) { break }
@@ -81,6 +81,6 @@ test "in its turn the show pours a pair, and goes on dabbing after the skim milk
 
   // Blue is only there for the last burst.
   expect spread_of_blue(skim) < spread_of_blue(cream) * 0.7
-  world.handle(:pour(:skim))
+  pour(edit world, :skim)
   expect world.set_aside is none
 }

@@ -1,7 +1,9 @@
 // How the two dishes of a pair go on.
 import shading { Vec2, vec2 }
 import ./hand { Hand }
-import ./handling { are_twins, dyes_in, flakes_in, lone, run_for, soap_in, tallies, tap, watch_for }
+import ./handling {
+  are_twins, dyes_in, flakes_in, lone, pour, run_for, soap_in, tallies, tap, watch_for,
+}
 import ./world { Input, World }
 
 const rough = Mesh { side: 48 }
@@ -134,7 +136,7 @@ test "a pair is set aside and brought back as one, with its count" {
   tap(edit world, :swab, 0, 0)
   run_for(edit world, 0.5)
   pair = copy world.shown
-  world.handle(:pour(:cream))
+  pour(edit world, :cream)
   tap(edit world, :dropper(:blue), 0, 0)
   run_for(edit world, 0.5)
   world.handle(:bring_back)
@@ -154,6 +156,6 @@ test "a pair is set aside and brought back as one, with its count" {
 test "fresh milk covers the last picture only where there are as many dishes as before" {
   (earlier, later) = (each(MilkChoice.all), each(MilkChoice.all))
   var world = World(earlier, Mesh { side: 8 })
-  world.handle(:pour(later))
+  pour(edit world, later)
   expect (world.old_tray is not none) == ((earlier == :both) == (later == :both))
 }

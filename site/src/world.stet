@@ -22,19 +22,20 @@ pub type Input =
   | pour(MilkChoice)
   | bring_back
 
+// Whether it asks for another tray in place of the one that's shown.
+pub fn Input.changes_tray(self) -> Bool { self is :pour(_) | :bring_back }
+
 // The last tray stays in the picture for a moment, while fresh milk spreads over it.
 pub type OldTray { pub readonly tray: Tray, pub readonly covered: F32 = 0.0 }
 
 // `is_own` says whether a person has pressed a tool in the tray. Only such a tray is ever set
-// aside. `next_mesh` is the mesh that the next fresh tray will have for its dyes. The two dishes of
-// a pair have these, and the touches, in common.
+// aside. The two dishes of a pair have the touches in common.
 pub type World {
   pub readonly shown: Tray,
   pub readonly touches: List<Touch> = [],
   pub readonly old_tray: OldTray? = none,
   pub readonly is_own: Bool = false,
   pub readonly set_aside: Tray? = none,
-  pub next_mesh: Mesh,
 }
   claim every method {
     if are_sound(old @shown, old @old_tray, old @set_aside) {
@@ -75,7 +76,7 @@ pub spec fn World.is_using(self, tool: Tool) -> Bool {
 pub fn World.new(choice: MilkChoice, fine: Mesh) -> World {
   claim result.is_fresh(choice) and result.is_sound() and result.outline() == Outline { choice }
 
-  World { shown: Tray(choice, fine), next_mesh: fine }
+  World { shown: Tray(choice, fine) }
 }
 
 // Adds a whole drop at once, with no dropper.
@@ -83,7 +84,10 @@ pub fn World.add_drop(edit self, coloring: Coloring, place: Vec2) {
   @shown.add_coloring(Spot { center: place, radius: usual_drop }, coloring.recipe)
 }
 
-pub fn World.handle(edit self, input: Input) {
+// A pour comes with `fine`, which is the mesh for its fresh dishes' dyes.
+pub fn World.handle(edit self, input: Input, fine: Mesh? = none) {
+  proved require (fine is not none) == (input is :pour(_))
+
   // Only a change of tray does anything to the milk before the next step, and it removes every
   // tool.
   claim match (input, old @set_aside) {
@@ -140,13 +144,13 @@ pub fn World.handle(edit self, input: Input) {
       }
     }
     :release(hand) => @handle_release(hand)
-    :pour(choice) => @pour(choice)
+    :pour(choice) => @pour(choice, fine else panic("a pour has no mesh"))
     :bring_back => @bring_back()
   }
 }
 
-fn World.pour(edit self, choice: MilkChoice) {
-  World { shown, is_own, set_aside, .. } = replace(edit self, World(choice, @next_mesh))
+fn World.pour(edit self, choice: MilkChoice, fine: Mesh) {
+  World { shown, is_own, set_aside, .. } = replace(edit self, World(choice, fine))
   @set_aside = if is_own { shown } else { set_aside }
 
   // Where a pair takes the place of a lone dish, or the other way round, there's nothing to cover.
@@ -155,8 +159,7 @@ fn World.pour(edit self, choice: MilkChoice) {
 
 fn World.bring_back(edit self) {
   kept = @set_aside.take() else return
-  World { shown, is_own, .. } =
-    replace(edit self, World { shown: kept, is_own: true, next_mesh: @next_mesh })
+  World { shown, is_own, .. } = replace(edit self, World { shown: kept, is_own: true })
   if is_own { @set_aside = shown }
 }
 

@@ -115,8 +115,7 @@ test "pouring starts again with clean milk, and nothing in it" {
   var world = World(:skim, rough)
   for tool in [Tool.swab, :dropper(:red), :pepper, :boat] { tap(edit world, tool, 0, 0) }
   run_for(edit world, 0.1)
-  world.next_mesh = Mesh { side: 32 }
-  world.handle(:pour(:cream))
+  world.handle(:pour(:cream), fine: Mesh { side: 32 })
   expect world.old_tray?.tray.choice == MilkChoice.skim
 
   run_for(edit world, 1)
