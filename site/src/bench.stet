@@ -10,6 +10,9 @@ import ./show { Show }
 import ./tools { Tool }
 import ./world { Input }
 
+// The page opens on this. So does the next world, if a pair is lost with the GPU.
+const opening_milk = MilkChoice.cream
+
 pub var tool = Tool.swab
 pub var layer = Layer.top
 pub var is_show_running = true
@@ -21,7 +24,7 @@ var dotting = Dotting()
 var inputs: List<Input> = []
 
 // How the world will stand once it has handled them.
-var outline = Outline { choice: :cream }
+var outline = Outline { choice: opening_milk }
 var has_world = false
 
 pub live milk_choice = @outline.choice
@@ -96,7 +99,7 @@ pub fn lose_world() {
 
 // The opening dish is always a lone one.
 fn opening_after(lost: MilkChoice) -> MilkChoice {
-  if lost is :both { :cream } else { lost }
+  if lost is :both { opening_milk } else { lost }
 }
 
 pub fn toggle_show() {

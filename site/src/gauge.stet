@@ -15,14 +15,17 @@ const all_remarks: List<Text> = Phase.all.map(phase => Text(remark(phase)))
 
 fn full_after(dabs: Size) -> Text { "Full after {dabs.with_noun("dab", "dabs")}" }
 
-// A lone dish's gauge, which goes on a card with the buttons.
-pub view Gauge(reading: Reading) {
+// A lone dish's gauge, which goes on a card with the buttons. With no dish to read, it stays at
+// zero.
+pub view Gauge(reading: Reading?) {
+  tally = reading?.tally else Tally {}
+
   <div class="gauge">
-    <Soap tally={reading.tally}/>
-    <Fat tally={reading.tally}/>
-    <Count reading={reading}/>
+    <Soap tally={tally}/>
+    <Fat tally={tally}/>
+    <Count dabs={reading?.dabs else 0} when_full={reading?.full_after}/>
   </div>
-  <Remark tally={reading.tally}/>
+  <Remark tally={tally}/>
 }
 
 // Each dish of a pair has its own gauge next to it, under the name of its milk.
@@ -30,7 +33,7 @@ pub view Caption(reading: Reading) {
   <section class="caption gauge" aria-label={reading.milk.label}>
     <header>
       <h2>{reading.milk.label}</h2>
-      <Count reading={reading}/>
+      <Count dabs={reading.dabs} when_full={reading.full_after}/>
     </header>
     <Soap tally={reading.tally}/>
     <Fat tally={reading.tally}/>
@@ -64,10 +67,10 @@ view Fat(tally: Tally) {
   </label>
 }
 
-view Count(reading: Reading) {
+view Count(dabs: Size, when_full: Size?) {
   <p class="count">
-    <strong>"Dabs: {reading.dabs}"</strong>
-    if reading.full_after is some(dabs) { <mark>{full_after(dabs)}</mark> }
+    <strong>"Dabs: {dabs}"</strong>
+    if when_full is some(count) { <mark>{full_after(count)}</mark> }
   </p>
 }
 
