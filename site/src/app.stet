@@ -4,7 +4,7 @@ import ./controls
 import ./device
 import ./dye
 import ./fingers
-import ./gauge { Caption, Gauge }
+import ./gauge { Caption, LoneGauge }
 import ./help
 import ./keys
 import ./layout
@@ -61,7 +61,7 @@ view Canvas() {
 }
 
 view ToolCard() {
-  <section class="tool-card">
+  <section class="tool-card" data-card>
     <h1>"Soap in the Milk"</h1>
     <controls.Tools/>
     <div class="actions">
@@ -93,13 +93,13 @@ view Stage() {
 }
 
 view MilkCard() {
-  <section class="milk-card">
+  <section class="milk-card" data-card>
     <controls.MilkButtons/>
     <controls.BringBackButton/>
     <controls.LayerButtons/>
     if not layout.is_pair {
       // In a very narrow window, the last dish's figures would take room from one that's on trial.
-      <Gauge reading={if layout.is_on_trial { none } else { readings.shown.first() }}/>
+      <LoneGauge reading={if layout.is_on_trial { none } else { readings.shown.first() }}/>
     }
   </section>
 }

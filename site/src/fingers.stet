@@ -6,7 +6,8 @@ import browser
 // A finger that strays more pixels than this is sliding, and not tapping.
 const wobble = 15.0
 
-const cards = ".tool-card, .milk-card, .caption"
+// Every card has this mark, which is also what style.css gives a card's look to.
+const cards = "[data-card]"
 
 // A finger that came down on a button, when its card was at `scroll`.
 data Tap { button: HTMLElement, x: F64, y: F64, scroll: (F64, F64) }

@@ -17,10 +17,10 @@ fn full_after(dabs: Size) -> Text { "Full after {dabs.with_noun("dab", "dabs")}"
 
 // A lone dish's gauge, which goes on a card with the buttons. With no dish to read, it stays at
 // zero.
-pub view Gauge(reading: Reading?) {
+pub view LoneGauge(reading: Reading?) {
   tally = reading?.tally else Tally {}
 
-  <div class="gauge">
+  <div class="lone-gauge gauge">
     <Soap tally={tally}/>
     <Fat tally={tally}/>
     <Count dabs={reading?.dabs else 0} when_full={reading?.full_after}/>
@@ -30,7 +30,7 @@ pub view Gauge(reading: Reading?) {
 
 // Each dish of a pair has its own gauge next to it, under the name of its milk.
 pub view Caption(reading: Reading) {
-  <section class="caption gauge" aria-label={reading.milk.label}>
+  <section class="caption gauge" data-card aria-label={reading.milk.label}>
     <header>
       <h2>{reading.milk.label}</h2>
       <Count dabs={reading.dabs} when_full={reading.full_after}/>

@@ -56,6 +56,8 @@ fn soap_strengths(soap: Soap, cell: Size) -> Vec3 {
 }
 
 const deep_shade = srgb(0xd3dde8)
+
+// The gauge is the key to these three colors, so they have to match its own in style.css.
 const surface_soap = srgb(0x2fcf98)
 const sunken_soap = srgb(0x2f7fb0)
 const bound_soap = srgb(0xf0b445)
