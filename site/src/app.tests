@@ -1,8 +1,9 @@
 import test_tabs { BrowserTab, TestColor, becomes_true, css, open_tab, wait }
-import ./viewer {
+import ./test_helpers/pages {
   count_near, counts, gauge, is_blue, is_milk, is_orange, is_red, is_yellow, look, marked_milk,
   open_dish, open_page, pixel_at, point, redraw, tap, use,
 }
+import ./test_helpers/remarks { no_soap_yet, off_it_goes, rush_is_over }
 
 with test_tabs
 
@@ -251,13 +252,13 @@ test "the gauge follows the soap from the surface to the fat" {
   set_time_limit(8m)
   tab = open_dish()
   expect gauge(tab) == [0, 0, 0, 100]
-  expect tab.is_visible("There's no soap yet, so the surface pulls evenly.")
+  expect tab.is_visible(no_soap_yet)
 
   use(tab, "Swab", 0, 0)
   wait(400ms)
   [surface, below, bound, _] = gauge(tab) else panic("the gauge has four figures")
   expect surface > 85 and below > bound and surface + below + bound == 100
-  expect tab.is_visible("Clean milk pulls harder than soapy milk, so off it goes!")
+  expect tab.is_visible(off_it_goes)
 
   wait(2500ms)
   [later_surface, later_below, later_bound, fat_left] =
@@ -272,9 +273,9 @@ test "the gauge says that the rush is over, 8 seconds after the swab has left" {
 
   // A dab lasts for a second.
   wait(8500ms)
-  expect tab.is_visible("Clean milk pulls harder than soapy milk, so off it goes!")
+  expect tab.is_visible(off_it_goes)
   wait(1s)
-  expect tab.is_visible("The rush is over, but some soap is still loose.")
+  expect tab.is_visible(rush_is_over)
 }
 
 test "the other views show the dye that's underneath, and the soap" {
@@ -497,7 +498,7 @@ test "in a narrow window each hint and remark is whole, and the dish stays where
     tab.press(key)
     if key == "m" {
       wait(300ms)
-      expect tab.is_visible("Clean milk pulls harder than soapy milk, so off it goes!")
+      expect tab.is_visible(off_it_goes)
     }
 
     expect not tab.overflows_horizontally(css(".hint, .hint p, .tool-card, .milk-card"))
@@ -647,14 +648,14 @@ test "the gauge follows a dish at once, and a swab that's held doesn't" {
   for pause in [34ms, 250ms] {
     wait(pause)
     expect gauge(tab) == [0, 0, 0, 100]
-    expect tab.is_visible("There's no soap yet, so the surface pulls evenly.")
+    expect tab.is_visible(no_soap_yet)
   }
 
   tab.pointer_up()
   tab.press("z")
   wait(34ms)
   expect gauge(tab)[0] > 80
-  expect tab.is_visible("Clean milk pulls harder than soapy milk, so off it goes!")
+  expect tab.is_visible(off_it_goes)
 }
 
 test "a pour can be undone before the next frame" {

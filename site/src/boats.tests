@@ -1,5 +1,5 @@
 import shading { vec3 }
-import ./probes { is_still }
+import ./test_helpers/liquids { is_still }
 
 fn first(fleet: Fleet) -> Boat { fleet.boats.items()[0] else panic("no boat was launched") }
 

@@ -1,10 +1,11 @@
 // How the world sets a dish aside, and brings it back.
 import shading { Vec2, vec2 }
-import ./handling {
-  are_twins, dye_amounts, handle, lone, pour, run_for, soap_amount, soap_tally, tap,
-}
 import ./mesh { Mesh }
 import ./show { Show }
+import ./test_helpers/liquids { rough }
+import ./test_helpers/worlds {
+  are_twins, dyes_in, handle, lone, pour, run_for, soap_in, tally_in, tap,
+}
 import ./tools { Tool }
 import ./world { World }
 
@@ -13,7 +14,7 @@ fn are_alike(a: World, b: World) -> Bool { are_twins(lone(a), lone(b)) }
 test "a dish that's brought back goes on, step for step, like one that never left" {
   set_time_limit(5m)
   (seconds_away, side): (F32, Int) = each((5, 48), (0.2, 48), (0.2, 64))
-  var world = World(:cream, Mesh { side: 48 })
+  var world = World(:cream, rough)
   for k, tool in [Tool.dropper(:red), :dropper(:blue), :pepper, :boat, :swab] {
     tap(edit world, tool, F32(k) * 0.2 - 0.5, 0.1)
   }
@@ -55,7 +56,7 @@ test "the show's dishes never take the place of a person's" {
   }
 
   world.handle(:bring_back)
-  expect are_alike(world, original) and soap_tally(world).phase() == :clean
+  expect are_alike(world, original) and tally_in(lone(world)).phase() == :clean
 }
 
 test "two dishes of a person's own change places, and nothing passes between them" {
@@ -66,8 +67,8 @@ test "two dishes of a person's own change places, and nothing passes between the
   tap(edit world, :dropper(:blue), 0, 0)
   run_for(edit world, 0.5)
   skim = copy world
-  expect dye_amounts(cream).map(units => units > 0) == [true, false, false]
-  expect dye_amounts(skim).map(units => units > 0) == [false, false, true]
+  expect dyes_in(lone(cream)).map(units => units > 0) == [true, false, false]
+  expect dyes_in(lone(skim)).map(units => units > 0) == [false, false, true]
 
   world.handle(:bring_back)
   expect are_alike(world, cream)
@@ -84,7 +85,7 @@ test "a swab that's down when the dish changes adds nothing more to either" {
   pour(edit world, :skim)
   world.handle(:press(:keyboard, :swab, Vec2.zero()))
   run_for(edit world, 0.3)
-  soap = soap_amount(world)
+  soap = soap_in(lone(world))
 
   world.handle(:bring_back)
   for k in 0..120 {
@@ -92,9 +93,9 @@ test "a swab that's down when the dish changes adds nothing more to either" {
     world.step()
   }
 
-  expect lone(world).liquid.milk == :cream and soap_amount(world) == 0
+  expect lone(world).liquid.milk == :cream and soap_in(lone(world)) == 0
   world.handle(:release(:keyboard))
   world.handle(:bring_back)
   run_for(edit world, 1)
-  expect soap_amount(world) == soap > 0
+  expect soap_in(lone(world)) == soap > 0
 }

@@ -1,14 +1,14 @@
 // How a dish counts its dabs, and remembers when its fat was full.
 import shading { Vec2, vec2 }
 import test_tabs { BrowserTab, becomes_true, css, wait }
-import ./handling { lone, pour, run_for, tap }
 import ./mesh { Mesh }
 import ./tally { Tally }
+import ./test_helpers/liquids { tiny }
+import ./test_helpers/pages { counts, needs_no_scrolling, open_page, pixel_at, point, use }
+import ./test_helpers/remarks { fat_is_full }
+import ./test_helpers/worlds { lone, pour, run_for, tap }
 import ./tools { Tool }
-import ./viewer { counts, needs_no_scrolling, open_page, pixel_at, point, use }
 import ./world { World }
-
-const tiny = Mesh { side: 8 }
 
 test "a held swab counts one as it's pressed, and one more at 2 seconds and at 3" {
   set_time_limit(2m)
@@ -95,9 +95,7 @@ test "a lone dish says when it was full, which moves nothing on a small phone" w
   room = tab.bounding_box(css("#stage"))
   for key in ["k", "s"] { tab.press(key) }
   for _ in 0..16 { tab.press("a") }
-  expect becomes_true(10s, () => {
-    tab.is_visible("The fat is full, so bursts fade. Pour a fresh dish.")
-  })
+  expect becomes_true(10s, () => { tab.is_visible(fat_is_full) })
 
   expect counts(tab) == ["Dabs: 16", "Full after 16 dabs"]
   expect tab.bounding_box(css("#stage")) == room and needs_no_scrolling(tab)

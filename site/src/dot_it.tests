@@ -1,11 +1,12 @@
 // The "Dot it" button and its key, on the page.
 import test_tabs { BrowserTab, TestColor, becomes_true, css, open_tab, wait }
 import ./experiments { first_drops }
-import ./tools { Coloring }
-import ./viewer {
+import ./test_helpers/pages {
   counts, gauge, is_blue, is_milk, is_red, is_yellow, look, marked_milk, needs_no_scrolling,
   open_page, redraw, tap,
 }
+import ./test_helpers/remarks { no_soap_yet }
+import ./tools { Coloring }
 
 with test_tabs
 
@@ -49,7 +50,7 @@ test "Dot it picks up the swab, and its drops fall from the middle outward" {
   redraw(tab)
   expect drops_seen(tab) == 20 and is_blue(outermost(tab))
   expect counts(tab) == ["Dabs: 0"] and gauge(tab) == [0, 0, 0, 100]
-  expect tab.is_visible("There's no soap yet, so the surface pulls evenly.")
+  expect tab.is_visible(no_soap_yet)
 }
 
 // The mouse goes there in one step, and clicks whatever it finds.

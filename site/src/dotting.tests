@@ -1,12 +1,10 @@
 import shading { Vec2, vec2 }
 import ./dish { Dish }
 import ./hand { Hand }
-import ./handling { are_twins, dyes_in, lone, run_for, soap_amount, soap_in, soap_tally }
 import ./mesh { Mesh }
-import ./probes { energy, is_still }
+import ./test_helpers/liquids { energy, is_still, rough, tiny }
+import ./test_helpers/worlds { are_twins, dyes_in, lone, run_for, soap_in, tally_in }
 import ./world { World }
-
-const rough = Mesh { side: 48 }
 
 fn start(edit world: World) -> Dotting {
   var dotting = Dotting()
@@ -54,7 +52,7 @@ test "twenty drops fall one at a time, from the middle outward, in about 3 secon
 
 test "the drops are falling for as long as a dropper is in the milk" {
   set_time_limit(2m)
-  var world = World(:cream, Mesh { side: 8 })
+  var world = World(:cream, tiny)
   var dotting = start(edit world)
   while dotting.is_falling() {
     expect world.touches.any(touch => touch.is_down())
@@ -70,12 +68,12 @@ test "each drop is like one that's tapped, and the milk stays still and free of 
   var dotted = World(:cream, rough), tapped = World(:cream, rough)
   dot(edit dotted)
   for (coloring, place) in first_drops() {
-    handling.tap(edit tapped, :dropper(coloring), place.x, place.y)
+    worlds.tap(edit tapped, :dropper(coloring), place.x, place.y)
   }
 
   run_for(edit tapped, 1)
   expect are_twins(lone(dotted), lone(tapped)) and has_twenty_drops(lone(dotted))
-  expect is_still(lone(dotted).liquid) and soap_amount(dotted) == 0 and dotted.shown.dabs == 0
+  expect is_still(lone(dotted).liquid) and soap_in(lone(dotted)) == 0 and dotted.shown.dabs == 0
   expect dotted.is_own and dotted.touches.is_empty()
 }
 
@@ -98,13 +96,13 @@ test "a dab among falling drops does just what it does in plain cream" {
   set_time_limit(5m)
   var dotted = World(:cream, rough), plain = World(:cream, rough)
   var dotting = start(edit dotted)
-  handling.tap(edit dotted, :swab, 0, 0)
-  handling.tap(edit plain, :swab, 0, 0)
+  worlds.tap(edit dotted, :swab, 0, 0)
+  worlds.tap(edit plain, :swab, 0, 0)
   play(edit dotted, edit dotting, 4 * 60)
   for _ in 0..4 * 60 { plain.step() }
 
   (liquid, other) = (lone(dotted).liquid, lone(plain).liquid)
-  expect dotted.shown.dabs == 1 and soap_tally(dotted) == soap_tally(plain)
+  expect dotted.shown.dabs == 1 and tally_in(lone(dotted)) == tally_in(lone(plain))
   expect liquid.soap.loose.items() == other.soap.loose.items()
   expect liquid.soap.bound.items() == other.soap.bound.items()
   expect energy(liquid) == energy(other) > 0 and dyes_in(lone(dotted)).all(units => units > 0)
@@ -112,7 +110,7 @@ test "a dab among falling drops does just what it does in plain cream" {
 
 test "falling drops don't take the tool out of anyone's hand" {
   set_time_limit(2m)
-  var world = World(:cream, Mesh { side: 8 })
+  var world = World(:cream, tiny)
   hands = [Hand.keyboard, :pointer(0), :pointer(1)]
   for hand in hands { world.handle(:press(hand, :toothpick, vec2(0.8, 0))) }
   dot(edit world)

@@ -1,7 +1,5 @@
 import ./amounts { whole }
-
-const small = Mesh { side: 16 }
-const middle = 136
+import ./test_helpers/liquids { middle, small }
 
 // The top layer leaves the middle cell to the right, or with a negative speed it arrives there.
 fn leaving_the_middle(speed: currents.Speed) -> Currents {

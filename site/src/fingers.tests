@@ -1,6 +1,6 @@
 // Fingers on the cards, while others are busy.
 import test_tabs { BrowserTab, css, open_blank_tab, role, wait }
-import ./viewer {
+import ./test_helpers/pages {
   count_near, counts, holds, is_blue, is_milk, is_red, look, marked_milk, open_page, pixel_at,
   redraw,
 }

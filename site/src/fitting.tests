@@ -1,6 +1,6 @@
 // How the cards fit on a touch screen.
 import test_tabs { BoundingBox, BrowserTab, css, wait }
-import ./viewer { holds, needs_no_scrolling, open_page }
+import ./test_helpers/pages { holds, needs_no_scrolling, open_page }
 
 with test_tabs
 

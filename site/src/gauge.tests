@@ -1,17 +1,11 @@
 import shading { Vec2 }
-import ./handling { lone, run_for, soap_amount, tap }
 import ./liquid { Liquid }
-import ./mesh { Mesh }
-import ./probes { is_still }
 import ./tally { Tally, count_rows }
+import ./test_helpers/liquids { is_still, tiny }
+import ./test_helpers/remarks { fat_is_full, off_it_goes, rush_is_over, soap_is_caught }
+import ./test_helpers/worlds { lone, run_for, soap_in, tap }
 import ./tools { Tool }
 import ./world { World }
-
-const off_it_goes = "Clean milk pulls harder than soapy milk, so off it goes!"
-const rush_is_over = "The rush is over, but some soap is still loose."
-
-// The gauge takes no notice of the dyes, so they get the smallest mesh.
-const tiny = Mesh { side: 8 }
 
 fn said_of(liquid: Liquid) -> Text { remark(Tally.of(count_rows(liquid.soap).items()).phase()) }
 
@@ -36,7 +30,7 @@ test "after skim milk's fifth dab the rush is soon over, and a sixth fills the f
   run_for(edit world, 10)
   tap(edit world, :swab, 0, 0)
   run_for(edit world, 8)
-  expect said_of(lone(world).liquid) == "The fat is full, so bursts fade. Pour a fresh dish."
+  expect said_of(lone(world).liquid) == fat_is_full
 }
 
 // This tells when soap went in by weighing the dish, and not by asking the tools.
@@ -51,7 +45,7 @@ test "whatever soap came from, the gauge says that it's off for 8 seconds after 
   world.handle(:release(:pointer(1)))
   if each(false, true) { tap(edit world, :boat, 0.5, 0) }
 
-  var soap = soap_amount(world), quiet_steps = 0
+  var soap = soap_in(lone(world)), quiet_steps = 0
   while quiet_steps < 9 * 60 {
     // These keep the dish busy, but have no soap on them.
     if quiet_steps == 6 * 60 {
@@ -59,7 +53,7 @@ test "whatever soap came from, the gauge says that it's off for 8 seconds after 
     }
 
     world.step()
-    earlier = replace(edit soap, soap_amount(world))
+    earlier = replace(edit soap, soap_in(lone(world)))
     quiet_steps = if soap > earlier { 0 } else { quiet_steps + 1 }
     if quiet_steps <= 8 * 60 - 30 { expect said_of(lone(world).liquid) == off_it_goes }
     if quiet_steps >= 8 * 60 + 30 { expect said_of(lone(world).liquid) == rush_is_over }
@@ -87,7 +81,7 @@ test "one dab in cream goes straight from its burst to being caught" {
     if remarks.last() != said { remarks.push(said) }
   }
 
-  expect remarks == [off_it_goes, "The fat has caught the soap. Dab it again!"]
+  expect remarks == [off_it_goes, soap_is_caught]
 }
 
 test "a boat that's still giving off soap keeps the rush going" {

@@ -1,7 +1,5 @@
 import shading { direction, vec3 }
-import ./probes { energy }
-
-const rough = Mesh { side: 48 }
+import ./test_helpers/liquids { dye_at, energy, mean_x, rough }
 
 fn run_for(edit liquid: Liquid, seconds: F32) {
   for _ in 0..(seconds / step_seconds).to_int_clamped() { liquid.step() }
@@ -14,8 +12,6 @@ fn dab(edit liquid: Liquid, at: Vec2, seconds: F32) {
     liquid.step()
   }
 }
-
-fn dye_at(dye: Dye, x: F32) -> Cell { dye.cells.items()[dye.mesh.cell_at(vec2(x, 0))] }
 
 test "without soap, a drop stays just as it fell" {
   var liquid = Liquid.new(:skim, rough)
@@ -30,11 +26,11 @@ test "a drop pushes another color under, and loses none of it" {
   var liquid = Liquid.new(:skim, rough)
   spot = Spot { center: vec2(0.3, 0), radius: 0.2 }
   liquid.add_coloring(spot, vec3(1, 0, 0))
-  red_before = dye_at(liquid.red, 0.3)
+  red_before = dye_at(liquid.red, 0.3, 0)
   for _ in 0..10 { liquid.add_coloring(spot, vec3(0, 0, 1)) }
-  expect dye_at(liquid.red, 0.3).top < red_before.top / 100
-  expect dye_at(liquid.red, 0.3).both() == red_before.both()
-  expect dye_at(liquid.blue, 0.3).top == red_before.top
+  expect dye_at(liquid.red, 0.3, 0).top < red_before.top / 100
+  expect dye_at(liquid.red, 0.3, 0).both() == red_before.both()
+  expect dye_at(liquid.blue, 0.3, 0).top == red_before.top
 }
 
 test "a furrow pushes its share of all three dyes under, in its own cell alone" {
@@ -65,11 +61,11 @@ test "a dab carries color outward on top, and brings it up from below nearer the
   set_time_limit(2m)
   var liquid = Liquid.new(:skim, rough)
   liquid.add_coloring(Spot { center: vec2(0.3, 0), radius: 0.1 }, vec3(0, 0, 1))
-  expect dye_at(liquid.blue, 0.48) == Cell {} and dye_at(liquid.blue, 0.14) == Cell {}
+  expect dye_at(liquid.blue, 0.48, 0) == Cell {} and dye_at(liquid.blue, 0.14, 0) == Cell {}
 
   dab(edit liquid, Vec2.zero(), 1.5)
-  expect dye_at(liquid.blue, 0.48).top > 100_000
-  expect dye_at(liquid.blue, 0.14).below > 100_000 and dye_at(liquid.blue, 0.14).top > 10_000
+  expect dye_at(liquid.blue, 0.48, 0).top > 100_000
+  expect dye_at(liquid.blue, 0.14, 0).below > 100_000 and dye_at(liquid.blue, 0.14, 0).top > 10_000
 }
 
 // Stirring bunches the soap up here and there, and the pulls that follow mustn't keep it going.
@@ -87,17 +83,6 @@ test "an evenly soaped dish that has been stirred slows down" {
   later = energy(liquid)
   run_for(edit liquid, 1)
   expect 0 < energy(liquid) < later * 0.8 and later < at_first * 0.8
-}
-
-// How far to the right of the dish's middle a dye's top layer is, on average.
-fn mean_x(dye: Dye) -> F64 {
-  var moment = 0.0, amount = 0.0
-  for k, cell in dye.cells.items() {
-    moment += F64(dye.mesh.center(k).x) * F64(cell.top)
-    amount += F64(cell.top)
-  }
-
-  moment / amount
 }
 
 // On the finest mesh, the milk here goes nearly two cells in a step, so one move couldn't keep up.

@@ -1,9 +1,10 @@
 // A pair of dishes on the page.
 import test_tabs { BoundingBox, BrowserTab, becomes_true, css, wait }
-import ./viewer {
+import ./test_helpers/pages {
   counts, gauge, holds, is_blue, is_milk, is_red, look, marked_milk, needs_no_scrolling, open_page,
   pixel_at, point, redraw, tap,
 }
+import ./test_helpers/remarks { fat_is_full, off_it_goes }
 
 with test_tabs
 
@@ -181,8 +182,6 @@ test "a pair that's asked for while the GPU is away is poured when it's back" {
   expect marked_milk(tab) == ["Both"] and names(tab) == ["Skim milk", "Cream"]
 }
 
-const the_fat_is_full = "The fat is full, so bursts fade. Pour a fresh dish."
-
 // The gauges are at their tallest here, since the skim milk's says "Full after".
 test "each dish has its own gauge, and in any window they're whole and clear of the cards" {
   set_time_limit(32m)
@@ -190,13 +189,12 @@ test "each dish has its own gauge, and in any window they're whole and clear of 
   before = tab.bounding_boxes(css(".dish"))
   tab.press("s")
   for _ in 0..16 { tab.press("a") }
-  expect becomes_true(10s, () => tab.is_visible(the_fat_is_full))
+  expect becomes_true(10s, () => tab.is_visible(fat_is_full))
   expect counts(tab) == ["Dabs: 16", "Full after 16 dabs", "Dabs: 16"]
   tab.press("m")
   wait(300ms)
   expect counts(tab) == ["Dabs: 17", "Full after 16 dabs", "Dabs: 17"]
-  expect tab.texts(css(".caption [role=status]"))
-    == [the_fat_is_full, "Clean milk pulls harder than soapy milk, so off it goes!"]
+  expect tab.texts(css(".caption [role=status]")) == [fat_is_full, off_it_goes]
   expect gauge(tab)[3] <= 3 and gauge(tab)[7] > 40 and tab.bounding_boxes(css(".dish")) == before
 
   lengths = [256, 320, 390, 480, 568, 667, 720, 844, 1280, 1920]

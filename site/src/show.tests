@@ -1,7 +1,7 @@
-import ./dish { Dish }
 import ./hand { Hand }
-import ./handling { dyes_in, pour, tallies }
 import ./mesh { Mesh }
+import ./test_helpers/liquids { mean_distance }
+import ./test_helpers/worlds { dyes_in, pour, tally_each_dish }
 import ./tools { Tool }
 import ./world { World }
 
@@ -49,18 +49,6 @@ test "the show dabs the first dish within a second" {
   expect inputs[0] is :press(_, :swab, _) and hands_still_pressed(inputs).size == 1
 }
 
-// How far from the middle the blue on top is, on average.
-fn spread_of_blue(dish: Dish) -> F64 {
-  blue = dish.liquid.blue
-  var moment = 0.0, on_top = 0.0
-  for k, cell in blue.cells.items() {
-    moment += F64(blue.mesh.center(k).length()) * F64(cell.top)
-    on_top += F64(cell.top)
-  }
-
-  moment / on_top
-}
-
 test "in its turn the show pours a pair, and goes on dabbing after the skim milk is full" {
   set_time_limit(40m)
   var show = Show(1), world = World(:cream, Mesh { side: 24 })
@@ -71,7 +59,7 @@ test "in its turn the show pours a pair, and goes on dabbing after the skim milk
     if inputs.any(input => input is :pour(_)) { break }
     for input in inputs { world.handle(input) }
     world.step()
-    if step % 12 == 0 { world.note(tallies(world)) }
+    if step % 12 == 0 { world.note(tally_each_dish(world)) }
   }
 
   [skim, cream] = world.shown.dishes[..] else panic("a pair has two dishes")
@@ -80,7 +68,7 @@ test "in its turn the show pours a pair, and goes on dabbing after the skim milk
   expect cream.full_after is none
 
   // Blue is only there for the last burst.
-  expect spread_of_blue(skim) < spread_of_blue(cream) * 0.7
+  expect mean_distance(skim.liquid.blue) < mean_distance(cream.liquid.blue) * 0.7
   pour(edit world, :skim)
   expect world.set_aside is none
 }

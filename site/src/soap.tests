@@ -1,7 +1,5 @@
 import ./amounts { whole }
-
-const small = Mesh { side: 16 }
-const middle = 136
+import ./test_helpers/liquids { middle, small }
 
 const brisk = Chemistry { fat: 1000, sinking: whole / 4, surfacing: whole / 8, binding: whole / 2 }
 

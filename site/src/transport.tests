@@ -1,9 +1,4 @@
-import ./mesh { Mesh }
-
-const small = Mesh { side: 16 }
-
-// The cell in column 8 of row 8.
-const middle = 136
+import ./test_helpers/liquids { middle, small }
 
 fn drifted(start: [Cell], currents: Currents, steps: Int = 1) -> List<Cell> {
   var cells = gpu.Buffer.of(start), spare = gpu.Buffer.of(start)

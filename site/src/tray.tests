@@ -1,12 +1,11 @@
 // How the two dishes of a pair go on.
 import shading { Vec2, vec2 }
 import ./hand { Hand }
-import ./handling {
-  are_twins, dyes_in, flakes_in, lone, pour, run_for, soap_in, tallies, tap, watch_for,
+import ./test_helpers/liquids { rough, tiny }
+import ./test_helpers/worlds {
+  are_twins, dyes_in, flakes_in, lone, pour, run_for, soap_in, tally_each_dish, tap, watch_for,
 }
 import ./world { Input, World }
-
-const rough = Mesh { side: 48 }
 
 test "a drop in a pair puts exactly the same amount of red in each dish" {
   set_time_limit(2m)
@@ -63,7 +62,7 @@ test "each dish of a pair goes on, step for step, as a lone dish of its milk wou
 }
 
 test "a boat starts at the same place in both dishes of a pair, and points the same way" {
-  var world = World(:both, Mesh { side: 8 })
+  var world = World(:both, tiny)
   tap(edit world, :boat, -0.5, 0.2)
   tap(edit world, :boat, 0, 1)
   [skim, cream] = world.shown.dishes.map(dish => {
@@ -77,7 +76,7 @@ fn flake_counts(world: World) -> List<Int> { world.shown.dishes.map(dish => flak
 
 test "each dish of a pair holds 1,200 flakes, and then each new one takes the oldest's place" {
   set_time_limit(20m)
-  var world = World(:both, Mesh { side: 8 })
+  var world = World(:both, tiny)
   world.handle(:press(:pointer(1), :pepper, vec2(-0.5, 0)))
   for (steps, flakes) in [(300, 600), (300, 1200), (120, 1200)] {
     for _ in 0..steps { world.step() }
@@ -94,7 +93,7 @@ fn boat_at(dish: Dish) -> Vec2 { dish.fleet.boats.items()[0]?.at else panic("no 
 
 test "a swab resoaps a boat only in the dish where it touches it" {
   set_time_limit(10m)
-  var world = World(:both, Mesh { side: 8 })
+  var world = World(:both, tiny)
   tap(edit world, :boat, -0.6, 0)
   while (boat_at(world.shown.dishes[0]) - boat_at(world.shown.dishes[1])).length() < 0.16 {
     world.step()
@@ -107,12 +106,12 @@ test "a swab resoaps a boat only in the dish where it touches it" {
 }
 
 fn full_afters(world: World) -> List<Size?> {
-  world.shown.readings(tallies(world)).map(reading => reading.full_after)
+  world.shown.readings(tally_each_dish(world)).map(reading => reading.full_after)
 }
 
 test "a pair's skim milk is full after six dabs, when its cream has most of its fat left" {
   set_time_limit(40m)
-  var world = World(:both, Mesh { side: 8 })
+  var world = World(:both, tiny)
   for _ in 0..6 {
     expect full_afters(world) == [none, none]
     tap(edit world, :swab, 0, 0)
@@ -120,12 +119,12 @@ test "a pair's skim milk is full after six dabs, when its cream has most of its 
   }
 
   expect full_afters(world) == [some(6), none]
-  expect tallies(world).map(tally => tally.phase()) == [:spent, :caught]
-  expect 78 <= tallies(world)[1].fat_left() <= 80
+  expect tally_each_dish(world).map(tally => tally.phase()) == [:spent, :caught]
+  expect 78 <= tally_each_dish(world)[1].fat_left() <= 80
 
   tap(edit world, :swab, 0, 0)
   watch_for(edit world, 2)
-  expect world.shown.readings(tallies(world)).map(reading => reading.dabs) == [7, 7]
+  expect world.shown.readings(tally_each_dish(world)).map(reading => reading.dabs) == [7, 7]
   expect soap_in(world.shown.dishes[0]) == soap_in(world.shown.dishes[1])
   expect full_afters(world) == [some(6), none]
 }
@@ -155,7 +154,7 @@ test "a pair is set aside and brought back as one, with its count" {
 
 test "fresh milk covers the last picture only where there are as many dishes as before" {
   (earlier, later) = (each(MilkChoice.all), each(MilkChoice.all))
-  var world = World(earlier, Mesh { side: 8 })
+  var world = World(earlier, tiny)
   pour(edit world, later)
   expect (world.old_tray is not none) == ((earlier == :both) == (later == :both))
 }

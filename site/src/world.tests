@@ -1,14 +1,9 @@
 import random { Rng }
 import shading { direction, vec2, vec3 }
 import ./amounts { Cell }
-import ./dye { Dye }
 import ./experiments { first_drops }
-import ./handling { lone, dye_amounts, flakes_in, run_for, soap_amount, soap_tally, tap }
-import ./probes { is_still }
-
-const rough = Mesh { side: 48 }
-
-fn dye_at(dye: Dye, x: F32, y: F32) -> Cell { dye.cells.items()[dye.mesh.cell_at(vec2(x, y))] }
+import ./test_helpers/liquids { dye_at, is_still, mean_distance, rough, tiny }
+import ./test_helpers/worlds { dyes_in, flakes_in, lone, run_for, soap_in, tally_in, tap }
 
 test "a drop of green is yellow and blue, and falls where it's aimed" {
   set_time_limit(2m)
@@ -31,17 +26,17 @@ test "a tap keeps each tool down for its own number of steps, and it's gone 27 s
     (Tool.toothpick, 9, 36, 0, 0),
   )
 
-  var world = World(:cream, Mesh { side: 8 })
+  var world = World(:cream, tiny)
   tap(edit world, tool, 0, 0)
   for step in 1..=gone_after {
-    earlier = soap_amount(world)
+    earlier = soap_in(lone(world))
     world.step()
     expect world.touches.any(touch => touch.is_down()) == (step <= last_down)
-    expect (soap_amount(world) > earlier) == (tool is :swab and step <= last_down)
+    expect (soap_in(lone(world)) > earlier) == (tool is :swab and step <= last_down)
     expect world.touches.is_empty() == (step == gone_after)
   }
 
-  expect soap_amount(world) == soap and flakes_in(lone(world)).size == flakes
+  expect soap_in(lone(world)) == soap and flakes_in(lone(world)).size == flakes
 }
 
 test "two hands each move and let go of their own tool" {
@@ -131,7 +126,7 @@ test "a second and a third drop in the same place add no dye" {
   for _ in 0..3 {
     tap(edit world, :dropper(:red), 0.3, 0.1)
     run_for(edit world, 1)
-    reds.push(dye_amounts(world)[0])
+    reds.push(dyes_in(lone(world))[0])
   }
 
   expect reds[0] > 0 and reds[0] == reds[1] == reds[2]
@@ -142,20 +137,20 @@ test "only a dropper changes how much dye there is, and only a swab or a boat ho
   set_time_limit(2m)
   var world = World(each(MilkChoice.skim, MilkChoice.cream), rough)
   for (coloring, place) in first_drops() { world.add_drop(coloring, place) }
-  dyes = dye_amounts(world)
+  dyes = dyes_in(lone(world))
   tap(edit world, :swab, 0.1, 0)
   run_for(edit world, 1.1)
 
-  soap = soap_amount(world)
+  soap = soap_in(lone(world))
   tap(edit world, :pepper, 0.3, 0.3)
   world.handle(:press(:pointer(2), :toothpick, vec2(-0.5, 0)))
   world.handle(:move(:pointer(2), vec2(5, 0)))
   run_for(edit world, 1)
-  expect soap_amount(world) == soap > 0
+  expect soap_in(lone(world)) == soap > 0
 
   tap(edit world, :boat, 0, 0.5)
   run_for(edit world, 0.5)
-  expect soap_amount(world) > soap and dye_amounts(world) == dyes
+  expect soap_in(lone(world)) > soap and dyes_in(lone(world)) == dyes
 }
 
 // The surface isn't saturated, so the least unevenness would pull.
@@ -167,10 +162,11 @@ test "an evenly soaped dish, with its dye and pepper, stays still while the fat 
   tap(edit world, :pepper, 0.7, 0)
   run_for(edit world, 0.7)
   (flakes, red) = (flakes_in(lone(world)), lone(world).liquid.red.cells.items().map(cell => cell))
-  earlier = soap_tally(world)
+  earlier = tally_in(lone(world))
 
   run_for(edit world, 0.8)
-  expect soap_tally(world).bound > earlier.bound and 0 < soap_tally(world).surface < earlier.surface
+  expect tally_in(lone(world)).bound > earlier.bound
+    and 0 < tally_in(lone(world)).surface < earlier.surface
   expect is_still(lone(world).liquid) and lone(world).liquid.red.cells.items() == red
   expect flakes.size > 50 and flakes_in(lone(world)) == flakes
 }
@@ -196,8 +192,8 @@ test "cream catches a flood of soap and bursts again, where skim milk is spent" 
   world.shown.dishes[0].liquid.add_soap(_ => 2.2)
   run_for(edit world, 8)
   match milk {
-    :cream => expect burst_speed(edit world) > 0.2 and soap_tally(world).phase() != :spent
-    else => expect burst_speed(edit world).abs() < 0.03 and soap_tally(world).phase() == :spent
+    :cream => expect burst_speed(edit world) > 0.2 and tally_in(lone(world)).phase() != :spent
+    else => expect burst_speed(edit world).abs() < 0.03 and tally_in(lone(world)).phase() == :spent
   }
 }
 
@@ -207,7 +203,7 @@ fn dabs_until_spent(edit world: World, seconds_apart: F32) -> Int {
   for dabs in 1..=10 {
     tap(edit world, :swab, 0, 0)
     run_for(edit world, seconds_apart)
-    if soap_tally(world).phase() == :spent { return dabs }
+    if tally_in(lone(world)).phase() == :spent { return dabs }
   }
 
   panic("the fat never filled")
@@ -215,13 +211,13 @@ fn dabs_until_spent(edit world: World, seconds_apart: F32) -> Int {
 
 test "skim milk is spent after six dabs" {
   set_time_limit(15m)
-  var world = World(:skim, Mesh { side: 8 })
+  var world = World(:skim, tiny)
   expect dabs_until_spent(edit world, 8) == 6
 }
 
 test "cream is spent after 31 dabs" {
   set_time_limit(10m)
-  var world = World(:cream, Mesh { side: 8 })
+  var world = World(:cream, tiny)
 
   // To keep this short, four hands make the first 28 together.
   for _ in 0..7 {
@@ -239,10 +235,10 @@ test "cream is spent after 31 dabs" {
 test "it takes 5 dabs to put in more soap than skim milk's fat can hold, and 30 for cream" {
   set_time_limit(2m)
   (milk, dabs) = each((MilkChoice.skim, 5), (MilkChoice.cream, 30))
-  var world = World(milk, Mesh { side: 8 })
+  var world = World(milk, tiny)
   tap(edit world, :swab, 0, 0)
   run_for(edit world, 1.1)
-  expect soap_tally(world).fat / soap_amount(world) + 1 == dabs
+  expect tally_in(lone(world)).fat / soap_in(lone(world)) + 1 == dabs
 }
 
 // Some of the places are outside the dish, where a pointer that's dragged can get to.
@@ -296,14 +292,7 @@ fn distance_carried(fine: Mesh) -> F32 {
   world.add_drop(:red, vec2(0.13, 0))
   tap(edit world, :swab, 0, 0)
   run_for(edit world, 0.5)
-
-  var moment = 0.0, on_top = 0.0
-  for k, cell in lone(world).liquid.red.cells.items() {
-    moment += F64(fine.center(k).length()) * F64(cell.top)
-    on_top += F64(cell.top)
-  }
-
-  F32(moment / on_top) - 0.13
+  F32(mean_distance(lone(world).liquid.red)) - 0.13
 }
 
 test "a dab carries color as far in a laptop's window as in a small one" {

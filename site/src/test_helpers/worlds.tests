@@ -1,13 +1,14 @@
-// How several files of tests play in a world that has no page.
+// Helpers for tests that play in a world with no page. Those whose names end with `_in` measure one
+// dish, and `lone` gets that from a world.
 import shading { Vec2, vec2 }
-import ./dish { Dish }
-import ./dye { Dye }
-import ./liquid { step_seconds }
-import ./milk_choice { MilkChoice }
-import ./probes { energy }
-import ./tally { Tally, count_rows }
-import ./tools { Tool }
-import ./world { Input, World }
+import ../dish { Dish }
+import ../dye { Dye }
+import ../liquid { step_seconds }
+import ../milk_choice { MilkChoice }
+import ../tally { Tally, count_rows }
+import ../tools { Tool }
+import ../world { Input, World }
+import ./liquids { energy }
 
 pub fn lone(world: World) -> read Dish {
   require world.shown.dishes.size == 1
@@ -36,30 +37,24 @@ pub fn pour(edit world: World, choice: MilkChoice) { handle(edit world, :pour(ch
 pub fn watch_for(edit world: World, seconds: Int) {
   for _ in 0..seconds * 5 {
     for _ in 0..12 { world.step() }
-    world.note(tallies(world))
+    world.note(tally_each_dish(world))
   }
 }
 
 pub fn tally_in(dish: Dish) -> Tally { Tally.of(count_rows(dish.liquid.soap).items()) }
 
-pub fn tallies(world: World) -> List<Tally> { world.shown.dishes.map(tally_in) }
-
-pub fn soap_tally(world: World) -> Tally { tally_in(lone(world)) }
+pub fn tally_each_dish(world: World) -> List<Tally> { world.shown.dishes.map(tally_in) }
 
 pub fn soap_in(dish: Dish) -> Int {
   tally = tally_in(dish)
   tally.surface + tally.below + tally.bound
 }
 
-pub fn soap_amount(world: World) -> Int { soap_in(lone(world)) }
-
 fn amount(dye: Dye) -> Int { dye.cells.items().sum(cell => Int(cell.both())) }
 
 pub fn dyes_in(dish: Dish) -> [Int; 3] {
   [amount(dish.liquid.red), amount(dish.liquid.yellow), amount(dish.liquid.blue)]
 }
-
-pub fn dye_amounts(world: World) -> [Int; 3] { dyes_in(lone(world)) }
 
 pub fn flakes_in(dish: Dish) -> List<Vec2> {
   dish.pepper.flakes.items().filter_map(slot => slot?.at)
