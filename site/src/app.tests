@@ -1,7 +1,11 @@
 import test_tabs { BrowserTab, TestColor, becomes_true, css, open_tab, wait }
 import ./test_helpers/pages {
-  count_near, counts, gauge, is_blue, is_milk, is_orange, is_red, is_yellow, look, marked_milk,
-  open_dish, open_page, pixel_at, point, redraw, tap, use,
+  counts, gauge, hold_in_milk, is_centered_on, is_marked, marked_milk, open_dish, open_page,
+  pixel_at, point, press_times, slide_in_milk, tap, use,
+}
+import ./test_helpers/pictures {
+  across_the_dish, count_near, is_blue, is_green, is_milk, is_orange, is_purple, is_red, is_yellow,
+  look, redraw,
 }
 import ./test_helpers/remarks { no_soap_yet, off_it_goes, rush_is_over }
 
@@ -47,13 +51,8 @@ test "a dragged dropper draws a line, and a key makes a drop in the middle" {
   tab.press("m")
   wait(1s)
   redraw(tab)
-  (line, drop) = (look(tab, 0.1, 0.5), look(tab, 0, 0))
-  expect line.b > line.r + 40 and line.r > line.g + 40 and is_milk(look(tab, 0.1, 0.38))
-  expect drop.g > drop.r + 80 and drop.g > drop.b + 50
-}
-
-fn press_times(tab: BrowserTab, key: Str, times: Int) {
-  for _ in 0..times { tab.press(key) }
+  expect is_purple(look(tab, 0.1, 0.5)) and is_milk(look(tab, 0.1, 0.38))
+  expect is_green(look(tab, 0, 0))
 }
 
 test "the keyboard can draw a line, which ends where its key is let go" {
@@ -117,8 +116,7 @@ test "the ring shows where the keyboard is aiming, stays in the dish and gives w
   tab.key_down("up")
   for _ in 0..30 { tab.key_repeat("up") }
   tab.key_up("up")
-  (ring, (x, y)) = (tab.bounding_box(css(".ring")), pixel_at(tab, 0, -0.9))
-  expect (ring.x + ring.width / 2 - x).abs() < 1 and (ring.y + ring.height / 2 - y).abs() < 1
+  expect is_centered_on(tab.bounding_box(css(".ring")), pixel_at(tab, 0, -0.9))
 
   tap(tab, 0, 0)
   expect tab.count(css(".ring")) == 0
@@ -212,13 +210,11 @@ test "either of two fingers goes on drawing after the other has been lifted" {
   tab = open_dish()
   tab.click("Red")
   for finger in [1, 2] {
-    (across, down) = pixel_at(tab, -0.2, if finger == drawing { 0.4 } else { -0.4 })
-    tab.finger_down(css("canvas"), across, down, finger: finger)
+    hold_in_milk(tab, -0.2, if finger == drawing { 0.4 } else { -0.4 }, finger: finger)
   }
 
   tab.finger_up(finger: lifted)
-  (across, down) = pixel_at(tab, 0.2, 0.4)
-  tab.finger_move(css("canvas"), across, down, finger: drawing)
+  slide_in_milk(tab, 0.2, 0.4, finger: drawing)
   wait(800ms)
   redraw(tab)
   expect is_red(look(tab, -0.2, -0.4)) and is_milk(look(tab, 0.1, -0.4))
@@ -337,11 +333,11 @@ test "a touch stops the show, and a button starts it again" {
   expect tab.is_visible("My turn")
   use(tab, "Red", 0.8, 0)
   wait(1200ms)
-  expect gauge(tab) == [0, 0, 0, 100] and tab.attribute("Cream", "aria-pressed") == "true"
+  expect gauge(tab) == [0, 0, 0, 100] and is_marked(tab, "Cream")
 
   tab.click("Show me")
   wait(100ms)
-  expect tab.attribute("Skim milk", "aria-pressed") == "true"
+  expect is_marked(tab, "Skim milk")
   tap(tab, 0, 0)
   expect tab.is_visible("Show me")
 }
@@ -351,7 +347,7 @@ test "keys choose tools and views, and open the explanation" {
   for (key, label) in [("b", "Boat"), ("4", "Blue"), ("k", "Skim milk"), ("l", "Under")] {
     expect tab.attribute(label, "aria-pressed") == "false"
     tab.press(key)
-    expect tab.attribute(label, "aria-pressed") == "true"
+    expect is_marked(tab, label)
   }
 
   expect tab.is_visible("Tap for a drop, or drag to draw a line.")
@@ -385,17 +381,17 @@ test "no shortcut's repeat changes what the page shows" {
 
 test "a fresh dish puts a dropper in your hand" {
   tab = open_tab("/")
-  expect tab.attribute("Swab", "aria-pressed") == "true"
+  expect is_marked(tab, "Swab")
   tab.click("Skim milk")
-  expect tab.attribute("Red", "aria-pressed") == "true"
+  expect is_marked(tab, "Red")
 }
 
 test "pouring keeps a dropper's color, and swaps any other tool for red" {
   tab = open_tab("/")
   for button in ["Blue", "Skim milk"] { tab.click(button) }
-  expect tab.attribute("Blue", "aria-pressed") == "true"
+  expect is_marked(tab, "Blue")
   for button in ["Pepper", "Cream"] { tab.click(button) }
-  expect tab.attribute("Red", "aria-pressed") == "true"
+  expect is_marked(tab, "Red")
 }
 
 test "the show goes on through a change of view, and a click on the cloth" {
@@ -562,10 +558,6 @@ test "no tool that's used while the GPU is away leaves a mark on the next dish" 
   wait(2400ms)
   redraw(tab)
   expect across_the_dish(tab) == untouched
-}
-
-fn across_the_dish(tab: BrowserTab) -> List<TestColor> {
-  List.filled_by(41, k => look(tab, F64(k) * 0.04 - 0.8, 0))
 }
 
 test "a boat cuts a pale trail through a drop that's in its way" {

@@ -4,7 +4,7 @@ import test_tabs { BrowserTab, becomes_true, css, wait }
 import ./mesh { Mesh }
 import ./tally { Tally }
 import ./test_helpers/liquids { tiny }
-import ./test_helpers/pages { counts, needs_no_scrolling, open_page, pixel_at, point, use }
+import ./test_helpers/pages { counts, hold_in_milk, needs_no_scrolling, open_page, point, use }
 import ./test_helpers/remarks { fat_is_full }
 import ./test_helpers/worlds { lone, pour, run_for, tap }
 import ./tools { Tool }
@@ -71,11 +71,7 @@ test "the page counts taps, seconds and fingers, and the count goes with its dis
   tab.pointer_up()
   expect next_count(tab) == ["Dabs: 4"]
 
-  for finger in [1, 2] {
-    (across, down) = pixel_at(tab, F64(finger) - 1.5, 0)
-    tab.finger_down(css("canvas"), across, down, finger: finger)
-  }
-
+  for finger in [1, 2] { hold_in_milk(tab, F64(finger) - 1.5, 0, finger: finger) }
   for finger in [1, 2] { tab.finger_up(finger: finger) }
   expect next_count(tab) == ["Dabs: 6"]
   use(tab, "Boat", 0, 0.5)

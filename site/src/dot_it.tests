@@ -2,8 +2,10 @@
 import test_tabs { BrowserTab, TestColor, becomes_true, css, open_tab, wait }
 import ./experiments { first_drops }
 import ./test_helpers/pages {
-  counts, gauge, is_blue, is_milk, is_red, is_yellow, look, marked_milk, needs_no_scrolling,
-  open_page, redraw, tap,
+  counts, gauge, is_marked, marked_milk, needs_no_scrolling, open_page, tap,
+}
+import ./test_helpers/pictures {
+  is_blue, is_green, is_milk, is_purple, is_red, is_yellow, look, redraw,
 }
 import ./test_helpers/remarks { no_soap_yet }
 import ./tools { Coloring }
@@ -14,9 +16,9 @@ fn looks_like(color: TestColor, coloring: Coloring) -> Bool {
   match coloring {
     :red => is_red(color)
     :yellow => is_yellow(color)
-    :green => color.g > color.r + 80 and color.g > color.b + 50
+    :green => is_green(color)
     :blue => is_blue(color)
-    :purple => color.b > color.r + 40 and color.r > color.g + 40
+    :purple => is_purple(color)
   }
 }
 
@@ -133,13 +135,13 @@ test "tools, touches and views work as usual while the drops go on falling" {
   for view_name in ["Under", "Top"] {
     tab.click(view_name)
     wait(100ms)
-    expect tab.attribute(view_name, "aria-pressed") == "true"
+    expect is_marked(tab, view_name)
   }
 
   wait(2766ms)
   redraw(tab)
   expect drops_seen(tab) == 20 and is_yellow(look(tab, -0.6, 0.55))
-  expect tab.attribute("Yellow", "aria-pressed") == "true" and marked_tool(tab).is_empty()
+  expect is_marked(tab, "Yellow") and marked_tool(tab).is_empty()
 }
 
 test "the drops join what's in the dish, and a dab needn't wait for them" {

@@ -1,16 +1,11 @@
 // Fingers on the cards, while others are busy.
 import test_tabs { BrowserTab, css, open_blank_tab, role, wait }
 import ./test_helpers/pages {
-  count_near, counts, holds, is_blue, is_milk, is_red, look, marked_milk, open_page, pixel_at,
-  redraw,
+  counts, hold_in_milk, holds, is_marked, marked_milk, open_page, slide_in_milk,
 }
+import ./test_helpers/pictures { count_near, is_blue, is_milk, is_red, look, redraw }
 
 with test_tabs
-
-fn hold_in_milk(tab: BrowserTab, x: F64, y: F64, finger: Int = 1) {
-  (across, down) = pixel_at(tab, x, y)
-  tab.finger_down(css("canvas"), across, down, finger: finger)
-}
 
 fn hold(tab: BrowserTab, target: Str, finger: Int = 1) {
   box = tab.bounding_box(target)
@@ -26,10 +21,6 @@ fn slide(tab: BrowserTab, target: Str, x: F64, y: F64, finger: Int = 1) {
 fn second_tap(tab: BrowserTab, button: Str) {
   hold(tab, button, finger: 2)
   tab.finger_up(finger: 2)
-}
-
-fn is_marked(tab: BrowserTab, button: Str) -> Bool {
-  tab.attribute(button, "aria-pressed") == "true"
 }
 
 test "a second finger changes the view and the tool, and the first keeps its swab" {
@@ -312,8 +303,7 @@ test "a thumb that slides on a card never ends a line that a finger is drawing" 
   wait(50ms)
   slide(tab, css("canvas"), 0, 60)
   if thumb is not :comes_later { hold_in_milk(tab, -0.2, 0, finger: 2) }
-  (across, down) = pixel_at(tab, 0.2, 0)
-  tab.finger_move(css("canvas"), across, down, finger: 2)
+  slide_in_milk(tab, 0.2, 0, finger: 2)
   wait(900ms)
   redraw(tab)
   expect is_red(look(tab, -0.2, 0)) and is_red(look(tab, 0.1, 0))

@@ -1,19 +1,13 @@
 // A pair of dishes on the page.
 import test_tabs { BoundingBox, BrowserTab, becomes_true, css, wait }
 import ./test_helpers/pages {
-  counts, gauge, holds, is_blue, is_milk, is_red, look, marked_milk, needs_no_scrolling, open_page,
-  pixel_at, point, redraw, tap,
+  counts, gauge, hold_in_milk, holds, is_centered_on, marked_milk, needs_no_scrolling, open_page,
+  open_pair, pixel_at, point, slide_in_milk, tap,
 }
+import ./test_helpers/pictures { is_blue, is_milk, is_red, look, redraw }
 import ./test_helpers/remarks { fat_is_full, off_it_goes }
 
 with test_tabs
-
-fn open_pair(width: Int = 844, height: Int = 390) -> BrowserTab {
-  tab = open_page(width: width, height: height)
-  tab.click("Both")
-  wait(50ms)
-  tab
-}
 
 fn names(tab: BrowserTab) -> List<Text> { tab.texts(css(".caption header h2")) }
 
@@ -77,15 +71,12 @@ test "a drag stops at the side of the dish where it began, even if it crosses th
 test "a finger in each dish draws in both, and the ring and the view are in both" {
   set_time_limit(16m)
   tab = open_pair()
-  for x in [-0.3, 0.3] {
-    for dish in 0..2 {
-      (across, down) = pixel_at(tab, x, F64(dish) - 0.5, dish: dish)
-      if x < 0 {
-        tab.finger_down(css("canvas"), across, down, finger: dish + 1)
-      } else {
-        tab.finger_move(css("canvas"), across, down, finger: dish + 1)
-      }
-    }
+  for dish in 0..2 {
+    hold_in_milk(tab, -0.3, F64(dish) - 0.5, finger: dish + 1, dish: dish)
+  }
+
+  for dish in 0..2 {
+    slide_in_milk(tab, 0.3, F64(dish) - 0.5, finger: dish + 1, dish: dish)
   }
 
   for finger in [1, 2] { tab.finger_up(finger: finger) }
@@ -94,8 +85,7 @@ test "a finger in each dish draws in both, and the ring and the view are in both
   redraw(tab)
   for dish, ring in tab.bounding_boxes(css(".ring")) {
     expect is_red(look(tab, 0, -0.5, dish: dish)) and is_red(look(tab, 0, 0.5, dish: dish))
-    (x, y) = pixel_at(tab, 0, -0.05, dish: dish)
-    expect (ring.x + ring.width / 2 - x).abs() < 1 and (ring.y + ring.height / 2 - y).abs() < 1
+    expect is_centered_on(ring, pixel_at(tab, 0, -0.05, dish: dish))
   }
 
   expect tab.count(css(".ring")) == 2

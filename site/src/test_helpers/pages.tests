@@ -1,5 +1,5 @@
-// How the page's tests handle the dish and look at it.
-import test_tabs { BoundingBox, BrowserTab, TestColor, css, open_blank_tab, wait }
+// Helpers for tests that open the page, handle it and read its words.
+import test_tabs { BoundingBox, BrowserTab, css, open_blank_tab, wait }
 
 // Drawing is slow in a test, so it's left off until there's something to look at.
 pub fn open_page(width: Int = 720, height: Int = 420, has_touch: Bool = false) -> BrowserTab {
@@ -20,10 +20,11 @@ pub fn open_dish() -> BrowserTab {
   tab
 }
 
-pub fn redraw(tab: BrowserTab) {
-  tab.set_gpu_drawing(true)
-  wait(34ms)
-  tab.set_gpu_drawing(false)
+pub fn open_pair(width: Int = 844, height: Int = 390) -> BrowserTab {
+  tab = open_page(width: width, height: height)
+  tab.click("Both")
+  wait(50ms)
+  tab
 }
 
 // x and y are measured from the middle of the dish, whose rim is 1.1 away. A pair's cream is
@@ -33,19 +34,6 @@ pub fn pixel_at(tab: BrowserTab, x: F64, y: F64, dish: Int = 0) -> (F64, F64) {
   scale = min(room.width, room.height) / 2.2
   (room.x + room.width / 2 + x * scale, room.y + room.height / 2 + y * scale)
 }
-
-pub fn look(tab: BrowserTab, x: F64, y: F64, dish: Int = 0) -> TestColor {
-  (across, down) = pixel_at(tab, x, y, dish: dish)
-  tab.color_at(css("canvas"), across, down)
-}
-
-pub fn is_milk(color: TestColor) -> Bool { min(color.r, min(color.g, color.b)) > 215 }
-
-pub fn is_red(color: TestColor) -> Bool { color.r > 200 and color.g < 110 and color.b < 130 }
-
-pub fn is_yellow(color: TestColor) -> Bool { color.r > 220 and color.g > 170 and color.b < 110 }
-
-pub fn is_blue(color: TestColor) -> Bool { color.r < 100 and color.g < 180 and color.b > 190 }
 
 pub fn point(tab: BrowserTab, x: F64, y: F64, dish: Int = 0) {
   (across, down) = pixel_at(tab, x, y, dish: dish)
@@ -63,18 +51,21 @@ pub fn use(tab: BrowserTab, tool: Str, x: F64, y: F64) {
   tap(tab, x, y)
 }
 
-// How many of the places on a small grid around (x, y) pass a test.
-pub fn count_near(tab: BrowserTab, x: F64, y: F64, test: fn(TestColor) -> Bool) -> Int {
-  var count = 0
-  for k in 0..144 {
-    if test(look(tab, x + F64(k % 12 - 6) * 0.025, y + F64(k / 12 - 6) * 0.025)) { count += 1 }
-  }
-
-  count
+pub fn hold_in_milk(tab: BrowserTab, x: F64, y: F64, finger: Int = 1, dish: Int = 0) {
+  (across, down) = pixel_at(tab, x, y, dish: dish)
+  tab.finger_down(css("canvas"), across, down, finger: finger)
 }
 
-pub fn is_orange(color: TestColor) -> Bool { color.r > color.g + 50 and color.g > color.b + 25 }
+pub fn slide_in_milk(tab: BrowserTab, x: F64, y: F64, finger: Int = 1, dish: Int = 0) {
+  (across, down) = pixel_at(tab, x, y, dish: dish)
+  tab.finger_move(css("canvas"), across, down, finger: finger)
+}
 
+pub fn press_times(tab: BrowserTab, key: Str, times: Int) {
+  for _ in 0..times { tab.press(key) }
+}
+
+// The percentages on each gauge in turn: on top, underneath, caught by fat and fat left.
 pub fn gauge(tab: BrowserTab) -> List<Int> {
   tab.texts(css(".gauge dd, .gauge .number")).filter_map(text => text.strip_suffix("%")?.to_int())
 }
@@ -82,7 +73,15 @@ pub fn gauge(tab: BrowserTab) -> List<Int> {
 // What each dish says of its dabs.
 pub fn counts(tab: BrowserTab) -> List<Text> { tab.texts(css(".count > *")) }
 
+pub fn is_marked(tab: BrowserTab, button: Str) -> Bool {
+  tab.attribute(button, "aria-pressed") == "true"
+}
+
 pub fn marked_milk(tab: BrowserTab) -> List<Text> { tab.texts(css(".milks [aria-pressed=true]")) }
+
+pub fn is_centered_on(box: BoundingBox, pixel: (F64, F64)) -> Bool {
+  (box.x + box.width / 2 - pixel.0).abs() < 1 and (box.y + box.height / 2 - pixel.1).abs() < 1
+}
 
 pub fn holds(box: BoundingBox, part: BoundingBox) -> Bool {
   box.x - 0.1 <= part.x
