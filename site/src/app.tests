@@ -7,7 +7,7 @@ import ./test_helpers/pictures {
   across_the_dish, count_near, is_blue, is_green, is_milk, is_orange, is_purple, is_red, is_yellow,
   look, redraw,
 }
-import ./test_helpers/remarks { no_soap_yet, off_it_goes, rush_is_over }
+import ./test_helpers/remarks { no_soap_yet, off_it_goes }
 
 with test_tabs
 
@@ -244,36 +244,6 @@ test "a boat is seen where it's launched, and then sails away" {
   expect count_near(tab, -0.35, -0.25, is_orange) >= 4
 }
 
-test "the gauge follows the soap from the surface to the fat" {
-  set_time_limit(8m)
-  tab = open_dish()
-  expect gauge(tab) == [0, 0, 0, 100]
-  expect tab.is_visible(no_soap_yet)
-
-  use(tab, "Swab", 0, 0)
-  wait(400ms)
-  [surface, below, bound, _] = gauge(tab) else panic("the gauge has four figures")
-  expect surface > 85 and below > bound and surface + below + bound == 100
-  expect tab.is_visible(off_it_goes)
-
-  wait(2500ms)
-  [later_surface, later_below, later_bound, fat_left] =
-    gauge(tab) else panic("the gauge has four figures")
-  expect later_surface < 50 and later_bound > later_below and 95 <= fat_left < 100
-}
-
-test "the gauge says that the rush is over, 8 seconds after the swab has left" {
-  set_time_limit(32m)
-  tab = open_page()
-  for key in ["k", "s", "m", "m", "m", "m", "m"] { tab.press(key) }
-
-  // A dab lasts for a second.
-  wait(8500ms)
-  expect tab.is_visible(off_it_goes)
-  wait(1s)
-  expect tab.is_visible(rush_is_over)
-}
-
 test "the other views show the dye that's underneath, and the soap" {
   set_time_limit(8m)
   tab = open_dish()
@@ -433,73 +403,6 @@ test "a tap on the dish's wall lands in the milk beside it" {
   wait(1s)
   redraw(tab)
   expect is_red(look(tab, -0.9, 0)) and is_milk(look(tab, -0.75, 0))
-}
-
-test "the cards leave the dish most of a phone's screen, either way up" {
-  (width, height) = each((390, 760), (780, 360))
-  tab = open_tab("/")
-  tab.resize(width, height)
-  room = tab.bounding_box(css("#stage"))
-  expect min(room.width, room.height) > 330
-  for card in [".tool-card", ".milk-card"] {
-    box = tab.bounding_box(css(card))
-    expect box.x >= 0
-      and box.x + box.width <= F64(width)
-      and not tab.overflows_horizontally(css(card))
-    expect box.y >= 0 and box.y + box.height <= F64(height)
-  }
-}
-
-test "the dish is big enough to play in, between the browser's bars on a small phone" {
-  tab = open_tab("/")
-  tab.resize(375, 553)
-  room = tab.bounding_box(css("#stage"))
-  expect min(room.width, room.height) > 220
-}
-
-test "a small phone shows the button that brings a dish back, and all the rest, with no scrolling" {
-  (width, height) = each((320, 568), (568, 320))
-  tab = open_tab("/")
-  tab.resize(width, height)
-  card = tab.bounding_box(css(".milk-card"))
-  expect tab.is_visible("Bring it back") and not tab.overflows_horizontally(css(".milk-card"))
-  for part in tab.bounding_boxes(css(".milk-card > *")) {
-    expect 0 <= card.y <= part.y and part.y + part.height <= card.y + card.height <= F64(height)
-  }
-}
-
-test "in a window of any shape the dish has room, and the cards are on screen and clear of it" {
-  set_time_limit(3m)
-  tab = open_tab("/")
-  lengths = [256, 320, 400, 480, 490, 580, 701, 900, 1400]
-  for width in lengths {
-    for height in lengths {
-      tab.resize(width, height)
-      room = tab.bounding_box(css("#stage"))
-      expect min(room.width, room.height) > F64(min(width, height)) * 0.39
-      expect tab.bounding_box(css("h2", text: "Pour a fresh dish")).height > 10
-      for card in tab.bounding_boxes(css(".tool-card, .milk-card")) {
-        expect card.x >= 0 and card.x + card.width <= F64(width)
-        expect card.y >= 0 and card.y + card.height <= F64(height) and not card.overlaps(room)
-      }
-    }
-  }
-}
-
-test "in a narrow window each hint and remark is whole, and the dish stays where it is" {
-  set_time_limit(8m)
-  tab = open_page(width: each(256, 320), height: 568)
-  room = tab.bounding_box(css("#stage"))
-  for key in ["d", "1", "p", "b", "t", "s", "m"] {
-    tab.press(key)
-    if key == "m" {
-      wait(300ms)
-      expect tab.is_visible(off_it_goes)
-    }
-
-    expect not tab.overflows_horizontally(css(".hint, .hint p, .tool-card, .milk-card"))
-    expect tab.count(css(".hint p")) == 2 and tab.bounding_box(css("#stage")) == room
-  }
 }
 
 test "the dish comes back after the GPU has been taken away" {

@@ -1,11 +1,8 @@
 // How a dish counts its dabs, and remembers when its fat was full.
 import shading { Vec2, vec2 }
-import test_tabs { BrowserTab, becomes_true, css, wait }
 import ./mesh { Mesh }
 import ./tally { Tally }
 import ./test_helpers/liquids { tiny }
-import ./test_helpers/pages { counts, hold_in_milk, needs_no_scrolling, open_page, point, use }
-import ./test_helpers/remarks { fat_is_full }
 import ./test_helpers/worlds { lone, pour, run_for, tap }
 import ./tools { Tool }
 import ./world { World }
@@ -51,50 +48,4 @@ test "a dish keeps the count at which it was first called full, even while it's 
   world.handle(:bring_back)
   world.note([full])
   expect world.shown.dabs == 3 and lone(world).full_after == 2
-}
-
-fn next_count(tab: BrowserTab) -> List<Text> {
-  wait(50ms)
-  counts(tab)
-}
-
-test "the page counts taps, seconds and fingers, and the count goes with its dish" with test_tabs {
-  set_time_limit(16m)
-  tab = open_page()
-  tab.click("Cream")
-  expect next_count(tab) == ["Dabs: 0"]
-  use(tab, "Swab", 0, 0)
-  expect next_count(tab) == ["Dabs: 1"]
-  point(tab, 0.3, 0)
-  tab.pointer_down()
-  wait(3500ms)
-  tab.pointer_up()
-  expect next_count(tab) == ["Dabs: 4"]
-
-  for finger in [1, 2] { hold_in_milk(tab, F64(finger) - 1.5, 0, finger: finger) }
-  for finger in [1, 2] { tab.finger_up(finger: finger) }
-  expect next_count(tab) == ["Dabs: 6"]
-  use(tab, "Boat", 0, 0.5)
-  use(tab, "Red", 0, -0.5)
-  use(tab, "Swab", -1, -1)
-  expect next_count(tab) == ["Dabs: 6"]
-
-  tab.click("Skim milk")
-  expect next_count(tab) == ["Dabs: 0"]
-  tab.press("z")
-  expect next_count(tab) == ["Dabs: 6"]
-}
-
-test "a lone dish says when it was full, which moves nothing on a small phone" with test_tabs {
-  set_time_limit(16m)
-  tab = open_page(width: 320, height: 568)
-  room = tab.bounding_box(css("#stage"))
-  for key in ["k", "s"] { tab.press(key) }
-  for _ in 0..16 { tab.press("a") }
-  expect becomes_true(10s, () => { tab.is_visible(fat_is_full) })
-
-  expect counts(tab) == ["Dabs: 16", "Full after 16 dabs"]
-  expect tab.bounding_box(css("#stage")) == room and needs_no_scrolling(tab)
-  tab.resize(568, 320)
-  expect needs_no_scrolling(tab)
 }

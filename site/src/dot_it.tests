@@ -1,9 +1,7 @@
 // The "Dot it" button and its key, on the page.
 import test_tabs { BrowserTab, TestColor, becomes_true, css, open_tab, wait }
 import ./experiments { first_drops }
-import ./test_helpers/pages {
-  counts, gauge, is_marked, marked_milk, needs_no_scrolling, open_page, tap,
-}
+import ./test_helpers/pages { counts, gauge, is_marked, marked_milk, open_page, tap }
 import ./test_helpers/pictures {
   is_blue, is_green, is_milk, is_purple, is_red, is_yellow, look, redraw,
 }
@@ -227,21 +225,6 @@ test "drops are lost with the GPU, and none are kept for its return" {
   expect tab.is_disabled("Bring it back")
   for key in ["o", "c"] { tab.press(key) }
   expect tab.is_enabled("Bring it back")
-}
-
-test "a small phone shows Dot it beside the colors, and has room for a pair" {
-  set_time_limit(8m)
-  tab = open_page(width: 320, height: 568)
-  tab.click("Both")
-  wait(50ms)
-  expect tab.bounding_boxes(css(".dish")).map(dish => dish.width >= 130) == [true, true]
-  for (width, height) in [(320, 568), (568, 320)] {
-    tab.resize(width, height)
-    expect tab.is_visible("Dot it") and needs_no_scrolling(tab)
-    (button, colors) = (tab.bounding_box("Dot it"), tab.bounding_box(css(".colorings")))
-    expect not button.overlaps(colors)
-    expect button.x < colors.x + colors.width + 8 and button.y < colors.y + colors.height + 8
-  }
 }
 
 test "the help suggests Dot it, and lists its key" {

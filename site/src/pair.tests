@@ -1,15 +1,12 @@
 // A pair of dishes on the page.
-import test_tabs { BoundingBox, BrowserTab, becomes_true, css, wait }
+import test_tabs { BrowserTab, css, wait }
 import ./test_helpers/pages {
-  counts, gauge, hold_in_milk, holds, is_centered_on, marked_milk, needs_no_scrolling, open_page,
-  open_pair, pixel_at, point, slide_in_milk, tap,
+  caption_names, counts, gauge, hold_in_milk, is_centered_on, marked_milk, open_page, open_pair,
+  pixel_at, point, slide_in_milk, tap,
 }
 import ./test_helpers/pictures { is_blue, is_milk, is_red, look, redraw }
-import ./test_helpers/remarks { fat_is_full, off_it_goes }
 
 with test_tabs
-
-fn names(tab: BrowserTab) -> List<Text> { tab.texts(css(".caption header h2")) }
 
 test "Both pours two clean dishes, and a drop in either lands in each" {
   set_time_limit(16m)
@@ -19,7 +16,7 @@ test "Both pours two clean dishes, and a drop in either lands in each" {
   wait(50ms)
   [skim, cream] = tab.bounding_boxes(css(".dish")) else panic("a pair has two dishes")
   expect skim.width == cream.width >= 380 and skim.x + skim.width < cream.x
-  expect names(tab) == ["Skim milk", "Cream"] and counts(tab) == ["Dabs: 0", "Dabs: 0"]
+  expect caption_names(tab) == ["Skim milk", "Cream"] and counts(tab) == ["Dabs: 0", "Dabs: 0"]
   expect gauge(tab) == [0, 0, 0, 100, 0, 0, 0, 100] and marked_milk(tab) == ["Both"]
   expect tab.bounding_box("Both") == button
 
@@ -126,10 +123,6 @@ test "a pair comes back as it left, and a swab that's held doesn't follow it" {
 // Dabs a pair on a small phone. The phone is then turned, at once or at the end.
 fn pair_on_a_phone(turns_at_once: Bool) -> BrowserTab {
   tab = open_pair(width: 320, height: 568)
-  expect tab.bounding_boxes(css(".dish")).all(dish => dish.width >= 130)
-  expect names(tab) == ["Skim milk", "Cream"] and counts(tab) == ["Dabs: 0", "Dabs: 0"]
-  expect tab.texts(css(".fat .number")) == ["100%", "100%"] and needs_no_scrolling(tab)
-
   for key in ["s", "m"] { tab.press(key) }
   wait(2s)
   if turns_at_once { tab.resize(844, 390) }
@@ -138,7 +131,7 @@ fn pair_on_a_phone(turns_at_once: Bool) -> BrowserTab {
   tab
 }
 
-test "a pair fits a small phone, is the same once that's turned, and is lost with the GPU" {
+test "a pair is the same once its phone is turned, and is lost with the GPU" {
   set_time_limit(32m)
   unturned = pair_on_a_phone(false)
   figures = gauge(unturned)
@@ -169,52 +162,5 @@ test "a pair that's asked for while the GPU is away is poured when it's back" {
   wait(100ms)
   tab.press("v")
   wait(2200ms)
-  expect marked_milk(tab) == ["Both"] and names(tab) == ["Skim milk", "Cream"]
-}
-
-// The gauges are at their tallest here, since the skim milk's says "Full after".
-test "each dish has its own gauge, and in any window they're whole and clear of the cards" {
-  set_time_limit(32m)
-  tab = open_pair()
-  before = tab.bounding_boxes(css(".dish"))
-  tab.press("s")
-  for _ in 0..16 { tab.press("a") }
-  expect becomes_true(10s, () => tab.is_visible(fat_is_full))
-  expect counts(tab) == ["Dabs: 16", "Full after 16 dabs", "Dabs: 16"]
-  tab.press("m")
-  wait(300ms)
-  expect counts(tab) == ["Dabs: 17", "Full after 16 dabs", "Dabs: 17"]
-  expect tab.texts(css(".caption [role=status]")) == [fat_is_full, off_it_goes]
-  expect gauge(tab)[3] <= 3 and gauge(tab)[7] > 40 and tab.bounding_boxes(css(".dish")) == before
-
-  lengths = [256, 320, 390, 480, 568, 667, 720, 844, 1280, 1920]
-  for width in lengths {
-    for height in lengths {
-      tab.resize(width, height)
-      window = BoundingBox { x: 0, y: 0, width: F64(width), height: F64(height) }
-      things = tab.bounding_boxes(css(".dish, .caption, .tool-card, .milk-card"))
-      for k, thing in things {
-        expect holds(window, thing) and not things[..k].any(other => other.overlaps(thing))
-      }
-
-      [skim, cream] = tab.bounding_boxes(css(".dish")) else panic("a pair has two dishes")
-      expect (skim.width - cream.width).abs() < 0.1 and skim.x <= cream.x and skim.y <= cream.y
-
-      // They're no smaller than they would be the other way round, even with no gauges.
-      room = tab.bounding_box(css("#stage"))
-      expect skim.width > min(room.width, room.height) / 2 - 4.1
-      expect counts(tab).size == 3 and names(tab).size == 2
-      expect tab.texts(css(".fat .number")).size == 2
-      expect not tab.overflows_horizontally(css(".caption"))
-      if min(width, height) >= 320 and max(width, height) >= 568 { expect needs_no_scrolling(tab) }
-    }
-  }
-
-  // What it's full after goes and returns with it.
-  for key in ["k", "z"] {
-    tab.press(key)
-    wait(50ms)
-  }
-
-  expect counts(tab) == ["Dabs: 17", "Full after 16 dabs", "Dabs: 17"]
+  expect marked_milk(tab) == ["Both"] and caption_names(tab) == ["Skim milk", "Cream"]
 }

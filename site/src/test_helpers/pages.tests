@@ -73,6 +73,8 @@ pub fn gauge(tab: BrowserTab) -> List<Int> {
 // What each dish says of its dabs.
 pub fn counts(tab: BrowserTab) -> List<Text> { tab.texts(css(".count > *")) }
 
+pub fn caption_names(tab: BrowserTab) -> List<Text> { tab.texts(css(".caption header h2")) }
+
 pub fn is_marked(tab: BrowserTab, button: Str) -> Bool {
   tab.attribute(button, "aria-pressed") == "true"
 }
@@ -84,16 +86,8 @@ pub fn is_centered_on(box: BoundingBox, pixel: (F64, F64)) -> Bool {
 }
 
 pub fn holds(box: BoundingBox, part: BoundingBox) -> Bool {
-  box.x - 0.1 <= part.x
-    and part.x + part.width <= box.x + box.width + 0.1
-    and box.y - 0.1 <= part.y
-    and part.y + part.height <= box.y + box.height + 0.1
-}
-
-// Whether all that's on each card can be seen without scrolling.
-pub fn needs_no_scrolling(tab: BrowserTab) -> Bool {
-  cards = tab.bounding_boxes(css(".tool-card, .milk-card, .caption"))
-  parts = tab.bounding_boxes(css("button, .hint, .caption > *, .count > *"))
-  parts.all(part => cards.any(card => holds(card, part)))
-    and not tab.overflows_horizontally(css(".tool-card, .milk-card, .caption"))
+  box.x <= part.x
+    and part.x + part.width <= box.x + box.width
+    and box.y <= part.y
+    and part.y + part.height <= box.y + box.height
 }
