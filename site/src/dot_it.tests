@@ -2,9 +2,7 @@
 import test_tabs { BrowserTab, TestColor, becomes_true, css, open_tab, wait }
 import ./experiments { first_drops }
 import ./test_helpers/pages { counts, gauge, is_marked, marked_milk, open_page, tap }
-import ./test_helpers/pictures {
-  is_blue, is_green, is_milk, is_purple, is_red, is_yellow, look, redraw,
-}
+import ./test_helpers/pictures { is_blue, is_green, is_milk, is_purple, is_red, is_yellow, look, redraw }
 import ./test_helpers/remarks { no_soap_yet }
 import ./tools { Coloring }
 

@@ -1,9 +1,6 @@
 // A pair of dishes on the page.
 import test_tabs { BrowserTab, css, wait }
-import ./test_helpers/pages {
-  caption_names, counts, gauge, hold_in_milk, is_centered_on, marked_milk, open_page, open_pair,
-  pixel_at, point, slide_in_milk, tap,
-}
+import ./test_helpers/pages { caption_names, counts, gauge, hold_in_milk, is_centered_on, marked_milk, open_page, open_pair, pixel_at, point, slide_in_milk, tap }
 import ./test_helpers/pictures { is_blue, is_milk, is_red, look, redraw }
 
 with test_tabs
