@@ -3,7 +3,9 @@ import shading { Vec2, vec2 }
 import ./mesh { Mesh }
 import ./show { Show }
 import ./test_helpers/liquids { rough }
-import ./test_helpers/worlds { are_twins, dyes_in, handle, lone, pour, run_for, soap_in, tally_in, tap }
+import ./test_helpers/worlds {
+  are_twins, dyes_in, handle, lone, pour, run_for, soap_in, tally_in, tap,
+}
 import ./tools { Tool }
 import ./world { World }
 

@@ -2,7 +2,9 @@
 import shading { Vec2, vec2 }
 import ./hand { Hand }
 import ./test_helpers/liquids { rough, tiny }
-import ./test_helpers/worlds { are_twins, dyes_in, flakes_in, lone, pour, run_for, soap_in, tally_each_dish, tap, watch_for }
+import ./test_helpers/worlds {
+  are_twins, dyes_in, flakes_in, lone, pour, run_for, soap_in, tally_each_dish, tap, watch_for,
+}
 import ./world { Input, World }
 
 test "a drop in a pair puts exactly the same amount of red in each dish" {

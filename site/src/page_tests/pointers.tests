@@ -1,6 +1,8 @@
 // How a mouse's and fingers' presses reach the milk, and how they end.
 import test_tabs { css, wait }
-import ../test_helpers/pages { counts, gauge, hold_in_milk, open_dish, open_page, point, slide_in_milk, use }
+import ../test_helpers/pages {
+  counts, gauge, hold_in_milk, open_dish, open_page, point, slide_in_milk, use,
+}
 import ../test_helpers/pictures { is_milk, is_red, look, redraw }
 
 with test_tabs

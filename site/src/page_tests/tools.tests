@@ -1,7 +1,9 @@
 // What each tool is seen to do in the milk.
 import test_tabs { BrowserTab, TestColor, css, open_tab, wait }
 import ../test_helpers/pages { is_marked, open_dish, open_page, point, tap, use }
-import ../test_helpers/pictures { count_near, is_blue, is_green, is_milk, is_orange, is_purple, is_red, is_yellow, look, redraw }
+import ../test_helpers/pictures {
+  count_near, is_blue, is_green, is_milk, is_orange, is_purple, is_red, is_yellow, look, redraw,
+}
 
 with test_tabs
 

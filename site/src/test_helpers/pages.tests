@@ -79,6 +79,8 @@ pub fn is_marked(tab: BrowserTab, button: Str) -> Bool {
   tab.attribute(button, "aria-pressed") == "true"
 }
 
+pub fn marked_tool(tab: BrowserTab) -> List<Text> { tab.texts(css(".tools [aria-pressed=true]")) }
+
 pub fn marked_milk(tab: BrowserTab) -> List<Text> { tab.texts(css(".milks [aria-pressed=true]")) }
 
 pub fn is_centered_on(box: BoundingBox, pixel: (F64, F64)) -> Bool {

@@ -1,5 +1,7 @@
 // Helpers for tests that look at what the page has drawn.
 import test_tabs { BrowserTab, TestColor, css, wait }
+import ../experiments { first_drops }
+import ../tools { Coloring }
 import ./pages { pixel_at }
 
 pub fn redraw(tab: BrowserTab) {
@@ -40,3 +42,19 @@ pub fn is_blue(color: TestColor) -> Bool { color.r < 100 and color.g < 180 and c
 pub fn is_purple(color: TestColor) -> Bool { color.b > color.r + 40 and color.r > color.g + 40 }
 
 pub fn is_orange(color: TestColor) -> Bool { color.r > color.g + 50 and color.g > color.b + 25 }
+
+fn looks_like(color: TestColor, coloring: Coloring) -> Bool {
+  match coloring {
+    :red => is_red(color)
+    :yellow => is_yellow(color)
+    :green => is_green(color)
+    :blue => is_blue(color)
+    :purple => is_purple(color)
+  }
+}
+
+// How many of the opening's twenty places have their colors.
+pub fn drops_seen(tab: BrowserTab, dish: Int = 0) -> Int {
+  first_drops()
+    .count(((coloring, at)) => looks_like(look(tab, F64(at.x), F64(at.y), dish: dish), coloring))
+}

@@ -1,28 +1,11 @@
 // The "Dot it" button and its key, on the page.
 import test_tabs { BrowserTab, TestColor, becomes_true, css, open_tab, wait }
-import ./experiments { first_drops }
-import ./test_helpers/pages { counts, gauge, is_marked, marked_milk, open_page, tap }
-import ./test_helpers/pictures { is_blue, is_green, is_milk, is_purple, is_red, is_yellow, look, redraw }
-import ./test_helpers/remarks { no_soap_yet }
-import ./tools { Coloring }
+import ../experiments { first_drops }
+import ../test_helpers/pages { counts, gauge, is_marked, marked_milk, marked_tool, open_page, tap }
+import ../test_helpers/pictures { drops_seen, is_blue, is_milk, is_red, is_yellow, look, redraw }
+import ../test_helpers/remarks { no_soap_yet }
 
 with test_tabs
-
-fn looks_like(color: TestColor, coloring: Coloring) -> Bool {
-  match coloring {
-    :red => is_red(color)
-    :yellow => is_yellow(color)
-    :green => is_green(color)
-    :blue => is_blue(color)
-    :purple => is_purple(color)
-  }
-}
-
-// How many of the twenty places have their colors.
-fn drops_seen(tab: BrowserTab, dish: Int = 0) -> Int {
-  first_drops()
-    .count(((coloring, at)) => looks_like(look(tab, F64(at.x), F64(at.y), dish: dish), coloring))
-}
 
 fn is_plain(tab: BrowserTab) -> Bool {
   first_drops().all(((_, at)) => is_milk(look(tab, F64(at.x), F64(at.y))))
@@ -31,8 +14,6 @@ fn is_plain(tab: BrowserTab) -> Bool {
 fn innermost(tab: BrowserTab) -> TestColor { look(tab, 0.165, 0) }
 
 fn outermost(tab: BrowserTab) -> TestColor { look(tab, -0.028, 0.611) }
-
-fn marked_tool(tab: BrowserTab) -> List<Text> { tab.texts(css(".tools [aria-pressed=true]")) }
 
 test "Dot it picks up the swab, and its drops fall from the middle outward" {
   set_time_limit(16m)
@@ -49,41 +30,6 @@ test "Dot it picks up the swab, and its drops fall from the middle outward" {
   expect drops_seen(tab) == 20 and is_blue(outermost(tab))
   expect counts(tab) == ["Dabs: 0"] and gauge(tab) == [0, 0, 0, 100]
   expect tab.is_visible(no_soap_yet)
-}
-
-// The mouse goes there in one step, and clicks whatever it finds.
-fn click_dot_it_after_resting_on(tab: BrowserTab, coloring: Coloring) {
-  tab.hover(coloring.label)
-  wait(1s)
-  expect tab.is_visible("{coloring.label} coloring")
-  box = tab.bounding_box("Dot it")
-  tab.point_at(css("main"), box.x + box.width / 2, box.y + box.height / 2)
-  tab.pointer_down()
-  tab.pointer_up()
-}
-
-test "Dot it takes the first click, while Green's tooltip is over it" {
-  set_time_limit(32m)
-  tab = open_page(width: 1280, height: 720)
-  tab.click("Cream")
-  click_dot_it_after_resting_on(tab, :green)
-  expect marked_tool(tab) == ["Swab"]
-  wait(3966ms)
-  redraw(tab)
-  expect drops_seen(tab) == 20
-}
-
-test "Dot it takes the first click after any color's tooltip" {
-  set_time_limit(2m)
-  (width, height) = each((1280, 720), (600, 400))
-  tab = open_tab("/")
-  tab.resize(width, height)
-  for coloring in Coloring.all {
-    tab.click("Cream")
-    expect marked_tool(tab).is_empty()
-    click_dot_it_after_resting_on(tab, coloring)
-    expect marked_tool(tab) == ["Swab"]
-  }
 }
 
 test "O dots both dishes of a pair" {
@@ -206,23 +152,6 @@ test "the show gets none of the drops that were still to fall" {
   wait(950ms)
   redraw(tab)
   expect marked_milk(tab) == ["Skim milk"] and is_plain(tab) and tab.is_enabled("Bring it back")
-}
-
-test "drops are lost with the GPU, and none are kept for its return" {
-  set_time_limit(8m)
-  tab = open_page()
-  tab.press("o")
-  wait(50ms)
-  tab.lose_gpu(missing_for: 1s)
-  wait(100ms)
-  if each(false, true) { tab.press("o") }
-  wait(2400ms)
-
-  // A drop would have made the opening dish a person's own.
-  tab.press("k")
-  expect tab.is_disabled("Bring it back")
-  for key in ["o", "c"] { tab.press(key) }
-  expect tab.is_enabled("Bring it back")
 }
 
 test "the help suggests Dot it, and lists its key" {

@@ -1,5 +1,8 @@
 // The buttons' tooltips.
 import test_tabs { BoundingBox, BrowserTab, css, open_tab, role, wait }
+import ../test_helpers/pages { marked_tool, open_page }
+import ../test_helpers/pictures { drops_seen, redraw }
+import ../tools { Coloring }
 
 with test_tabs
 
@@ -58,5 +61,40 @@ test "a key shows a tooltip wherever the mouse is resting, unless that would cov
     tab.press_in("Yellow", "tab")
     wait(400ms)
     expect (under_mouse, tab.is_visible("Green coloring")) == (under_mouse, is_shown)
+  }
+}
+
+// The mouse goes there in one step, and clicks whatever it finds.
+fn click_dot_it_after_resting_on(tab: BrowserTab, coloring: Coloring) {
+  tab.hover(coloring.label)
+  wait(1s)
+  expect tab.is_visible("{coloring.label} coloring")
+  box = tab.bounding_box("Dot it")
+  tab.point_at(css("main"), box.x + box.width / 2, box.y + box.height / 2)
+  tab.pointer_down()
+  tab.pointer_up()
+}
+
+test "Dot it takes the first click, while Green's tooltip is over it" {
+  set_time_limit(32m)
+  tab = open_page(width: 1280, height: 720)
+  tab.click("Cream")
+  click_dot_it_after_resting_on(tab, :green)
+  expect marked_tool(tab) == ["Swab"]
+  wait(3966ms)
+  redraw(tab)
+  expect drops_seen(tab) == 20
+}
+
+test "Dot it takes the first click after any color's tooltip" {
+  set_time_limit(2m)
+  (width, height) = each((1280, 720), (600, 400))
+  tab = open_tab("/")
+  tab.resize(width, height)
+  for coloring in Coloring.all {
+    tab.click("Cream")
+    expect marked_tool(tab).is_empty()
+    click_dot_it_after_resting_on(tab, coloring)
+    expect marked_tool(tab) == ["Swab"]
   }
 }

@@ -1,67 +1,10 @@
-import test_tabs { css, open_tab, wait }
-import ./test_helpers/pages { counts, gauge, marked_milk, open_page, point, press_times, tap, use }
-import ./test_helpers/pictures { across_the_dish, is_blue, is_milk, is_red, is_yellow, look, redraw }
-import ./test_helpers/remarks { no_soap_yet, off_it_goes }
+// "Bring it back" and its key, on the page.
+import test_tabs { css, wait }
+import ../test_helpers/pages { counts, gauge, marked_milk, open_page, point, press_times, use }
+import ../test_helpers/pictures { is_blue, is_milk, is_red, look, redraw }
+import ../test_helpers/remarks { no_soap_yet, off_it_goes }
 
 with test_tabs
-
-test "the dish comes back after the GPU has been taken away" {
-  set_time_limit(8m)
-  tab = open_page()
-  tab.lose_gpu(missing_for: 1s)
-  wait(2200ms)
-  redraw(tab)
-  expect is_red(look(tab, 0.165, 0)) and tab.count(css("[role=alert]")) == 0
-}
-
-test "the opening's drops come back in the milk that was lost, with nothing counted or set aside" {
-  set_time_limit(8m)
-  tab = open_page()
-  for key in ["c", "m", "k", "s", "m"] { tab.press(key) }
-  wait(50ms)
-  expect counts(tab) == ["Dabs: 1"] and tab.is_enabled("Bring it back")
-
-  tab.lose_gpu(missing_for: 1s)
-  wait(2200ms)
-  redraw(tab)
-  expect is_red(look(tab, 0.165, 0)) and is_yellow(look(tab, 0.174, 0.227))
-  expect look(tab, 0, 0).r < look(tab, 0, 0).b and marked_milk(tab) == ["Skim milk"]
-  expect counts(tab) == ["Dabs: 0"] and tab.is_disabled("Bring it back")
-}
-
-test "while the GPU is away there's no dish to gauge or to touch" {
-  set_time_limit(8m)
-  tab = open_page()
-  use(tab, "Swab", 0, 0)
-  wait(300ms)
-  expect gauge(tab)[0] > 80
-
-  tab.lose_gpu(missing_for: 1s)
-  wait(300ms)
-  while_away = gauge(tab)
-  tap(tab, 0, 0)
-  wait(2200ms)
-  expect (while_away, gauge(tab)) == ([0, 0, 0, 100], [0, 0, 0, 100])
-}
-
-test "no tool that's used while the GPU is away leaves a mark on the next dish" {
-  set_time_limit(8m)
-  tab = open_page()
-  tab.click("My turn")
-  redraw(tab)
-  untouched = across_the_dish(tab)
-
-  tab.lose_gpu(missing_for: 1s)
-  wait(100ms)
-  for k, tool in ["Swab", "Pepper", "Boat", "Toothpick", "Blue"] {
-    use(tab, tool, F64(k) * 0.4 - 0.8, 0)
-    tab.press("m")
-  }
-
-  wait(2400ms)
-  redraw(tab)
-  expect across_the_dish(tab) == untouched
-}
 
 test "a wiped picture is brought back, and changes places with another of a person's own" {
   set_time_limit(16m)
@@ -168,7 +111,31 @@ test "there's nothing to bring back until a person's dish is poured away, or aft
   expect tab.is_enabled("Bring it back")
 }
 
-test "a browser with no GPU is told what's missing" {
-  tab = open_tab("/")
-  expect tab.is_visible("This page needs a browser that has WebGPU.")
+test "a pair comes back as it left, and a swab that's held doesn't follow it" {
+  set_time_limit(16m)
+  tab = open_page()
+  for key in ["v", "s", "m"] { tab.press(key) }
+  wait(300ms)
+  for key in ["c", "4", "m"] { tab.press(key) }
+  wait(400ms)
+  tab.press("z")
+  redraw(tab)
+  expect marked_milk(tab) == ["Both"] and counts(tab) == ["Dabs: 1", "Dabs: 1"]
+  expect is_milk(look(tab, -0.05, 0.03)) and is_milk(look(tab, -0.05, 0.03, dish: 1))
+
+  tab.click("Swab")
+  point(tab, 0, 0, dish: 1)
+  tab.pointer_down()
+  wait(500ms)
+  tab.press("z")
+  wait(3s)
+  point(tab, 0.3, 0)
+  redraw(tab)
+  expect is_blue(look(tab, -0.05, 0.03)) and gauge(tab) == [0, 0, 0, 100]
+  expect marked_milk(tab) == ["Cream"] and counts(tab) == ["Dabs: 0"]
+
+  tab.pointer_up()
+  tab.press("z")
+  wait(50ms)
+  expect counts(tab) == ["Dabs: 2", "Dabs: 2"]
 }

@@ -1,7 +1,9 @@
 // Fingers on the cards, while others are busy.
 import test_tabs { BrowserTab, css, open_blank_tab, role, wait }
-import ./test_helpers/pages { counts, hold_in_milk, holds, is_marked, marked_milk, open_page, slide_in_milk }
-import ./test_helpers/pictures { count_near, is_blue, is_milk, is_red, look, redraw }
+import ../test_helpers/pages {
+  counts, hold_in_milk, holds, is_marked, marked_milk, open_page, slide_in_milk,
+}
+import ../test_helpers/pictures { count_near, is_blue, is_milk, is_red, look, redraw }
 
 with test_tabs
 

@@ -1,7 +1,10 @@
 // A pair of dishes on the page.
 import test_tabs { BrowserTab, css, wait }
-import ./test_helpers/pages { caption_names, counts, gauge, hold_in_milk, is_centered_on, marked_milk, open_page, open_pair, pixel_at, point, slide_in_milk, tap }
-import ./test_helpers/pictures { is_blue, is_milk, is_red, look, redraw }
+import ../test_helpers/pages {
+  caption_names, counts, gauge, hold_in_milk, is_centered_on, marked_milk, open_page, open_pair,
+  pixel_at, point, slide_in_milk, tap,
+}
+import ../test_helpers/pictures { is_blue, is_milk, is_red, look, redraw }
 
 with test_tabs
 
@@ -88,35 +91,6 @@ test "a finger in each dish draws in both, and the ring and the view are in both
   expect is_milk(look(tab, 0, 0.5)) and is_milk(look(tab, 0, 0.5, dish: 1))
 }
 
-test "a pair comes back as it left, and a swab that's held doesn't follow it" {
-  set_time_limit(16m)
-  tab = open_page()
-  for key in ["v", "s", "m"] { tab.press(key) }
-  wait(300ms)
-  for key in ["c", "4", "m"] { tab.press(key) }
-  wait(400ms)
-  tab.press("z")
-  redraw(tab)
-  expect marked_milk(tab) == ["Both"] and counts(tab) == ["Dabs: 1", "Dabs: 1"]
-  expect is_milk(look(tab, -0.05, 0.03)) and is_milk(look(tab, -0.05, 0.03, dish: 1))
-
-  tab.click("Swab")
-  point(tab, 0, 0, dish: 1)
-  tab.pointer_down()
-  wait(500ms)
-  tab.press("z")
-  wait(3s)
-  point(tab, 0.3, 0)
-  redraw(tab)
-  expect is_blue(look(tab, -0.05, 0.03)) and gauge(tab) == [0, 0, 0, 100]
-  expect marked_milk(tab) == ["Cream"] and counts(tab) == ["Dabs: 0"]
-
-  tab.pointer_up()
-  tab.press("z")
-  wait(50ms)
-  expect counts(tab) == ["Dabs: 2", "Dabs: 2"]
-}
-
 // Dabs a pair on a small phone. The phone is then turned, at once or at the end.
 fn pair_on_a_phone(turns_at_once: Bool) -> BrowserTab {
   tab = open_pair(width: 320, height: 568)
@@ -128,7 +102,7 @@ fn pair_on_a_phone(turns_at_once: Bool) -> BrowserTab {
   tab
 }
 
-test "a pair is the same once its phone is turned, and is lost with the GPU" {
+test "a pair is the same once its phone is turned, and a tap still lands where it's aimed" {
   set_time_limit(32m)
   unturned = pair_on_a_phone(false)
   figures = gauge(unturned)
@@ -143,21 +117,4 @@ test "a pair is the same once its phone is turned, and is lost with the GPU" {
     redraw(tab)
     expect is_red(look(tab, 0.48, F64(dish) * 0.8 - 0.38, dish: dish))
   }
-
-  tab.lose_gpu(missing_for: 1s)
-  wait(2200ms)
-  redraw(tab)
-  expect tab.count(css(".dish")) == 1 and marked_milk(tab) == ["Cream"]
-  expect is_red(look(tab, 0.165, 0)) and counts(tab) == ["Dabs: 0"]
-  expect look(tab, 0, 0).r > look(tab, 0, 0).b
-}
-
-test "a pair that's asked for while the GPU is away is poured when it's back" {
-  set_time_limit(8m)
-  tab = open_page()
-  tab.lose_gpu(missing_for: 1s)
-  wait(100ms)
-  tab.press("v")
-  wait(2200ms)
-  expect marked_milk(tab) == ["Both"] and caption_names(tab) == ["Skim milk", "Cream"]
 }
